@@ -1,0 +1,65 @@
+// SMTP ends a message with a line that's just a dot, and adds a dot to any line of the message that
+// begins with one.
+
+// How much of the current line has arrived. The dot and the CR in these aren't in the body yet.
+type Position = line_start | dot | dot_cr | text | text_cr | finished
+
+// Reads a message as it arrives, in pieces of any size.
+//
+// Many scripts end their lines with a bare LF, which becomes CR LF here. But only CR LF, dot, CR LF
+// ends the message, or text that a client passes on could end it early and be run as commands.
+pub type Decoder {
+  max_size: Size,
+  body: List<u8> = [],
+  is_too_large: Bool = false,
+  position: Position = :line_start,
+  follows_crlf: Bool = true,
+}
+
+pub fn Decoder.new(max_size: Size) -> Decoder { Decoder { max_size } }
+
+pub fn Decoder.is_finished(self) -> Bool { @position is :finished }
+
+// Returns the message, or none if it was over the size limit.
+pub fn Decoder.into_body(take self) -> List<u8>? {
+  if @is_too_large { none } else { take @body }
+}
+
+// Returns how many bytes it used, which is all of them unless the message ended first.
+pub fn Decoder.feed(edit self, input: [u8]) -> Size {
+  for at, byte in input {
+    if @is_finished() { return at }
+    @step(byte)
+  }
+
+  input.size
+}
+
+fn Decoder.step(edit self, byte: u8) {
+  match (@position, byte) {
+    (:line_start, '.') => @position = :dot
+    (:dot, '\r') => @position = :dot_cr
+    (:dot_cr, '\n') if @follows_crlf => @position = :finished
+    (:dot | :dot_cr, '\n') => {
+      @keep('.')
+      @end_line()
+    }
+    (_, '\n') => @end_line()
+    else => {
+      if @position is :dot_cr | :text_cr { @keep('\r') }
+      if byte != '\r' { @keep(byte) }
+      @position = if byte == '\r' { :text_cr } else { :text }
+    }
+  }
+}
+
+fn Decoder.end_line(edit self) {
+  @follows_crlf = @position is :dot_cr | :text_cr
+  @keep('\r')
+  @keep('\n')
+  @position = :line_start
+}
+
+fn Decoder.keep(edit self, byte: u8) {
+  if @body.size < @max_size { @body.push(byte) } else { @is_too_large = true }
+}
