@@ -1,19 +1,74 @@
 // Parses the commands of SMTP (RFC 5321).
+import ./addresses { Address }
 
-pub type Command = hello | mail | recipient | data | reset | noop | quit
+pub type Command =
+  | hello(client: Text, is_extended: Bool)
+  | mail(sender: Address?, declared_size: u64)  // The size is 0 if the client didn't give one.
+  | recipient(Address)
+  | data
+  | reset
+  | noop
+  | verify
+  | quit
 
-pub type BadCommand = unknown
+pub table BadCommand | reply: Str {
+  unknown            | "500 5.5.2 Unknown command"
+  unsupported        | "502 5.5.1 Command not implemented"
+  syntax             | "501 5.5.4 Bad arguments"
+  unknown_parameter  | "555 5.5.4 Unknown parameter"
+}
 
 pub fn parse(line: [u8]) -> Command {
-  (verb, _) = (line.utf8() else fail BadCommand.unknown).cut(' ')
+  text = line.utf8_lossy()
+  (verb, rest) = text.cut(' ')
+  argument = (rest else "").trim()
   match verb.upper_ascii() {
-    "HELO" | "EHLO" => :hello
-    "MAIL" => :mail
-    "RCPT" => :recipient
-    "DATA" => :data
-    "RSET" => :reset
+    "HELO" => :hello(parse_client(argument), false)
+    "EHLO" => :hello(parse_client(argument), true)
+    "MAIL" => parse_mail(argument)
+    "RCPT" => parse_recipient(argument)
+    "DATA" if argument.is_empty() => :data
+    "RSET" if argument.is_empty() => :reset
+    "QUIT" if argument.is_empty() => :quit
+    "DATA" | "RSET" | "QUIT" => fail BadCommand.syntax
     "NOOP" => :noop
-    "QUIT" => :quit
+    "VRFY" => :verify
+    "EXPN" | "HELP" | "AUTH" | "STARTTLS" | "ETRN" | "TURN" => fail BadCommand.unsupported
     else => fail BadCommand.unknown
   }
+}
+
+fn parse_client(name: Str) -> Text {
+  if name.size > 255 or not addresses.is_word(name) { fail BadCommand.syntax }
+  name
+}
+
+fn parse_mail(argument: Str) -> Command {
+  (path, parameters) = split_path(argument, "FROM") else fail BadCommand.syntax
+  var declared_size: u64 = 0
+  for parameter in parameters.upper_ascii().words() {
+    match parameter.cut('=') {
+      ("SIZE", some(digits)) => declared_size = digits.to_u64() else fail BadCommand.syntax
+      ("BODY", some("7BIT" | "8BITMIME")) => {}
+      else => fail BadCommand.unknown_parameter
+    }
+  }
+
+  if path.is_empty() { return :mail(none, declared_size) }
+  sender = addresses.parse(path) else fail BadCommand.syntax
+  :mail(sender, declared_size)
+}
+
+fn parse_recipient(argument: Str) -> Command {
+  (path, parameters) = split_path(argument, "TO") else fail BadCommand.syntax
+  if not parameters.is_empty() { fail BadCommand.unknown_parameter }
+  :recipient(addresses.parse(path) else fail BadCommand.syntax)
+}
+
+// Splits "KEYWORD:<path> parameters". Many clients put a space after the colon.
+fn split_path(argument: Str, keyword: Str) -> (Str, Str)? {
+  (given_keyword, rest) = argument.cut(':')
+  if not given_keyword.equals_no_case_ascii(keyword) { return none }
+  (path, parameters) = (try (try rest).trim_start().strip_prefix("<")).cut('>')
+  (path, try parameters)
 }

@@ -2,12 +2,13 @@
 import net
 import server/listener
 import server/rules
+import ./addresses { Address }
+import ./directory { Directory }
 import ./dots
 import ./smtp_commands
 import ./state { database }
 
 const max_line_size = 1_000
-const max_message_size = 32 << 20
 
 // RFC 5321 asks a server to wait five minutes for a command.
 pub const options: listener.Options = listener.Options {
@@ -16,48 +17,98 @@ pub const options: listener.Options = listener.Options {
   shutdown_timeout: 4s,
 }
 
-// The last step that the client has taken toward sending a message.
-type Stage = connected | greeted | has_sender | has_recipient
+// A message that the client has begun. `recipients` has the local names that were accepted.
+type Envelope { sender: Address?, recipients: Set<Text> = Set() }
 
-pub fn run(edit connection: listener.Connection) {
-  var stage = Stage.connected
-  connection.send("220 ESMTP ready\r\n")
+type Session { client: Text? = none, envelope: Envelope? = none }
+
+const ok = "250 2.0.0 OK"
+const too_large = "552 5.3.4 Message too large"
+
+pub fn run(edit connection: listener.Connection, directory: Directory) {
+  var session = Session {}
+  connection.send("220 {directory.domain} ESMTP ready\r\n")
   loop {
     connection.mark_idle()  // A shutdown doesn't wait for a connection that is between commands.
     line = connection.read_line(max_line_size)
+    command = smtp_commands.parse(line) catch problem {
+      connection.send("{problem.reply}\r\n")
 
-    // The client may be speaking another protocol, so its later lines mustn't run as commands.
-    command = smtp_commands.parse(line) catch _ {
-      return connection.send("500 5.5.2 Unknown command\r\n")
+      // The client may be speaking another protocol, so its later lines mustn't run as commands.
+      if problem is :unknown { return }
+      continue
     }
 
-    (next_stage, reply) = match (command, stage) {
-      (:quit, _) => return connection.send("221 2.0.0 Bye\r\n")
-      (:noop, _) | (:reset, :connected) => (stage, "250 2.0.0 OK")
-      (:hello | :reset, _) => (:greeted, "250 2.0.0 OK")
-      (:mail, :greeted) => (:has_sender, "250 2.1.0 OK")
-      (:recipient, :has_sender | :has_recipient) => (:has_recipient, "250 2.1.5 OK")
-      (:data, :has_recipient) => (Stage.greeted, receive_message(edit connection))
-      else => (stage, "503 5.5.1 Bad sequence of commands")
+    reply: Text = match command {
+      :hello(client, is_extended) => {
+        session = Session { client }
+        hello_reply(directory, is_extended)
+      }
+      :mail(sender, declared_size) => session.begin_message(directory, sender, declared_size)
+      :recipient(address) => session.add_recipient(directory, address)
+      :data => session.receive_message(edit connection, directory)
+      :reset => {
+        session.envelope = none
+        ok
+      }
+      :noop => ok
+      :verify => "252 2.0.0 Try RCPT instead"
+      :quit => return connection.send("221 2.0.0 Bye\r\n")
     }
 
-    stage = next_stage
     connection.send("{reply}\r\n")
   }
 }
 
+fn hello_reply(directory: Directory, is_extended: Bool) -> Text {
+  if not is_extended { return "250 {directory.domain}" }
+  "250-{directory.domain}\r\n250-SIZE {directory.max_message_bytes}\r\n"
+    + "250-8BITMIME\r\n250-PIPELINING\r\n250 ENHANCEDSTATUSCODES"
+}
+
+fn Session.begin_message(
+  edit self,
+  directory: Directory,
+  sender: Address?,
+  declared_size: u64,
+) -> Text {
+  if @client is none { return "503 5.5.1 Send HELO or EHLO first" }
+  if @envelope is not none { return "503 5.5.1 A message has already begun" }
+  if declared_size > directory.max_message_bytes { return too_large }
+  @envelope = Envelope { sender }
+  "250 2.1.0 OK"
+}
+
+fn Session.add_recipient(edit self, directory: Directory, address: Address) -> Text {
+  edit envelope = @envelope else return "503 5.5.1 Send MAIL first"
+  name = directory.local_name(address) else return "550 5.7.1 Only local mail is accepted"
+  if not directory.mailboxes.has(name) { return "550 5.1.1 No such mailbox" }
+  envelope.recipients.add(name)
+  "250 2.1.5 OK"
+}
+
 // Reads a message and saves it, and returns the reply.
-fn receive_message(edit connection: listener.Connection) -> Text {
+fn Session.receive_message(
+  edit self,
+  edit connection: listener.Connection,
+  directory: Directory,
+) -> Text {
+  if @envelope?.recipients.is_empty() == true { return "554 5.5.1 No valid recipients" }
+  envelope = @envelope.take() else return "503 5.5.1 Send MAIL first"
+
   connection.send("354 End the message with <CR><LF>.<CR><LF>\r\n")
-  var decoder = dots.Decoder(max_message_size)
+  var decoder = dots.Decoder(directory.max_message_bytes)
   loop {
     connection.skip(decoder.feed(connection.buffered()))
     if decoder.is_finished() { break }
     connection.fill_buffer()
   }
 
-  body = decoder.into_body() else return "552 5.3.4 Message too large"
-  database.change(rules.no_caller(), (state, tx) => state.add_message(tx.new_id(), body)) catch e {
+  body = decoder.into_body() else return too_large
+  database.change(
+    rules.no_caller(),
+    (state, tx) => state.add_message(tx.new_id(), body, envelope.recipients.keys()),
+  ) catch e {
     Log.line("can't save a message: {e}")
     return "451 4.3.0 Can't save the message, try again later"
   }

@@ -1,4 +1,5 @@
-// The stored mail.
+// The stored mail. A message's body is stored once, and each mailbox that has it holds a copy,
+// which is only a reference to that body.
 import server/saved_state
 import server/store
 
@@ -10,7 +11,19 @@ pub type MessageId = Text
 
 data Chunk { bytes: List<u8> }
 
-pub type State { chunks: store.Table<(MessageId, Int), Chunk, store.OnDisk> = store.Table() }
+data MailCopy { size: Size }
+type CopyKey = (Text, MessageId)  // The text is the mailbox's name.
+
+data CopyIndexes { message: store.Index<MessageId> }
+
+CopyIndexes is store.Indexes<CopyKey, MailCopy> {
+  fn add_keys(edit self, key: CopyKey, _mail_copy: MailCopy) { @message.add(key.1) }
+}
+
+pub type State {
+  copies: store.Table<CopyKey, MailCopy, store.InMemory, CopyIndexes> = store.Table(),
+  chunks: store.Table<(MessageId, Int), Chunk, store.OnDisk> = store.Table(),
+}
 
 pub State is store.Tables
 
@@ -20,6 +33,8 @@ pub State is saved_state.Stored {
   fn rules(_before: State, _after: State, edit _tx: saved_state.Tx) {}
 }
 
-pub fn State.add_message(edit self, id: MessageId, body: [u8]) {
+// Stores a body, and gives each of these mailboxes a copy.
+pub fn State.add_message(edit self, id: MessageId, body: [u8], mailboxes: [Text]) {
   for index, bytes in body.chunks(chunk_size) { @chunks.insert((id, index), Chunk { bytes }) }
+  for mailbox in mailboxes { @copies.insert((mailbox, id), MailCopy { size: body.size }) }
 }

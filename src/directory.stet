@@ -1,0 +1,51 @@
+// The operator's config file, which says who can get mail here.
+import json { Json }
+import settings
+import ./addresses { Address }
+
+const max_name_size = 64
+const max_domain_size = 189  // With a name and an @, this is the longest address.
+
+// The store saves a message in one change, which may write 64 MiB.
+const largest_message = 32 << 20
+
+type MessageLimit = Int where 1 <= it <= largest_message
+
+pub data Mailbox {}
+
+pub data Directory {
+  domain: Text,
+  mailboxes: Map<Text, Mailbox>,
+  max_message_bytes: MessageLimit = largest_message,
+}
+
+pub Directory is Json
+
+pub fn load(file: Path) -> Directory {
+  directory = settings.json_file<Directory>(file)
+  directory.check()
+  directory
+}
+
+fn is_name(text: Str, max_size: Size) -> Bool {
+  1 <= text.size <= max_size
+    and text.bytes.all(byte => byte is 'a'..='z' | '0'..='9' | '.' | '_' | '-' | '+')
+}
+
+fn check_name(name: Str, max_size: Size) {
+  if not is_name(name, max_size) {
+    fail settings.invalid("--config", "{name} must be 1 to {max_size} of a-z 0-9 . _ - +")
+  }
+}
+
+fn Directory.check(self) {
+  check_name(@domain, max_domain_size)
+  for name, _ in @mailboxes { check_name(name, max_name_size) }
+}
+
+// Returns the name that an address has here, whether or not anything goes by that name, or none if
+// it's in another domain. Case is ignored.
+pub fn Directory.local_name(self, address: Address) -> Text? {
+  if address.domain is some(domain) and domain.lower_ascii() != @domain { return none }
+  address.name.lower_ascii()
+}

@@ -1,0 +1,23 @@
+test "commands are read in any case" {
+  ann = addresses.parse("ann@x") else panic("it's an address")
+  expect parse("ehlo tool") == :hello("tool", true)
+  expect parse("HELO [127.0.0.1]") == :hello("[127.0.0.1]", false)
+  expect parse("mail from: <ann@x> size=12 body=8bitmime") == :mail(ann, 12)
+  expect parse("MAIL FROM:<>") == :mail(none, 0)
+  expect parse("Rcpt To:<ann@x> ") == :recipient(ann)
+}
+
+test "a command with bad arguments is told from a line that isn't one" {
+  expect parse(each("HELO", "HELO a\rb", "DATA now", "RCPT TO:<>", "RCPT FROM:<a>")) fails :syntax
+  expect parse(each("MAIL FROM:a@b", "MAIL FROM:<a", "MAIL FROM:<> SIZE=-1")) fails :syntax
+  expect parse(each("MAIL FROM:<> SMTPUTF8", "RCPT TO:<a> NOTIFY=NEVER")) fails :unknown_parameter
+  expect parse("STARTTLS") fails :unsupported
+  expect parse(each("", "POST / HTTP/1.1")) fails :unknown
+}
+
+test "no address can break out of its header" (path: List<u8>) {
+  command = parse(concat(["MAIL FROM:<", path, ">"])) catch _ { return }
+  if command is :mail(some(sender), _) {
+    expect sender.text().bytes.all(byte => 32 < byte < 127 and byte != '>')
+  }
+}
