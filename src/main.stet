@@ -1,30 +1,58 @@
 // A mail server for a network with no outside connection. README.md says how to run it.
 import cli
 import net
+import settings
 import system
 import tasks
+import server/config { Tokens }
 import server/listener
 import server/saved_state
 import server/saved_state_disk
 import ./directory { Directory }
+import ./pop3_session
 import ./smtp_session
 import ./state { database }
 
-// Accepts local mail by SMTP.
+// Accepts local mail by SMTP, and serves it by POP3.
 data Options is cli.Cli {
-  config: cli.File,   // the JSON file that lists the mailboxes
-  smtp: net.Address,  // where to accept mail
-  data: cli.File?,    // the folder that holds the mail (data by default)
+  config: cli.File,     // the JSON file that lists the mailboxes
+  passwords: cli.File,  // the file that has each mailbox's POP3 password
+  smtp: net.Address,    // where to accept mail
+  pop3: net.Address,    // where to serve mailboxes
+  data: cli.File?,      // the folder that holds the mail (data by default)
 }
 
-fn serve_smtp(address: net.Address, config: Directory) {
+fn load_passwords(file: Path, site: Directory) -> Tokens {
+  passwords = config.tokens_from_file(file)
+  for name in passwords.names() {
+    if not site.mailboxes.has(name) {
+      fail settings.invalid("--passwords", "{name} isn't a mailbox")
+    }
+  }
+
+  passwords
+}
+
+fn serve_smtp(address: net.Address, site: Directory) {
   has_listened = listener.serve(
     address.host,
     address.port,
     smtp_session.options,
     port => Console.line("SMTP on {address.line_with_port(port)}"),
-    connection => smtp_session.run(edit connection, config),
+    connection => smtp_session.run(edit connection, site),
     smtp_session.send_goodbye,
+  )
+  if not has_listened { tasks.quit(1) }
+}
+
+fn serve_pop3(address: net.Address, passwords: Tokens) {
+  has_listened = listener.serve(
+    address.host,
+    address.port,
+    pop3_session.options,
+    port => Console.line("POP3 on {address.line_with_port(port)}"),
+    connection => pop3_session.run(edit connection, passwords),
+    pop3_session.send_goodbye,
   )
   if not has_listened { tasks.quit(1) }
 }
@@ -34,9 +62,12 @@ fn serve_smtp(address: net.Address, config: Directory) {
 fn main() {
   system.private_file_modes()  // so that this machine's other users can't read the mail
   options = cli.read<Options>("maildrop")
-  config = directory.load(options.config.path())
+  site = directory.load(options.config.path())
+  passwords = load_passwords(options.passwords.path(), site)
   folder: Path = options.data?.path() else "data"
   with saved_state.Store = saved_state_disk.open_in(database, folder) {
-    database.upkeep().run(() => serve_smtp(options.smtp, config))
+    database.upkeep().run(() => {
+      _ = tasks.all(() => serve_smtp(options.smtp, site), () => serve_pop3(options.pop3, passwords))
+    })
   }
 }

@@ -1,9 +1,9 @@
 // These tests run the real main on a simulated network, disk and clock.
-import server/scenarios { count_files_containing, power_loss, run_command, start, write_bytes }
+import server/scenarios { connect_to, power_loss, run_command, start, write_bytes }
 
 with scenarios
 
-const config = """
+const config_file = """
   \{
     "domain": "corp.test",
     "max_message_bytes": 200000,
@@ -11,13 +11,19 @@ const config = """
   }
   """
 
-const arguments = "--config config.json --smtp 127.0.0.1:8090"
+const passwords = """
+  ann 0 the-password-of-ann
+  bob 0 the-password-of-bob
+  """
+
+const arguments =
+  "--config config.json --passwords passwords --smtp 127.0.0.1:8090 --pop3 127.0.0.1:8110"
 
 fn with_server(scenario: fn()) {
   scenarios.run(
     main,
     settings: arguments.words().list(),
-    files: [("config.json", config)],
+    files: [("config.json", config_file), ("passwords", passwords)],
     scenario,
   )
 }
@@ -30,6 +36,25 @@ fn send(connection: Str, text: Str) -> Text {
 // Sends one line, and returns the reply without its last line ending.
 fn say(connection: Str, line: Str) -> Text { send(connection, "{line}\r\n").trim_suffix("\r\n") }
 
+// Sends a message on a connection of that name, and returns the reply to it.
+fn post(sender: Str, recipients: [Str], text: Str, connection: Str = "tool") -> Text {
+  connect_to(connection, 8090)
+  envelope = recipients.map(recipient => "RCPT TO:<{recipient}>\r\n").join("")
+  _ = say(connection, "HELO tool\r\nMAIL FROM:<{sender}>\r\n{envelope}DATA")
+  say(connection, "{text}\r\n.")
+}
+
+fn connect_pop3(connection: Str) {
+  connect_to(connection, 8110)
+  expect send(connection, "") == "+OK POP3 ready\r\n"
+}
+
+// Signs in on a new connection, which is named after the mailbox.
+fn sign_in(mailbox: Str) {
+  connect_pop3(mailbox)
+  expect say(mailbox, "USER {mailbox}\r\nPASS the-password-of-{mailbox}") == "+OK\r\n+OK Signed in"
+}
+
 // ## Starting
 
 test "a mistake in the config stops the server from starting" {
@@ -37,9 +62,11 @@ test "a mistake in the config stops the server from starting" {
     (`"ann"`, `"Ann"`, `"Ann" must be 1 to 64 of`),
     ("corp.test", "corp test", `"corp test" must be`),
     ("200000", "0", "max_message_bytes"),
+    (`"bob"`, `"rob"`, `"bob" isn't a mailbox`),
   )
-  bad_config = config.replace(from, to)
-  scenarios.run(main, autostart: false, files: [("config.json", bad_config)], () => {
+  bad_config = config_file.replace(from, to)
+  files = [("config.json", bad_config.bytes), ("passwords", passwords.bytes)]
+  scenarios.run(main, autostart: false, files: files, () => {
     result = run_command(arguments)
     expect result.exit_code == 2
     expect result.stderr.contains(complaint)
@@ -59,7 +86,8 @@ test "an accepted message survives a power failure" {
 
     power_loss()
     start([])
-    expect count_files_containing("Hello") > 0
+    sign_in("ann")
+    expect say("ann", "STAT") == "+OK 1 7"
   })
 }
 
@@ -104,6 +132,49 @@ test "a line that isn't a command closes the connection, and the lines after it 
   with_server(() => {
     reply = write_bytes("stranger", "HELLO\r\nNOOP\r\n", 1s)
     expect reply.bytes() == "220 corp.test ESMTP ready\r\n500 5.5.2 Unknown command\r\n"
+    expect reply.is_closed()
+  })
+}
+
+// ## Collecting
+
+test "a mailbox opens only with its own password" {
+  with_server(() => {
+    connect_pop3("client")
+    expect say("client", each("STAT", "PASS the-password-of-ann"))
+      == "-ERR Send USER and PASS first"
+    (user, password) = each(("ann", "the-password-of-bob"), ("ann", ""), ("zed", "guess"))
+    reply = write_bytes("client", "USER {user}\r\nPASS {password}\r\nSTAT\r\n", 1s)
+    expect reply.bytes() == "+OK\r\n-ERR [AUTH] Wrong name or password\r\n"
+    expect reply.is_closed()
+  })
+}
+
+test "a session lists its own mailbox as it was at sign-in" {
+  with_server(() => {
+    _ = post("", ["ann", "ANN@corp.test"], "one")
+    _ = post("", ["bob"], "for Bob")
+    _ = post("", ["bob", "ann"], "three")
+    sign_in("ann")
+    _ = post("", ["ann"], "late")
+
+    expect say("ann", "USER bob") == "-ERR Already signed in"
+    expect say("ann", "STAT") == "+OK 2 12"
+    expect say("ann", "LIST") == "+OK\r\n1 5\r\n2 7\r\n."
+    expect say("ann", "LIST 2") == "+OK 2 7"
+    for number in ["0", "3", "18446744073709551615"] {
+      expect say("ann", "LIST {number}") == "-ERR No such message"
+    }
+  })
+}
+
+test "a line that isn't a POP3 command closes the connection" {
+  with_server(() => {
+    connect_pop3("stranger")
+    expect say("stranger", "AUTH") == "-ERR Command not implemented"
+    expect say("stranger", "CAPA").contains("\r\nUIDL\r\n")
+    reply = write_bytes("stranger", "HELLO\r\nCAPA\r\n", 1s)
+    expect reply.bytes() == "-ERR Unknown command\r\n"
     expect reply.is_closed()
   })
 }

@@ -38,3 +38,11 @@ pub fn State.add_message(edit self, id: MessageId, body: [u8], mailboxes: [Text]
   for index, bytes in body.chunks(chunk_size) { @chunks.insert((id, index), Chunk { bytes }) }
   for mailbox in mailboxes { @copies.insert((mailbox, id), MailCopy { size: body.size }) }
 }
+
+// A line of a mailbox's listing.
+pub data Entry { id: MessageId, size: Size }
+
+// Returns a mailbox's messages, oldest first.
+pub fn State.entries(self, mailbox: Str) -> List<Entry> {
+  @copies.all().under(mailbox).map(row => Entry { id: row.key().1, size: row.value().size })
+}
