@@ -1,5 +1,5 @@
-// SMTP ends a message with a line that's just a dot, and adds a dot to any line of the message that
-// begins with one.
+// SMTP and POP3 both end a message with a line that's just a dot, and add a dot to any line of the
+// message that begins with one.
 
 // How much of the current line has arrived. The dot and the CR in these aren't in the body yet.
 type Position = line_start | dot | dot_cr | text | text_cr | finished
@@ -62,4 +62,36 @@ fn Decoder.end_line(edit self) {
 
 fn Decoder.keep(edit self, byte: u8) {
   if @body.size < @max_size { @body.push(byte) } else { @is_too_large = true }
+}
+
+// Writes a stored message, which it's given in pieces of any size. Every line of a stored message
+// ends in CR LF.
+pub type Encoder {
+  body_lines_left: u64?,  // This is none for the whole message.
+  is_in_body: Bool = false,
+  line_size: Size = 0,
+}
+
+// With `body_lines`, it writes just the headers, the blank line and that many more lines.
+pub fn Encoder.new(body_lines: u64? = none) -> Encoder { Encoder { body_lines_left: body_lines } }
+
+pub fn Encoder.is_finished(self) -> Bool { @is_in_body and @body_lines_left == 0 }
+
+pub fn Encoder.feed(edit self, input: [u8]) -> List<u8> {
+  var wire = List<u8>()
+  for byte in input {
+    if @is_finished() { break }
+    if @line_size == 0 and byte == '.' { wire.push('.') }
+    wire.push(byte)
+    @line_size += 1
+    if byte == '\n' { @end_line() }
+  }
+
+  wire
+}
+
+fn Encoder.end_line(edit self) {
+  if @is_in_body { @body_lines_left = @body_lines_left.map(left => left - 1) }
+  if @line_size == "\r\n".size { @is_in_body = true }
+  @line_size = 0
 }

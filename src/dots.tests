@@ -29,3 +29,37 @@ test "a message that's too large is still read to its end" {
   expect decode("..bc\r\n.\r\n", max_size: 5) == (".bc\r\n", "")
   expect decode("abcd\r\n.\r\nQUIT", max_size: 5) == ("too large", "QUIT")
 }
+
+fn top(message: Str, body_lines: u64) -> Text {
+  var encoder = Encoder(body_lines)
+  encoder.feed(message).utf8_lossy()
+}
+
+test "the top of a message is its headers and the first lines of its body" {
+  message = "A: 1\r\n\r\n.one\r\n\r\nthree\r\n"
+  expect top(message, 0) == "A: 1\r\n\r\n"
+  expect top(message, 2) == "A: 1\r\n\r\n..one\r\n\r\n"
+  expect top(message, each(3, 4)) == "A: 1\r\n\r\n..one\r\n\r\nthree\r\n"
+  expect top("A: 1\r\nB: 2\r\n", 0) == "A: 1\r\nB: 2\r\n"
+}
+
+table Symbol | byte: u8 {
+  dot        | '.'
+  cr         | '\r'
+  letter     | 'a'
+  high       | 0xff
+}
+
+type PieceSize = Int where 1 <= it <= 9
+
+test "any message reads back, however it's split" (lines: List<List<Symbol>>, size: PieceSize) {
+  message = lines.flat_map(line => concat([line.map(symbol => symbol.byte), "\r\n"]))
+  var encoder = Encoder(), wire = List<u8>()
+  for piece in message.chunks(size) { wire.append(encoder.feed(piece)) }
+  wire.extend(".\r\n")
+
+  var decoder = Decoder(message.size), used = 0
+  for piece in concat([wire, "QUIT\r\n"]).chunks(size) { used += decoder.feed(piece) }
+  expect decoder.is_finished() and used == wire.size
+  expect decoder.into_body() == message
+}

@@ -55,6 +55,23 @@ fn sign_in(mailbox: Str) {
   expect say(mailbox, "USER {mailbox}\r\nPASS the-password-of-{mailbox}") == "+OK\r\n+OK Signed in"
 }
 
+// What the server adds to a message from <> that `post` sends.
+const trace_size = 84
+
+// Returns a mailbox's messages as POP3 sends them, less the two lines that the server adds.
+fn inbox(mailbox: Str) -> List<Text> {
+  sign_in(mailbox)
+  count = say(mailbox, "STAT").words().get(1)?.to_int() else panic("STAT gave no count")
+  var messages = List<Text>()
+  for number in 1..=count {
+    reply = say(mailbox, "RETR {number}").strip_suffix("\r\n.") else panic("RETR didn't end")
+    messages.push(reply.lines()[3..].join("\r\n"))
+  }
+
+  expect say(mailbox, "QUIT") == "+OK Bye"
+  messages
+}
+
 // ## Starting
 
 test "a mistake in the config stops the server from starting" {
@@ -86,8 +103,7 @@ test "an accepted message survives a power failure" {
 
     power_loss()
     start([])
-    sign_in("ann")
-    expect say("ann", "STAT") == "+OK 1 7"
+    expect inbox("ann") == ["Hello"]
   })
 }
 
@@ -159,12 +175,40 @@ test "a session lists its own mailbox as it was at sign-in" {
     _ = post("", ["ann"], "late")
 
     expect say("ann", "USER bob") == "-ERR Already signed in"
-    expect say("ann", "STAT") == "+OK 2 12"
-    expect say("ann", "LIST") == "+OK\r\n1 5\r\n2 7\r\n."
-    expect say("ann", "LIST 2") == "+OK 2 7"
+    expect say("ann", "STAT") == "+OK 2 {2 * trace_size + 12}"
+    expect say("ann", "LIST") == "+OK\r\n1 {trace_size + 5}\r\n2 {trace_size + 7}\r\n."
+    expect say("ann", "LIST 2") == "+OK 2 {trace_size + 7}"
+
+    verb = each("LIST", "UIDL", "RETR")
     for number in ["0", "3", "18446744073709551615"] {
-      expect say("ann", "LIST {number}") == "-ERR No such message"
+      expect say("ann", "{verb} {number}") == "-ERR No such message"
     }
+  })
+}
+
+test "a message comes back as it was sent, below a record of who sent it" {
+  with_server(() => {
+    _ = post("Cron@elsewhere.test", ["ann"], "Subject: Hi\r\n\r\n..\r\ncafé")
+    sign_in("ann")
+    expect say("ann", "RETR 1").lines() is [
+      "+OK",
+      "Return-Path: <Cron@elsewhere.test>",
+      received,
+      "Subject: Hi",
+      "",
+      "..",
+      "café",
+      ".",
+    ] and received.starts_with("Received: from tool by corp.test; ")
+    expect say("ann", "TOP 1 1").ends_with("Subject: Hi\r\n\r\n..\r\n.")
+  })
+}
+
+test "a message that's stored in several chunks comes back whole" {
+  with_server(() => {
+    text = List.filled_by(20_000, i => "..{i}").join("\r\n")
+    expect post("", ["ann", "bob"], text) == "250 2.0.0 Accepted"
+    expect inbox("ann") == [text] and inbox("bob") == [text]
   })
 }
 

@@ -4,7 +4,13 @@
 pub type Number = u64
 
 // The commands that need a signed-in session.
-pub type Action = stat | list(Number?) | list_ids(Number?) | noop
+pub type Action =
+  | stat
+  | list(Number?)
+  | list_ids(Number?)
+  | retrieve(Number)
+  | top(Number, u64)
+  | noop
 
 pub type Command = capabilities | user(Text) | password(Text) | quit | action(Action)
 
@@ -28,8 +34,11 @@ pub fn parse(line: [u8]) -> Command {
     ("LIST", [number]) => :action(:list(parse_number(number)))
     ("UIDL", []) => :action(:list_ids(none))
     ("UIDL", [number]) => :action(:list_ids(parse_number(number)))
+    ("RETR", [number]) => :action(:retrieve(parse_number(number)))
+    ("TOP", [number, lines]) => :action(:top(parse_number(number), parse_number(lines)))
     ("NOOP", []) => :action(:noop)
     ("CAPA" | "USER" | "QUIT" | "STAT" | "LIST" | "UIDL" | "NOOP", _) => fail BadCommand.syntax
+    ("RETR" | "TOP", _) => fail BadCommand.syntax
     ("APOP" | "AUTH" | "STLS" | "UTF8" | "LANG" | "LAST", _) => fail BadCommand.unsupported
     else => fail BadCommand.unknown
   }

@@ -3,8 +3,10 @@ import net
 import server/auth_throttle
 import server/config { Tokens }
 import server/listener
+import server/store
+import ./dots
 import ./pop3_commands { Action, Command, Number }
-import ./state { database, Entry }
+import ./state { database, Entry, MessageId }
 
 const max_line_size = 1_000
 
@@ -15,10 +17,11 @@ pub const options: listener.Options = listener.Options {
   shutdown_timeout: 4s,
 }
 
-const capabilities = "+OK\r\nUSER\r\nUIDL\r\nPIPELINING\r\nRESP-CODES\r\nAUTH-RESP-CODE\r\n.\r\n"
+const capabilities =
+  "+OK\r\nTOP\r\nUSER\r\nUIDL\r\nPIPELINING\r\nRESP-CODES\r\nAUTH-RESP-CODE\r\n.\r\n"
 
 // The mailbox as it was at sign-in. Mail that arrives later waits for the next session.
-type Session { entries: List<Entry> }
+type Session { mailbox: Text, entries: List<Entry> }
 
 data NoSuchMessage {}
 
@@ -77,7 +80,7 @@ fn sign_in(edit connection: listener.Connection, passwords: Tokens) -> Text? {
 }
 
 fn serve_mailbox(edit connection: listener.Connection, mailbox: Str) {
-  session = Session { entries: database.state().entries(mailbox) }
+  session = Session { mailbox, entries: database.state().entries(mailbox) }
   connection.send("+OK Signed in\r\n")
   loop {
     match next_command(edit connection) {
@@ -96,6 +99,8 @@ fn Session.act(self, edit connection: listener.Connection, action: Action) {
     :stat => connection.send("+OK {@entries.size} {@entries.sum(entry => entry.size)}\r\n")
     :list(number) => connection.send(@listing(number, entry => "{entry.size}"))
     :list_ids(number) => connection.send(@listing(number, entry => entry.id))
+    :retrieve(number) => @send_message(edit connection, @entry(number), none)
+    :top(number, lines) => @send_message(edit connection, @entry(number), lines)
     :noop => connection.send("+OK\r\n")
   }
 }
@@ -112,6 +117,32 @@ fn Session.listing(self, only: Number?, describe: fn(Entry) -> Text) -> Text {
   for index, entry in @entries { reply.add("{index + 1} {describe(entry)}\r\n") }
 
   reply + ".\r\n"
+}
+
+fn Session.send_message(
+  self,
+  edit connection: listener.Connection,
+  entry: Entry,
+  body_lines: u64?,
+) {
+  var encoder = dots.Encoder(body_lines)
+  connection.send("+OK\r\n")
+  for index in 0..entry.chunk_count() {
+    if encoder.is_finished() { break }
+    connection.send(encoder.feed(read_chunk(@mailbox, entry.id, index)))
+  }
+
+  connection.send(".\r\n")
+}
+
+// A reply can't report an error partway through, so a failure here resets the connection.
+fn read_chunk(mailbox: Str, id: MessageId, index: Int) -> List<u8> {
+  chunk = store.read_state(database.state(), state => state.chunk(mailbox, id, index)) catch e {
+    Log.line("can't read message {id}: {e}")
+    fail listener.EndReason.aborted
+  }
+
+  chunk else fail listener.EndReason.aborted
 }
 
 pub fn send_goodbye(socket: net.Conn, reason: listener.EndReason) {

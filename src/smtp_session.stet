@@ -5,6 +5,7 @@ import server/rules
 import ./addresses { Address }
 import ./directory { Directory }
 import ./dots
+import ./headers
 import ./smtp_commands
 import ./state { database }
 
@@ -18,7 +19,7 @@ pub const options: listener.Options = listener.Options {
 }
 
 // A message that the client has begun. `recipients` has the local names that were accepted.
-type Envelope { sender: Address?, recipients: Set<Text> = Set() }
+type Envelope { trace: Text, recipients: Set<Text> = Set() }
 
 type Session { client: Text? = none, envelope: Envelope? = none }
 
@@ -72,10 +73,10 @@ fn Session.begin_message(
   sender: Address?,
   declared_size: u64,
 ) -> Text {
-  if @client is none { return "503 5.5.1 Send HELO or EHLO first" }
+  client = @client else return "503 5.5.1 Send HELO or EHLO first"
   if @envelope is not none { return "503 5.5.1 A message has already begun" }
   if declared_size > directory.max_message_bytes { return too_large }
-  @envelope = Envelope { sender }
+  @envelope = Envelope { trace: headers.trace(sender, client, directory.domain, Clock.now()) }
   "250 2.1.0 OK"
 }
 
@@ -104,7 +105,7 @@ fn Session.receive_message(
     connection.fill_buffer()
   }
 
-  body = decoder.into_body() else return too_large
+  body = concat([envelope.trace, decoder.into_body() else return too_large])
   database.change(
     rules.no_caller(),
     (state, tx) => state.add_message(tx.new_id(), body, envelope.recipients.keys()),

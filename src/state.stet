@@ -46,3 +46,11 @@ pub data Entry { id: MessageId, size: Size }
 pub fn State.entries(self, mailbox: Str) -> List<Entry> {
   @copies.all().under(mailbox).map(row => Entry { id: row.key().1, size: row.value().size })
 }
+
+pub fn Entry.chunk_count(self) -> Int { @size.ceil_div(chunk_size) }
+
+// Returns a piece of a message's body, or none if this mailbox has no such message.
+pub fn State.chunk(self, mailbox: Str, id: MessageId, index: Int) -> List<u8>? {
+  if not @copies.has((mailbox, id)) { return none }
+  @chunks.get((id, index))?.bytes
+}
