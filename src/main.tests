@@ -1,5 +1,7 @@
 // These tests run the real main on a simulated network, disk and clock.
-import server/scenarios { connect_to, power_loss, run_command, start, write_bytes }
+import server/scenarios {
+  close, connect_to, kill, power_loss, run_command, send_sigterm, start, wait, write_bytes,
+}
 
 with scenarios
 
@@ -179,7 +181,7 @@ test "a session lists its own mailbox as it was at sign-in" {
     expect say("ann", "LIST") == "+OK\r\n1 {trace_size + 5}\r\n2 {trace_size + 7}\r\n."
     expect say("ann", "LIST 2") == "+OK 2 {trace_size + 7}"
 
-    verb = each("LIST", "UIDL", "RETR")
+    verb = each("LIST", "UIDL", "RETR", "DELE")
     for number in ["0", "3", "18446744073709551615"] {
       expect say("ann", "{verb} {number}") == "-ERR No such message"
     }
@@ -220,5 +222,75 @@ test "a line that isn't a POP3 command closes the connection" {
     reply = write_bytes("stranger", "HELLO\r\nCAPA\r\n", 1s)
     expect reply.bytes() == "-ERR Unknown command\r\n"
     expect reply.is_closed()
+  })
+}
+
+// ## Deleting
+
+test "QUIT removes the marked messages from that mailbox alone, for good" {
+  with_server(() => {
+    for text in ["one", "two", "six"] { _ = post("", ["ann", "bob"], text) }
+    sign_in("ann")
+    last_id = say("ann", "UIDL 3").trim_prefix("+OK 3 ")
+    _ = post("", ["ann"], "late")
+
+    expect say("ann", "DELE 3\r\nRSET\r\nDELE 1") == "+OK\r\n+OK\r\n+OK"
+    expect say("ann", "DELE 1") == "-ERR No such message"
+    expect say("ann", "RETR 1") == "-ERR No such message"
+    expect say("ann", "STAT") == "+OK 2 {2 * (trace_size + 5)}"
+    expect say("ann", "DELE 2\r\nUIDL") == "+OK\r\n+OK\r\n3 {last_id}\r\n."
+    expect say("ann", "QUIT") == "+OK Bye"
+
+    power_loss()
+    start([])
+    expect inbox("ann") == ["six", "late"]
+    expect inbox("bob") == ["one", "two", "six"]
+    sign_in("ann")
+    expect say("ann", "UIDL 1") == "+OK 1 {last_id}"
+  })
+}
+
+type Ending = dropped | half_a_quit | garbage | long_line | idle | killed | stopped
+
+test "a session that ends without QUIT loses nothing" {
+  with_server(() => {
+    _ = post("", ["ann"], "keep me")
+    sign_in("ann")
+    expect say("ann", "DELE 1") == "+OK"
+    match each(Ending.all) {
+      :dropped => close("ann")
+      :half_a_quit => {
+        _ = send("ann", "QUIT")
+        close("ann")
+      }
+      :garbage => expect say("ann", "QUIET\r\nQUIT") == "-ERR Unknown command"
+      :long_line => expect say("ann", "x".repeat(2_000) + "\r\nQUIT") == "-ERR Line too long"
+      :idle => {
+        wait(11m)
+        expect say("ann", "QUIT") == ""
+      }
+      :killed => {
+        kill()
+        start([])
+      }
+      :stopped => {
+        send_sigterm()
+        start([])
+      }
+    }
+
+    expect inbox("ann") == ["keep me"]
+  })
+}
+
+test "of two sessions that open a mailbox at once, only one gets it" {
+  with_server(() => {
+    replies = simulate(only: [], () => tasks.map(["first", "second"], connection => {
+      connect_pop3(connection)
+      _ = say(connection, "USER ann")
+      say(connection, "PASS the-password-of-ann")
+    }))
+
+    expect replies.sorted() == ["+OK Signed in", "-ERR [IN-USE] Another session has this mailbox"]
   })
 }

@@ -10,6 +10,8 @@ pub type Action =
   | list_ids(Number?)
   | retrieve(Number)
   | top(Number, u64)
+  | delete(Number)
+  | reset
   | noop
 
 pub type Command = capabilities | user(Text) | password(Text) | quit | action(Action)
@@ -36,9 +38,11 @@ pub fn parse(line: [u8]) -> Command {
     ("UIDL", [number]) => :action(:list_ids(parse_number(number)))
     ("RETR", [number]) => :action(:retrieve(parse_number(number)))
     ("TOP", [number, lines]) => :action(:top(parse_number(number), parse_number(lines)))
+    ("DELE", [number]) => :action(:delete(parse_number(number)))
+    ("RSET", []) => :action(:reset)
     ("NOOP", []) => :action(:noop)
     ("CAPA" | "USER" | "QUIT" | "STAT" | "LIST" | "UIDL" | "NOOP", _) => fail BadCommand.syntax
-    ("RETR" | "TOP", _) => fail BadCommand.syntax
+    ("RETR" | "TOP" | "DELE" | "RSET", _) => fail BadCommand.syntax
     ("APOP" | "AUTH" | "STLS" | "UTF8" | "LANG" | "LAST", _) => fail BadCommand.unsupported
     else => fail BadCommand.unknown
   }

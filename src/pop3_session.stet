@@ -3,12 +3,20 @@ import net
 import server/auth_throttle
 import server/config { Tokens }
 import server/listener
+import server/rules
+import server/slots
 import server/store
 import ./dots
 import ./pop3_commands { Action, Command, Number }
 import ./state { database, Entry, MessageId }
 
 const max_line_size = 1_000
+
+// Other writers wait for a change, so a long list of deletions is saved in several.
+const removals_per_change = 1_000
+
+// How long a sign-in waits for the mailbox, whose last session may be just ending.
+const lock_wait = 2s
 
 // RFC 1939 asks a server to wait ten minutes for a command.
 pub const options: listener.Options = listener.Options {
@@ -17,18 +25,28 @@ pub const options: listener.Options = listener.Options {
   shutdown_timeout: 4s,
 }
 
+const ok = "+OK\r\n"
+const goodbye = "+OK Bye\r\n"
+
 const capabilities =
   "+OK\r\nTOP\r\nUSER\r\nUIDL\r\nPIPELINING\r\nRESP-CODES\r\nAUTH-RESP-CODE\r\n.\r\n"
 
-// The mailbox as it was at sign-in. Mail that arrives later waits for the next session.
-type Session { mailbox: Text, entries: List<Entry> }
+// The mailbox as it was at sign-in. Mail that arrives later waits for the next session. DELE only
+// marks a message.
+type Session { mailbox: Text, entries: List<Entry>, marked: Set<MessageId> = Set() }
 
 data NoSuchMessage {}
 
 pub fn run(edit connection: listener.Connection, passwords: Tokens) {
   connection.send("+OK POP3 ready\r\n")
   mailbox = sign_in(edit connection, passwords) else return
-  serve_mailbox(edit connection, mailbox)
+  last_reply = slots.run_when_free(
+    "mailbox {mailbox}",
+    () => 1,
+    lock_wait,
+    () => serve_mailbox(edit connection, mailbox),
+  )
+  connection.send(last_reply else "-ERR [IN-USE] Another session has this mailbox\r\n")
 }
 
 // Returns the next good command, after answering any bad ones.
@@ -59,7 +77,7 @@ fn sign_in(edit connection: listener.Connection, passwords: Tokens) -> Text? {
       :capabilities => connection.send(capabilities)
       :user(name) => {
         user = name.lower_ascii()
-        connection.send("+OK\r\n")
+        connection.send(ok)
       }
       :password(password) if user is some(name) => {
         match auth_throttle.verify_token_text(connection.socket, password, passwords) {
@@ -72,15 +90,17 @@ fn sign_in(edit connection: listener.Connection, passwords: Tokens) -> Text? {
       }
       :password(_) | :action(_) => connection.send("-ERR Send USER and PASS first\r\n")
       :quit => {
-        connection.send("+OK Bye\r\n")
+        connection.send(goodbye)
         return none
       }
     }
   }
 }
 
-fn serve_mailbox(edit connection: listener.Connection, mailbox: Str) {
-  session = Session { mailbox, entries: database.state().entries(mailbox) }
+// Runs commands until the client quits, and returns the reply to that. If the session ends in any
+// other way, this fails, and the marks are forgotten.
+fn serve_mailbox(edit connection: listener.Connection, mailbox: Str) -> Text {
+  var session = Session { mailbox, entries: database.state().entries(mailbox) }
   connection.send("+OK Signed in\r\n")
   loop {
     match next_command(edit connection) {
@@ -89,34 +109,67 @@ fn serve_mailbox(edit connection: listener.Connection, mailbox: Str) {
       :action(action) => session.act(edit connection, action) catch NoSuchMessage(_) {
         connection.send("-ERR No such message\r\n")
       }
-      :quit => return connection.send("+OK Bye\r\n")
+      :quit => {
+        // A client may send QUIT before it has read a message. If it's gone, nothing is removed.
+        connection.flush()
+        session.remove_marked() catch e {
+          Log.line("can't remove messages from {mailbox}: {e}")
+          return "-ERR [SYS/TEMP] Some deleted messages may not have been removed\r\n"
+        }
+
+        return goodbye
+      }
     }
   }
 }
 
-fn Session.act(self, edit connection: listener.Connection, action: Action) {
+fn Session.act(edit self, edit connection: listener.Connection, action: Action) {
   match action {
-    :stat => connection.send("+OK {@entries.size} {@entries.sum(entry => entry.size)}\r\n")
+    :stat => {
+      unmarked = @entries.filter(entry => not @marked.has(entry.id))
+      connection.send("+OK {unmarked.size} {unmarked.sum(entry => entry.size)}\r\n")
+    }
     :list(number) => connection.send(@listing(number, entry => "{entry.size}"))
     :list_ids(number) => connection.send(@listing(number, entry => entry.id))
     :retrieve(number) => @send_message(edit connection, @entry(number), none)
     :top(number, lines) => @send_message(edit connection, @entry(number), lines)
-    :noop => connection.send("+OK\r\n")
+    :delete(number) => {
+      @marked.add(@entry(number).id)
+      connection.send(ok)
+    }
+    :reset => {
+      @marked.clear()
+      connection.send(ok)
+    }
+    :noop => connection.send(ok)
   }
 }
 
 fn Session.entry(self, number: Number) -> Entry {
   if not 1 <= number <= @entries.size { fail NoSuchMessage {} }
-  @entries[Int(number) - 1]
+  entry = @entries[Int(number) - 1]
+  if @marked.has(entry.id) { fail NoSuchMessage {} }
+  entry
 }
 
 // Returns a reply that describes one message, or all of them.
 fn Session.listing(self, only: Number?, describe: fn(Entry) -> Text) -> Text {
   if only is some(number) { return "+OK {number} {describe(@entry(number))}\r\n" }
-  var reply = "+OK\r\n"
-  for index, entry in @entries { reply.add("{index + 1} {describe(entry)}\r\n") }
+  var reply: Text = ok
+  for index, entry in @entries {
+    if not @marked.has(entry.id) { reply.add("{index + 1} {describe(entry)}\r\n") }
+  }
 
   reply + ".\r\n"
+}
+
+fn Session.remove_marked(self) {
+  for batch in @marked.keys().chunks(removals_per_change) {
+    database.change(rules.no_caller(), (state, tx) => {
+      tx.allow_when_full()
+      state.remove_copies(@mailbox, batch)
+    })
+  }
 }
 
 fn Session.send_message(
@@ -126,7 +179,7 @@ fn Session.send_message(
   body_lines: u64?,
 ) {
   var encoder = dots.Encoder(body_lines)
-  connection.send("+OK\r\n")
+  connection.send(ok)
   for index in 0..entry.chunk_count() {
     if encoder.is_finished() { break }
     connection.send(encoder.feed(read_chunk(@mailbox, entry.id, index)))

@@ -30,7 +30,22 @@ pub State is store.Tables
 pub const database = saved_state.Database<State>.new()
 
 pub State is saved_state.Stored {
-  fn rules(_before: State, _after: State, edit _tx: saved_state.Tx) {}
+  // This runs after every change, and nothing is saved if a rule is broken.
+  fn rules(before: State, after: State, edit tx: saved_state.Tx) {
+    bodies_follow_copies = after.copies.all_changes(
+      before.copies,
+      (key, _, _) => after.has_copy_of(key.1) == after.chunks.has((key.1, 0)),
+    )
+    tx.guard_rule("a body is kept just as long as a copy of it", bodies_follow_copies)
+
+    bodies_are_fixed = after.chunks.all_changes(before.chunks, (key, was, now) => match (was, now) {
+      (none, _) => after.has_copy_of(key.0) and not before.has_copy_of(key.0)
+      (_, none) => not after.has_copy_of(key.0)
+      else => false
+    })
+
+    tx.guard_rule("a body is written with its first copy, and never changed", bodies_are_fixed)
+  }
 }
 
 // Stores a body, and gives each of these mailboxes a copy.
@@ -54,3 +69,15 @@ pub fn State.chunk(self, mailbox: Str, id: MessageId, index: Int) -> List<u8>? {
   if not @copies.has((mailbox, id)) { return none }
   @chunks.get((id, index))?.bytes
 }
+
+// Removes a mailbox's copies of these messages, and any body that no other copy needs.
+pub fn State.remove_copies(edit self, mailbox: Str, ids: [MessageId]) {
+  for id in ids {
+    @copies.remove((mailbox, id))
+    if not @has_copy_of(id) {
+      for key in @chunks.all().under(id).keys() { @chunks.remove(key) }
+    }
+  }
+}
+
+fn State.has_copy_of(self, id: MessageId) -> Bool { @copies.count_by(it => it.message, id) > 0 }

@@ -1,0 +1,39 @@
+// Ann and Bob share a message of two chunks.
+fn shared_message() -> State {
+  var state = State {}
+  state.add_message("m", List.filled(chunk_size + 1, u8('x')), ["ann", "bob"])
+  state
+}
+
+test "a body is stored once, and goes with its last copy" {
+  var state = shared_message()
+  expect state.chunks.size() == 2
+  state.remove_copies("ann", ["m", "m"])
+  expect state.chunk("ann", "m", 1) is none and state.chunk("bob", "m", 1) == "x"
+  state.remove_copies("bob", ["m"])
+  expect state.chunks.size() == 0
+}
+
+fn is_allowed(make_edit: fn(edit State)) -> Bool {
+  before = shared_message()
+  var after = copy before, tx = saved_state.fake_tx("", Moment.epoch())
+  make_edit(edit after)
+  saved_state.run_rules(before, after, edit tx)
+  tx.broken_rule is none
+}
+
+test "the rules refuse a change that would damage or leak a body" {
+  expect is_allowed(state => state.add_message("n", "x", ["ann"]))
+  expect is_allowed(state => {
+    for mailbox in ["ann", "bob"] { state.remove_copies(mailbox, ["m"]) }
+  })
+
+  expect not is_allowed(state => state.chunks.remove(("m", 1)))
+  expect not is_allowed(state => state.chunks.put(("m", 1), Chunk { bytes: ['y'] }))
+  expect not is_allowed(state => state.chunks.put(("m", 2), Chunk { bytes: ['y'] }))
+  expect not is_allowed(state => state.copies.put(("ann", "n"), MailCopy { size: 1 }))
+  expect not is_allowed(state => state.add_message("n", "x", []))
+  expect not is_allowed(state => {
+    for mailbox in ["ann", "bob"] { state.copies.remove((mailbox, "m")) }
+  })
+}
