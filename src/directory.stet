@@ -11,11 +11,12 @@ const largest_message = 32 << 20
 
 type MessageLimit = Int where 1 <= it <= largest_message
 
-pub data Mailbox {}
+pub data Mailbox { quota_bytes: Size }
 
 pub data Directory {
   domain: Text,
   mailboxes: Map<Text, Mailbox>,
+  aliases: Map<Text, List<Text>> = Map(),
   max_message_bytes: MessageLimit = largest_message,
 }
 
@@ -41,11 +42,43 @@ fn check_name(name: Str, max_size: Size) {
 fn Directory.check(self) {
   check_name(@domain, max_domain_size)
   for name, _ in @mailboxes { check_name(name, max_name_size) }
+
+  for name, members in @aliases {
+    check_name(name, max_name_size)
+    if @mailboxes.has(name) {
+      fail settings.invalid("--config", "{name} is both a mailbox and an alias")
+    }
+
+    for member in members {
+      if not @has_name(member) {
+        fail settings.invalid("--config", "the alias {name} has an unknown member, {member}")
+      }
+    }
+  }
 }
+
+pub fn Directory.has_name(self, name: Str) -> Bool { @mailboxes.has(name) or @aliases.has(name) }
 
 // Returns the name that an address has here, whether or not anything goes by that name, or none if
 // it's in another domain. Case is ignored.
 pub fn Directory.local_name(self, address: Address) -> Text? {
   if address.domain is some(domain) and domain.lower_ascii() != @domain { return none }
   address.name.lower_ascii()
+}
+
+// Returns the mailboxes that these names lead to, each once.
+pub fn Directory.expand(self, names: [Text]) -> List<Text> {
+  @names_reached(names).keys().filter(name => @mailboxes.has(name))
+}
+
+// Each name is followed only the first time that it's seen, which is what ends a loop.
+fn Directory.names_reached(self, names: [Text]) -> Set<Text> {
+  var seen = Set.of(names), pending = seen.keys()
+  while pending.pop() is some(name) {
+    for member in @aliases.get(name) else continue {
+      if seen.add(member) { pending.push(member) }
+    }
+  }
+
+  seen
 }

@@ -9,13 +9,25 @@ const config_file = """
   \{
     "domain": "corp.test",
     "max_message_bytes": 200000,
-    "mailboxes": \{ "ann": \{}, "bob": \{} }
+    "mailboxes": \{
+      "ann": \{ "quota_bytes": 1000000 },
+      "bob": \{ "quota_bytes": 1000000 },
+      "cat": \{ "quota_bytes": 1000 }
+    },
+    "aliases": \{
+      "all": ["dev", "ops"],
+      "dev": ["ann", "bob"],
+      "ops": ["bob", "all"],
+      "pets": ["cat"],
+      "void": ["void"]
+    }
   }
   """
 
 const passwords = """
   ann 0 the-password-of-ann
   bob 0 the-password-of-bob
+  cat 0 the-password-of-cat
   """
 
 const arguments =
@@ -81,7 +93,9 @@ test "a mistake in the config stops the server from starting" {
     (`"ann"`, `"Ann"`, `"Ann" must be 1 to 64 of`),
     ("corp.test", "corp test", `"corp test" must be`),
     ("200000", "0", "max_message_bytes"),
-    (`"bob"`, `"rob"`, `"bob" isn't a mailbox`),
+    (`"cat"`, `"rat"`, `"cat" isn't a mailbox`),
+    (`"void":`, `"cat":`, `"cat" is both a mailbox and an alias`),
+    (`["void"]`, `["zed"]`, `has an unknown member, zed`),
   )
   bad_config = config_file.replace(from, to)
   files = [("config.json", bad_config.bytes), ("passwords", passwords.bytes)]
@@ -131,7 +145,15 @@ test "only this domain's mailboxes are accepted" {
     expect say("tool", "RCPT TO:<ANN@Corp.Test>") == "250 2.1.5 OK"
     expect say("tool", "RCPT TO:<ann@elsewhere.test>") == "550 5.7.1 Only local mail is accepted"
     expect say("tool", "RCPT TO:<zed@corp.test>") == "550 5.1.1 No such mailbox"
+    expect say("tool", "RCPT TO:<void>") == "550 5.2.4 That alias leads to no mailbox"
     expect say("tool", "RCPT ann") == "501 5.5.4 Bad arguments"
+  })
+}
+
+test "a person who's reached through several aliases and a loop gets one copy" {
+  with_server(() => {
+    expect post("", ["all", "bob", "Ops@corp.test"], "Hi") == "250 2.0.0 Accepted"
+    expect inbox("ann") == ["Hi"] and inbox("bob") == ["Hi"] and inbox("cat") == []
   })
 }
 
@@ -151,6 +173,58 @@ test "a line that isn't a command closes the connection, and the lines after it 
     reply = write_bytes("stranger", "HELLO\r\nNOOP\r\n", 1s)
     expect reply.bytes() == "220 corp.test ESMTP ready\r\n500 5.5.2 Unknown command\r\n"
     expect reply.is_closed()
+  })
+}
+
+// ## Quotas
+
+// Leaves this many bytes of Cat's quota free.
+fn fill_cat(free: Int) {
+  expect post("", ["cat"], "x".repeat(1000 - free - trace_size - 2)) == "250 2.0.0 Accepted"
+}
+
+test "a full mailbox that's named directly is refused as early as possible" {
+  with_server(() => {
+    fill_cat(free: trace_size + 10)
+    _ = say("tool", "MAIL FROM:<> SIZE=11")
+    expect say("tool", "RCPT TO:<cat>") == "552 5.2.2 Mailbox full"
+    expect post("", ["cat"], "123456789") == "552 5.2.2 Mailbox full"
+    expect post("", ["cat"], "12345678") == "250 2.0.0 Accepted"
+    _ = say("tool", "MAIL FROM:<>")
+    expect say("tool", "RCPT TO:<cat>") == "552 5.2.2 Mailbox full"
+  })
+}
+
+test "a full mailbox doesn't keep a message from the others" {
+  with_server(() => {
+    fill_cat(free: 0)
+    expect post("", ["pets", "ann"], "Hi")
+      == "250 2.0.0 Accepted, but 1 of the mailboxes had no room"
+    expect inbox("ann") == ["Hi"] and inbox("cat").size == 1
+  })
+}
+
+test "a marked message takes up room until QUIT, and a restart doesn't forget it" {
+  with_server(() => {
+    fill_cat(free: 0)
+    kill()
+    start([])
+    sign_in("cat")
+    expect say("cat", "DELE 1") == "+OK"
+    expect post("", ["pets"], "early") == "552 5.2.2 Mailbox full"
+    expect say("cat", "QUIT") == "+OK Bye"
+    expect post("", ["pets"], "late") == "250 2.0.0 Accepted"
+  })
+}
+
+test "of several senders who want the last of a quota at once, only one gets it" {
+  with_server(() => {
+    replies = simulate(only: [], () => tasks.map_index(3, i => {
+      post("", ["cat"], "x".repeat(600), connection: "tool-{i}")
+    }))
+
+    expect replies.map(reply => reply[..3]).sorted() == ["250", "552", "552"]
+    expect inbox("cat").size == 1
   })
 }
 

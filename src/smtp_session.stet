@@ -3,6 +3,7 @@ import net
 import server/listener
 import server/rules
 import ./addresses { Address }
+import ./delivery
 import ./directory { Directory }
 import ./dots
 import ./headers
@@ -19,11 +20,12 @@ pub const options: listener.Options = listener.Options {
 }
 
 // A message that the client has begun. `recipients` has the local names that were accepted.
-type Envelope { trace: Text, recipients: Set<Text> = Set() }
+type Envelope { trace: Text, declared_size: Size, recipients: Set<Text> = Set() }
 
 type Session { client: Text? = none, envelope: Envelope? = none }
 
 const ok = "250 2.0.0 OK"
+const mailbox_full = "552 5.2.2 Mailbox full"
 const too_large = "552 5.3.4 Message too large"
 
 pub fn run(edit connection: listener.Connection, directory: Directory) {
@@ -76,14 +78,25 @@ fn Session.begin_message(
   client = @client else return "503 5.5.1 Send HELO or EHLO first"
   if @envelope is not none { return "503 5.5.1 A message has already begun" }
   if declared_size > directory.max_message_bytes { return too_large }
-  @envelope = Envelope { trace: headers.trace(sender, client, directory.domain, Clock.now()) }
+  trace = headers.trace(sender, client, directory.domain, Clock.now())
+  @envelope = Envelope { trace, declared_size: Int(declared_size) }
   "250 2.1.0 OK"
 }
 
 fn Session.add_recipient(edit self, directory: Directory, address: Address) -> Text {
   edit envelope = @envelope else return "503 5.5.1 Send MAIL first"
   name = directory.local_name(address) else return "550 5.7.1 Only local mail is accepted"
-  if not directory.mailboxes.has(name) { return "550 5.1.1 No such mailbox" }
+  if not directory.has_name(name) { return "550 5.1.1 No such mailbox" }
+  if directory.expand([name]).is_empty() { return "550 5.2.4 That alias leads to no mailbox" }
+
+  // DATA has one reply for all recipients, so this is the only chance to refuse just this one. The
+  // check that counts is the one that's made as the message is saved.
+  size = envelope.trace.size + envelope.declared_size
+  if directory.mailboxes.has(name)
+      and not delivery.has_room(database.state(), directory, name, size) {
+    return mailbox_full
+  }
+
   envelope.recipients.add(name)
   "250 2.1.5 OK"
 }
@@ -106,15 +119,23 @@ fn Session.receive_message(
   }
 
   body = concat([envelope.trace, decoder.into_body() else return too_large])
-  database.change(
+  placement = database.change(
     rules.no_caller(),
-    (state, tx) => state.add_message(tx.new_id(), body, envelope.recipients.keys()),
+    (state, tx) => delivery.place(
+      edit state,
+      directory,
+      envelope.recipients.keys(),
+      tx.new_id(),
+      body,
+    ),
   ) catch e {
     Log.line("can't save a message: {e}")
     return "451 4.3.0 Can't save the message, try again later"
   }
 
-  "250 2.0.0 Accepted"
+  if placement.delivered.is_empty() { return mailbox_full }
+  if placement.full.is_empty() { return "250 2.0.0 Accepted" }
+  "250 2.0.0 Accepted, but {placement.full.size} of the mailboxes had no room"
 }
 
 pub fn send_goodbye(socket: net.Conn, reason: listener.EndReason) {

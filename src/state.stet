@@ -14,10 +14,13 @@ data Chunk { bytes: List<u8> }
 data MailCopy { size: Size }
 type CopyKey = (Text, MessageId)  // The text is the mailbox's name.
 
-data CopyIndexes { message: store.Index<MessageId> }
+data CopyIndexes { mailbox: store.Index<Text>, message: store.Index<MessageId> }
 
 CopyIndexes is store.Indexes<CopyKey, MailCopy> {
-  fn add_keys(edit self, key: CopyKey, _mail_copy: MailCopy) { @message.add(key.1) }
+  fn add_keys(edit self, key: CopyKey, mail_copy: MailCopy) {
+    @mailbox.add_amount(key.0, mail_copy.size)
+    @message.add(key.1)
+  }
 }
 
 pub type State {
@@ -28,6 +31,8 @@ pub type State {
 pub State is store.Tables
 
 pub const database = saved_state.Database<State>.new()
+
+pub fn State.new() -> State { State {} }
 
 pub State is saved_state.Stored {
   // This runs after every change, and nothing is saved if a rule is broken.
@@ -47,6 +52,9 @@ pub State is saved_state.Stored {
     tx.guard_rule("a body is written with its first copy, and never changed", bodies_are_fixed)
   }
 }
+
+// Each copy counts in full, even though the body is shared.
+pub fn State.bytes_used(self, mailbox: Str) -> Size { @copies.sum_by(it => it.mailbox, mailbox) }
 
 // Stores a body, and gives each of these mailboxes a copy.
 pub fn State.add_message(edit self, id: MessageId, body: [u8], mailboxes: [Text]) {
