@@ -2,6 +2,9 @@
 import time
 import ./addresses { Address }
 
+// A notice has to fit in its mailbox too, so it quotes little.
+const max_quoted_size = 1_000
+
 fn date(now: Moment) -> Text { time.format_http(now).replace("GMT", "+0000") }
 
 // The lines that go at the top of a message. They name no recipient, so all copies can share them.
@@ -11,3 +14,40 @@ pub fn trace(sender: Address?, client: Str, domain: Str, now: Moment) -> Text {
 
 expect trace(none, "tool", "corp.test", Moment.epoch())
   == "Return-Path: <>\r\nReceived: from tool by corp.test; Thu, 01 Jan 1970 00:00:00 +0000\r\n"
+
+// Returns a whole message that says which mailboxes missed `original`. Like any failure notice, it
+// has no return path.
+pub fn failure_notice(
+  to: Str,
+  full_mailboxes: [Text],
+  original: [u8],
+  domain: Str,
+  id: Str,
+  now: Moment,
+) -> List<u8> {
+  lines: List<Text> = [
+    "Return-Path: <>",
+    "From: MAILER-DAEMON@{domain}",
+    "To: {to}@{domain}",
+    "Subject: Undelivered mail: mailbox full",
+    "Date: {date(now)}",
+    "Message-ID: <{id}@{domain}>",
+    "Auto-Submitted: auto-replied",
+    "",
+    "These mailboxes had no room for your message, and won't get it:",
+  ]
+    + full_mailboxes.map(mailbox => "  {mailbox}@{domain}")
+    + ["", "Its headers began:"]
+  concat([lines.join("\r\n"), "\r\n", first_headers(original)])
+}
+
+// Returns as many whole lines of a message's headers as a notice may quote.
+fn first_headers(message: [u8]) -> [u8] {
+  start = message.first_items(max_quoted_size)
+  (header_lines, _) = start.cut_bytes("\r\n\r\n")
+  line_end = start.first_items(header_lines.size + 2).find_last('\n') else return []
+  start[..line_end + 1]
+}
+
+expect first_headers(each("A: 1\r\nB: 2\r\n\r\nbody\r\n", "A: 1\r\nB: 2\r\n")) == "A: 1\r\nB: 2\r\n"
+expect first_headers("A: 1\r\nB: {"x".repeat(max_quoted_size)}\r\n\r\n") == "A: 1\r\n"

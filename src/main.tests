@@ -1,6 +1,7 @@
 // These tests run the real main on a simulated network, disk and clock.
 import server/scenarios {
-  close, connect_to, kill, power_loss, run_command, send_sigterm, start, wait, write_bytes,
+  checkpoint, close, connect_to, kill, power_loss, run_command, send_sigterm, start, wait,
+  write_bytes,
 }
 
 with scenarios
@@ -225,6 +226,49 @@ test "of several senders who want the last of a quota at once, only one gets it"
 
     expect replies.map(reply => reply[..3]).sorted() == ["250", "552", "552"]
     expect inbox("cat").size == 1
+  })
+}
+
+// ## Failure notices
+
+test "when an alias member's mailbox is full, the local sender gets one notice" {
+  with_server(() => {
+    fill_cat(free: 0)
+    expect post("Ann@corp.test", ["pets", "bob"], "Subject: Lunch\r\n\r\nsecret")
+      .starts_with("250 ")
+    expect inbox("bob") == ["Subject: Lunch\r\n\r\nsecret"]
+
+    sign_in("ann")
+    expect say("ann", "STAT").starts_with("+OK 1 ")
+    notice = say("ann", "RETR 1")
+    expect notice.starts_with(
+      "+OK\r\nReturn-Path: <>\r\nFrom: MAILER-DAEMON@corp.test\r\nTo: ann@corp.test\r\n"
+    )
+    expect notice.contains("won't get it:\r\n  cat@corp.test\r\n\r\n")
+    expect notice.ends_with("\r\nSubject: Lunch\r\n.")
+  })
+}
+
+test "a message that reaches nobody is refused unless its sender gets a notice" {
+  with_server(() => {
+    fill_cat(free: 0)
+    for sender in ["", "cat", "zed", "void", "ann@elsewhere.test"] {
+      expect post(sender, ["pets"], "Hi") == "552 5.2.2 Mailbox full"
+    }
+
+    expect inbox("ann") == []
+    expect post("ann", ["pets"], "Hi").starts_with("250 ")
+    expect inbox("ann").size == 1
+  })
+}
+
+test "a notice that finds a full mailbox is dropped and logged" {
+  with_server(() => {
+    fill_cat(free: 0)
+    since = checkpoint()
+    expect post("pets", ["pets", "ann"], "Hi").starts_with("250 ")
+    expect inbox("ann") == ["Hi"] and inbox("bob") == [] and inbox("cat").size == 1
+    expect since.was_logged("nobody got a notice")
   })
 }
 

@@ -3,7 +3,7 @@ import net
 import server/listener
 import server/rules
 import ./addresses { Address }
-import ./delivery
+import ./delivery { Mail }
 import ./directory { Directory }
 import ./dots
 import ./headers
@@ -20,7 +20,7 @@ pub const options: listener.Options = listener.Options {
 }
 
 // A message that the client has begun. `recipients` has the local names that were accepted.
-type Envelope { trace: Text, declared_size: Size, recipients: Set<Text> = Set() }
+type Envelope { sender: Address?, trace: Text, declared_size: Size, recipients: Set<Text> = Set() }
 
 type Session { client: Text? = none, envelope: Envelope? = none }
 
@@ -79,7 +79,7 @@ fn Session.begin_message(
   if @envelope is not none { return "503 5.5.1 A message has already begun" }
   if declared_size > directory.max_message_bytes { return too_large }
   trace = headers.trace(sender, client, directory.domain, Clock.now())
-  @envelope = Envelope { trace, declared_size: Int(declared_size) }
+  @envelope = Envelope { sender, trace, declared_size: Int(declared_size) }
   "250 2.1.0 OK"
 }
 
@@ -119,23 +119,27 @@ fn Session.receive_message(
   }
 
   body = concat([envelope.trace, decoder.into_body() else return too_large])
-  placement = database.change(
-    rules.no_caller(),
-    (state, tx) => delivery.place(
-      edit state,
-      directory,
-      envelope.recipients.keys(),
-      tx.new_id(),
-      body,
-    ),
-  ) catch e {
+  save(directory, Mail { sender: envelope.sender, recipients: envelope.recipients.keys(), body })
+}
+
+fn save(directory: Directory, mail: Mail) -> Text {
+  outcome = database.change(rules.no_caller(), (state, tx) => {
+    id = tx.new_id()
+    notice_id = tx.new_id()
+    delivery.deliver(edit state, directory, mail, id, notice_id, tx.now)
+  }) catch e {
     Log.line("can't save a message: {e}")
     return "451 4.3.0 Can't save the message, try again later"
   }
 
-  if placement.delivered.is_empty() { return mailbox_full }
-  if placement.full.is_empty() { return "250 2.0.0 Accepted" }
-  "250 2.0.0 Accepted, but {placement.full.size} of the mailboxes had no room"
+  if not outcome.is_accepted() { return mailbox_full }
+  missed = outcome.message.full
+  if missed.is_empty() { return "250 2.0.0 Accepted" }
+  if not outcome.is_notified() {
+    Log.line("full mailboxes missed a message, and nobody got a notice: {missed.join(" ")}")
+  }
+
+  "250 2.0.0 Accepted, but {missed.size} of the mailboxes had no room"
 }
 
 pub fn send_goodbye(socket: net.Conn, reason: listener.EndReason) {
