@@ -16,13 +16,18 @@ pub type Decoder {
   follows_crlf: Bool = true,
 }
 
-pub fn Decoder.new(max_size: Size) -> Decoder { Decoder { max_size } }
+// The message is put after `start`, which doesn't count toward `max_size`.
+pub fn Decoder.new(max_size: Size, start: [u8] = []) -> Decoder {
+  Decoder { max_size: start.size + max_size, body: start }
+}
+
+pub fn Decoder.size(self) -> Size { @body.size }
 
 pub fn Decoder.is_finished(self) -> Bool { @position is :finished }
 
 // Returns the message, or none if it was over the size limit.
-pub fn Decoder.into_body(take self) -> List<u8>? {
-  if @is_too_large { none } else { take @body }
+pub fn Decoder.take_body(edit self) -> List<u8>? {
+  if @is_too_large { none } else { replace(edit @body, []) }
 }
 
 // Returns how many bytes it used, which is all of them unless the message ended first.

@@ -3,7 +3,7 @@ fn decode(wire: Str, max_size: Size = 100) -> (Text, Text)? {
   var decoder = Decoder(max_size)
   used = decoder.feed(wire)
   if not decoder.is_finished() { return none }
-  (decoder.into_body()?.utf8_lossy() else "too large", wire[used..])
+  (decoder.take_body()?.utf8_lossy() else "too large", wire[used..])
 }
 
 test "a message ends at a line that's just a dot" {
@@ -61,5 +61,5 @@ test "any message reads back, however it's split" (lines: List<List<Symbol>>, si
   var decoder = Decoder(message.size), used = 0
   for piece in concat([wire, "QUIT\r\n"]).chunks(size) { used += decoder.feed(piece) }
   expect decoder.is_finished() and used == wire.size
-  expect decoder.into_body() == message
+  expect decoder.take_body() == message
 }

@@ -412,3 +412,22 @@ test "of two sessions that open a mailbox at once, only one gets it" {
     expect replies.sorted() == ["+OK Signed in", "-ERR [IN-USE] Another session has this mailbox"]
   })
 }
+
+// ## Slow clients
+
+test "senders who stall in large messages hold up no small ones, and are soon cut off" {
+  with_server(() => {
+    large = "x".repeat(150_000)
+    for connection in ["a", "b"] {
+      _ = say(connection, "HELO tool\r\nMAIL FROM:<>\r\nRCPT TO:<ann>\r\nDATA")
+      expect send(connection, large) == ""
+    }
+
+    expect post("", ["ann"], "small") == "250 2.0.0 Accepted"
+    expect post("", ["ann"], large) == ""
+    wait(1m)
+    expect send("a", "") == "421 4.4.2 Timed out\r\n"
+    expect send("tool", "") == "250 2.0.0 Accepted\r\n"
+    expect inbox("ann") == ["small", large]
+  })
+}

@@ -12,8 +12,9 @@ import ./state { database, Entry, MessageId }
 
 const max_line_size = 1_000
 
-// Other writers wait for a change, so a long list of deletions is saved in several.
-const removals_per_change = 1_000
+// A change reads the chunks that it removes, while other writers wait. So many or large deletions
+// are saved in several.
+const chunks_per_removal = 256
 
 // How long a sign-in waits for the mailbox, whose last session may be just ending.
 const lock_wait = 2s
@@ -22,6 +23,8 @@ const lock_wait = 2s
 pub const options: listener.Options = listener.Options {
   idle_timeout: 10m,
   request_read_timeout: 1m,
+  files_per_connection: 0,
+  memory_per_connection: 256 << 10,  // A few copies of a chunk, as it's sent.
   shutdown_timeout: 4s,
 }
 
@@ -164,13 +167,34 @@ fn Session.listing(self, only: Number?, describe: fn(Entry) -> Text) -> Text {
 }
 
 fn Session.remove_marked(self) {
-  for batch in @marked.keys().chunks(removals_per_change) {
+  for batch in batches(@entries.filter(entry => @marked.has(entry.id))) {
     database.change(rules.no_caller(), (state, tx) => {
       tx.allow_when_full()
       state.remove_copies(@mailbox, batch)
     })
   }
 }
+
+fn batches(entries: [Entry]) -> List<List<MessageId>> {
+  var all = List<List<MessageId>>(), chunks = 0
+  for entry in entries {
+    if all.is_empty() or chunks + entry.chunk_count() > chunks_per_removal {
+      all.push([])
+      chunks = 0
+    }
+
+    all[all.size - 1].push(entry.id)
+    chunks += entry.chunk_count()
+  }
+
+  all
+}
+
+expect batches([
+  Entry { id: "a", size: 33 << 20 },
+  Entry { id: "b", size: 1 },
+  Entry { id: "c", size: 1 },
+]) == [["a"], ["b", "c"]]
 
 fn Session.send_message(
   self,

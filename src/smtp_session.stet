@@ -2,6 +2,7 @@
 import net
 import server/listener
 import server/rules
+import server/slots
 import ./addresses { Address }
 import ./delivery { Mail }
 import ./directory { Directory }
@@ -11,11 +12,16 @@ import ./smtp_commands
 import ./state { database }
 
 const max_line_size = 1_000
+const large_message_size = 128 << 10
+const large_slots = 4
 
 // RFC 5321 asks a server to wait five minutes for a command.
 pub const options: listener.Options = listener.Options {
   idle_timeout: 5m,
+  read_timeout: 1m,
   request_read_timeout: 10m,
+  files_per_connection: 0,
+  memory_per_connection: 4 * large_message_size,
   shutdown_timeout: 4s,
 }
 
@@ -111,18 +117,35 @@ fn Session.receive_message(
   envelope = @envelope.take() else return "503 5.5.1 Send MAIL first"
 
   connection.send("354 End the message with <CR><LF>.<CR><LF>\r\n")
-  var decoder = dots.Decoder(directory.max_message_bytes)
-  loop {
-    connection.skip(decoder.feed(connection.buffered()))
-    if decoder.is_finished() { break }
-    connection.fill_buffer()
+  var decoder = dots.Decoder(directory.max_message_bytes, start: envelope.trace)
+  while not decoder.is_finished() and decoder.size() < large_message_size {
+    read_more(edit connection, edit decoder)
   }
 
-  body = concat([envelope.trace, decoder.into_body() else return too_large])
-  save(directory, Mail { sender: envelope.sender, recipients: envelope.recipients.keys(), body })
+  if decoder.is_finished() { return save(directory, envelope, edit decoder) }
+
+  // A message is held in memory until it's saved, so large ones take turns.
+  slots.run_when_free(
+    "large messages",
+    () => large_slots,
+    2m,
+    max_per_tenant: large_slots / 2,
+    () => {
+      while not decoder.is_finished() { read_more(edit connection, edit decoder) }
+
+      save(directory, envelope, edit decoder)
+    },
+  ) else fail listener.EndReason.full
 }
 
-fn save(directory: Directory, mail: Mail) -> Text {
+fn read_more(edit connection: listener.Connection, edit decoder: dots.Decoder) {
+  if connection.buffered_size() == 0 { connection.fill_buffer() }
+  connection.skip(decoder.feed(connection.buffered()))
+}
+
+fn save(directory: Directory, envelope: Envelope, edit decoder: dots.Decoder) -> Text {
+  body = decoder.take_body() else return too_large
+  mail = Mail { sender: envelope.sender, recipients: envelope.recipients.keys(), body }
   outcome = database.change(rules.no_caller(), (state, tx) => {
     id = tx.new_id()
     notice_id = tx.new_id()

@@ -32,6 +32,7 @@ def start():
         [os.environ["PROGRAM"], "--config", "config.json", "--passwords", "passwords",
          "--smtp", f"127.0.0.1:{SMTP_PORT}", "--pop3", f"127.0.0.1:{POP3_PORT}"],
         stdout=subprocess.PIPE,
+        env={**os.environ, "STET_MEMORY": "512M", "BACKUP_SENT": "none"},
     )
     for _ in ["SMTP", "POP3"]:
         assert server.stdout.readline(), "the server didn't start"
@@ -88,6 +89,15 @@ def main():
         # The largest message goes to 2,000 people, and is stored once.
         post("ann@corp.test", "all@corp.test", largest)
         assert folder_size("data") < 5 * LARGEST
+
+        # Ten such messages at once would use up the memory, if they didn't take turns.
+        with ThreadPoolExecutor(10) as pool:
+            list(pool.map(lambda _: post("", "heavy", largest), range(10)))
+        client = sign_in("heavy")
+        for number in range(1, 11):
+            client.dele(number)
+        client.quit()
+        assert collect("heavy") == []
 
         # Twenty tools send to one mailbox at once.
         batches = [[b"%d of %d\r\n" % (i, tool) for i in range(60)] for tool in range(20)]
