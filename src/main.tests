@@ -1,7 +1,7 @@
 // These tests run the real main on a simulated network, disk and clock.
 import server/scenarios {
-  checkpoint, close, connect_to, kill, power_loss, run_command, send_sigterm, start, wait,
-  write_bytes,
+  checkpoint, close, connect_to, kill, power_loss, run_command, send_sigterm, set_disk_fault, start,
+  wait, write_bytes,
 }
 
 with scenarios
@@ -429,5 +429,77 @@ test "senders who stall in large messages hold up no small ones, and are soon cu
     expect send("a", "") == "421 4.4.2 Timed out\r\n"
     expect send("tool", "") == "250 2.0.0 Accepted\r\n"
     expect inbox("ann") == ["small", large]
+  })
+}
+
+// ## Faults
+// Each of these runs many times, with a different fault inside `simulate`: a crash, a power loss, a
+// full disk or a failed sync, at each write and sync in turn.
+
+test "whatever fails, all copies and the notice are saved or none is, and a 250 means all" {
+  with_server(() => {
+    fill_cat(free: 0)
+    _ = say("tool", "MAIL FROM:<ann>\r\nRCPT TO:<all>\r\nRCPT TO:<pets>\r\nDATA")
+    reply = simulate(() => say("tool", "Hi\r\n."))
+
+    (for_ann, for_bob) = (inbox("ann"), inbox("bob"))
+    was_saved =
+      for_bob == ["Hi"] and for_ann is ["Hi", notice] and notice.contains("  cat@corp.test")
+    was_dropped = for_bob == [] and for_ann == []
+    expect was_saved or (was_dropped and not reply.starts_with("250"))
+  })
+}
+
+test "whatever fails, QUIT removes nothing that wasn't marked, and a +OK means that it's gone" {
+  with_server(() => {
+    for text in ["one", "two"] { _ = post("", ["dev"], text) }
+    sign_in("ann")
+    expect say("ann", "DELE 1") == "+OK"
+    reply = simulate(() => say("ann", "QUIT"))
+
+    left = inbox("ann")
+    expect left == ["two"] or (left == ["one", "two"] and reply != "+OK Bye")
+    expect inbox("bob") == ["one", "two"]
+  })
+}
+
+test "on a full disk, a sender is told to try again" {
+  with_server(() => {
+    set_disk_fault(:full)
+    expect post("", ["ann"], "early") == "451 4.3.0 Can't save the message, try again later"
+    set_disk_fault(:ok)
+    expect post("", ["ann"], "late") == "250 2.0.0 Accepted"
+    expect inbox("ann") == ["late"]
+  })
+}
+
+test "a shutdown waits for a message that's being saved" {
+  with_server(() => {
+    _ = say("tool", "HELO tool\r\nMAIL FROM:<>\r\nRCPT TO:<ann>\r\nDATA")
+    since = checkpoint()
+    set_disk_fault(:slow(1s))
+    (reply, _) = tasks.all(
+      () => say("tool", "Hi\r\n."),
+      () => {
+        wait(100ms)
+        send_sigterm()
+      },
+    )
+    expect reply == "250 2.0.0 Accepted\r\n421 4.3.2 Shutting down"
+    expect since.exit_codes() == [0]
+  })
+}
+
+test "when two people delete a shared message at once, a third can still read it" {
+  with_server(() => {
+    _ = post("", ["all", "cat"], "Hi")
+    for mailbox in ["ann", "bob"] { sign_in(mailbox) }
+    replies = simulate(only: [], () => tasks.map(["ann", "bob"], mailbox => {
+      _ = say(mailbox, "DELE 1")
+      say(mailbox, "QUIT")
+    }))
+
+    expect replies == ["+OK Bye", "+OK Bye"]
+    expect inbox("ann") == [] and inbox("bob") == [] and inbox("cat") == ["Hi"]
   })
 }
