@@ -46,3 +46,102 @@ test "a full mailbox that's named directly causes a notice only if others got th
   expect send_past_bob("cat", ["bob", "ann"]).is_notified()
   expect not send_past_bob("cat", ["bob"]).is_accepted()
 }
+
+// ## A model
+// Random aliases, quotas, messages and deletions, against a plain reading of the spec. The model
+// takes only a notice's wording from the real code.
+
+type Name = ann | bob | cat | red | green | blue
+type Bytes = Int where 1 <= it <= 600
+type Quota = Int where 0 <= it <= 1_500
+type Step = send(sender: Name?, first: Name, second: Name, size: Bytes) | delete(Name, index: u8)
+
+const people: List<Name> = [:ann, :bob, :cat]
+
+data Letter { id: Text, body: List<u8> }
+data Model { links: List<(Name, Name)>, quotas: [Quota; 3], letters: [List<Letter>; 3] }
+
+// Tries every route that doesn't repeat a name.
+fn Model.leads_to(self, name: Name, person: Name, route: [Name] = []) -> Bool {
+  if people.has(name) { return name == person }
+  not route.has(name)
+    and Name.all.any(next => @links.has((name, next)) and @leads_to(next, person, route + [name]))
+}
+
+// Returns how many people got the letter, and the names of those who had no room.
+fn Model.hand_out(edit self, names: [Name], letter: Letter) -> (Int, List<Text>) {
+  var count = 0, full = List<Text>()
+  for i, person in people {
+    if not names.any(name => @leads_to(name, person)) { continue }
+    if @letters[i].sum(held => held.body.size) + letter.body.size > @quotas[i] {
+      full.push(person.name)
+    } else {
+      @letters[i].push(letter)
+      count += 1
+    }
+  }
+
+  (count, full)
+}
+
+fn Model.directory(self) -> Directory {
+  var directory = Directory { domain: "corp.test", mailboxes: Map() }
+  for i, name in Name.all {
+    if people.has(name) {
+      directory.mailboxes[name.name] = Mailbox { quota_bytes: @quotas[i] }
+    } else {
+      directory.aliases[name.name] =
+        @links.filter(link => link.0 == name).map(link => Text(link.1.name))
+    }
+  }
+
+  directory
+}
+
+test "delivery agrees with a plain model" (
+  links: List<(Name, Name)>,
+  quotas: [Quota; 3],
+  steps: List<Step>,
+) {
+  var model = Model { links, quotas, letters: [[], [], []] }, state = State.new()
+  directory = model.directory()
+  for at, step in steps {
+    match step {
+      :send(sender, first, second, size) => {
+        (id, notice_id) = ("{at.zero_pad(6)}a", "{at.zero_pad(6)}b")
+        body = List.filled(size, u8('x'))
+        address = if sender is some(name) { addresses.parse(name.name) } else { none }
+        mail = Mail { sender: address, recipients: [first.name, second.name], body }
+        outcome = deliver(edit state, directory, mail, id, notice_id, Moment.epoch())
+
+        (copies, full) = model.hand_out([first, second], Letter { id, body })
+        expect outcome.message.full.sorted() == full
+        is_plain_refusal = copies == 0 and people.has(first) and people.has(second)
+        var notices = 0
+        if sender is some(name) and not full.is_empty() and not is_plain_refusal {
+          text = headers.failure_notice(
+            name.name,
+            outcome.message.full,
+            body,
+            "corp.test",
+            notice_id,
+            Moment.epoch(),
+          )
+          notices = model.hand_out([name], Letter { id: notice_id, body: text }).0
+        }
+
+        expect outcome.is_accepted() == (copies + notices > 0)
+      }
+      :delete(name, index) => if people.find(name) is some(i) and not model.letters[i].is_empty() {
+        letter = model.letters[i].remove(Int(index) % model.letters[i].size)
+        state.remove_copies(name.name, [letter.id])
+      }
+    }
+
+    for i, person in people {
+      stored =
+        state.entries(person.name).map(entry => (entry.id, state.chunk(person.name, entry.id, 0)))
+      expect stored == model.letters[i].map(letter => (letter.id, some(letter.body)))
+    }
+  }
+}
