@@ -66,18 +66,57 @@ pub fn Directory.local_name(self, address: Address) -> Text? {
   address.name.lower_ascii()
 }
 
+// ## Aliases
+
+// Whether a group has every member of each alias that's in it.
+pub spec fn Directory.is_closed(self, group: Set<Text>) -> Bool {
+  every name in group { @has_members(group, name) }
+}
+
+pub spec fn Directory.has_members(self, group: Set<Text>, name: Text) -> Bool {
+  if @aliases.get(name) is some(members) {
+    every member in members { group.has(member) }
+  }
+}
+
+// Whether following aliases from `names`, any number of times, leads to `target`. That's so if no
+// closed group can have those names and leave it out.
+pub spec fn Directory.leads_to(self, names: [Text], target: Text) -> Bool {
+  every group: Set<Text> {
+    if @is_closed(group) and every name in names { group.has(name) } { group.has(target) }
+  }
+}
+
 // Returns the mailboxes that these names lead to, each once.
 pub fn Directory.expand(self, names: [Text]) -> List<Text> {
+  claim every name: Text {
+    result.has(name) == (@mailboxes.has(name) and @leads_to(names, name))
+  }
+
+  claim result.all_distinct(name => name)
+  claim terminates
+
   @names_reached(names).keys().filter(name => @mailboxes.has(name))
 }
 
 // Each name is followed only the first time that it's seen, which is what ends a loop.
 fn Directory.names_reached(self, names: [Text]) -> Set<Text> {
-  var seen = Set.of(names), pending = seen.keys()
-  while pending.pop() is some(name) {
-    for member in @aliases.get(name) else continue {
-      if seen.add(member) { pending.push(member) }
-    }
+  claim @is_closed(result) and every name in names { result.has(name) }
+  claim every name in result { @leads_to(names, name) }
+
+  spec all_names = names + @aliases.values().flat_map(members => members)
+  var seen = Set.of(names), next = 0
+  while next < seen.size {
+    invariant every name in names { seen.has(name) }
+    invariant every name in seen { @leads_to(names, name) }
+    invariant every i in 0..next { @has_members(seen, seen.key_at(i)) }
+    invariant every name in seen { all_names.has(name) }
+    decreases all_names.size - next
+
+    proof pigeonhole(seen.keys(), name => name, all_names)
+
+    if @aliases.get(seen.key_at(next)) is some(members) { seen.extend(members) }
+    next += 1
   }
 
   seen
