@@ -11,6 +11,24 @@ pub data Mail { sender: Address?, recipients: List<Text>, body: List<u8> }
 // The mailboxes that got a message, and those that were too full.
 pub data Placement { delivered: List<Text>, full: List<Text> }
 
+// Whether each mailbox that `names` lead to is in the right list, and nothing else is in either.
+pub spec fn is_fair(
+  placement: Placement,
+  state: State,
+  directory: Directory,
+  names: [Text],
+  size: Int,
+) -> Bool {
+  every name: Text {
+    if directory.mailboxes.get(name) is some(mailbox) and directory.leads_to(names, name) {
+      fits = state.bytes_used(name) + size <= mailbox.quota_bytes
+      placement.delivered.has(name) == fits and placement.full.has(name) == not fits
+    } else {
+      not placement.delivered.has(name) and not placement.full.has(name)
+    }
+  }
+}
+
 // `notice` is none unless a failure notice was sent.
 pub data Outcome { message: Placement, notice: Placement? }
 
@@ -30,6 +48,63 @@ pub fn deliver(
   notice_id: MessageId,
   now: Moment,
 ) -> Outcome {
+  require id != notice_id
+
+  // **One copy each.** It goes to just the mailboxes that are reached and have room.
+  claim is_fair(result.message, old state, directory, mail.recipients, mail.body.size)
+  claim every mailbox: Text {
+    state.copy_size(mailbox, id)
+      == if result.message.delivered.has(mailbox) {
+        some(mail.body.size)
+      } else {
+        (old state).copy_size(mailbox, id)
+      }
+  }
+
+  // **Nothing is lost.** No copy that was there is removed or replaced.
+  claim every mailbox: Text, other: MessageId {
+    if (old state).copy_size(mailbox, other) is some(size) {
+      state.copy_size(mailbox, other) == size
+    }
+  }
+
+  // **Notices.** A local sender is sent one if a mailbox was full, unless the message is refused
+  // and went to no alias. Nobody else is ever sent one.
+  spec local_sender = if mail.sender is some(address) {
+    directory.local_name(address)
+  } else {
+    none
+  }
+
+  spec has_alias = any name in mail.recipients { directory.aliases.has(name) }
+  claim (result.notice is not none)
+    == (local_sender is not none
+      and result.message.full.size > 0
+      and (has_alias or result.message.delivered.size > 0))
+  claim if result.notice is some(notice) and local_sender is some(name) {
+    every mailbox: Text {
+      (notice.delivered.has(mailbox) or notice.full.has(mailbox))
+          == (directory.mailboxes.has(mailbox) and directory.leads_to([name], mailbox))
+        and if notice.delivered.has(mailbox) { state.copy_size(mailbox, notice_id) is not none }
+    }
+  }
+
+  // **No notice about a notice.** Besides the message, at most that one notice is stored, and
+  // nothing at all for mail with no sender.
+  claim every mailbox: Text, other: MessageId {
+    if other != id and state.copy_size(mailbox, other) != (old state).copy_size(mailbox, other) {
+      other == notice_id
+        and mail.sender is not none
+        and result.notice is some(notice)
+        and notice.delivered.has(mailbox)
+    }
+  }
+
+  // The harm that a quota is there to prevent. The prover can't follow an index's totals.
+  tested claim every mailbox, limits in directory.mailboxes {
+    state.bytes_used(mailbox) <= max(limits.quota_bytes, (old state).bytes_used(mailbox))
+  }
+
   message = place(edit state, directory, mail.recipients, id, mail.body)
   sender = sender_to_notify(directory, mail, message) else return Outcome { message, notice: none }
   text = headers.failure_notice(sender, message.full, mail.body, directory.domain, notice_id, now)
@@ -62,6 +137,15 @@ fn place(
   id: MessageId,
   body: [u8],
 ) -> Placement {
+  claim is_fair(result, old state, directory, names, body.size)
+  claim every mailbox: Text, other: MessageId {
+    if other == id and result.delivered.has(mailbox) {
+      state.copy_size(mailbox, id) == body.size and (old state).copy_size(mailbox, id) is none
+    } else {
+      state.copy_size(mailbox, other) == (old state).copy_size(mailbox, other)
+    }
+  }
+
   mailboxes = directory.expand(names)
   delivered = mailboxes.filter(mailbox => has_room(state, directory, mailbox, body.size))
   full = mailboxes.filter(mailbox => not has_room(state, directory, mailbox, body.size))

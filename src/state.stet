@@ -53,11 +53,24 @@ pub State is saved_state.Stored {
   }
 }
 
+// The size of a mailbox's copy of a message, or none if it has no copy.
+pub spec fn State.copy_size(self, mailbox: Text, id: MessageId) -> Int? {
+  @copies.row((mailbox, id))?.size
+}
+
 // Each copy counts in full, even though the body is shared.
 pub fn State.bytes_used(self, mailbox: Str) -> Size { @copies.sum_by(it => it.mailbox, mailbox) }
 
 // Stores a body, and gives each of these mailboxes a copy.
 pub fn State.add_message(edit self, id: MessageId, body: [u8], mailboxes: [Text]) {
+  claim every mailbox: Text, other: MessageId {
+    if other == id and mailboxes.has(mailbox) {
+      @copy_size(mailbox, id) == body.size and (old self).copy_size(mailbox, id) is none
+    } else {
+      @copy_size(mailbox, other) == (old self).copy_size(mailbox, other)
+    }
+  }
+
   for index, bytes in body.chunks(chunk_size) { @chunks.insert((id, index), Chunk { bytes }) }
   for mailbox in mailboxes { @copies.insert((mailbox, id), MailCopy { size: body.size }) }
 }
@@ -80,6 +93,14 @@ pub fn State.chunk(self, mailbox: Str, id: MessageId, index: Int) -> List<u8>? {
 
 // Removes a mailbox's copies of these messages, and any body that no other copy needs.
 pub fn State.remove_copies(edit self, mailbox: Str, ids: [MessageId]) {
+  claim every owner: Text, id: MessageId {
+    if owner == mailbox and ids.has(id) {
+      @copy_size(owner, id) is none
+    } else {
+      @copy_size(owner, id) == (old self).copy_size(owner, id)
+    }
+  }
+
   for id in ids {
     @copies.remove((mailbox, id))
     if not @has_copy_of(id) {
