@@ -13,6 +13,13 @@ import ./pop3_session
 import ./smtp_session
 import ./state { database }
 
+// Mail is read or removed only by a POP3 session, and removed only as that session quits.
+claim never uses state.State.entries except [pop3_session.serve_mailbox]
+claim never uses state.State.chunk except [pop3_session.serve_mailbox]
+claim never uses pop3_session.serve_mailbox except [pop3_session.run]
+claim never uses state.State.remove_copies except [pop3_session.Session.remove_marked]
+claim never uses pop3_session.Session.remove_marked except [pop3_session.serve_mailbox]
+
 // Accepts local mail by SMTP, and serves it by POP3.
 data Options is cli.Cli {
   config: cli.File,     // the JSON file that lists the mailboxes

@@ -41,6 +41,11 @@ type Session { mailbox: Text, entries: List<Entry>, marked: Set<MessageId> = Set
 data NoSuchMessage {}
 
 pub fn run(edit connection: listener.Connection, passwords: Tokens) {
+  // A session opens only the mailbox whose password it gave.
+  claim before serve_mailbox(_, opened) {
+    any auth_throttle.verify_token_text(_, _, _) returned checked { checked == :valid(opened) }
+  }
+
   connection.send("+OK POP3 ready\r\n")
   mailbox = sign_in(edit connection, passwords) else return
   last_reply = slots.run_when_free(
@@ -103,6 +108,9 @@ fn sign_in(edit connection: listener.Connection, passwords: Tokens) -> Text? {
 // Runs commands until the client quits, and returns the reply to that. If the session ends in any
 // other way, this fails, and the marks are forgotten.
 fn serve_mailbox(edit connection: listener.Connection, mailbox: Str) -> Text {
+  claim before Session.remove_marked(_) { last next_command returned :quit }
+  claim if succeeds and result == goodbye { Session.remove_marked returned _ }
+
   var session = Session { mailbox, entries: database.state().entries(mailbox) }
   connection.send("+OK Signed in\r\n")
   loop {

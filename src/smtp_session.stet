@@ -2,6 +2,7 @@
 import net
 import server/listener
 import server/rules
+import server/saved_state
 import server/slots
 import ./addresses { Address }
 import ./delivery { Mail }
@@ -144,6 +145,13 @@ fn read_more(edit connection: listener.Connection, edit decoder: dots.Decoder) {
 }
 
 fn save(directory: Directory, envelope: Envelope, edit decoder: dots.Decoder) -> Text {
+  // A message is confirmed only after the store has saved it, or a notice about it, for somebody.
+  claim if result.starts_with("2") {
+    any saved_state.Database<state.State>.change<delivery.Outcome>(_, _) returned saved {
+      saved.is_accepted()
+    }
+  }
+
   body = decoder.take_body() else return too_large
   mail = Mail { sender: envelope.sender, recipients: envelope.recipients.keys(), body }
   outcome = database.change(rules.no_caller(), (state, tx) => {
