@@ -121,7 +121,7 @@ fn serve_mailbox(edit connection: listener.Connection, mailbox: Str) -> Text {
         connection.send("-ERR No such message\r\n")
       }
       :quit => {
-        // A client may send QUIT before it has read a message. If it's gone, nothing is removed.
+        // A client may send QUIT before it has read a message. If that can't be sent, it's kept.
         connection.flush()
         session.remove_marked() catch e {
           Log.line("can't remove messages from {mailbox}: {e}")

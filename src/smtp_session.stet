@@ -67,6 +67,9 @@ pub fn run(edit connection: listener.Connection, directory: Directory) {
     }
 
     connection.send("{reply}\r\n")
+
+    // A confirmation that was held back could be lost, and the client would send the message again.
+    if command is :data { connection.flush() }
   }
 }
 
