@@ -13,3 +13,33 @@
 5. A failure notice never causes another failure notice.
 6. A body is stored once, however many people get it, and goes when its last copy does.
 7. Only someone with my password can read or delete my mail.
+
+## Other rules
+Addresses
+- Names and the domain ignore case. The config writes them in lower case, with a-z, 0-9 and `. _ - +`.
+- An address with no domain, such as `<postmaster>`, is local. There's no postmaster unless the config has one.
+- An address is printable ASCII with no spaces, even in quotes.
+- A recipient gets 550 if it's unknown, in another domain, or an alias that leads to no mailbox.
+- The server won't start if a name is both a mailbox and an alias, an alias has an unknown member, or a password is for no mailbox.
+- Mail for a mailbox that's taken out of the config is kept, and comes back if the name does.
+
+Sending
+- The server puts `Return-Path` and `Received` lines above each message. They count toward quotas, but not toward the size limit.
+- A bare LF in a message becomes CR LF, but only CR LF, dot, CR LF ends it. A message's lines may be of any length.
+- A command may be 1,000 bytes long. A longer line, or one that isn't a command, closes the connection, in POP3 too.
+- After 451 or a lost reply, the message may still have been saved, for all of its recipients or none. Sending it again makes a second message.
+- Messages over 128 KiB take turns, four at a time and two for one client address. One that waits for two minutes gets 421.
+- A client is cut off after five silent minutes between commands, one silent minute within a message, or ten minutes for a whole message.
+
+Quotas and notices
+- Each copy counts in full toward its mailbox's quota, until its deletion is confirmed. Lowering a quota removes nothing.
+- A mailbox that's named directly gets 552 at RCPT if it's known to have no room, going by SIZE if the client gave one.
+- A message that some mailboxes miss gets a 250 that says how many. One that nobody gets is refused with 552, unless it went to an alias and its sender got a notice.
+- A message causes one notice, which lists the full mailboxes and quotes up to 1,000 bytes of headers. A missed message isn't tried again.
+- A notice for a sender that's an alias goes to that alias's mailboxes.
+
+Collecting
+- One session at a time has a mailbox. Another waits for two seconds, and then gets `[IN-USE]`.
+- A session sees the mailbox as it was at sign-in, oldest first. It's cut off after ten silent minutes.
+- A wrong password closes the connection.
+- Many deletions are saved in several steps, so if QUIT gets `-ERR` or no reply, only some of the marked messages may be gone.
