@@ -100,6 +100,13 @@ pub fn deliver(
     }
   }
 
+  // **Nothing vanishes.** A message that's accepted has left a copy or a notice somewhere.
+  claim if result.is_accepted() {
+    (result.message.delivered.first() is some(reader) and state.copy_size(reader, id) is not none)
+      or (result.notice?.delivered.first() is some(told)
+        and state.copy_size(told, notice_id) is not none)
+  }
+
   // The harm that a quota is there to prevent. The prover can't follow an index's totals.
   tested claim every mailbox, limits in directory.mailboxes {
     state.bytes_used(mailbox) <= max(limits.quota_bytes, (old state).bytes_used(mailbox))
