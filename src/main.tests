@@ -34,11 +34,13 @@ const passwords = """
 const arguments =
   "--config config.json --passwords passwords --smtp 127.0.0.1:8090 --pop3 127.0.0.1:8110"
 
-fn with_server(scenario: fn()) {
+fn with_server(scenario: fn()) { with_config(config_file, scenario) }
+
+fn with_config(config_text: Str, scenario: fn()) {
   scenarios.run(
     main,
     settings: arguments.words().list(),
-    files: [("config.json", config_file), ("passwords", passwords)],
+    files: [("config.json", config_text), ("passwords", passwords)],
     scenario,
   )
 }
@@ -226,6 +228,84 @@ test "of several senders who want the last of a quota at once, only one gets it"
 
     expect replies.map(reply => reply[..3]).sorted() == ["250", "552", "552"]
     expect inbox("cat").size == 1
+  })
+}
+
+// ## Dots and bare LFs
+
+// Takes the connection named "tool" as far as the reply that asks for the message.
+fn begin_message(recipient: Str) {
+  reply = say("tool", "HELO tool\r\nMAIL FROM:<>\r\nRCPT TO:<{recipient}>\r\nDATA")
+  expect reply.ends_with("354 End the message with <CR><LF>.<CR><LF>")
+}
+
+// Returns the lines of Bob's only message as he reads them, less the two that the server adds.
+fn bobs_lines() -> List<Text> {
+  sign_in("bob")
+  expect say("bob", "STAT").starts_with("+OK 1 ")
+  reply = say("bob", "RETR 1").strip_suffix("\r\n.") else panic("RETR didn't end")
+  reply.split_text("\r\n").list()[3..].map(line => Text(line.trim_prefix(".")))
+}
+
+const accepted = "250 2.0.0 Accepted\r\n"
+
+test "a listing that curl sends with bare LFs keeps its dots, whole or a byte at a time" {
+  with_server(() => {
+    wire = "Subject: Large files\n\n./build/a.log\n.env\n\r\n.\r\n"
+    begin_message("bob")
+    var replies = List<u8>()
+    for piece in wire.bytes.chunks(each(wire.size, 1)) {
+      replies.extend(write_bytes("tool", piece, 1s).bytes())
+    }
+
+    expect replies == accepted
+    expect bobs_lines() == ["Subject: Large files", "", "./build/a.log", ".env", ""]
+  })
+}
+
+test "after a bare LF, a line that begins with two dots loses one" {
+  with_server(() => {
+    begin_message("bob")
+    expect send("tool", "a\n..b\n...c\n..\r\n.\r\n") == accepted
+    expect bobs_lines() == ["a", ".b", "..c", "."]
+  })
+}
+
+test "a single dot is dropped at the start and after CR LF, but not after a bare LF" {
+  with_server(() => {
+    begin_message("bob")
+    expect send("tool", ".a\r\n.b\n.c\r\n.d\r\n.\r\n") == accepted
+    expect bobs_lines() == ["a", "b", ".c", "d"]
+  })
+}
+
+test "the text after a lone dot and a bare LF isn't run as a command" {
+  with_server(() => {
+    begin_message("bob")
+    expect send("tool", "a\n.\nQUIT\n.\r\nb\r\n.\r\n") == accepted
+    expect say("tool", "NOOP") == "250 2.0.0 OK"
+    expect bobs_lines() == ["a", ".", "QUIT", ".", "b"]
+  })
+}
+
+test "a dot that's kept counts toward the size limit" {
+  limit = each(7, 6)
+  with_config(config_file.replace("200000", "{limit}"), () => {
+    begin_message("bob")
+    reply = send("tool", "a\n.b\r\n.\r\n")
+    if limit == 7 {
+      expect reply == accepted and bobs_lines() == ["a", ".b"]
+    } else {
+      expect reply == "552 5.3.4 Message too large\r\n" and inbox("bob") == []
+    }
+  })
+}
+
+test "a dot that's kept counts toward a quota" {
+  with_server(() => {
+    fill_cat(free: trace_size + 7)
+    expect post("", ["cat"], "a\n.bc") == "552 5.2.2 Mailbox full"
+    expect post("", ["cat"], "a\n.b") == "250 2.0.0 Accepted"
   })
 }
 
