@@ -63,3 +63,51 @@ test "any message reads back, however it's split" (lines: List<List<Symbol>>, si
   expect decoder.is_finished() and used == wire.size
   expect decoder.take_body() == message
 }
+
+// What people write, which may have both kinds of line ending.
+table Fragment | text: Str {
+  dot          | "."
+  cr           | "\r"
+  lf           | "\n"
+  crlf         | "\r\n"
+  letter       | "a"
+}
+
+// Every client doubles a dot at the start, and they differ on which other dots they double.
+table Client | doubles_after: Str {
+  smtplib    | "\n"
+  curl       | "\r\n"
+}
+
+fn Client.wire(self, text: Str) -> Text {
+  line_end = @doubles_after
+  (line_end + text).replace("{line_end}.", "{line_end}..")[line_end.size..] + ".\r\n"
+}
+
+// Returns the message, or none if it's too large. It has to end just where `wire` does.
+fn receive(wire: Str, piece_size: PieceSize, max_size: Size) -> Text? {
+  var decoder = Decoder(max_size), used = 0
+  for piece in concat([wire, "QUIT\r\n"]).chunks(piece_size) { used += decoder.feed(piece) }
+  expect decoder.is_finished() and used == wire.size
+  decoder.take_body()?.utf8_lossy()
+}
+
+test "a message has the lines that were written, whichever client sent it" (
+  fragments: List<Fragment>,
+  client: Client,
+  size: PieceSize,
+) {
+  text = fragments.map(fragment => fragment.text).join("") + "\r\n"
+  wire = client.wire(text)
+  lines = text.lines()
+
+  // Only two dots that curl sends after a bare LF can't be told from one that was doubled.
+  is_ambiguous = client is :curl and text.replace("\r\n", "|").contains("\n..")
+  if is_ambiguous {
+    expect receive(wire, size, 2 * wire.size)?.lines().size == lines.size
+  } else {
+    message = lines.join("\r\n") + "\r\n"
+    expect receive(wire, size, message.size) == message
+    expect receive(wire, size, message.size - 1) is none
+  }
+}
