@@ -13,6 +13,8 @@
 5. A failure notice never causes another failure notice.
 6. A body is stored once, however many people get it, and goes when its last copy does.
 7. Only someone with my password can read or delete my mail.
+8. A message comes back with the lines that I sent, if my client doubles every leading dot, or if it doubles them only at the start and after CR LF and no line after a bare LF begins with two dots.
+9. No text in a message can end it early or be run as a command.
 
 ## Other rules
 Addresses
@@ -26,6 +28,7 @@ Addresses
 Sending
 - The server puts `Return-Path` and `Received` lines above each message. They count toward quotas, but not toward the size limit.
 - A bare LF in a message becomes CR LF, but only CR LF, dot, CR LF ends it. A message's lines may be of any length.
+- A message's first line, or one after CR LF, loses a leading dot, unless that's all there is before a bare LF. README.md has the rule for a line after a bare LF. A dot that's kept counts toward the size limit and quotas.
 - A command may be 1,000 bytes long. A longer line, or one that isn't a command, closes the connection, in POP3 too.
 - After 451 or a lost reply, the message may still have been saved, for all of its recipients or none. Sending it again makes a second message.
 - Messages over 128 KiB take turns, four at a time and two for one client address. One that waits for two minutes gets 421.

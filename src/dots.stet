@@ -1,19 +1,29 @@
 // SMTP and POP3 both end a message with a line that's just a dot, and add a dot to any line of the
 // message that begins with one.
 
-// How much of the current line has arrived. The dot and the CR in these aren't in the body yet.
-type Position = line_start | dot | dot_cr | text | text_cr | finished
+// How much of the current line has arrived.
+type Position =
+  | line_start     // nothing, at the message's start or after CR LF
+  | dot            // then a dot, which isn't in the body
+  | dot_cr         // then a CR, which isn't either
+  | after_bare_lf  // nothing, after a bare LF
+  | kept_dot       // then a dot, which is in the body
+  | text           // anything else
+  | text_cr        // then a CR that isn't in the body yet
+  | finished
 
 // Reads a message as it arrives, in pieces of any size.
 //
 // Many scripts end their lines with a bare LF, which becomes CR LF here. But only CR LF, dot, CR LF
 // ends the message, or text that a client passes on could end it early and be run as commands.
+//
+// After a bare LF, some clients double a leading dot and others don't. So there the dot is kept,
+// and a second one is dropped.
 pub type Decoder {
   max_size: Size,
   body: List<u8> = [],
   is_too_large: Bool = false,
   position: Position = :line_start,
-  follows_crlf: Bool = true,
 }
 
 // The message is put after `start`, which doesn't count toward `max_size`.
@@ -44,11 +54,16 @@ fn Decoder.step(edit self, byte: u8) {
   match (@position, byte) {
     (:line_start, '.') => @position = :dot
     (:dot, '\r') => @position = :dot_cr
-    (:dot_cr, '\n') if @follows_crlf => @position = :finished
-    (:dot | :dot_cr, '\n') => {
+    (:dot_cr, '\n') => @position = :finished
+    (:dot, '\n') => {
       @keep('.')
       @end_line()
     }
+    (:after_bare_lf, '.') => {
+      @keep('.')
+      @position = :kept_dot
+    }
+    (:kept_dot, '.') => @position = :text
     (_, '\n') => @end_line()
     else => {
       if @position is :dot_cr | :text_cr { @keep('\r') }
@@ -59,10 +74,9 @@ fn Decoder.step(edit self, byte: u8) {
 }
 
 fn Decoder.end_line(edit self) {
-  @follows_crlf = @position is :dot_cr | :text_cr
   @keep('\r')
   @keep('\n')
-  @position = :line_start
+  @position = if @position is :text_cr { :line_start } else { :after_bare_lf }
 }
 
 fn Decoder.keep(edit self, byte: u8) {

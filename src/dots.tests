@@ -12,12 +12,16 @@ test "a message ends at a line that's just a dot" {
   expect decode("a\r\n.\r") is none
 }
 
-test "a line loses its first dot" {
+test "the first line, or one after CR LF, loses its first dot" {
   expect decode("..\r\n...a\r\n.b\r\n.\rc\r\n.\r\n") == (".\r\n..a\r\nb\r\n\rc\r\n", "")
 }
 
 test "a bare LF becomes CR LF, and a bare CR is kept" {
   expect decode("a\n..b\nc\rd\r\r\n.\r\n") == ("a\r\n.b\r\nc\rd\r\r\n", "")
+}
+
+test "after a bare LF, a dot before a bare CR is kept" {
+  expect decode("\n.\r\r\n.\r\n") == ("\r\n.\r\r\n", "")
 }
 
 test "a dot beside a bare LF doesn't end the message" {
