@@ -1,10 +1,5 @@
 # Notes
 
-## Open questions about the spec
-- **What if the sender's own mailbox has no room for the failure notice?** The spec has both that the sender gets a notice and that every quota is checked. Here the quota wins: the notice is dropped and logged. If nobody got the message either, it's refused, so that it can't vanish unnoticed.
-- **Who is a "local sender"?** Here it's a `MAIL FROM` address that names a mailbox or an alias of this server. Any other sender may send mail too, but gets no notice, since the server never sends mail out. Nothing checks that a sender is who it says.
-- **What if a mailbox that's named directly is full?** The spec speaks only of alias members. Here it's refused in the SMTP session where that's possible, and is otherwise listed in the notice.
-
 ## Rules that must always hold
 1. Everyone whom my message is addressed to, directly or through any aliases, gets exactly one copy if they have room, and nobody else gets one.
 2. Once the server has accepted a message, my copy stays, unchanged, until I delete it and quit properly. A dropped connection, a crash or somebody else's deletion loses nothing.
@@ -36,9 +31,11 @@ Sending
 
 Quotas and notices
 - Each copy counts in full toward its mailbox's quota, until its deletion is confirmed. Lowering a quota removes nothing.
-- A mailbox that's named directly gets 552 at RCPT if it's known to have no room, going by SIZE if the client gave one.
+- A full mailbox that's named directly is refused in the SMTP session where that's possible, and is otherwise listed in the notice. It gets 552 at RCPT if it's known to have no room, going by SIZE if the client gave one.
 - A message that some mailboxes miss gets a 250 that says how many. One that nobody gets is refused with 552, unless it went to an alias and its sender got a notice.
 - A message causes one notice, which lists the full mailboxes and quotes up to 1,000 bytes of headers. A missed message isn't tried again.
+- A sender is local if its `MAIL FROM` address names a mailbox or an alias here. Any other sender may send mail too, but gets no notice, since the server never sends mail out.
+- The quota outranks a notice: one that doesn't fit the sender's mailbox is dropped and logged. If nobody got the message either, it's refused.
 - A notice for a sender that's an alias goes to that alias's mailboxes.
 
 Collecting
