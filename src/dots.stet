@@ -24,7 +24,14 @@ pub type Decoder {
   body: List<u8> = [],
   is_too_large: Bool = false,
   position: Position = :line_start,
+  // The line ending of the DATA command, and then all the bytes that have been used.
+  wire: ProofOnly<List<u8>> = proof_only(['\r', '\n']),
 }
+  claim (@position is :finished) == @wire.ends_with("\r\n.\r\n")
+  claim (@position is :dot_cr) == @wire.ends_with("\r\n.\r")
+  claim (@position is :dot) == @wire.ends_with("\r\n.")
+  claim (@position is :line_start | :finished) == @wire.ends_with("\r\n")
+  claim (@position is :dot_cr | :text_cr) == @wire.ends_with("\r")
 
 // The message is put after `start`, which doesn't count toward `max_size`.
 pub fn Decoder.new(max_size: Size, start: [u8] = []) -> Decoder {
@@ -42,41 +49,51 @@ pub fn Decoder.take_body(edit self) -> List<u8>? {
 
 // Returns how many bytes it used, which is all of them unless the message ended first.
 pub fn Decoder.feed(edit self, input: [u8]) -> Size {
+  claim @wire == old @wire + input[..result]
+  claim result == input.size or @is_finished()
+
+  // The message ends at its first CR LF, dot, CR LF, and nowhere else.
+  claim @is_finished() == @wire.ends_with("\r\n.\r\n")
+  claim every at in 0..result { not (old @wire + input[..at]).ends_with("\r\n.\r\n") }
+
   for at, byte in input {
     if @is_finished() { return at }
-    @step(byte)
+    @position = @step(byte)
+    @wire = proof_only(@wire + [byte])
   }
 
   input.size
 }
 
-fn Decoder.step(edit self, byte: u8) {
+// Keeps what this byte adds to the body, and returns the position after it.
+fn Decoder.step(edit self, byte: u8) -> Position {
   match (@position, byte) {
-    (:line_start, '.') => @position = :dot
-    (:dot, '\r') => @position = :dot_cr
-    (:dot_cr, '\n') => @position = :finished
+    (:line_start, '.') => :dot
+    (:dot, '\r') => :dot_cr
+    (:dot_cr, '\n') => :finished
     (:dot, '\n') => {
       @keep('.')
       @end_line()
     }
     (:after_bare_lf, '.') => {
       @keep('.')
-      @position = :kept_dot
+      :kept_dot
     }
-    (:kept_dot, '.') => @position = :text
+    (:kept_dot, '.') => :text
     (_, '\n') => @end_line()
     else => {
       if @position is :dot_cr | :text_cr { @keep('\r') }
-      if byte != '\r' { @keep(byte) }
-      @position = if byte == '\r' { :text_cr } else { :text }
+      if byte == '\r' { return :text_cr }
+      @keep(byte)
+      :text
     }
   }
 }
 
-fn Decoder.end_line(edit self) {
+fn Decoder.end_line(edit self) -> Position {
   @keep('\r')
   @keep('\n')
-  @position = if @position is :text_cr { :line_start } else { :after_bare_lf }
+  if @position is :text_cr { :line_start } else { :after_bare_lf }
 }
 
 fn Decoder.keep(edit self, byte: u8) {
