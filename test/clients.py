@@ -45,6 +45,20 @@ def post(sender, recipient, *messages):
             client.sendmail(sender, [recipient], message)
 
 
+def post_with_bare_lfs(recipient, message):
+    """Returns the reply's code. After a bare LF, a dot is doubled only where it has to be."""
+    text = message.removesuffix(b"\r\n").replace(b"\r\n", b"\n").replace(b"\n..", b"\n...")
+    if text.startswith(b"."):
+        text = b"." + text
+    with smtplib.SMTP("127.0.0.1", SMTP_PORT, "tool", timeout=120) as client:
+        client.helo()
+        client.mail("")
+        client.rcpt(recipient)
+        assert client.docmd("DATA")[0] == 354
+        client.send(text + b"\r\n.\r\n")
+        return client.getreply()[0]
+
+
 def sign_in(mailbox):
     client = poplib.POP3("127.0.0.1", POP3_PORT, timeout=120)
     client.user(mailbox)
@@ -98,6 +112,11 @@ def main():
             client.dele(number)
         client.quit()
         assert collect("heavy") == []
+
+        # With bare LFs, the largest message keeps its dots, and they count toward the limit.
+        assert post_with_bare_lfs("heavy", b"x" + largest) == 552
+        assert post_with_bare_lfs("heavy", largest) == 250
+        assert collect("heavy") == [largest]
 
         # Twenty tools send to one mailbox at once.
         batches = [[b"%d of %d\r\n" % (i, tool) for i in range(60)] for tool in range(20)]
