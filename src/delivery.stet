@@ -3,7 +3,7 @@
 import ./addresses { Address }
 import ./directory { Directory }
 import ./headers
-import ./state { MessageId, State }
+import ./state { MessageId, State, were_totals_right }
 
 // `recipients` has the local names that the client gave, which may be aliases.
 pub data Mail { sender: Address?, recipients: List<Text>, body: List<u8> }
@@ -26,6 +26,13 @@ pub spec fn is_fair(
     } else {
       not placement.delivered.has(name) and not placement.full.has(name)
     }
+  }
+}
+
+// Whether no mailbox is over its quota, apart from one that already was and hasn't grown.
+pub spec fn keeps_quotas(before: State, after: State, directory: Directory) -> Bool {
+  every mailbox, limits in directory.mailboxes {
+    after.bytes_held(mailbox) <= max(limits.quota_bytes, before.bytes_held(mailbox))
   }
 }
 
@@ -107,7 +114,10 @@ pub fn deliver(
         and state.copy_size(told, notice_id) is not none)
   }
 
-  // The harm that a quota is there to prevent. The prover can't follow an index's totals.
+  // **Quotas.** The message and its notice together take no mailbox over its quota.
+  claim if were_totals_right() { keeps_quotas(old state, state, directory) }
+
+  // The same with no condition, which only a test can show.
   tested claim every mailbox, limits in directory.mailboxes {
     state.bytes_used(mailbox) <= max(limits.quota_bytes, (old state).bytes_used(mailbox))
   }
@@ -152,6 +162,8 @@ fn place(
       state.copy_size(mailbox, other) == (old state).copy_size(mailbox, other)
     }
   }
+
+  claim if were_totals_right() { keeps_quotas(old state, state, directory) }
 
   mailboxes = directory.expand(names)
   delivered = mailboxes.filter(mailbox => has_room(state, directory, mailbox, body.size))

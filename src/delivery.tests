@@ -21,6 +21,27 @@ test "a mailbox fills to exactly its quota, and a deletion makes room" {
   expect place(edit state, directory, ["team"], "5", "ab").delivered == ["bob"]
 }
 
+test "a mailbox whose quota was lowered keeps its mail, and gets no more" {
+  var state = State.new()
+  _ = place(edit state, office(5), ["ann"], "1", "abcd")
+  expect place(edit state, office(3), ["team"], "2", "a")
+    == Placement { delivered: ["bob"], full: ["ann"] }
+  expect state.bytes_used("ann") == 4
+}
+
+test "a notice needs room beside the sender's own copy of the message" {
+  mail = Mail { sender: addresses.parse("ann"), recipients: ["team"], body: "Hi\r\n" }
+  notice = headers.failure_notice("ann", ["bob"], mail.body, "corp.test", "2", Moment.epoch())
+  both = mail.body.size + notice.size
+  quota = each(both, both - 1)
+  var state = State.new()
+  state.add_message("0", List.filled(quota, u8('x')), ["bob"])
+
+  outcome = deliver(edit state, office(quota), mail, "1", "2", Moment.epoch())
+  expect outcome.is_notified() == (quota == both)
+  expect state.bytes_used("ann") == if quota == both { both } else { mail.body.size }
+}
+
 // Sends a message while Bob's mailbox is full.
 fn send_past_bob(sender: Str, recipients: [Str]) -> Outcome {
   var state = State.new()
@@ -142,6 +163,7 @@ test "delivery agrees with a plain model" (
       stored =
         state.entries(person.name).map(entry => (entry.id, state.chunk(person.name, entry.id, 0)))
       expect stored == model.letters[i].map(letter => (letter.id, some(letter.body)))
+      expect state.bytes_used(person.name) == model.letters[i].sum(letter => letter.body.size)
     }
   }
 }

@@ -58,8 +58,23 @@ pub spec fn State.copy_size(self, mailbox: Text, id: MessageId) -> Int? {
   @copies.row((mailbox, id))?.size
 }
 
-// Each copy counts in full, even though the body is shared.
-pub fn State.bytes_used(self, mailbox: Str) -> Size { @copies.sum_by(it => it.mailbox, mailbox) }
+// What a mailbox's copies add up to. Each counts in full, even though the body is shared.
+pub spec fn State.bytes_held(self, mailbox: Text) -> Int {
+  @copies.entries().sum(row => if row.0.0 == mailbox { Int(row.1.size) } else { 0 })
+}
+
+// The same amount, from the total that the index keeps.
+pub fn State.bytes_used(self, mailbox: Str) -> Size {
+  // The store gives a proof no way to follow an index's totals.
+  tested claim result == @bytes_held(mailbox)
+
+  @copies.sum_by(it => it.mailbox, mailbox)
+}
+
+// Whether the index has given the right total each time that it was asked.
+pub spec fn were_totals_right() -> Bool {
+  every State.bytes_used(state, mailbox) returned used { used == state.bytes_held(mailbox) }
+}
 
 // Stores a body, and gives each of these mailboxes a copy.
 pub fn State.add_message(edit self, id: MessageId, body: [u8], mailboxes: [Text]) {
@@ -71,8 +86,21 @@ pub fn State.add_message(edit self, id: MessageId, body: [u8], mailboxes: [Text]
     }
   }
 
+  claim every mailbox: Text {
+    @bytes_held(mailbox)
+      == (old self).bytes_held(mailbox) + if mailboxes.has(mailbox) { body.size } else { 0 }
+  }
+
   for index, bytes in body.chunks(chunk_size) { @chunks.insert((id, index), Chunk { bytes }) }
-  for mailbox in mailboxes { @copies.insert((mailbox, id), MailCopy { size: body.size }) }
+  for done, mailbox in mailboxes {
+    invariant every owner in mailboxes[..done] { @copy_size(owner, id) is not none }
+    invariant every owner: Text {
+      @bytes_held(owner)
+        == (old self).bytes_held(owner) + if mailboxes[..done].has(owner) { body.size } else { 0 }
+    }
+
+    @copies.insert((mailbox, id), MailCopy { size: body.size })
+  }
 }
 
 // A line of a mailbox's listing.
