@@ -37,20 +37,57 @@ pub fn State.new() -> State { State {} }
 pub State is saved_state.Stored {
   // This runs after every change, and nothing is saved if a rule is broken.
   fn rules(before: State, after: State, edit tx: saved_state.Tx) {
-    bodies_follow_copies = after.copies.all_changes(
-      before.copies,
-      (key, _, _) => after.has_copy_of(key.1) == after.chunks.has((key.1, 0)),
-    )
-    tx.guard_rule("a body is kept just as long as a copy of it", bodies_follow_copies)
-
-    bodies_are_fixed = after.chunks.all_changes(before.chunks, (key, was, now) => match (was, now) {
-      (none, _) => after.has_copy_of(key.0) and not before.has_copy_of(key.0)
-      (_, none) => not after.has_copy_of(key.0)
-      else => false
-    })
-
-    tx.guard_rule("a body is written with its first copy, and never changed", bodies_are_fixed)
+    for id, change in body_changes(before, after) {
+      if not after.has_copy_of(id) {
+        tx.guard_rule("all of a body goes with its last copy", after.chunks.count_under(id) == 0)
+      } else if before.has_copy_of(id) {
+        is_fixed =
+          change.chunks.is_empty() and change.copy_sizes.all(size => size == before.body_size(id))
+        tx.guard_rule("a body and its size never change while it has a copy", is_fixed)
+      } else {
+        is_whole = change.copy_sizes.all(size => change.fills(size))
+        tx.guard_rule("a whole body is written with its first copy", is_whole)
+      }
+    }
   }
+}
+
+// What a change did to one message.
+type BodyChange {
+  copy_sizes: Set<Size> = Set(),    // of the copies that it wrote
+  chunks: Map<Int, Size?> = Map(),  // by index, with none for a chunk that it removed
+}
+
+// A message may have thousands of copies, so the rules look at each message just once.
+fn body_changes(before: State, after: State) -> Map<MessageId, BodyChange> {
+  var changes = Map<MessageId, BodyChange>()
+  _ = after.copies.all_changes(before.copies, (key, _, now) => {
+    edit change = changes.get_or_insert(key.1, BodyChange {})
+    if now is some(mail_copy) { change.copy_sizes.add(mail_copy.size) }
+    true
+  })
+
+  _ = after.chunks.all_changes(before.chunks, (key, _, now) => {
+    changes.get_or_insert(key.0, BodyChange {}).chunks[key.1] = now?.bytes.size
+    true
+  })
+
+  changes
+}
+
+// Whether it wrote just the chunks of a body of this size, which can't be empty.
+fn BodyChange.fills(self, size: Size) -> Bool {
+  size > 0 and @chunks.size == chunk_count(size) and every index in 0..chunk_count(size) {
+    @chunks.get(index) is some(some(written))
+      and written == min(chunk_size, size - index * chunk_size)
+  }
+}
+
+fn chunk_count(size: Size) -> Int { size.ceil_div(chunk_size) }
+
+// Returns a body's size as one of its copies gives it, or none if it has no copy.
+fn State.body_size(self, id: MessageId) -> Size? {
+  @copies.all_with_key(it => it.message, id).limit(1).values().first()?.size
 }
 
 // The size of a mailbox's copy of a message, or none if it has no copy.
@@ -111,7 +148,7 @@ pub fn State.entries(self, mailbox: Str) -> List<Entry> {
   @copies.all().under(mailbox).map(row => Entry { id: row.key().1, size: row.value().size })
 }
 
-pub fn Entry.chunk_count(self) -> Int { @size.ceil_div(chunk_size) }
+pub fn Entry.chunk_count(self) -> Int { chunk_count(@size) }
 
 // Returns a piece of a message's body, or none if this mailbox has no such message.
 pub fn State.chunk(self, mailbox: Str, id: MessageId, index: Int) -> List<u8>? {

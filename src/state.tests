@@ -37,3 +37,47 @@ test "the rules refuse a change that would damage or leak a body" {
     for mailbox in ["ann", "bob"] { state.copies.remove((mailbox, "m")) }
   })
 }
+
+test "the rules refuse a removal that leaves any chunk behind" {
+  expect not is_allowed(state => {
+    for mailbox in ["ann", "bob"] { state.copies.remove((mailbox, "m")) }
+    state.chunks.remove(("m", each(0, 1)))
+  })
+}
+
+// Whether a copy of this size may be saved with these chunks, which are indexes and sizes.
+fn may_save(size: Size, chunks: [(Int, Size)]) -> Bool {
+  is_allowed(state => {
+    state.copies.insert(("ann", "n"), MailCopy { size })
+    for (index, bytes) in chunks {
+      state.chunks.insert(("n", index), Chunk { bytes: List.filled(bytes, u8('x')) })
+    }
+  })
+}
+
+test "the rules refuse a body with a chunk that's missing, extra, out of place or the wrong size" {
+  size = 2 * chunk_size + 1
+  expect may_save(size, [(0, chunk_size), (1, chunk_size), (2, 1)])
+  expect may_save(chunk_size, [(0, chunk_size)])
+
+  expect not may_save(size, [(0, chunk_size), (1, chunk_size)])
+  expect not may_save(size, [(0, chunk_size), (2, 1)])
+  expect not may_save(size, [(0, chunk_size), (1, chunk_size), (2, 1), (3, 1)])
+  expect not may_save(size, [(0, chunk_size), (each(-1, 3), chunk_size), (2, 1)])
+  expect not may_save(size, [(0, chunk_size), (1, chunk_size - 1), (2, 2)])
+  expect not may_save(size, [(0, chunk_size), (1, chunk_size), (2, each(0, 2))])
+  expect not may_save(0, [])
+}
+
+test "the rules refuse a copy whose size isn't its body's" {
+  mailbox = each("amy", "ann", "bob", "cat")
+  expect is_allowed(state => state.copies.put((mailbox, "m"), MailCopy { size: chunk_size + 1 }))
+  expect not is_allowed(state => state.copies.put((mailbox, "m"), MailCopy {
+    size: chunk_size + 2,
+  }))
+
+  expect not is_allowed(state => {
+    state.add_message("n", "xy", ["ann", "bob"])
+    state.copies.put((mailbox, "n"), MailCopy { size: 1 })
+  })
+}
