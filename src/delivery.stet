@@ -68,7 +68,10 @@ pub fn deliver(
       }
   }
 
-  // **Nothing is lost.** No copy that was there is removed or replaced.
+  claim if result.message.delivered.size > 0 { state.has_body(id, mail.body) }
+
+  // **Nothing is lost.** No copy or body that was there is removed or replaced.
+  claim state.keeps_pieces_of(old state)
   claim every mailbox: Text, other: MessageId {
     if (old state).copy_size(mailbox, other) is some(size) {
       state.copy_size(mailbox, other) == size
@@ -163,6 +166,8 @@ fn place(
     }
   }
 
+  claim if result.delivered.size > 0 { state.has_body(id, body) }
+  claim state.keeps_pieces_of(old state)
   claim if were_totals_right() { keeps_quotas(old state, state, directory) }
 
   mailboxes = directory.expand(names)

@@ -95,6 +95,26 @@ pub spec fn State.copy_size(self, mailbox: Text, id: MessageId) -> Int? {
   @copies.row((mailbox, id))?.size
 }
 
+// A piece of a message's body, or none if there's no such piece.
+pub spec fn State.piece(self, id: MessageId, index: Int) -> List<u8>? {
+  @chunks.row((id, index))?.bytes
+}
+
+// Whether a message's pieces, in order, make up this body.
+pub spec fn State.has_body(self, id: MessageId, body: [u8]) -> Bool {
+  every index in 0..body.size.ceil_div(chunk_size) {
+    @piece(id, index) is some(bytes)
+      and bytes == body[index * chunk_size..min((index + 1) * chunk_size, body.size)]
+  }
+}
+
+// Whether every piece that `before` had is still there, unchanged.
+pub spec fn State.keeps_pieces_of(self, before: State) -> Bool {
+  every id: MessageId, index: Int {
+    if before.piece(id, index) is some(bytes) { @piece(id, index) == bytes }
+  }
+}
+
 // What a mailbox's copies add up to. Each counts in full, even though the body is shared.
 pub spec fn State.bytes_held(self, mailbox: Text) -> Int {
   @copies.entries().sum(row => if row.0.0 == mailbox { Int(row.1.size) } else { 0 })
@@ -128,6 +148,8 @@ pub fn State.add_message(edit self, id: MessageId, body: [u8], mailboxes: [Text]
       == (old self).bytes_held(mailbox) + if mailboxes.has(mailbox) { body.size } else { 0 }
   }
 
+  claim @has_body(id, body) and @keeps_pieces_of(old self)
+
   for index, bytes in body.chunks(chunk_size) { @chunks.insert((id, index), Chunk { bytes }) }
   for done, mailbox in mailboxes {
     invariant every owner in mailboxes[..done] { @copy_size(owner, id) is not none }
@@ -145,13 +167,23 @@ pub data Entry { id: MessageId, size: Size }
 
 // Returns a mailbox's messages, oldest first.
 pub fn State.entries(self, mailbox: Str) -> List<Entry> {
-  @copies.all().under(mailbox).map(row => Entry { id: row.key().1, size: row.value().size })
+  claim every entry in result { @copy_size(mailbox, entry.id) == entry.size }
+  claim every id: MessageId {
+    if @copy_size(mailbox, id) is not none {
+      any entry in result { entry.id == id }
+    }
+  }
+
+  rows = @copies.all().under(mailbox).to_list()
+  rows.map(((key, mail_copy)) => Entry { id: key.1, size: mail_copy.size })
 }
 
 pub fn Entry.chunk_count(self) -> Int { chunk_count(@size) }
 
 // Returns a piece of a message's body, or none if this mailbox has no such message.
 pub fn State.chunk(self, mailbox: Str, id: MessageId, index: Int) -> List<u8>? {
+  claim result == if @copy_size(mailbox, id) is none { none } else { @piece(id, index) }
+
   if not @copies.has((mailbox, id)) { return none }
   @chunks.get((id, index))?.bytes
 }
@@ -166,12 +198,50 @@ pub fn State.remove_copies(edit self, mailbox: Str, ids: [MessageId]) {
     }
   }
 
+  // Nobody who still has a copy loses any of its body.
+  claim every owner: Text, id: MessageId, index: Int {
+    if @copy_size(owner, id) is not none { @piece(id, index) == (old self).piece(id, index) }
+  }
+
   for id in ids {
-    @copies.remove((mailbox, id))
-    if not @has_copy_of(id) {
-      for key in @chunks.all().under(id).keys() { @chunks.remove(key) }
+    invariant every owner: Text, other: MessageId, index: Int {
+      if @copy_size(owner, other) is not none {
+        @piece(other, index) == (old self).piece(other, index)
+      }
     }
+
+    @copies.remove((mailbox, id))
+    if not @has_copy_of(id) { @remove_body(id) }
   }
 }
 
-fn State.has_copy_of(self, id: MessageId) -> Bool { @copies.count_by(it => it.message, id) > 0 }
+fn State.remove_body(edit self, id: MessageId) {
+  claim identical(@copies, old @copies)
+  claim every other: MessageId, index: Int {
+    @piece(other, index) == if other == id { none } else { (old self).piece(other, index) }
+  }
+
+  keys = @chunks.all().under(id).keys()
+  prove every key in keys { key.0 == id }
+  prove every index: Int {
+    if @chunks.row((id, index)) is not none { keys.has((id, index)) }
+  }
+
+  for done, key in keys {
+    invariant every i in 0..done { @chunks.row(keys[i]) is none }
+    invariant every other: MessageId, index: Int {
+      (@chunks.row((other, index)) is none and other == id)
+        or identical(@chunks.row((other, index)), (old self).chunks.row((other, index)))
+    }
+
+    @chunks.remove(key)
+  }
+}
+
+fn State.has_copy_of(self, id: MessageId) -> Bool {
+  claim every owner: Text {
+    if @copy_size(owner, id) is not none { result }
+  }
+
+  @copies.count_by(it => it.message, id) > 0
+}
