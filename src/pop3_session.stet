@@ -4,11 +4,12 @@ import server/auth_throttle
 import server/config { Tokens }
 import server/listener
 import server/rules
+import server/saved_state
 import server/slots
 import server/store
 import ./dots
 import ./pop3_commands { Action, Command, Number }
-import ./state { database, Entry, MessageId }
+import ./state { database, Entry, MessageId, State }
 
 const max_line_size = 1_000
 
@@ -105,15 +106,39 @@ fn sign_in(edit connection: listener.Connection, passwords: Tokens) -> Text? {
   }
 }
 
+// Whether the client has sent DELE with this message's number, and no RSET since.
+spec fn was_deleted(entries: [Entry], id: MessageId) -> Bool {
+  was_named(entries, id) and after next_command returned :action(:reset) { was_named(entries, id) }
+}
+
+spec fn was_named(entries: [Entry], id: MessageId) -> Bool {
+  any next_command returned :action(:delete(number)) { entries.get(number - 1)?.id == id }
+}
+
 // Runs commands until the client quits, and returns the reply to that. If the session ends in any
 // other way, this fails, and the marks are forgotten.
 fn serve_mailbox(edit connection: listener.Connection, mailbox: Str) -> Text {
   claim before Session.remove_marked(_) { last next_command returned :quit }
   claim if succeeds and result == goodbye { Session.remove_marked returned _ }
 
+  // It lists, reads and removes mail in its own mailbox alone.
+  claim before State.entries(_, owner) { owner == mailbox }
+  claim before State.chunk(_, owner, _, _) { owner == mailbox }
+  claim before State.remove_copies(_, owner, _) { owner == mailbox }
+
+  // It removes only what the client asked it to.
+  claim before Session.remove_marked(quitting) {
+    (last State.entries returned listed and listed == quitting.entries)
+      and every id in quitting.marked { was_deleted(quitting.entries, id) }
+  }
+
   var session = Session { mailbox, entries: database.state().entries(mailbox) }
   connection.send("+OK Signed in\r\n")
   loop {
+    invariant session.mailbox == mailbox
+    invariant last State.entries returned listed and listed == session.entries
+    invariant every id in session.marked { was_deleted(session.entries, id) }
+
     match next_command(edit connection) {
       :capabilities => connection.send(capabilities)
       :user(_) | :password(_) => connection.send("-ERR Already signed in\r\n")
@@ -135,6 +160,18 @@ fn serve_mailbox(edit connection: listener.Connection, mailbox: Str) -> Text {
 }
 
 fn Session.act(edit self, edit connection: listener.Connection, action: Action) {
+  claim @mailbox == old @mailbox and @entries == old @entries
+
+  // DELE marks just the message that has its number, RSET unmarks all, and nothing else does
+  // either.
+  claim every id: MessageId {
+    @marked.has(id) == match action {
+      :delete(number) => (old @marked).has(id) or @entries.get(number - 1)?.id == id
+      :reset => false
+      else => (old @marked).has(id)
+    }
+  }
+
   match action {
     :stat => {
       unmarked = @entries.filter(entry => not @marked.has(entry.id))
@@ -175,15 +212,52 @@ fn Session.listing(self, only: Number?, describe: fn(Entry) -> Text) -> Text {
 }
 
 fn Session.remove_marked(self) {
-  for batch in batches(@entries.filter(entry => @marked.has(entry.id))) {
-    database.change(rules.no_caller(), (state, tx) => {
-      tx.allow_when_full()
-      state.remove_copies(@mailbox, batch)
-    })
+  claim before State.remove_copies(_, owner, ids) {
+    owner == @mailbox and every id in ids { @marked.has(id) }
+  }
+
+  claim if succeeds {
+    every entry in @entries {
+      if @marked.has(entry.id) { was_removed(entry.id) }
+    }
+  }
+
+  all = batches(@entries.filter(entry => @marked.has(entry.id)))
+  for done, batch in all {
+    invariant every earlier in all[..done] {
+      every id in earlier { was_removed(id) }
+    }
+
+    remove_batch(@mailbox, batch)
   }
 }
 
+// Whether the store has confirmed a change that removed this message.
+spec fn was_removed(id: MessageId) -> Bool {
+  any remove_batch(_, ids) returned _ { ids.has(id) }
+}
+
+fn remove_batch(mailbox: Str, batch: [MessageId]) {
+  claim if succeeds { State.remove_copies(mailbox: mailbox, ids: batch) returned _ }
+  claim if succeeds { saved_state.Database.change returned _ }
+
+  database.change(rules.no_caller(), (state, tx) => {
+    tx.allow_when_full()
+    state.remove_copies(mailbox, batch)
+  })
+}
+
 fn batches(entries: [Entry]) -> List<List<MessageId>> {
+  claim every batch in result {
+    every id in batch {
+      any entry in entries { entry.id == id }
+    }
+  }
+
+  claim every entry in entries {
+    any batch in result { batch.has(entry.id) }
+  }
+
   var all = List<List<MessageId>>(), chunks = 0
   for entry in entries {
     if all.is_empty() or chunks + entry.chunk_count() > chunks_per_removal {
