@@ -543,6 +543,27 @@ test "whatever fails, QUIT removes nothing that wasn't marked, and a +OK means t
   })
 }
 
+// pop3_session.tests tries every fault in such a QUIT, with smaller steps.
+test "a crash between the steps of a large QUIT leaves the rest of the messages whole" {
+  with_server(() => {
+    texts = List.filled_by(260, i => "{i}")
+    _ = say("tool", "HELO tool")
+    for text in texts {
+      _ = say("tool", "MAIL FROM:<>\r\nRCPT TO:<ann>\r\nDATA\r\n{text}\r\n.")
+    }
+
+    sign_in("ann")
+    for number in 2..=texts.size { expect say("ann", "DELE {number}") == "+OK" }
+
+    set_disk_fault(:slow(1s))
+    expect write_bytes("ann", "QUIT\r\n", 500ms).bytes() == ""
+    kill()
+    set_disk_fault(:ok)
+    start([])
+    expect inbox("ann") == ["0", "257", "258", "259"]
+  })
+}
+
 test "on a full disk, a sender is told to try again" {
   with_server(() => {
     set_disk_fault(:full)

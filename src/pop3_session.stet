@@ -41,7 +41,12 @@ type Session { mailbox: Text, entries: List<Entry>, marked: Set<MessageId> = Set
 
 data NoSuchMessage {}
 
-pub fn run(edit connection: listener.Connection, passwords: Tokens) {
+// `step_size` is how many chunks one change may remove.
+pub fn run(
+  edit connection: listener.Connection,
+  passwords: Tokens,
+  step_size: Size = chunks_per_removal,
+) {
   // A session opens only the mailbox whose password it gave.
   claim before serve_mailbox(_, opened) {
     any auth_throttle.verify_token_text(_, _, _) returned checked { checked == :valid(opened) }
@@ -53,7 +58,7 @@ pub fn run(edit connection: listener.Connection, passwords: Tokens) {
     "mailbox {mailbox}",
     () => 1,
     lock_wait,
-    () => serve_mailbox(edit connection, mailbox),
+    () => serve_mailbox(edit connection, mailbox, step_size),
   )
   connection.send(last_reply else "-ERR [IN-USE] Another session has this mailbox\r\n")
 }
@@ -117,7 +122,7 @@ spec fn was_named(entries: [Entry], id: MessageId) -> Bool {
 
 // Runs commands until the client quits, and returns the reply to that. If the session ends in any
 // other way, this fails, and the marks are forgotten.
-fn serve_mailbox(edit connection: listener.Connection, mailbox: Str) -> Text {
+fn serve_mailbox(edit connection: listener.Connection, mailbox: Str, step_size: Size) -> Text {
   claim before Session.remove_marked(_) { last next_command returned :quit }
   claim if succeeds and result == goodbye { Session.remove_marked returned _ }
 
@@ -148,7 +153,7 @@ fn serve_mailbox(edit connection: listener.Connection, mailbox: Str) -> Text {
       :quit => {
         // A client may send QUIT before it has read a message. If that can't be sent, it's kept.
         connection.flush()
-        session.remove_marked() catch e {
+        session.remove_marked(step_size) catch e {
           Log.line("can't remove messages from {mailbox}: {e}")
           return "-ERR [SYS/TEMP] Some deleted messages may not have been removed\r\n"
         }
@@ -211,7 +216,7 @@ fn Session.listing(self, only: Number?, describe: fn(Entry) -> Text) -> Text {
   reply + ".\r\n"
 }
 
-fn Session.remove_marked(self) {
+fn Session.remove_marked(self, step_size: Size) {
   claim before State.remove_copies(_, owner, ids) {
     owner == @mailbox and every id in ids { @marked.has(id) }
   }
@@ -222,7 +227,7 @@ fn Session.remove_marked(self) {
     }
   }
 
-  all = batches(@entries.filter(entry => @marked.has(entry.id)))
+  all = batches(@entries.filter(entry => @marked.has(entry.id)), step_size)
   for done, batch in all {
     invariant every earlier in all[..done] {
       every id in earlier { was_removed(id) }
@@ -247,7 +252,7 @@ fn remove_batch(mailbox: Str, batch: [MessageId]) {
   })
 }
 
-fn batches(entries: [Entry]) -> List<List<MessageId>> {
+fn batches(entries: [Entry], step_size: Size) -> List<List<MessageId>> {
   claim every batch in result {
     every id in batch {
       any entry in entries { entry.id == id }
@@ -260,7 +265,7 @@ fn batches(entries: [Entry]) -> List<List<MessageId>> {
 
   var all = List<List<MessageId>>(), chunks = 0
   for entry in entries {
-    if all.is_empty() or chunks + entry.chunk_count() > chunks_per_removal {
+    if all.is_empty() or chunks + entry.chunk_count() > step_size {
       all.push([])
       chunks = 0
     }
@@ -272,11 +277,10 @@ fn batches(entries: [Entry]) -> List<List<MessageId>> {
   all
 }
 
-expect batches([
-  Entry { id: "a", size: 33 << 20 },
-  Entry { id: "b", size: 1 },
-  Entry { id: "c", size: 1 },
-]) == [["a"], ["b", "c"]]
+expect batches(
+  [Entry { id: "a", size: 33 << 20 }, Entry { id: "b", size: 1 }, Entry { id: "c", size: 1 }],
+  chunks_per_removal,
+) == [["a"], ["b", "c"]]
 
 fn Session.send_message(
   self,
