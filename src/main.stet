@@ -8,6 +8,7 @@ import server/config { Tokens }
 import server/listener
 import server/saved_state
 import server/saved_state_disk
+import ./delivery
 import ./directory { Directory }
 import ./pop3_session
 import ./smtp_session
@@ -19,6 +20,11 @@ claim never uses state.State.chunk except [pop3_session.serve_mailbox]
 claim never uses pop3_session.serve_mailbox except [pop3_session.run]
 claim never uses state.State.remove_copies except [pop3_session.Session.remove_marked]
 claim never uses pop3_session.Session.remove_marked except [pop3_session.serve_mailbox]
+
+// Mail is added only by a delivery, and delivered only as an SMTP session saves a message.
+claim never uses state.State.add_message except [delivery.deliver]
+claim never uses delivery.deliver except [smtp_session.save]
+claim never uses smtp_session.save except [smtp_session.run]
 
 // Accepts local mail by SMTP, and serves it by POP3.
 data Options is cli.Cli {

@@ -160,6 +160,61 @@ test "a person who's reached through several aliases and a loop gets one copy" {
   })
 }
 
+// Cat's mailbox is full in this test.
+table Recipient | address: Str         | code: Str | reaches: List<Text> {
+  ann           | "ann"                | "250"     | ["ann"]
+  bob           | "Bob@corp.test"      | "250"     | ["bob"]
+  alias         | "ops"                | "250"     | ["ann", "bob"]
+  full          | "cat"                | "552"     | []
+  unknown       | "zed"                | "550"     | []
+  foreign       | "ann@elsewhere.test" | "550"     | []
+}
+
+// `begin` is a MAIL and then a RCPT, so that most runs get as far as a message.
+type Step = begin(Recipient) | recipient(Recipient) | message | large_message | reset | hello
+type Steps = List<Step> where it.size <= 16
+
+test "in any session, each message goes to just the recipients that got 250 for it" (steps: Steps) {
+  with_config(config_file.replace("200000", "1000"), () => {
+    fill_cat(free: 0)
+    var readers: Set<Text>? = none, copies = List<(Text, Text)>()
+    for at, step in steps + [:message] {
+      if step is :begin(_) {
+        expect say("tool", "MAIL FROM:<>")[..3] == if readers is none { "250" } else { "503" }
+        if readers is none { readers = Set<Text>() }
+      }
+
+      match step {
+        :begin(to) | :recipient(to) => {
+          code = say("tool", "RCPT TO:<{to.address}>")[..3]
+          expect code == if readers is none { "503" } else { to.code }
+          if edit readers is some(names) { names.extend(to.reaches) }
+        }
+        :message | :large_message => {
+          is_ready = readers?.is_empty() == false
+          expect say("tool", "DATA").starts_with("354") == is_ready
+          if not is_ready { continue }
+          names = readers.take() else panic("it's ready")
+          if step is :message {
+            expect say("tool", "{at}\r\n.") == "250 2.0.0 Accepted"
+            for name in names { copies.push((name, "{at}")) }
+          } else {
+            expect say("tool", "x".repeat(1000) + "\r\n.") == "552 5.3.4 Message too large"
+          }
+        }
+        :reset | :hello => {
+          expect say("tool", if step is :reset { "RSET" } else { "HELO tool" }).starts_with("250")
+          readers = none
+        }
+      }
+    }
+
+    for name in ["ann", "bob"] {
+      expect inbox(name) == copies.filter(held => held.0 == name).map(held => held.1)
+    }
+  })
+}
+
 test "a message over the size limit is refused, and the session goes on" {
   with_server(() => {
     _ = say("tool", "HELO tool")

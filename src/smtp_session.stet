@@ -35,10 +35,72 @@ const ok = "250 2.0.0 OK"
 const mailbox_full = "552 5.2.2 Mailbox full"
 const too_large = "552 5.3.4 Message too large"
 
+spec fn is_success(reply: Str) -> Bool { reply.starts_with("2") }
+
+// Whether a RCPT for this name has been accepted.
+spec fn was_accepted(directory: Directory, name: Text) -> Bool {
+  any Session.add_recipient(_, _, address) returned reply {
+    is_success(reply) and directory.local_name(address) == name
+  }
+}
+
+// Whether an envelope is that of the latest MAIL that was accepted. It has that command's sender,
+// each recipient that has been accepted since, and no other.
+spec fn is_as_accepted(envelope: Envelope, directory: Directory) -> Bool {
+  has_its_sender = after Session.begin_message(_, _, sender, _) returned reply {
+    not is_success(reply) or sender == envelope.sender or has_begun()
+  }
+
+  has_every_recipient = after Session.add_recipient(_, _, address) returned reply {
+    not is_success(reply)
+      or (directory.local_name(address) is some(name) and envelope.recipients.has(name))
+      or has_begun()
+  }
+
+  has_no_other = every name in envelope.recipients {
+    after Session.begin_message returned reply {
+      not is_success(reply) or was_accepted(directory, name)
+    }
+  }
+
+  has_begun() and has_its_sender and has_every_recipient and has_no_other
+}
+
+// Whether a MAIL has been accepted. Inside an `after`, that means a later one.
+spec fn has_begun() -> Bool {
+  any Session.begin_message returned reply { is_success(reply) }
+}
+
 pub fn run(edit connection: listener.Connection, directory: Directory) {
+  // A message goes to just the recipients that were accepted for it, and is saved at most once.
+  claim before save(_, envelope, _) { is_as_accepted(envelope, directory) }
+  claim before save(_) {
+    after save returned _ { has_begun() }
+  }
+
+  // The client is told just what was decided about its sender, its recipient or its message.
+  claim before listener.Connection.send(_, bytes) {
+    if last smtp_commands.parse returned :mail(asked, _) {
+      last Session.begin_message(_, _, sender, _) returned reply
+        and sender == asked
+        and bytes == reply.bytes + "\r\n"
+    } else if last smtp_commands.parse returned :recipient(asked) {
+      last Session.add_recipient(_, _, address) returned reply
+        and address == asked
+        and bytes == reply.bytes + "\r\n"
+    } else if last smtp_commands.parse returned :data and bytes.starts_with("2") {
+      last Session.receive_message returned reply and bytes == reply.bytes + "\r\n"
+    }
+  }
+
   var session = Session {}
   connection.send("220 {directory.domain} ESMTP ready\r\n")
   loop {
+    invariant if session.envelope is some(envelope) { is_as_accepted(envelope, directory) }
+    invariant if session.envelope is not none {
+      after save returned _ { has_begun() }
+    }
+
     connection.mark_idle()  // A shutdown doesn't wait for a connection that is between commands.
     line = connection.read_line(max_line_size)
     command = smtp_commands.parse(line) catch problem {
@@ -117,6 +179,8 @@ fn Session.receive_message(
   edit connection: listener.Connection,
   directory: Directory,
 ) -> Text {
+  claim if succeeds and is_success(result) { last save returned reply and result == reply }
+
   if @envelope?.recipients.is_empty() == true { return "554 5.5.1 No valid recipients" }
   envelope = @envelope.take() else return "503 5.5.1 Send MAIL first"
 
@@ -148,6 +212,12 @@ fn read_more(edit connection: listener.Connection, edit decoder: dots.Decoder) {
 }
 
 fn save(directory: Directory, envelope: Envelope, edit decoder: dots.Decoder) -> Text {
+  claim before delivery.deliver(_, site, mail, _, _, _) {
+    identical(site, directory)
+      and mail.sender == envelope.sender
+      and mail.recipients == envelope.recipients.keys()
+  }
+
   // A message is confirmed only after the store has saved it, or a notice about it, for somebody.
   claim if result.starts_with("2") {
     any saved_state.Database<state.State>.change<delivery.Outcome>(_, _) returned saved {
