@@ -110,6 +110,11 @@ pub fn deliver(
     }
   }
 
+  // The notice is itself mail with no sender, so sending it on can't cause another.
+  claim if result.is_notified() {
+    state.piece(notice_id, 0) is some(start) and headers.has_no_return_path(start)
+  }
+
   // **Nothing vanishes.** A message that's accepted has left a copy or a notice somewhere.
   claim if result.is_accepted() {
     (result.message.delivered.first() is some(reader) and state.copy_size(reader, id) is not none)

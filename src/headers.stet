@@ -7,6 +7,9 @@ const max_quoted_size = 1_000
 
 fn date(now: Moment) -> Text { time.format_http(now).replace("GMT", "+0000") }
 
+// Whether a message begins by saying that no notice may be sent about it.
+pub spec fn has_no_return_path(message: [u8]) -> Bool { message.starts_with("Return-Path: <>\r\n") }
+
 // The lines that go at the top of a message. They name no recipient, so all copies can share them.
 pub fn trace(sender: Address?, client: Str, domain: Str, now: Moment) -> Text {
   "Return-Path: <{sender?.text() else ""}>\r\nReceived: from {client} by {domain}; {date(now)}\r\n"
@@ -25,8 +28,9 @@ pub fn failure_notice(
   id: Str,
   now: Moment,
 ) -> List<u8> {
+  claim has_no_return_path(result)
+
   lines: List<Text> = [
-    "Return-Path: <>",
     "From: MAILER-DAEMON@{domain}",
     "To: {to}@{domain}",
     "Subject: Undelivered mail: mailbox full",
@@ -38,7 +42,7 @@ pub fn failure_notice(
   ]
     + full_mailboxes.map(mailbox => "  {mailbox}@{domain}")
     + ["", "Its headers began:"]
-  concat([lines.join("\r\n"), "\r\n", first_headers(original)])
+  concat(["Return-Path: <>\r\n", lines.join("\r\n"), "\r\n", first_headers(original)])
 }
 
 // Returns as many whole lines of a message's headers as a notice may quote.

@@ -397,6 +397,20 @@ test "a message that reaches nobody is refused unless its sender gets a notice" 
   })
 }
 
+test "a notice that's sent on to a full mailbox, from its own return path, causes no other" {
+  with_server(() => {
+    fill_cat(free: 0)
+    expect post("ann", ["pets"], "Hi").starts_with("250 ")
+    sign_in("ann")
+    notice = say("ann", "RETR 1").trim_prefix("+OK\r\n").trim_suffix("\r\n.")
+    expect say("ann", "QUIT") == "+OK Bye"
+
+    path = notice.strip_prefix("Return-Path: <")?.cut('>').0 else panic("it has no Return-Path")
+    expect post(path, ["pets", "bob"], notice).starts_with("250 ")
+    expect inbox("bob") == [notice] and inbox("ann").size == 1
+  })
+}
+
 test "a notice that finds a full mailbox is dropped and logged" {
   with_server(() => {
     fill_cat(free: 0)
