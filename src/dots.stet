@@ -25,13 +25,24 @@ pub type Decoder {
   is_too_large: Bool = false,
   position: Position = :line_start,
   // The line ending of the DATA command, and then all the bytes that have been used.
-  wire: ProofOnly<List<u8>> = proof_only(['\r', '\n']),
+  pub readonly wire: ProofOnly<List<u8>> = proof_only(['\r', '\n']),
 }
   claim (@position is :finished) == @wire.ends_with("\r\n.\r\n")
   claim (@position is :dot_cr) == @wire.ends_with("\r\n.\r")
   claim (@position is :dot) == @wire.ends_with("\r\n.")
   claim (@position is :line_start | :finished) == @wire.ends_with("\r\n")
   claim (@position is :dot_cr | :text_cr) == @wire.ends_with("\r")
+  claim has_no_earlier_end(@wire)
+
+pub spec fn has_no_earlier_end(wire: [u8]) -> Bool {
+  every size in 0..wire.size { not wire[..size].ends_with("\r\n.\r\n") }
+}
+
+// Whether these bytes, after the DATA command's line ending, are all of a message and no more.
+pub spec fn is_one_message(bytes: [u8]) -> Bool {
+  wire = ['\r', '\n'] + bytes
+  wire.ends_with("\r\n.\r\n") and has_no_earlier_end(wire)
+}
 
 // The message is put after `start`, which doesn't count toward `max_size`.
 pub fn Decoder.new(max_size: Size, start: [u8] = []) -> Decoder {

@@ -343,6 +343,27 @@ test "the text after a lone dot and a bare LF isn't run as a command" {
   })
 }
 
+test "no text of a large message is run as a command, even if it's too large, and what follows is" {
+  with_server(() => {
+    line = "QUIT\n.\nRSET\r\n.\n"
+    (count, reply) = each((8_000, accepted), (12_000, "552 5.3.4 Message too large\r\n"))
+    begin_message("bob")
+    expect send("tool", "{line.repeat(count)}\r\n.\r\nNOOP\r\n") == "{reply}250 2.0.0 OK\r\n"
+    if reply == accepted {
+      expect bobs_lines().join("\n") == line.repeat(count).replace("\r", "")
+    }
+  })
+}
+
+test "a message that's cut off before its end isn't saved" {
+  with_server(() => {
+    begin_message("bob")
+    expect send("tool", "x".repeat(each(1, 150_000)) + each("\r\n", "\r\n.\r", "\n.\n")) == ""
+    close("tool")
+    expect inbox("bob") == []
+  })
+}
+
 test "a dot that's kept counts toward the size limit" {
   limit = each(7, 6)
   with_config(config_file.replace("200000", "{limit}"), () => {

@@ -78,6 +78,13 @@ pub fn run(edit connection: listener.Connection, directory: Directory) {
     after save returned _ { has_begun() }
   }
 
+  // No command is read after a message that was cut short.
+  claim before smtp_commands.parse(line) {
+    Session.receive_message never failed
+      and last listener.Connection.read_line returned latest
+      and line == latest
+  }
+
   // The client is told just what was decided about its sender, its recipient or its message.
   claim before listener.Connection.send(_, bytes) {
     if last smtp_commands.parse returned :mail(asked, _) {
@@ -179,39 +186,76 @@ fn Session.receive_message(
   edit connection: listener.Connection,
   directory: Directory,
 ) -> Text {
-  claim if succeeds and is_success(result) { last save returned reply and result == reply }
+  claim if succeeds and is_success(result) { last save returned saved and result == saved }
+
+  // Once it has asked for a message, it takes just that message from the connection, and what it
+  // saves was decoded from all of those bytes.
+  claim if succeeds {
+    taken = connection.consumed[(old connection).consumed.size..]
+    after listener.Connection.send returned _ {
+      dots.is_one_message(taken)
+        and any save(_, _, decoded) returned _ { decoded.wire == ['\r', '\n'] + taken }
+    }
+  }
 
   if @envelope?.recipients.is_empty() == true { return "554 5.5.1 No valid recipients" }
   envelope = @envelope.take() else return "503 5.5.1 Send MAIL first"
 
   connection.send("354 End the message with <CR><LF>.<CR><LF>\r\n")
   var decoder = dots.Decoder(directory.max_message_bytes, start: envelope.trace)
+  spec before = connection.consumed
   while not decoder.is_finished() and decoder.size() < large_message_size {
+    invariant has_decoded_since(before, connection, decoder)
+
     read_more(edit connection, edit decoder)
   }
 
   if decoder.is_finished() { return save(directory, envelope, edit decoder) }
 
   // A message is held in memory until it's saved, so large ones take turns.
-  slots.run_when_free(
+  reply = slots.run_when_free(
     "large messages",
     () => large_slots,
     2m,
     max_per_tenant: large_slots / 2,
     () => {
-      while not decoder.is_finished() { read_more(edit connection, edit decoder) }
-
+      read_rest(edit connection, edit decoder)
       save(directory, envelope, edit decoder)
     },
   ) else fail listener.EndReason.full
+  prove has_decoded_since(before, connection, decoder)
+  prove decoder.is_finished()
+  prove any save(_, _, decoded) returned _ { decoded.wire == decoder.wire }
+  reply
+}
+
+// Whether the decoder has had just the bytes that the connection has given after `before`.
+spec fn has_decoded_since(
+  before: [u8],
+  connection: listener.Connection,
+  decoder: dots.Decoder,
+) -> Bool {
+  decoder.wire.starts_with("\r\n") and connection.consumed == before + decoder.wire[2..]
+}
+
+fn read_rest(edit connection: listener.Connection, edit decoder: dots.Decoder) {
+  claim (old decoder.wire).is_prefix_of(decoder.wire)
+  claim connection.consumed == old connection.consumed + decoder.wire[(old decoder.wire).size..]
+  claim if succeeds { decoder.is_finished() }
+
+  while not decoder.is_finished() { read_more(edit connection, edit decoder) }
 }
 
 fn read_more(edit connection: listener.Connection, edit decoder: dots.Decoder) {
+  claim (old decoder.wire).is_prefix_of(decoder.wire)
+  claim connection.consumed == old connection.consumed + decoder.wire[(old decoder.wire).size..]
+
   if connection.buffered_size() == 0 { connection.fill_buffer() }
   connection.skip(decoder.feed(connection.buffered()))
 }
 
 fn save(directory: Directory, envelope: Envelope, edit decoder: dots.Decoder) -> Text {
+  claim decoder.wire == old decoder.wire
   claim before delivery.deliver(_, site, mail, _, _, _) {
     identical(site, directory)
       and mail.sender == envelope.sender
