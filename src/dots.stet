@@ -111,13 +111,26 @@ fn Decoder.keep(edit self, byte: u8) {
   if @body.size < @max_size { @body.push(byte) } else { @is_too_large = true }
 }
 
+// Whether every line that begins with a dot has a second one, so that none can end a message. A
+// line here begins after any LF, since some clients look for no more than that.
+pub spec fn has_no_end(wire: [u8]) -> Bool {
+  every at in 0..wire.size {
+    if wire[at] == '.' and is_at_line_start(wire[..at]) { wire.get(at + 1) == '.' }
+  }
+}
+
+pub spec fn is_at_line_start(text: [u8]) -> Bool { text.size == 0 or text[text.size - 1] == '\n' }
+
 // Writes a stored message, which it's given in pieces of any size. Every line of a stored message
 // ends in CR LF.
 pub type Encoder {
   body_lines_left: u64?,  // This is none for the whole message.
   is_in_body: Bool = false,
   line_size: Size = 0,
+  pub readonly wire: ProofOnly<List<u8>> = proof_only([]),  // all that it has written
 }
+  claim has_no_end(@wire)
+  claim (@line_size == 0) == is_at_line_start(@wire)
 
 // With `body_lines`, it writes just the headers, the blank line and that many more lines.
 pub fn Encoder.new(body_lines: u64? = none) -> Encoder { Encoder { body_lines_left: body_lines } }
@@ -125,20 +138,25 @@ pub fn Encoder.new(body_lines: u64? = none) -> Encoder { Encoder { body_lines_le
 pub fn Encoder.is_finished(self) -> Bool { @is_in_body and @body_lines_left == 0 }
 
 pub fn Encoder.feed(edit self, input: [u8]) -> List<u8> {
+  claim @wire == old @wire + result
+
   var wire = List<u8>()
   for byte in input {
+    invariant @wire == old @wire + wire
+
     if @is_finished() { break }
-    if @line_size == 0 and byte == '.' { wire.push('.') }
+    is_doubled = @line_size == 0 and byte == '.'
+    if is_doubled { wire.push('.') }
     wire.push(byte)
     @line_size += 1
-    if byte == '\n' { @end_line() }
+    if byte == '\n' {
+      if @is_in_body { @body_lines_left = @body_lines_left.map(left => left - 1) }
+      if @line_size == "\r\n".size { @is_in_body = true }
+      @line_size = 0
+    }
+
+    @wire = proof_only(if is_doubled { @wire + ['.', '.'] } else { @wire + [byte] })
   }
 
   wire
-}
-
-fn Encoder.end_line(edit self) {
-  if @is_in_body { @body_lines_left = @body_lines_left.map(left => left - 1) }
-  if @line_size == "\r\n".size { @is_in_body = true }
-  @line_size = 0
 }

@@ -502,6 +502,51 @@ test "a message that's stored in several chunks comes back whole" {
   })
 }
 
+// Expects a command's reply to end at its first lone dot, and returns the lines above that.
+fn read_lines(mailbox: Str, command: Str) -> List<Text> {
+  lines = send(mailbox, "{command}\r\nNOOP\r\n").split_text("\r\n").list()
+  end = lines.find(".") else panic("the reply didn't end")
+  expect lines[0] == "+OK" and lines[end + 1..] == ["+OK", ""]
+  expect lines.all(line => not line.contains("\n"))
+  lines[1..end].map(line => Text(line.trim_prefix(".")))
+}
+
+test "a lone dot doesn't end RETR or TOP, wherever it falls between two chunks" {
+  with_server(() => {
+    filler = "x".repeat((64 << 10) - trace_size - 2 - each(0..6))
+    expect post("", ["ann"], "\r\n{filler}\r\n..\r\n+OK") == "250 2.0.0 Accepted"
+    sign_in("ann")
+    expect read_lines("ann", "RETR 1")[2..] == ["", filler, ".", "+OK"]
+    expect read_lines("ann", "TOP 1 2")[2..] == ["", filler, "."]
+  })
+}
+
+table Fragment | text: Str {
+  dot          | "."
+  cr           | "\r"
+  lf           | "\n"
+  crlf         | "\r\n"
+  long_word    | "xxxxxxxxxxxxxxxxxxxxxxxxxxxxxxxxxxxxxxxxxxxxx"
+}
+
+test "whatever is sent, RETR and TOP of it or its notice end once" (
+  parts: List<Fragment>,
+  top: u8,
+) {
+  with_server(() => {
+    fill_cat(free: 0)
+    text = "\r\n{parts.map(part => part.text).join("")}".replace("\r\n.", "\r\n..")[2..]
+    expect post("ann", ["ann", "pets"], text).starts_with("250 ")
+    sign_in("ann")
+    for number in [1, 2] {
+      lines = read_lines("ann", "RETR {number}")
+      expect say("ann", "LIST {number}") == "+OK {number} {lines.sum(line => line.size + 2)}"
+      header_count = (lines.find("") else lines.size) + 1
+      expect read_lines("ann", "TOP {number} {top}") == lines.first_items(header_count + top)
+    }
+  })
+}
+
 test "a line that isn't a POP3 command closes the connection" {
   with_server(() => {
     connect_pop3("stranger")

@@ -31,6 +31,7 @@ pub const options: listener.Options = listener.Options {
 
 const ok = "+OK\r\n"
 const goodbye = "+OK Bye\r\n"
+const last_line = ".\r\n"
 
 const capabilities =
   "+OK\r\nTOP\r\nUSER\r\nUIDL\r\nPIPELINING\r\nRESP-CODES\r\nAUTH-RESP-CODE\r\n.\r\n"
@@ -213,7 +214,7 @@ fn Session.listing(self, only: Number?, describe: fn(Entry) -> Text) -> Text {
     if not @marked.has(entry.id) { reply.add("{index + 1} {describe(entry)}\r\n") }
   }
 
-  reply + ".\r\n"
+  reply + last_line
 }
 
 fn Session.remove_marked(self, step_size: Size) {
@@ -288,14 +289,46 @@ fn Session.send_message(
   entry: Entry,
   body_lines: u64?,
 ) {
-  var encoder = dots.Encoder(body_lines)
-  connection.send(ok)
-  for index in 0..entry.chunk_count() {
-    if encoder.is_finished() { break }
-    connection.send(encoder.feed(read_chunk(@mailbox, entry.id, index)))
+  // Whatever the message holds, nothing that's sent can end the reply but its own last line.
+  claim before Reply.send(so_far, _, bytes) {
+    dots.has_no_end(so_far.sent + bytes) or (dots.has_no_end(so_far.sent) and bytes == last_line)
   }
 
-  connection.send(".\r\n")
+  claim if succeeds {
+    last Reply.send(_, _, bytes) returned _ and bytes == last_line
+  }
+
+  claim Reply.begin.calls.size <= 1
+  claim never uses listener.Connection.send except [Reply.begin, Reply.send]
+
+  var encoder = dots.Encoder(body_lines), reply = Reply.begin(edit connection)
+  for index in 0..entry.chunk_count() {
+    invariant reply.sent == encoder.wire
+
+    if encoder.is_finished() { break }
+    reply.send(edit connection, encoder.feed(read_chunk(@mailbox, entry.id, index)))
+  }
+
+  reply.send(edit connection, last_line)
+}
+
+// A reply of several lines. For proofs, it notes all that has been sent after its first.
+unique type Reply { sent: ProofOnly<List<u8>> }
+
+fn Reply.begin(edit connection: listener.Connection) -> Reply {
+  claim before listener.Connection.send(_, given) { given == ok }
+
+  connection.send(ok)
+  Reply { sent: proof_only([]) }
+}
+
+fn Reply.send(edit self, edit connection: listener.Connection, bytes: [u8]) {
+  claim before listener.Connection.send(_, given) { given == bytes }
+  claim listener.Connection.send.calls.size == 1
+  claim if succeeds { @sent == old @sent + bytes }
+
+  connection.send(bytes)
+  @sent = proof_only(@sent + bytes)
 }
 
 // A reply can't report an error partway through, so a failure here resets the connection.
