@@ -32,6 +32,7 @@ Sending
 Quotas and notices
 - Each copy counts in full toward its mailbox's quota, until its deletion is confirmed. Lowering a quota removes nothing.
 - A full mailbox that's named directly is refused in the SMTP session where that's possible, and is otherwise listed in the notice. It gets 552 at RCPT if it's known to have no room, going by SIZE if the client gave one.
+- Those refusals let any sender work out how much room a mailbox has left.
 - A message that some mailboxes miss gets a 250 that says how many. One that nobody gets is refused with 552, unless it went to an alias and its sender got a notice.
 - A message causes one notice, which lists the full mailboxes and quotes up to 1,000 bytes of headers. A missed message isn't tried again.
 - A sender is local if its `MAIL FROM` address names a mailbox or an alias here. Any other sender may send mail too, but gets no notice, since the server never sends mail out.

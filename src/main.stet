@@ -21,6 +21,9 @@ claim never uses pop3_session.serve_mailbox except [pop3_session.run]
 claim never uses state.State.remove_copies except [pop3_session.Session.remove_marked]
 claim never uses pop3_session.Session.remove_marked except [pop3_session.serve_mailbox]
 
+// Only SMTP, which has to refuse mail for a full mailbox, can tell how full one is.
+claim never uses state.State.bytes_used except [smtp_session.run]
+
 // Mail is added only by a delivery, and delivered only as an SMTP session saves a message.
 claim never uses state.State.add_message except [delivery.deliver]
 claim never uses delivery.deliver except [smtp_session.save]

@@ -476,6 +476,34 @@ test "a session lists its own mailbox as it was at sign-in" {
   })
 }
 
+// Returns all that Bob and a stranger are told by POP3, less the times and ids of Bob's messages.
+fn told_to_others(has_secret: Bool) -> List<Text> {
+  var told = List<Text>()
+  with_server(() => {
+    if has_secret { _ = post("", ["ann"], "secret") }
+    _ = post("", if has_secret { ["bob", "ann"] } else { ["bob"] }, "one")
+    if has_secret { _ = post("", ["ann"], "another secret") }
+    _ = post("", ["bob"], "two")
+
+    connect_pop3("stranger")
+    told.push(say("stranger", "USER ann\r\nSTAT\r\nRETR 1\r\nPASS guess"))
+    sign_in("bob")
+    for number in 0..=4 {
+      for command in ["LIST {number}", "RETR {number}", "TOP {number} 0", "DELE {number}"] {
+        told.push(say("bob", "STAT\r\nLIST\r\n{command}"))
+      }
+    }
+
+    told.push(say("bob", "QUIT"))
+  })
+
+  told.flat_map(reply => reply.lines().map(line => Text(line.cut(';').0)))
+}
+
+test "POP3 tells nobody else what Ann's mailbox holds" {
+  expect told_to_others(has_secret: true) == told_to_others(has_secret: false)
+}
+
 test "a message comes back as it was sent, below a record of who sent it" {
   with_server(() => {
     _ = post("Cron@elsewhere.test", ["ann"], "Subject: Hi\r\n\r\n..\r\ncafé")

@@ -167,12 +167,15 @@ pub data Entry { id: MessageId, size: Size }
 
 // Returns a mailbox's messages, oldest first.
 pub fn State.entries(self, mailbox: Str) -> List<Entry> {
+  // This mailbox's copies settle the whole listing, so it tells nothing of any other's.
   claim every entry in result { @copy_size(mailbox, entry.id) == entry.size }
   claim every id: MessageId {
     if @copy_size(mailbox, id) is not none {
       any entry in result { entry.id == id }
     }
   }
+
+  claim every i in 1..result.size { result[i - 1].id < result[i].id }
 
   rows = @copies.all().under(mailbox).to_list()
   rows.map(((key, mail_copy)) => Entry { id: key.1, size: mail_copy.size })
