@@ -675,6 +675,25 @@ test "senders who stall in large messages hold up no small ones, and are soon cu
   })
 }
 
+test "a large message that waits too long for its turn gets 421, and none of it is run" {
+  with_server(() => {
+    large = "NOOP\r\n".repeat(25_000)
+    for connection in ["a", "b"] {
+      _ = say(connection, "HELO tool\r\nMAIL FROM:<>\r\nRCPT TO:<ann>\r\nDATA")
+      expect send(connection, large) == ""
+    }
+
+    expect post("", ["bob"], large) == ""
+    for _ in 0..6 {
+      for connection in ["a", "b"] { expect send(connection, "x") == "" }
+    }
+
+    reply = write_bytes("tool", "", 1s)
+    expect reply.bytes() == "421 4.3.2 Too busy, try again later\r\n" and reply.is_closed()
+    expect inbox("bob") == []
+  })
+}
+
 // ## Faults
 // Each of these runs many times, with a different fault inside `simulate`: a crash, a power loss, a
 // full disk or a failed sync, at each write and sync in turn.
