@@ -121,10 +121,19 @@ pub spec fn has_no_end(wire: [u8]) -> Bool {
 
 pub spec fn is_at_line_start(text: [u8]) -> Bool { text.size == 0 or text[text.size - 1] == '\n' }
 
+// This text with a second dot on each line that begins with one. It may begin partway along a line.
+pub spec fn with_dots_doubled(text: [u8], begins_a_line: Bool) -> [u8] {
+  last = text.last() else return []
+  earlier = text[..text.size - 1]
+  is_first = if earlier.size == 0 { begins_a_line } else { is_at_line_start(earlier) }
+  with_dots_doubled(earlier, begins_a_line)
+    + if is_first and last == '.' { ['.', '.'] } else { [last] }
+}
+
 // Writes a stored message, which it's given in pieces of any size. Every line of a stored message
 // ends in CR LF.
 pub type Encoder {
-  body_lines_left: u64?,  // This is none for the whole message.
+  pub readonly body_lines_left: u64?,  // This is none for the whole message.
   is_in_body: Bool = false,
   line_size: Size = 0,
   pub readonly wire: ProofOnly<List<u8>> = proof_only([]),  // all that it has written
@@ -139,10 +148,17 @@ pub fn Encoder.is_finished(self) -> Bool { @is_in_body and @body_lines_left == 0
 
 pub fn Encoder.feed(edit self, input: [u8]) -> List<u8> {
   claim @wire == old @wire + result
+  claim (@body_lines_left is none) == (old @body_lines_left is none)
+  claim if @body_lines_left is none {
+    result == with_dots_doubled(input, is_at_line_start(old @wire))
+  }
 
   var wire = List<u8>()
-  for byte in input {
+  for at, byte in input {
     invariant @wire == old @wire + wire
+    invariant (@body_lines_left is none) == (old @body_lines_left is none)
+    invariant wire == with_dots_doubled(input[..at], is_at_line_start(old @wire))
+    invariant if at > 0 { (@line_size == 0) == (input[at - 1] == '\n') } else { wire.size == 0 }
 
     if @is_finished() { break }
     is_doubled = @line_size == 0 and byte == '.'

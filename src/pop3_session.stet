@@ -301,9 +301,23 @@ fn Session.send_message(
   claim Reply.begin.calls.size <= 1
   claim never uses listener.Connection.send except [Reply.begin, Reply.send]
 
+  // It encodes the message's pieces in order, and RETR's reply ends only after all of them. A
+  // client that took part of a message for the whole might delete it.
+  claim before dots.Encoder.feed(_, piece) {
+    last read_chunk(_, id, index) returned stored
+      and id == entry.id
+      and index == dots.Encoder.feed.calls.size
+      and piece == stored
+  }
+
+  claim after dots.Encoder.feed returned encoded { Reply.send(bytes: encoded) called }
+  claim if succeeds and body_lines is none { dots.Encoder.feed.calls.size == entry.chunk_count() }
+
   var encoder = dots.Encoder(body_lines), reply = Reply.begin(edit connection)
   for index in 0..entry.chunk_count() {
     invariant reply.sent == encoder.wire
+    invariant dots.Encoder.feed.calls.size == index
+    invariant if body_lines is none { encoder.body_lines_left is none }
 
     if encoder.is_finished() { break }
     reply.send(edit connection, encoder.feed(read_chunk(@mailbox, entry.id, index)))
@@ -333,6 +347,10 @@ fn Reply.send(edit self, edit connection: listener.Connection, bytes: [u8]) {
 
 // A reply can't report an error partway through, so a failure here resets the connection.
 fn read_chunk(mailbox: Str, id: MessageId, index: Int) -> List<u8> {
+  claim if succeeds {
+    State.chunk(mailbox: mailbox, id: id, index: index) returned some(result)
+  }
+
   chunk = store.read_state(database.state(), state => state.chunk(mailbox, id, index)) catch e {
     Log.line("can't read message {id}: {e}")
     fail listener.EndReason.aborted
