@@ -99,6 +99,14 @@ pub fn deliver(
     }
   }
 
+  // It's placed as any message is, so each of those mailboxes gets it if it has room.
+  claim if result.notice is some(notice) {
+    last place(_, site, _, placed, _) returned placement
+      and identical(site, directory)
+      and placed == notice_id
+      and placement == notice
+  }
+
   // **No notice about a notice.** Besides the message, at most that one notice is stored, and
   // nothing at all for mail with no sender.
   claim every mailbox: Text, other: MessageId {

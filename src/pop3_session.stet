@@ -121,6 +121,15 @@ spec fn was_named(entries: [Entry], id: MessageId) -> Bool {
   any next_command returned :action(:delete(number)) { entries.get(number - 1)?.id == id }
 }
 
+// Whether a session has marked each message that a DELE has named since the last RSET.
+spec fn has_every_mark(session: Session) -> Bool {
+  after next_command returned :action(:delete(number)) {
+    entry = session.entries.get(number - 1)
+    (if entry is some(named) { session.marked.has(named.id) })
+      or next_command returned :action(:reset)
+  }
+}
+
 // Runs commands until the client quits, and returns the reply to that. If the session ends in any
 // other way, this fails, and the marks are forgotten.
 fn serve_mailbox(edit connection: listener.Connection, mailbox: Str, step_size: Size) -> Text {
@@ -132,7 +141,8 @@ fn serve_mailbox(edit connection: listener.Connection, mailbox: Str, step_size: 
   claim before State.chunk(_, owner, _, _) { owner == mailbox }
   claim before State.remove_copies(_, owner, _) { owner == mailbox }
 
-  // It removes only what the client asked it to.
+  // It removes just what the client asked it to.
+  claim before Session.remove_marked(quitting) { has_every_mark(quitting) }
   claim before Session.remove_marked(quitting) {
     (last State.entries returned listed and listed == quitting.entries)
       and every id in quitting.marked { was_deleted(quitting.entries, id) }
@@ -142,6 +152,7 @@ fn serve_mailbox(edit connection: listener.Connection, mailbox: Str, step_size: 
   connection.send("+OK Signed in\r\n")
   loop {
     invariant session.mailbox == mailbox
+    invariant has_every_mark(session)
     invariant last State.entries returned listed and listed == session.entries
     invariant every id in session.marked { was_deleted(session.entries, id) }
 

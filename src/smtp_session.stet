@@ -262,6 +262,8 @@ fn save(directory: Directory, envelope: Envelope, edit decoder: dots.Decoder) ->
       and mail.recipients == envelope.recipients.keys()
   }
 
+  claim saved_state.Database.change.calls.size <= 1
+
   // A message is confirmed only after the store has saved it, or a notice about it, for somebody.
   claim if result.starts_with("2") {
     any saved_state.Database<state.State>.change<delivery.Outcome>(_, _) returned saved {
@@ -272,6 +274,11 @@ fn save(directory: Directory, envelope: Envelope, edit decoder: dots.Decoder) ->
   body = decoder.take_body() else return too_large
   mail = Mail { sender: envelope.sender, recipients: envelope.recipients.keys(), body }
   outcome = database.change(rules.no_caller(), (state, tx) => {
+    claim delivery.deliver.calls.size <= 1
+    claim if succeeds {
+      last delivery.deliver returned delivered and delivered == result
+    }
+
     id = tx.new_id()
     notice_id = tx.new_id()
     delivery.deliver(edit state, directory, mail, id, notice_id, tx.now)
