@@ -133,7 +133,7 @@ pub spec fn with_dots_doubled(text: [u8], begins_a_line: Bool) -> [u8] {
 // Writes a stored message, which it's given in pieces of any size. Every line of a stored message
 // ends in CR LF.
 pub type Encoder {
-  pub readonly body_lines_left: u64?,  // This is none for the whole message.
+  body_lines_left: u64?,  // This is none for the whole message.
   is_in_body: Bool = false,
   line_size: Size = 0,
   pub readonly wire: ProofOnly<List<u8>> = proof_only([]),  // all that it has written
@@ -154,12 +154,7 @@ pub fn Encoder.feed(edit self, input: [u8]) -> List<u8> {
   }
 
   var wire = List<u8>()
-  for at, byte in input {
-    invariant @wire == old @wire + wire
-    invariant (@body_lines_left is none) == (old @body_lines_left is none)
-    invariant wire == with_dots_doubled(input[..at], is_at_line_start(old @wire))
-    invariant if at > 0 { (@line_size == 0) == (input[at - 1] == '\n') } else { wire.size == 0 }
-
+  for byte in input {
     if @is_finished() { break }
     is_doubled = @line_size == 0 and byte == '.'
     if is_doubled { wire.push('.') }

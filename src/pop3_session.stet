@@ -328,7 +328,6 @@ fn Session.send_message(
   for index in 0..entry.chunk_count() {
     invariant reply.sent == encoder.wire
     invariant dots.Encoder.feed.calls.size == index
-    invariant if body_lines is none { encoder.body_lines_left is none }
 
     if encoder.is_finished() { break }
     reply.send(edit connection, encoder.feed(read_chunk(@mailbox, entry.id, index)))

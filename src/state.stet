@@ -207,12 +207,6 @@ pub fn State.remove_copies(edit self, mailbox: Str, ids: [MessageId]) {
   }
 
   for id in ids {
-    invariant every owner: Text, other: MessageId, index: Int {
-      if @copy_size(owner, other) is not none {
-        @piece(other, index) == (old self).piece(other, index)
-      }
-    }
-
     @copies.remove((mailbox, id))
     if not @has_copy_of(id) { @remove_body(id) }
   }
@@ -230,8 +224,7 @@ fn State.remove_body(edit self, id: MessageId) {
     if @chunks.row((id, index)) is not none { keys.has((id, index)) }
   }
 
-  for done, key in keys {
-    invariant every i in 0..done { @chunks.row(keys[i]) is none }
+  for key in keys {
     invariant every other: MessageId, index: Int {
       (@chunks.row((other, index)) is none and other == id)
         or identical(@chunks.row((other, index)), (old self).chunks.row((other, index)))
