@@ -432,6 +432,21 @@ test "a notice that's sent on to a full mailbox, from its own return path, cause
   })
 }
 
+// Python's `send_message` takes a message's sender from its From line.
+test "a notice that's sent on from its From address causes no other, though that's an alias" {
+  with_config(config_file.replace(`"pets":`, `"mailer-daemon": ["ann"], "pets":`), () => {
+    fill_cat(free: 0)
+    expect post("ann", ["pets"], "Hi").starts_with("250 ")
+    sign_in("ann")
+    notice = read_lines("ann", "RETR 1")
+    expect say("ann", "QUIT") == "+OK Bye"
+
+    author = notice[1].strip_prefix("From: ") else panic("it has no From line")
+    expect post(author, ["pets", "bob"], notice.join("\r\n")).starts_with("250 ")
+    expect inbox("bob").size == 1 and inbox("ann").size == 1
+  })
+}
+
 test "a notice that finds a full mailbox is dropped and logged" {
   with_server(() => {
     fill_cat(free: 0)
