@@ -118,7 +118,9 @@ pub fn deliver(
     }
   }
 
-  // The notice is itself mail with no sender, so sending it on can't cause another.
+  // A notice says where it's from twice, by an empty return path and by its author. Sending it on
+  // from either can't cause another, whatever the config holds.
+  claim if mail.sender is none or local_sender == headers.notice_author { result.notice is none }
   claim if result.is_notified() {
     state.piece(notice_id, 0) is some(start) and headers.has_no_return_path(start)
   }

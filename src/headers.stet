@@ -2,6 +2,9 @@
 import time
 import ./addresses { Address }
 
+// The local name that a notice is from.
+pub const notice_author = "mailer-daemon"
+
 // A notice has to fit in its mailbox too, so it quotes little.
 const max_quoted_size = 1_000
 
@@ -31,7 +34,7 @@ pub fn failure_notice(
   claim has_no_return_path(result)
 
   lines: List<Text> = [
-    "From: MAILER-DAEMON@{domain}",
+    "From: {notice_author.upper_ascii()}@{domain}",
     "To: {to}@{domain}",
     "Subject: Undelivered mail: mailbox full",
     "Date: {date(now)}",
