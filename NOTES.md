@@ -36,6 +36,7 @@ Quotas and notices
 - A message that some mailboxes miss gets a 250 that says how many. One that nobody gets is refused with 552, unless it went to an alias and its sender got a notice.
 - A message causes one notice, which lists the full mailboxes and quotes up to 1,000 bytes of headers. A missed message isn't tried again.
 - A sender is local if its `MAIL FROM` address names a mailbox or an alias here. Any other sender may send mail too, but gets no notice, since the server never sends mail out.
+- Mail from `MAILER-DAEMON` here, which is a notice's From address, is taken to be a notice and causes none, even if the config has that name.
 - The quota outranks a notice: one that doesn't fit the sender's mailbox is dropped and logged. If nobody got the message either, it's refused.
 - A notice for a sender that's an alias goes to that alias's mailboxes.
 

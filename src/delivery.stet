@@ -79,7 +79,7 @@ pub fn deliver(
   }
 
   // **Notices.** A local sender is sent one if a mailbox was full, unless the message is refused
-  // and went to no alias. Nobody else is ever sent one.
+  // and went to no alias. Nobody else is ever sent one, and nor is the author of notices.
   spec local_sender = if mail.sender is some(address) {
     directory.local_name(address)
   } else {
@@ -89,6 +89,7 @@ pub fn deliver(
   spec has_alias = any name in mail.recipients { directory.aliases.has(name) }
   claim (result.notice is not none)
     == (local_sender is not none
+      and local_sender != headers.notice_author
       and result.message.full.size > 0
       and (has_alias or result.message.delivered.size > 0))
   claim if result.notice is some(notice) and local_sender is some(name) {
@@ -156,7 +157,8 @@ fn sender_to_notify(directory: Directory, mail: Mail, message: Placement) -> Tex
   has_alias = mail.recipients.any(name => directory.aliases.has(name))
   if message.delivered.is_empty() and not has_alias { return none }
 
-  directory.local_name(try mail.sender)
+  name = try directory.local_name(try mail.sender)
+  if name == headers.notice_author { none } else { name }
 }
 
 pub fn has_room(state: State, directory: Directory, mailbox: Str, size: Size) -> Bool {
