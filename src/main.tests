@@ -405,6 +405,16 @@ test "when an alias member's mailbox is full, the local sender gets one notice" 
   })
 }
 
+test "a name in quotes is the same sender or recipient as one without" {
+  with_server(() => {
+    fill_cat(free: 0)
+    expect post(`"ann"@corp.test`, ["pets", "bob"], "one").starts_with("250 ")
+    expect inbox("ann") is [notice] and notice.contains("  cat@corp.test")
+    expect post("", [`"Bob"@corp.test`], "two") == "250 2.0.0 Accepted"
+    expect inbox("bob") == ["one", "two"]
+  })
+}
+
 test "a message that reaches nobody is refused unless its sender gets a notice" {
   with_server(() => {
     fill_cat(free: 0)
