@@ -22,6 +22,18 @@ pub fn parse(path: Str) -> Address? {
   Address { name, domain }
 }
 
+// Returns the name without any quotes and their escapes, which RFC 5321 says make no difference.
+pub fn Address.unquoted_name(self) -> Text {
+  quoted = @name.strip_prefix(`"`)?.strip_suffix(`"`) else return @name
+  var name = "", is_escaped = false
+  for char in quoted.chars {
+    is_escaped = char == '\\' and not is_escaped
+    if not is_escaped { name.push_char(char) }
+  }
+
+  if is_escaped { @name } else { name }  // An escaped quote doesn't close the name.
+}
+
 pub fn Address.text(self) -> Text {
   if @domain is some(domain) { "{@name}@{domain}" } else { @name }
 }
@@ -30,3 +42,5 @@ expect parse("Ann@Example.com") == Address { name: "Ann", domain: "Example.com" 
 expect parse("postmaster") == Address { name: "postmaster", domain: none }
 expect parse("@a,@b:ann@c")?.text() == "ann@c"
 expect parse(each("", "ann@", "@b", "@b:", "a b@c", "a\r@c", "é@c", "a".repeat(255))) is none
+expect parse(`"a\\b"@c`)?.unquoted_name() == `a\b`
+expect parse(`"ann\"@c`)?.unquoted_name() == `"ann\"`

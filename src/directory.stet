@@ -60,10 +60,10 @@ fn Directory.check(self) {
 pub fn Directory.has_name(self, name: Str) -> Bool { @mailboxes.has(name) or @aliases.has(name) }
 
 // Returns the name that an address has here, whether or not anything goes by that name, or none if
-// it's in another domain. Case is ignored.
+// it's in another domain. Case and quotes are ignored.
 pub fn Directory.local_name(self, address: Address) -> Text? {
   if address.domain is some(domain) and domain.lower_ascii() != @domain { return none }
-  address.name.lower_ascii()
+  address.unquoted_name().lower_ascii()
 }
 
 // ## Aliases
