@@ -355,6 +355,14 @@ test "no text of a large message is run as a command, even if it's too large, an
   })
 }
 
+test "the text of a script that doesn't wait for 354 isn't run when its mailbox is full" {
+  with_server(() => {
+    fill_cat(free: 0)
+    _ = say("tool", "MAIL FROM:<ann>\r\nRCPT TO:<cat>\r\nDATA\r\nRCPT TO:<bob>\nDATA\nsecret\r\n.")
+    expect inbox("bob") == []
+  })
+}
+
 test "a message that's cut off before its end isn't saved" {
   with_server(() => {
     begin_message("bob")
