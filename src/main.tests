@@ -363,6 +363,28 @@ test "the text of a script that doesn't wait for 354 isn't run when its mailbox 
   })
 }
 
+table Line | text: Str {
+  hello    | "HELO tool"
+  mail     | "MAIL FROM:<>"
+  for_bob  | "RCPT TO:<bob>"
+  for_zed  | "RCPT TO:<zed>"
+  reset    | "RSET"
+}
+
+type Lines = List<Line> where it.size <= 6
+
+test "after any commands, text that's sent along with DATA gets no replies of its own" (
+  commands: Lines,
+  text: Lines,
+) {
+  with_server(() => {
+    _ = say("tool", "HELO tool")
+    for command in commands { _ = say("tool", command.text) }
+    replies = say("tool", "DATA\r\n{text.map(line => line.text).join("\r\n")}\r\n.")
+    expect replies.lines().map(reply => reply[..3]) is ["354", "250"] | ["503"] | ["554"]
+  })
+}
+
 test "a message that's cut off before its end isn't saved" {
   with_server(() => {
     begin_message("bob")
