@@ -25,6 +25,7 @@ Sending
 - A bare LF in a message becomes CR LF, but only CR LF, dot, CR LF ends it. A message's lines may be of any length.
 - A message's first line, or one after CR LF, loses a leading dot, unless that's all there is before a bare LF. README.md has the rule for a line after a bare LF. A dot that's kept counts toward the size limit and quotas.
 - A command may be 1,000 bytes long. A longer line, or one that isn't a command, closes the connection, in POP3 too.
+- If DATA is refused and more has already arrived behind it, the connection is closed, since that would be the message.
 - After 451 or a lost reply, the message may still have been saved, for all of its recipients or none. Sending it again makes a second message.
 - Messages over 128 KiB take turns, four at a time and two for one client address. One that waits for two minutes gets 421.
 - A client is cut off after five silent minutes between commands, one silent minute within a message, or ten minutes for a whole message.

@@ -118,6 +118,11 @@ pub fn run(edit connection: listener.Connection, directory: Directory) {
       continue
     }
 
+    // A client has to wait for DATA's reply (RFC 2920). If it didn't and DATA is refused, what it
+    // has sent since is its message, which mustn't run as commands.
+    has_unwanted_message =
+      command is :data and not session.has_recipients() and connection.buffered_size() > 0
+
     reply: Text = match command {
       :hello(client, is_extended) => {
         session = Session { client }
@@ -139,8 +144,11 @@ pub fn run(edit connection: listener.Connection, directory: Directory) {
 
     // A confirmation that was held back could be lost, and the client would send the message again.
     if command is :data { connection.flush() }
+    if has_unwanted_message { return }
   }
 }
+
+fn Session.has_recipients(self) -> Bool { @envelope?.recipients.is_empty() == false }
 
 fn hello_reply(directory: Directory, is_extended: Bool) -> Text {
   if not is_extended { return "250 {directory.domain}" }
