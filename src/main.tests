@@ -749,6 +749,26 @@ test "a large message that waits too long for its turn gets 421, and none of it 
   })
 }
 
+// Work takes no time here, so a wait for a turn stands in for the time that reading takes.
+// slow/endless_message.py has a sender that's really never waited for.
+test "a message gets ten minutes, even if more of it has always arrived" {
+  with_server(() => {
+    large = "x".repeat(150_000)
+    (steps, code) = each((16, "250"), (19, "421"))
+    begin_message("bob")
+    for _ in 0..steps { expect write_bytes("tool", "x", 30s).bytes() == "" }
+
+    for connection in ["a", "b"] {
+      _ = say(connection, "HELO tool\r\nMAIL FROM:<>\r\nRCPT TO:<ann>\r\nDATA")
+      expect write_bytes(connection, large, 1s).bytes() == ""
+    }
+
+    expect write_bytes("tool", large, 1s).bytes() == ""
+    expect write_bytes("tool", "\r\n.\r\n", 1m).bytes().starts_with(code)
+    expect inbox("bob").size == if code == "250" { 1 } else { 0 }
+  })
+}
+
 // ## Faults
 // Each of these runs many times, with a different fault inside `simulate`: a crash, a power loss, a
 // full disk or a failed sync, at each write and sync in turn.
