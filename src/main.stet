@@ -10,6 +10,7 @@ import server/saved_state
 import server/saved_state_disk
 import ./delivery
 import ./directory { Directory }
+import ./dots
 import ./pop3_session
 import ./smtp_session
 import ./state { database }
@@ -28,6 +29,9 @@ claim never uses state.State.bytes_used except [smtp_session.run]
 claim never uses state.State.add_message except [delivery.deliver]
 claim never uses delivery.deliver except [smtp_session.save]
 claim never uses smtp_session.save except [smtp_session.run]
+
+// A message is read only by the function that holds it to its deadline.
+claim never uses dots.Decoder.feed except [smtp_session.read_more]
 
 // Accepts local mail by SMTP, and serves it by POP3.
 data Options is cli.Cli {

@@ -15,12 +15,13 @@ import ./state { database }
 const max_line_size = 1_000
 const large_message_size = 128 << 10
 const large_slots = 4
+const message_timeout = 10m
 
 // RFC 5321 asks a server to wait five minutes for a command.
 pub const options: listener.Options = listener.Options {
   idle_timeout: 5m,
   read_timeout: 1m,
-  request_read_timeout: 10m,
+  request_read_timeout: message_timeout,
   files_per_connection: 0,
   memory_per_connection: 4 * large_message_size,
   shutdown_timeout: 4s,
@@ -210,12 +211,13 @@ fn Session.receive_message(
   envelope = @envelope.take() else return "503 5.5.1 Send MAIL first"
 
   connection.send("354 End the message with <CR><LF>.<CR><LF>\r\n")
+  deadline = Clock.monotonic() + message_timeout
   var decoder = dots.Decoder(directory.max_message_bytes, start: envelope.trace)
   spec before = connection.consumed
   while not decoder.is_finished() and decoder.size() < large_message_size {
     invariant has_decoded_since(before, connection, decoder)
 
-    read_more(edit connection, edit decoder)
+    read_more(edit connection, edit decoder, deadline)
   }
 
   if decoder.is_finished() { return save(directory, envelope, edit decoder) }
@@ -227,7 +229,7 @@ fn Session.receive_message(
     2m,
     max_per_tenant: large_slots / 2,
     () => {
-      read_rest(edit connection, edit decoder)
+      read_rest(edit connection, edit decoder, deadline)
       save(directory, envelope, edit decoder)
     },
   ) else fail listener.EndReason.full
@@ -246,17 +248,30 @@ spec fn has_decoded_since(
   decoder.wire.starts_with("\r\n") and connection.consumed == before + decoder.wire[2..]
 }
 
-fn read_rest(edit connection: listener.Connection, edit decoder: dots.Decoder) {
+fn read_rest(
+  edit connection: listener.Connection,
+  edit decoder: dots.Decoder,
+  deadline: MonotonicTime,
+) {
   claim (old decoder.wire).is_prefix_of(decoder.wire)
   claim connection.consumed == old connection.consumed + decoder.wire[(old decoder.wire).size..]
   claim if succeeds { decoder.is_finished() }
 
-  while not decoder.is_finished() { read_more(edit connection, edit decoder) }
+  while not decoder.is_finished() { read_more(edit connection, edit decoder, deadline) }
 }
 
-fn read_more(edit connection: listener.Connection, edit decoder: dots.Decoder) {
+fn read_more(
+  edit connection: listener.Connection,
+  edit decoder: dots.Decoder,
+  deadline: MonotonicTime,
+) {
   claim (old decoder.wire).is_prefix_of(decoder.wire)
   claim connection.consumed == old connection.consumed + decoder.wire[(old decoder.wire).size..]
+
+  // No more of a message is taken once its time is up.
+  claim if succeeds {
+    any Clock.monotonic returned now { now < deadline }
+  }
 
   if connection.buffered_size() == 0 { connection.fill_buffer() }
   connection.skip(decoder.feed(connection.buffered()))
