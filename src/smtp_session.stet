@@ -273,6 +273,8 @@ fn read_more(
     any Clock.monotonic returned now { now < deadline }
   }
 
+  // The listener's time limit ends only a wait, and a fast sender is never waited for.
+  if Clock.monotonic() >= deadline { fail listener.EndReason.idle }
   if connection.buffered_size() == 0 { connection.fill_buffer() }
   connection.skip(decoder.feed(connection.buffered()))
 }
