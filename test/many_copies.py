@@ -64,4 +64,6 @@ def fill_and_empty(people):
         server.wait()
 
 
-fill_and_empty(people=25)
+# A few long mailboxes, and many short ones.
+for people in [25, 2000]:
+    fill_and_empty(people)
