@@ -17,6 +17,7 @@ Addresses
 - An address with no domain, such as `<postmaster>`, is local. There's no postmaster unless the config has one.
 - An address is printable ASCII with no spaces, even in quotes. `"ann"` is the same name as `ann`.
 - A recipient gets 550 if it's unknown, in another domain, or an alias that leads to no mailbox.
+- If the disk can't be read, RCPT for a mailbox gets 451, and a POP3 sign-in gets `[SYS/TEMP]`.
 - The server won't start if a name is both a mailbox and an alias, an alias has an unknown member, or a password is for no mailbox.
 - Mail for a mailbox that's taken out of the config is kept, and comes back if the name does.
 

@@ -11,6 +11,14 @@ pub data Mail { sender: Address?, recipients: List<Text>, body: List<u8> }
 // The mailboxes that got a message, and those that were too full.
 pub data Placement { delivered: List<Text>, full: List<Text> }
 
+// Whether the two lists together have just the mailboxes that `names` lead to.
+pub spec fn is_offered_to(placement: Placement, directory: Directory, names: [Text]) -> Bool {
+  every name: Text {
+    (placement.delivered.has(name) or placement.full.has(name))
+      == (directory.mailboxes.has(name) and directory.leads_to(names, name))
+  }
+}
+
 // Whether each mailbox that `names` lead to is in the right list, and nothing else is in either.
 pub spec fn is_fair(
   placement: Placement,
@@ -20,9 +28,9 @@ pub spec fn is_fair(
   size: Int,
 ) -> Bool {
   every name: Text {
-    if directory.mailboxes.get(name) is some(mailbox) and directory.leads_to(names, name) {
-      fits = state.bytes_used(name) + size <= mailbox.quota_bytes
-      placement.delivered.has(name) == fits and placement.full.has(name) == not fits
+    if directory.mailboxes.has(name) and directory.leads_to(names, name) {
+      is_due = fits(state, directory, name, size)
+      placement.delivered.has(name) == is_due and placement.full.has(name) == not is_due
     } else {
       not placement.delivered.has(name) and not placement.full.has(name)
     }
@@ -58,7 +66,11 @@ pub fn deliver(
   require id != notice_id
 
   // **One copy each.** It goes to just the mailboxes that are reached and have room.
-  claim is_fair(result.message, old state, directory, mail.recipients, mail.body.size)
+  claim is_offered_to(result.message, directory, mail.recipients)
+  claim if were_totals_right() {
+    is_fair(result.message, old state, directory, mail.recipients, mail.body.size)
+  }
+
   claim every mailbox: Text {
     state.copy_size(mailbox, id)
       == if result.message.delivered.has(mailbox) {
@@ -93,11 +105,8 @@ pub fn deliver(
       and result.message.full.size > 0
       and (has_alias or result.message.delivered.size > 0))
   claim if result.notice is some(notice) and local_sender is some(name) {
-    every mailbox: Text {
-      (notice.delivered.has(mailbox) or notice.full.has(mailbox))
-          == (directory.mailboxes.has(mailbox) and directory.leads_to([name], mailbox))
-        and if notice.delivered.has(mailbox) { state.copy_size(mailbox, notice_id) is not none }
-    }
+    is_offered_to(notice, directory, [name])
+      and every mailbox in notice.delivered { state.copy_size(mailbox, notice_id) is not none }
   }
 
   // It's placed as any message is, so each of those mailboxes gets it if it has room.
@@ -138,7 +147,7 @@ pub fn deliver(
 
   // The same with no condition, which only a test can show.
   tested claim every mailbox, limits in directory.mailboxes {
-    state.bytes_used(mailbox) <= max(limits.quota_bytes, (old state).bytes_used(mailbox))
+    state.bytes_held(mailbox) <= max(limits.quota_bytes, (old state).bytes_held(mailbox))
   }
 
   message = place(edit state, directory, mail.recipients, id, mail.body)
@@ -161,7 +170,14 @@ fn sender_to_notify(directory: Directory, mail: Mail, message: Placement) -> Tex
   if name == headers.notice_author { none } else { name }
 }
 
+pub spec fn fits(state: State, directory: Directory, mailbox: Text, size: Int) -> Bool {
+  directory.mailboxes.get(mailbox) is some(limits)
+    and state.bytes_held(mailbox) + size <= limits.quota_bytes
+}
+
 pub fn has_room(state: State, directory: Directory, mailbox: Str, size: Size) -> Bool {
+  claim if were_totals_right() { result == fits(state, directory, mailbox, size) }
+
   directory.mailboxes.get(mailbox) is some(limits)
     and state.bytes_used(mailbox) + size <= limits.quota_bytes
 }
@@ -174,7 +190,8 @@ fn place(
   id: MessageId,
   body: [u8],
 ) -> Placement {
-  claim is_fair(result, old state, directory, names, body.size)
+  claim is_offered_to(result, directory, names)
+  claim if were_totals_right() { is_fair(result, old state, directory, names, body.size) }
   claim every mailbox: Text, other: MessageId {
     if other == id and result.delivered.has(mailbox) {
       state.copy_size(mailbox, id) == body.size and (old state).copy_size(mailbox, id) is none
@@ -188,8 +205,24 @@ fn place(
   claim if were_totals_right() { keeps_quotas(old state, state, directory) }
 
   mailboxes = directory.expand(names)
-  delivered = mailboxes.filter(mailbox => has_room(state, directory, mailbox, body.size))
-  full = mailboxes.filter(mailbox => not has_room(state, directory, mailbox, body.size))
+  var delivered = List<Text>(), full = List<Text>()
+  for done, mailbox in mailboxes {
+    invariant every name: Text {
+      (delivered.has(name) or full.has(name)) == mailboxes[..done].has(name)
+    }
+
+    invariant if were_totals_right() {
+      (every name in delivered { fits(state, directory, name, body.size) })
+        and every name in full { not fits(state, directory, name, body.size) }
+    }
+
+    if has_room(state, directory, mailbox, body.size) {
+      delivered.push(mailbox)
+    } else {
+      full.push(mailbox)
+    }
+  }
+
   if not delivered.is_empty() { state.add_message(id, body, delivered) }
   Placement { delivered, full }
 }

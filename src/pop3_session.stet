@@ -144,16 +144,21 @@ fn serve_mailbox(edit connection: listener.Connection, mailbox: Str, step_size: 
   // It removes just what the client asked it to.
   claim before Session.remove_marked(quitting) { has_every_mark(quitting) }
   claim before Session.remove_marked(quitting) {
-    (last State.entries returned listed and listed == quitting.entries)
+    (last read_entries returned listed and listed == quitting.entries)
       and every id in quitting.marked { was_deleted(quitting.entries, id) }
   }
 
-  var session = Session { mailbox, entries: database.state().entries(mailbox) }
+  entries = read_entries(mailbox) catch e {
+    Log.line("can't list {mailbox}: {e}")
+    return "-ERR [SYS/TEMP] Can't read the mailbox, try again later\r\n"
+  }
+
+  var session = Session { mailbox, entries }
   connection.send("+OK Signed in\r\n")
   loop {
     invariant session.mailbox == mailbox
     invariant has_every_mark(session)
-    invariant last State.entries returned listed and listed == session.entries
+    invariant last read_entries returned listed and listed == session.entries
     invariant every id in session.marked { was_deleted(session.entries, id) }
 
     match next_command(edit connection) {
@@ -174,6 +179,12 @@ fn serve_mailbox(edit connection: listener.Connection, mailbox: Str, step_size: 
       }
     }
   }
+}
+
+fn read_entries(mailbox: Str) -> List<Entry> {
+  claim if succeeds { State.entries(mailbox: mailbox) returned result }
+
+  store.read_state(database.state(), state => state.entries(mailbox))
 }
 
 fn Session.act(edit self, edit connection: listener.Connection, action: Action) {

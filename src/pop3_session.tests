@@ -20,7 +20,9 @@ fn add_mail(edit state: State) {
 
 fn main() {
   passwords = config.tokens_from_file("passwords")
-  with saved_state.Store = saved_state_disk.open_in(database, "data") {
+  var opened = saved_state_disk.open_in(database, "data")
+  if Env.get("UNREADABLE") is some(key) { opened.fail_reads(key) }
+  with saved_state.Store = edit opened {
     if Env.args() == ["fill"] {
       return database.change(rules.no_caller(), (state, _) => add_mail(edit state))
     }
@@ -108,5 +110,16 @@ test "a QUIT whose later step can't be saved gets -ERR" {
     power_loss()
     start([])
     expect whole_messages("ann") == ["c", "d", "e", "f"]
+  })
+}
+
+test "a mailbox that can't be read isn't shown as empty" {
+  with_mail(() => {
+    power_loss()
+    start(["UNREADABLE=ann"])
+    connect_to("ann", 8090)
+    expect say("ann", "USER ann\r\nPASS the-password-of-ann\r\nSTAT")
+      .ends_with("+OK\r\n-ERR [SYS/TEMP] Can't read the mailbox, try again later\r\n")
+    expect whole_messages("bob") == ["a", "e"]
   })
 }

@@ -4,6 +4,7 @@ import server/listener
 import server/rules
 import server/saved_state
 import server/slots
+import server/store
 import ./addresses { Address }
 import ./delivery { Mail }
 import ./directory { Directory }
@@ -179,10 +180,16 @@ fn Session.add_recipient(edit self, directory: Directory, address: Address) -> T
 
   // DATA has one reply for all recipients, so this is the only chance to refuse just this one. The
   // check that counts is the one that's made as the message is saved.
-  size = envelope.trace.size + envelope.declared_size
-  if directory.mailboxes.has(name)
-      and not delivery.has_room(database.state(), directory, name, size) {
-    return mailbox_full
+  if directory.mailboxes.has(name) {
+    size = envelope.trace.size + envelope.declared_size
+    fits = store.read_state(database.state(), state => {
+      delivery.has_room(state, directory, name, size)
+    }) catch e {
+      Log.line("can't tell how full {name} is: {e}")
+      return "451 4.3.0 Can't read the mailbox, try again later"
+    }
+
+    if not fits { return mailbox_full }
   }
 
   envelope.recipients.add(name)
