@@ -2,7 +2,9 @@
 // slow. These tests run a POP3 server whose steps remove just two chunks.
 import server/config
 import server/saved_state_disk
-import server/scenarios { connect_to, power_loss, run_command, set_disk_fault, start, write_bytes }
+import server/scenarios {
+  close, connect_to, power_loss, run_command, set_disk_fault, start, wait, write_bytes,
+}
 
 with scenarios
 
@@ -121,5 +123,29 @@ test "a mailbox that can't be read isn't shown as empty" {
     expect say("ann", "USER ann\r\nPASS the-password-of-ann\r\nSTAT")
       .ends_with("+OK\r\n-ERR [SYS/TEMP] Can't read the mailbox, try again later\r\n")
     expect whole_messages("bob") == ["a", "e"]
+  })
+}
+
+test "a message that can't be read gets no last line, and the QUIT behind it removes nothing" {
+  with_mail(() => {
+    power_loss()
+    start(["UNREADABLE=f"])
+    open("ann")
+    reply = write_bytes("ann", "RETR 6\r\nDELE 6\r\nQUIT\r\n", 10s)
+    expect reply.bytes() == "" and reply.is_closed()
+
+    power_loss()
+    start(["UNREADABLE=zed"])  // A setting stays until it's replaced.
+    expect whole_messages("ann") == names
+  })
+}
+
+test "a client that sends QUIT, and drops before its message could be sent, loses nothing" {
+  with_mail(() => {
+    open("ann")
+    _ = write_bytes("ann", "RETR 3\r\nDELE 3\r\nQUIT\r\n", 0s)
+    wait(1s)
+    close("ann")
+    expect whole_messages("ann") == names
   })
 }
