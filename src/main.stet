@@ -8,6 +8,7 @@ import server/config { Tokens }
 import server/listener
 import server/saved_state
 import server/saved_state_disk
+import server/store
 import ./delivery
 import ./directory { Directory }
 import ./dots
@@ -29,6 +30,16 @@ claim never uses state.State.bytes_used except [smtp_session.run]
 claim never uses state.State.add_message except [delivery.deliver]
 claim never uses delivery.deliver except [smtp_session.save]
 claim never uses smtp_session.save except [smtp_session.run]
+
+// Those name the methods that State has today. No other code can reach the stored mail by a new
+// one.
+claim never uses saved_state.Database.change except [smtp_session.save, pop3_session.remove_batch]
+
+claim never uses store.read_state except [
+  smtp_session.Session.add_recipient,
+  pop3_session.read_entries,
+  pop3_session.read_chunk,
+]
 
 // A message is read only by the function that holds it to its deadline.
 claim never uses dots.Decoder.feed except [smtp_session.read_more]
