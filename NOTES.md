@@ -1,5 +1,13 @@
 # Notes
 
+## Open questions
+1. Should a session list only a mailbox's oldest messages? It lists them all, so a mailbox of over a million can't be opened until the server is given more than 512 MB. A limit would hide new mail from a client that deletes nothing.
+2. Should a message that has a notice's headers cause no notice, whoever sends it? Only its sender counts, so a tool that forwards notices under its own local name can cause more. Going by headers would leave such a sender untold.
+3. Should every refused DATA close the connection? A script that ignores the refusal, and sends its text only afterward, has that text read as commands, against rule 9. Closing would also cut off well-behaved clients that go on to another message.
+4. May a sender work out how much room a mailbox has left, from which sizes get 552? It can now. Hiding that would mean accepting mail that's then dropped.
+5. Should wrong passwords from a private network be slowed down? One client can try thousands a second, so passwords have to be random. A limit could let one guesser lock out others at its address.
+6. Should HELO accept any name? One with a space or an accent gets 501, as RFC 5321 allows. So `curl -T "my report.txt"` fails unless its URL ends in a name, such as `/tool`.
+
 ## Rules that must always hold
 1. Everyone whom my message is addressed to, directly or through any aliases, gets exactly one copy if they have room, and nobody else gets one.
 2. Once the server has accepted a message, my copy stays, unchanged, until I delete it and quit properly. A dropped connection, a crash or somebody else's deletion loses nothing.
