@@ -79,6 +79,7 @@ test "whatever fails in a QUIT of several steps, only marked messages go, and a 
     open("ann")
     for number in [1, 2, 3, 5, 6] { expect say("ann", "DELE {number}") == ok }
     reply = simulate(() => say("ann", "QUIT"))
+    wait(1s)  // After a crash at its very end, `simulate` can return before the server is back.
 
     // Each step is saved whole or not at all, and in order.
     left = whole_messages("ann").join("")
