@@ -25,6 +25,19 @@ const config_file = """
   }
   """
 
+// Cat never has room here, and the others always do.
+const team_config = """
+  \{
+    "domain": "corp.test",
+    "mailboxes": \{
+      "ann": \{ "quota_bytes": 1073741824 },
+      "bob": \{ "quota_bytes": 1073741824 },
+      "cat": \{ "quota_bytes": 0 }
+    },
+    "aliases": \{ "team": ["bob", "cat"], "pets": ["cat"] }
+  }
+  """
+
 const passwords = """
   ann 0 the-password-of-ann
   bob 0 the-password-of-bob
@@ -484,6 +497,44 @@ test "a notice that's sent on from its From address causes no other, though that
     author = notice[1].strip_prefix("From: ") else panic("it has no From line")
     expect post(author, ["pets", "bob"], notice.join("\r\n")).starts_with("250 ")
     expect inbox("bob").size == 1 and inbox("ann").size == 1
+  })
+}
+
+const missed_one = "250 2.0.0 Accepted, but 1 of the mailboxes had no room"
+
+test "a notice that people send on under their own names causes no other" {
+  with_config(team_config, () => {
+    expect post("ann@corp.test", ["team"], "Hi") == missed_one
+    sign_in("ann")
+    notice = read_lines("ann", "RETR 1").join("\r\n")
+    expect say("ann", "QUIT") == "+OK Bye"
+
+    expect post("ann@corp.test", ["team"], notice) == missed_one
+    expect inbox("bob") == ["Hi", notice] and inbox("ann").size == 1
+
+    sign_in("bob")
+    sent_on = read_lines("bob", "RETR 2").join("\r\n")
+    expect say("bob", "QUIT") == "+OK Bye"
+    expect post("bob@corp.test", ["pets"], sent_on) == "552 5.2.2 Mailbox full"
+    expect say("tool", "NOOP") == "250 2.0.0 OK"
+    expect inbox("bob").size == 2
+  })
+}
+
+test "a notice's From line counts in any case, however far down the headers it is" {
+  with_config(team_config, () => {
+    text = "To: {"x".repeat(1_996)}\r\nfrom: mailer-daemon@CORP.TEST"
+    expect post("ann", ["team"], text) == missed_one
+    expect inbox("bob") == [text] and inbox("ann") == []
+  })
+}
+
+test "a message is new mail if that line is in its body, or has a longer domain" {
+  with_config(team_config, () => {
+    expect post("ann", ["team"], "Subject: Fwd\r\n\r\nFrom: MAILER-DAEMON@corp.test") == missed_one
+    expect inbox("ann").size == 1
+    expect post("ann", ["team"], "From: MAILER-DAEMON@corp.test.example") == missed_one
+    expect inbox("ann").size == 2
   })
 }
 
