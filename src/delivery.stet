@@ -135,6 +135,11 @@ pub fn deliver(
     state.piece(notice_id, 0) is some(start) and headers.has_no_return_path(start)
   }
 
+  // Nor can sending it on from anyone else, so long as it still has its From line.
+  claim if headers.has_notice_header(mail.body, headers.notice_from_line(directory.domain)) {
+    result.notice is none
+  }
+
   // **Nothing vanishes.** A message that's accepted has left a copy or a notice somewhere.
   claim if result.is_accepted() {
     (result.message.delivered.first() is some(reader) and state.copy_size(reader, id) is not none)

@@ -75,7 +75,23 @@ test "a full mailbox that's named directly causes a notice only if others got th
 type Name = ann | bob | cat | red | green | blue
 type Bytes = Int where 1 <= it <= 600
 type Quota = Int where 0 <= it <= 1_500
-type Step = send(sender: Name?, first: Name, second: Name, size: Bytes) | delete(Name, index: u8)
+
+table Line     | text: Str                          | is_notice_from: Bool {
+  notice_from  | "From: MAILER-DAEMON@corp.test"    | true
+  other_case   | "fROM: Mailer-Daemon@CORP.test"    | true
+  empty        | ""                                 | false
+  blank        | " "                                | false
+  lone_cr      | "\r"                               | false
+  longer       | "From: MAILER-DAEMON@corp.test "   | false
+  shorter      | "From: MAILER-DAEMON@corp.tes"     | false
+  other_header | "X-From: MAILER-DAEMON@corp.test"  | false
+  after_cr     | "a\rFrom: MAILER-DAEMON@corp.test" | false
+}
+
+// A message has these lines, and then `size` more bytes.
+type Step =
+  | send(sender: Name?, first: Name, second: Name, lines: List<Line>, size: Bytes)
+  | delete(Name, index: u8)
 
 const people: List<Name> = [:ann, :bob, :cat]
 
@@ -128,9 +144,9 @@ test "delivery agrees with a plain model" (
   directory = model.directory()
   for at, step in steps {
     match step {
-      :send(sender, first, second, size) => {
+      :send(sender, first, second, lines, size) => {
         (id, notice_id) = ("{at.zero_pad(6)}a", "{at.zero_pad(6)}b")
-        body = List.filled(size, u8('x'))
+        body = concat([lines.map(line => "{line.text}\r\n").join(""), "x".repeat(size)])
         address = if sender is some(name) { addresses.parse(name.name) } else { none }
         mail = Mail { sender: address, recipients: [first.name, second.name], body }
         outcome = deliver(edit state, directory, mail, id, notice_id, Moment.epoch())
@@ -138,8 +154,10 @@ test "delivery agrees with a plain model" (
         (copies, full) = model.hand_out([first, second], Letter { id, body })
         expect outcome.message.full.sorted() == full
         is_plain_refusal = copies == 0 and people.has(first) and people.has(second)
+        header_lines = lines[..lines.find(:empty) else lines.size]
+        is_notice = header_lines.any(line => line.is_notice_from)
         var notices = 0
-        if sender is some(name) and not full.is_empty() and not is_plain_refusal {
+        if sender is some(name) and not (full.is_empty() or is_plain_refusal or is_notice) {
           text = headers.failure_notice(
             name.name,
             outcome.message.full,

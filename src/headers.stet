@@ -13,6 +13,22 @@ fn date(now: Moment) -> Text { time.format_http(now).replace("GMT", "+0000") }
 // Whether a message begins by saying that no notice may be sent about it.
 pub spec fn has_no_return_path(message: [u8]) -> Bool { message.starts_with("Return-Path: <>\r\n") }
 
+pub fn notice_from_line(domain: Str) -> Text { "From: {notice_author.upper_ascii()}@{domain}\r\n" }
+
+// Whether a message has a notice's From line, in any case, with no empty line above it. Every line
+// of a message ends in CR LF by the time that it's delivered.
+pub spec fn has_notice_header(message: [u8], from_line: [u8]) -> Bool {
+  any at in 0..message.size {
+    begins_line(message, at)
+      and message[at..].starts_with_no_case_ascii(from_line)
+      and every above in 0..at {
+        not (begins_line(message, above) and message[above..].starts_with("\r\n"))
+      }
+  }
+}
+
+pub spec fn begins_line(message: [u8], at: Int) -> Bool { at == 0 or message.get(at - 1) == '\n' }
+
 // The lines that go at the top of a message. They name no recipient, so all copies can share them.
 pub fn trace(sender: Address?, client: Str, domain: Str, now: Moment) -> Text {
   "Return-Path: <{sender?.text() else ""}>\r\nReceived: from {client} by {domain}; {date(now)}\r\n"
@@ -32,9 +48,9 @@ pub fn failure_notice(
   now: Moment,
 ) -> List<u8> {
   claim has_no_return_path(result)
+  claim has_notice_header(result, notice_from_line(domain))
 
   lines: List<Text> = [
-    "From: {notice_author.upper_ascii()}@{domain}",
     "To: {to}@{domain}",
     "Subject: Undelivered mail: mailbox full",
     "Date: {date(now)}",
@@ -45,7 +61,20 @@ pub fn failure_notice(
   ]
     + full_mailboxes.map(mailbox => "  {mailbox}@{domain}")
     + ["", "Its headers began:"]
-  concat(["Return-Path: <>\r\n", lines.join("\r\n"), "\r\n", first_headers(original)])
+  notice = concat([
+    "Return-Path: <>\r\n",
+    notice_from_line(domain),
+    lines.join("\r\n"),
+    "\r\n",
+    first_headers(original),
+  ])
+
+  spec second_line = "Return-Path: <>\r\n".size
+  prove begins_line(notice, second_line)
+  prove every above in 1..second_line { not begins_line(notice, above) }
+  prove notice[second_line..].starts_with(notice_from_line(domain))
+  prove notice[second_line..].starts_with_no_case_ascii(notice_from_line(domain))
+  notice
 }
 
 // Returns as many whole lines of a message's headers as a notice may quote.
