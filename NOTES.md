@@ -2,7 +2,6 @@
 
 ## Open questions
 1. Should a session list only a mailbox's oldest messages? It lists them all, so a mailbox of over a million can't be opened until the server is given more than 512 MB. A limit would hide new mail from a client that deletes nothing.
-2. Should a message that has a notice's headers cause no notice, whoever sends it? Only its sender counts, so a tool that forwards notices under its own local name can cause more. Going by headers would leave such a sender untold.
 3. Should every refused DATA close the connection? A script that ignores the refusal, and sends its text only afterward, has that text read as commands, against rule 9. Closing would also cut off well-behaved clients that go on to another message.
 4. May a sender work out how much room a mailbox has left, from which sizes get 552? It can now. Hiding that would mean accepting mail that's then dropped.
 5. Should wrong passwords from a private network be slowed down? One client can try thousands a second, so passwords have to be random. A limit could let one guesser lock out others at its address.
@@ -12,8 +11,8 @@
 1. Everyone whom my message is addressed to, directly or through any aliases, gets exactly one copy if they have room, and nobody else gets one.
 2. Once the server has accepted a message, my copy stays, unchanged, until I delete it and quit properly. A dropped connection, a crash or somebody else's deletion loses nothing.
 3. No delivery takes my mailbox over its quota.
-4. If a full mailbox misses my message, I'm told: by a refusal, or by a notice if I'm local and have room for one.
-5. A failure notice never causes another failure notice.
+4. If a full mailbox misses my message, I'm told: by a refusal, or by a notice if I'm local and have room for one. This gives way to rule 5.
+5. A failure notice never causes another failure notice. That includes one that's sent on with its From line, whoever sends it.
 6. A body is stored once, however many people get it, and goes when its last copy does.
 7. Only someone with my password can read or delete my mail.
 8. A message comes back with the lines that I sent, if my client doubles every leading dot, or if it doubles them only at the start and after CR LF and no line after a bare LF begins with two dots.

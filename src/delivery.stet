@@ -91,17 +91,20 @@ pub fn deliver(
   }
 
   // **Notices.** A local sender is sent one if a mailbox was full, unless the message is refused
-  // and went to no alias. Nobody else is ever sent one, and nor is the author of notices.
+  // and went to no alias, or is itself a notice. Nobody else is ever sent one.
   spec local_sender = if mail.sender is some(address) {
     directory.local_name(address)
   } else {
     none
   }
 
+  spec has_notice_header =
+    headers.has_notice_header(mail.body, headers.notice_from_line(directory.domain))
   spec has_alias = any name in mail.recipients { directory.aliases.has(name) }
   claim (result.notice is not none)
     == (local_sender is not none
       and local_sender != headers.notice_author
+      and not has_notice_header
       and result.message.full.size > 0
       and (has_alias or result.message.delivered.size > 0))
   claim if result.notice is some(notice) and local_sender is some(name) {
@@ -136,9 +139,7 @@ pub fn deliver(
   }
 
   // Nor can sending it on from anyone else, so long as it still has its From line.
-  claim if headers.has_notice_header(mail.body, headers.notice_from_line(directory.domain)) {
-    result.notice is none
-  }
+  claim if has_notice_header { result.notice is none }
 
   // **Nothing vanishes.** A message that's accepted has left a copy or a notice somewhere.
   claim if result.is_accepted() {
@@ -172,7 +173,8 @@ fn sender_to_notify(directory: Directory, mail: Mail, message: Placement) -> Tex
   if message.delivered.is_empty() and not has_alias { return none }
 
   name = try directory.local_name(try mail.sender)
-  if name == headers.notice_author { none } else { name }
+  is_notice = name == headers.notice_author or headers.is_notice(mail.body, directory.domain)
+  if is_notice { none } else { name }
 }
 
 pub spec fn fits(state: State, directory: Directory, mailbox: Text, size: Int) -> Bool {

@@ -29,6 +29,20 @@ pub spec fn has_notice_header(message: [u8], from_line: [u8]) -> Bool {
 
 pub spec fn begins_line(message: [u8], at: Int) -> Bool { at == 0 or message.get(at - 1) == '\n' }
 
+// Whether a message is one of this server's notices, whoever has sent it on.
+pub fn is_notice(message: [u8], domain: Str) -> Bool {
+  claim result == has_notice_header(message, notice_from_line(domain))
+
+  from_line = notice_from_line(domain)
+  for at in 0..message.size {
+    if at > 0 and message[at - 1] != '\n' { continue }
+    if message[at..].starts_with_no_case_ascii(from_line) { return true }
+    if message[at..].starts_with("\r\n") { return false }
+  }
+
+  false
+}
+
 // The lines that go at the top of a message. They name no recipient, so all copies can share them.
 pub fn trace(sender: Address?, client: Str, domain: Str, now: Moment) -> Text {
   "Return-Path: <{sender?.text() else ""}>\r\nReceived: from {client} by {domain}; {date(now)}\r\n"
