@@ -376,6 +376,39 @@ test "the text of a script that doesn't wait for 354 isn't run when its mailbox 
   })
 }
 
+test "the text of a script that ignores a refused DATA isn't run, though it comes later" {
+  with_config(team_config, () => {
+    _ = say("tool", "HELO tool")
+    expect say("tool", "MAIL FROM:<ann>") == "250 2.1.0 OK"
+    expect say("tool", "RCPT TO:<cat>") == "552 5.2.2 Mailbox full"
+    _ = write_bytes("tool", "DATA\r\n", 0s)
+    wait(each(10ms, 1s))
+    reply = write_bytes("tool", "RCPT TO:<bob>\r\nDATA\r\nsecret\r\n.\r\n", 1s)
+    expect inbox("bob") == []
+    expect reply.bytes() == "554 5.5.1 No valid recipients\r\n" and reply.is_closed()
+  })
+}
+
+test "DATA before MAIL, or with an argument, closes the connection" {
+  with_config(team_config, () => {
+    (line, refusal) =
+      each(("DATA", "503 5.5.1 Send MAIL first"), ("DATA x", "501 5.5.4 Bad arguments"))
+    _ = say("tool", "HELO tool")
+    reply = write_bytes("tool", "NOOP\r\n{line}\r\n", 1s)
+    expect reply.bytes() == "250 2.0.0 OK\r\n{refusal}\r\n" and reply.is_closed()
+  })
+}
+
+test "a client that sends RSET after a refused RCPT can go on to another message" {
+  with_config(team_config, () => {
+    expect say("tool", "HELO tool\r\nMAIL FROM:<ann>\r\nRCPT TO:<cat>").ends_with("Mailbox full")
+    expect say("tool", "RSET") == "250 2.0.0 OK"
+    _ = say("tool", "MAIL FROM:<ann>\r\nRCPT TO:<bob>\r\nDATA")
+    expect say("tool", "Hi\r\n.") == "250 2.0.0 Accepted"
+    expect inbox("bob") == ["Hi"]
+  })
+}
+
 table Line | text: Str {
   hello    | "HELO tool"
   mail     | "MAIL FROM:<>"
