@@ -431,6 +431,32 @@ test "after any commands, text that's sent along with DATA gets no replies of it
   })
 }
 
+test "after any commands, any DATA gets 354 or is the last line that's answered" (
+  commands: Lines,
+  is_lower_case: Bool,
+  rest: List<u8>,
+) {
+  with_server(() => {
+    _ = say("tool", "HELO tool")
+    wire = concat([
+      commands.map(command => "{command.text}\r\n").join(""),
+      if is_lower_case { "data" } else { "DATA" },
+      each("", " "),
+      rest.filter(byte => byte != '\n'),
+      "\r\n",
+    ])
+    _ = write_bytes("tool", wire, 0s)
+    wait(1s)
+    reply = write_bytes("tool", "NOOP\r\n.\r\n", 1s)
+    codes = reply.bytes().utf8_lossy().lines().map(line => Text(line[..3]))
+    if reply.is_closed() {
+      expect codes[commands.size..] is ["500" | "501" | "503" | "554"]
+    } else {
+      expect codes[commands.size..] == ["354", "250"]
+    }
+  })
+}
+
 test "a message that's cut off before its end isn't saved" {
   with_server(() => {
     begin_message("bob")

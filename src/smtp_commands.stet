@@ -18,6 +18,9 @@ pub table BadCommand | reply: Str {
   unknown_parameter  | "555 5.5.4 Unknown parameter"
 }
 
+// Whether the client may have meant this line as DATA, however badly it's written.
+pub spec fn is_data(line: [u8]) -> Bool { line.starts_with_no_case_ascii("DATA") }
+
 pub fn parse(line: [u8]) -> Command {
   text = line.utf8_lossy()
   (verb, rest) = text.cut(' ')

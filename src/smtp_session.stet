@@ -10,7 +10,7 @@ import ./delivery { Mail }
 import ./directory { Directory }
 import ./dots
 import ./headers
-import ./smtp_commands
+import ./smtp_commands { is_data }
 import ./state { database }
 
 const max_line_size = 1_000
@@ -73,6 +73,13 @@ spec fn has_begun() -> Bool {
   any Session.begin_message returned reply { is_success(reply) }
 }
 
+// Whether each DATA so far has been followed by a whole message, which is what `save` is given.
+spec fn has_every_data_had_its_message() -> Bool {
+  was_each_parsed = every smtp_commands.parse(line) failed _ { not is_data(line) }
+  was_each_parsed
+    and after smtp_commands.parse(line) returned _ { not is_data(line) or save returned _ }
+}
+
 pub fn run(edit connection: listener.Connection, directory: Directory) {
   // A message goes to just the recipients that were accepted for it, and is saved at most once.
   claim before save(_, envelope, _) { is_as_accepted(envelope, directory) }
@@ -86,6 +93,9 @@ pub fn run(edit connection: listener.Connection, directory: Directory) {
       and last listener.Connection.read_line returned latest
       and line == latest
   }
+
+  // Nor after a DATA that was refused, since whatever follows it may be the message.
+  claim before smtp_commands.parse(_) { has_every_data_had_its_message() }
 
   // The client is told just what was decided about its sender, its recipient or its message.
   claim before listener.Connection.send(_, bytes) {
