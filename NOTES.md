@@ -2,7 +2,6 @@
 
 ## Open questions
 1. Should a session list only a mailbox's oldest messages? It lists them all, so a mailbox of over a million can't be opened until the server is given more than 512 MB. A limit would hide new mail from a client that deletes nothing.
-3. Should every refused DATA close the connection? A script that ignores the refusal, and sends its text only afterward, has that text read as commands, against rule 9. Closing would also cut off well-behaved clients that go on to another message.
 4. May a sender work out how much room a mailbox has left, from which sizes get 552? It can now. Hiding that would mean accepting mail that's then dropped.
 5. Should wrong passwords from a private network be slowed down? One client can try thousands a second, so passwords have to be random. A limit could let one guesser lock out others at its address.
 6. Should HELO accept any name? One with a space or an accent gets 501, as RFC 5321 allows. So `curl -T "my report.txt"` fails unless its URL ends in a name, such as `/tool`.
@@ -16,7 +15,7 @@
 6. A body is stored once, however many people get it, and goes when its last copy does.
 7. Only someone with my password can read or delete my mail.
 8. A message comes back with the lines that I sent, if my client doubles every leading dot, or if it doubles them only at the start and after CR LF and no line after a bare LF begins with two dots.
-9. No text in a message can end it early or be run as a command.
+9. No text in a message can end it early or be run as a command. Nor is any text that follows a refused DATA, whenever it arrives.
 
 ## Other rules
 Addresses
@@ -33,7 +32,7 @@ Sending
 - A bare LF in a message becomes CR LF, but only CR LF, dot, CR LF ends it. A message's lines may be of any length.
 - A message's first line, or one after CR LF, loses a leading dot, unless that's all there is before a bare LF. README.md has the rule for a line after a bare LF. A dot that's kept counts toward the size limit and quotas.
 - A command may be 1,000 bytes long. A longer line, or one that isn't a command, closes the connection, in POP3 too.
-- If DATA is refused and more has already arrived behind it, the connection is closed, since that would be the message.
+- Every DATA that doesn't get 354 closes the connection, once its refusal and all earlier replies are sent. A refused MAIL or RCPT, or a message that's refused after its last dot, leaves it open.
 - After 451 or a lost reply, the message may still have been saved, for all of its recipients or none. Sending it again makes a second message.
 - Messages over 128 KiB take turns, four at a time and two for one client address. One that waits for two minutes gets 421.
 - A client is cut off after five silent minutes between commands, one silent minute within a message, or ten minutes for a whole message.

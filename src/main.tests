@@ -148,6 +148,8 @@ test "SMTP commands have to come in order" {
     expect say("tool", "MAIL FROM:<>") == "250 2.1.0 OK"
     expect say("tool", "MAIL FROM:<>") == "503 5.5.1 A message has already begun"
     expect say("tool", "DATA") == "554 5.5.1 No valid recipients"
+
+    _ = say("tool", "HELO tool\r\nMAIL FROM:<>")  // That closed the connection, so this is another.
     expect say("tool", "RCPT TO:<ann>") == "250 2.1.5 OK"
     expect say("tool", each("RSET", "HELO again")).starts_with("250 ")
     expect say("tool", "DATA") == "503 5.5.1 Send MAIL first"
@@ -205,8 +207,14 @@ test "in any session, each message goes to just the recipients that got 250 for 
         }
         :message | :large_message => {
           is_ready = readers?.is_empty() == false
-          expect say("tool", "DATA").starts_with("354") == is_ready
-          if not is_ready { continue }
+          reply = write_bytes("tool", "DATA\r\n", 10s)
+          expect reply.bytes().starts_with("354") == is_ready and reply.is_closed() != is_ready
+          if not is_ready {
+            _ = say("tool", "HELO tool")
+            readers = none
+            continue
+          }
+
           names = readers.take() else panic("it's ready")
           if step is :message {
             expect say("tool", "{at}\r\n.") == "250 2.0.0 Accepted"

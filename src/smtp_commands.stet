@@ -11,17 +11,24 @@ pub type Command =
   | verify
   | quit
 
-pub table BadCommand | reply: Str {
-  unknown            | "500 5.5.2 Unknown command"
-  unsupported        | "502 5.5.1 Command not implemented"
-  syntax             | "501 5.5.4 Bad arguments"
-  unknown_parameter  | "555 5.5.4 Unknown parameter"
+// After a line that isn't a command, the client may be speaking another protocol, and after a bad
+// DATA it may be sending its message. Either way, its later lines mustn't run as commands.
+pub table BadCommand | reply: Str                          | ends_session: Bool {
+  unknown            | "500 5.5.2 Unknown command"         | true
+  unsupported        | "502 5.5.1 Command not implemented" | false
+  syntax             | "501 5.5.4 Bad arguments"           | false
+  data_syntax        | "501 5.5.4 Bad arguments"           | true
+  unknown_parameter  | "555 5.5.4 Unknown parameter"       | false
 }
 
 // Whether the client may have meant this line as DATA, however badly it's written.
 pub spec fn is_data(line: [u8]) -> Bool { line.starts_with_no_case_ascii("DATA") }
 
 pub fn parse(line: [u8]) -> Command {
+  claim if is_data(line) {
+    (succeeds and result is :data) or fails :data_syntax or fails :unknown
+  }
+
   text = line.utf8_lossy()
   (verb, rest) = text.cut(' ')
   argument = (rest else "").trim()
@@ -33,7 +40,8 @@ pub fn parse(line: [u8]) -> Command {
     "DATA" if argument.is_empty() => :data
     "RSET" if argument.is_empty() => :reset
     "QUIT" if argument.is_empty() => :quit
-    "DATA" | "RSET" | "QUIT" => fail BadCommand.syntax
+    "DATA" => fail BadCommand.data_syntax
+    "RSET" | "QUIT" => fail BadCommand.syntax
     "NOOP" => :noop
     "VRFY" => :verify
     "EXPN" | "HELP" | "AUTH" | "STARTTLS" | "ETRN" | "TURN" => fail BadCommand.unsupported

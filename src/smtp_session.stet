@@ -124,16 +124,12 @@ pub fn run(edit connection: listener.Connection, directory: Directory) {
     line = connection.read_line(max_line_size)
     command = smtp_commands.parse(line) catch problem {
       connection.send("{problem.reply}\r\n")
-
-      // The client may be speaking another protocol, so its later lines mustn't run as commands.
-      if problem is :unknown { return }
+      if problem.ends_session { return }
       continue
     }
 
-    // A client has to wait for DATA's reply (RFC 2920). If it didn't and DATA is refused, what it
-    // has sent since is its message, which mustn't run as commands.
-    has_unwanted_message =
-      command is :data and not session.has_recipients() and connection.buffered_size() > 0
+    // A client may send its message even if DATA is refused, and that mustn't run as commands.
+    is_refused_data = command is :data and not session.has_recipients()
 
     reply: Text = match command {
       :hello(client, is_extended) => {
@@ -156,7 +152,7 @@ pub fn run(edit connection: listener.Connection, directory: Directory) {
 
     // A confirmation that was held back could be lost, and the client would send the message again.
     if command is :data { connection.flush() }
-    if has_unwanted_message { return }
+    if is_refused_data { return }
   }
 }
 
