@@ -157,6 +157,33 @@ test "SMTP commands have to come in order" {
   })
 }
 
+test "a client may greet with a file's name, or with any other bytes" {
+  with_server(() => {
+    names: List<(List<u8>, Text)> = [
+      ("my report.txt", "my_report.txt"),
+      ("résumé.txt", "r__sum__.txt"),
+      ("a\rb", "a_b"),
+      (['a', 0xFF, 'b'], "a_b"),
+      (List.filled(255, u8(0xFF)), "_".repeat(255)),
+    ]
+    (name, shown) = each(names)
+    _ = send("tool", "")
+    expect write_bytes("tool", concat(["EHLO ", name, "\r\n"]), 1s).bytes().starts_with("250")
+    _ = say("tool", "MAIL FROM:<>\r\nRCPT TO:<ann>\r\nDATA\r\nHi\r\n.")
+    sign_in("ann")
+    expect read_lines("ann", "RETR 1")[1].starts_with("Received: from {shown} by corp.test;")
+  })
+}
+
+test "a greeting whose name is empty or too long is refused" {
+  with_server(() => {
+    _ = send("tool", "")
+    for line in ["EHLO", "HELO  \t", "EHLO {"x".repeat(256)}"] {
+      expect say("tool", line) == "501 5.5.4 Bad arguments"
+    }
+  })
+}
+
 test "only this domain's mailboxes are accepted" {
   with_server(() => {
     _ = say("tool", "HELO tool\r\nMAIL FROM:<cron@elsewhere.test>")
