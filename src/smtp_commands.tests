@@ -22,3 +22,22 @@ test "no address can break out of its header" (path: List<u8>) {
     expect sender.text().bytes.all(byte => 32 < byte < 127 and byte != '>')
   }
 }
+
+test "any name of 1 to 255 bytes is taken, and none can break out of its header" (
+  start: List<u8>,
+  filler: u8,
+) {
+  name = start + List.filled(each(0, 250, 255, 256), filler)
+  given = name.trim()
+  line = concat([each("HELO ", "ehlo \t "), name, each("", " \r")])
+  if not 1 <= given.size <= 255 {
+    expect parse(line) fails :syntax
+    return
+  }
+
+  :hello(shown, _) = parse(line) else panic("it's a greeting")
+  expect shown.size == given.size
+  for at, byte in given {
+    expect shown.bytes[at] == if 32 < byte < 127 { byte } else { '_' }
+  }
+}
