@@ -4,7 +4,6 @@
 1. Should a session list only a mailbox's oldest messages? It lists them all, so a mailbox of over a million can't be opened until the server is given more than 512 MB. A limit would hide new mail from a client that deletes nothing.
 4. May a sender work out how much room a mailbox has left, from which sizes get 552? It can now. Hiding that would mean accepting mail that's then dropped.
 5. Should wrong passwords from a private network be slowed down? One client can try thousands a second, so passwords have to be random. A limit could let one guesser lock out others at its address.
-6. Should HELO accept any name? One with a space or an accent gets 501, as RFC 5321 allows. So `curl -T "my report.txt"` fails unless its URL ends in a name, such as `/tool`.
 
 ## Rules that must always hold
 1. Everyone whom my message is addressed to, directly or through any aliases, gets exactly one copy if they have room, and nobody else gets one.
@@ -29,6 +28,7 @@ Addresses
 
 Sending
 - The server puts `Return-Path` and `Received` lines above each message. They count toward quotas, but not toward the size limit.
+- HELO and EHLO take any name of 1 to 255 bytes, once the white space at its ends is dropped. An empty or longer one gets 501. In the Received line, each byte of it that's a space or isn't printable ASCII becomes `_`.
 - A bare LF in a message becomes CR LF, but only CR LF, dot, CR LF ends it. A message's lines may be of any length.
 - A message's first line, or one after CR LF, loses a leading dot, unless that's all there is before a bare LF. README.md has the rule for a line after a bare LF. A dot that's kept counts toward the size limit and quotas.
 - A command may be 1,000 bytes long. A longer line, or one that isn't a command, closes the connection, in POP3 too.

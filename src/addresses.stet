@@ -7,7 +7,7 @@ const max_address_size = 254
 // with no domain, such as <postmaster>, is local.
 pub type Address { pub readonly name: Text, pub readonly domain: Text? }
 
-pub fn is_word(text: Str) -> Bool {
+fn is_word(text: Str) -> Bool {
   not text.is_empty() and text.bytes.all(byte => byte is '!'..='~' and byte is not '<' | '>')
 }
 

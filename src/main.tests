@@ -161,6 +161,7 @@ test "a client may greet with a file's name, or with any other bytes" {
   with_server(() => {
     names: List<(List<u8>, Text)> = [
       ("my report.txt", "my_report.txt"),
+      ("about HTTP/1.1", "about_HTTP/1.1"),
       ("résumé.txt", "r__sum__.txt"),
       ("a\rb", "a_b"),
       (['a', 0xFF, 'b'], "a_b"),
@@ -276,7 +277,7 @@ test "a message over the size limit is refused, and the session goes on" {
 
 test "a line that isn't a command closes the connection, and the lines after it aren't run" {
   with_server(() => {
-    reply = write_bytes("stranger", "HELLO\r\nNOOP\r\n", 1s)
+    reply = write_bytes("stranger", "{each("HELLO", "POST / HTTP/1.1")}\r\nNOOP\r\n", 1s)
     expect reply.bytes() == "220 corp.test ESMTP ready\r\n500 5.5.2 Unknown command\r\n"
     expect reply.is_closed()
   })

@@ -33,8 +33,8 @@ pub fn parse(line: [u8]) -> Command {
   (verb, rest) = text.cut(' ')
   argument = (rest else "").trim()
   match verb.upper_ascii() {
-    "HELO" => :hello(parse_client(argument), false)
-    "EHLO" => :hello(parse_client(argument), true)
+    "HELO" => :hello(parse_client(line), false)
+    "EHLO" => :hello(parse_client(line), true)
     "MAIL" => parse_mail(argument)
     "RCPT" => parse_recipient(argument)
     "DATA" if argument.is_empty() => :data
@@ -49,8 +49,16 @@ pub fn parse(line: [u8]) -> Command {
   }
 }
 
-fn parse_client(name: Str) -> Text {
-  if name.size > 255 or not addresses.is_word(name) { fail BadCommand.syntax }
+// Returns a greeting's name as the Received line shows it. It may be any bytes, since curl greets
+// with the name of the file that it's sending.
+fn parse_client(line: [u8]) -> Text {
+  given = (line.cut(' ').1 else []).trim()
+  if not 1 <= given.size <= 255 { fail BadCommand.syntax }
+  var name = ""
+  for byte in given {
+    name.push(if byte is '!'..='~' { byte } else { '_' })
+  }
+
   name
 }
 

@@ -8,7 +8,7 @@ test "commands are read in any case" {
 }
 
 test "a command with bad arguments is told from a line that isn't one" {
-  expect parse(each("HELO", "HELO a\rb", "RSET now", "RCPT TO:<>", "RCPT FROM:<a>")) fails :syntax
+  expect parse(each("HELO", "RSET now", "RCPT TO:<>", "RCPT FROM:<a>")) fails :syntax
   expect parse("DATA now") fails :data_syntax
   expect parse(each("MAIL FROM:a@b", "MAIL FROM:<a", "MAIL FROM:<> SIZE=-1")) fails :syntax
   expect parse(each("MAIL FROM:<> SMTPUTF8", "RCPT TO:<a> NOTIFY=NEVER")) fails :unknown_parameter

@@ -26,6 +26,9 @@ pub const options: listener.Options = listener.Options {
   files_per_connection: 0,
   memory_per_connection: 4 * large_message_size,
   shutdown_timeout: 4s,
+  // The listener would take "EHLO a HTTP/1.1" for a browser's request. A real one still runs
+  // nothing, since its first line that isn't a command ends the session.
+  http: true,
 }
 
 // A message that the client has begun. `recipients` has the local names that were accepted.
