@@ -17,6 +17,9 @@ const max_line_size = 1_000
 // are saved in several.
 const chunks_per_removal = 256
 
+// A session holds its listing in memory, and a quota lets in more messages than would fit.
+const max_listed = 250_000
+
 // How long a sign-in waits for the mailbox, whose last session may be just ending.
 const lock_wait = 2s
 
@@ -183,6 +186,7 @@ fn serve_mailbox(edit connection: listener.Connection, mailbox: Str, step_size: 
 
 fn read_entries(mailbox: Str) -> List<Entry> {
   claim if succeeds { State.entries(mailbox: mailbox) returned result }
+  claim if succeeds { result.size <= max_listed }
 
   store.read_state(database.state(), state => state.entries(mailbox))
 }
