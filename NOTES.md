@@ -1,9 +1,7 @@
 # Notes
 
 ## Open questions
-1. Should a session list only a mailbox's oldest messages? It lists them all, so a mailbox of over a million can't be opened until the server is given more than 512 MB. A limit would hide new mail from a client that deletes nothing.
-4. May a sender work out how much room a mailbox has left, from which sizes get 552? It can now. Hiding that would mean accepting mail that's then dropped.
-5. Should wrong passwords from a private network be slowed down? One client can try thousands a second, so passwords have to be random. A limit could let one guesser lock out others at its address.
+None.
 
 ## Rules that must always hold
 1. Everyone whom my message is addressed to, directly or through any aliases, gets exactly one copy if they have room, and nobody else gets one.
@@ -15,6 +13,7 @@
 7. Only someone with my password can read or delete my mail.
 8. A message comes back with the lines that I sent, if my client doubles every leading dot, or if it doubles them only at the start and after CR LF and no line after a bare LF begins with two dots.
 9. No text in a message can end it early or be run as a command. Nor is any text that follows a refused DATA, whenever it arrives.
+10. However much mail I have, I can collect and delete all of it, oldest first, in enough sessions.
 
 ## Other rules
 Addresses
@@ -50,6 +49,6 @@ Quotas and notices
 
 Collecting
 - One session at a time has a mailbox. Another waits for two seconds, and then gets `[IN-USE]`.
-- A session sees the mailbox as it was at sign-in, oldest first. It's cut off after ten silent minutes.
+- A session sees the mailbox as it was at sign-in, oldest first, as far as README.md's limit. It's cut off after ten silent minutes.
 - A wrong password closes the connection.
 - Many deletions are saved in several steps, so if QUIT gets `-ERR` or no reply, only some of the marked messages may be gone.

@@ -178,8 +178,8 @@ test "delivery agrees with a plain model" (
     }
 
     for i, person in people {
-      stored =
-        state.entries(person.name).map(entry => (entry.id, state.chunk(person.name, entry.id, 0)))
+      entries = state.entries(person.name, 2 * steps.size)
+      stored = entries.map(entry => (entry.id, state.chunk(person.name, entry.id, 0)))
       expect stored == model.letters[i].map(letter => (letter.id, some(letter.body)))
       expect state.bytes_used(person.name) == model.letters[i].sum(letter => letter.body.size)
     }

@@ -39,8 +39,8 @@ const last_line = ".\r\n"
 const capabilities =
   "+OK\r\nTOP\r\nUSER\r\nUIDL\r\nPIPELINING\r\nRESP-CODES\r\nAUTH-RESP-CODE\r\n.\r\n"
 
-// The mailbox as it was at sign-in. Mail that arrives later waits for the next session. DELE only
-// marks a message.
+// The mailbox's oldest messages, as they were at sign-in. Any others wait for a later session. DELE
+// only marks a message.
 type Session { mailbox: Text, entries: List<Entry>, marked: Set<MessageId> = Set() }
 
 data NoSuchMessage {}
@@ -140,7 +140,7 @@ fn serve_mailbox(edit connection: listener.Connection, mailbox: Str, step_size: 
   claim if succeeds and result == goodbye { Session.remove_marked returned _ }
 
   // It lists, reads and removes mail in its own mailbox alone.
-  claim before State.entries(_, owner) { owner == mailbox }
+  claim before State.entries(_, owner, _) { owner == mailbox }
   claim before State.chunk(_, owner, _, _) { owner == mailbox }
   claim before State.remove_copies(_, owner, _) { owner == mailbox }
 
@@ -185,10 +185,13 @@ fn serve_mailbox(edit connection: listener.Connection, mailbox: Str, step_size: 
 }
 
 fn read_entries(mailbox: Str) -> List<Entry> {
-  claim if succeeds { State.entries(mailbox: mailbox) returned result }
+  claim if succeeds {
+    State.entries(mailbox: mailbox, limit: max_listed) returned result
+  }
+
   claim if succeeds { result.size <= max_listed }
 
-  store.read_state(database.state(), state => state.entries(mailbox))
+  store.read_state(database.state(), state => state.entries(mailbox, max_listed))
 }
 
 fn Session.act(edit self, edit connection: listener.Connection, action: Action) {

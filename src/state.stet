@@ -166,19 +166,23 @@ pub fn State.add_message(edit self, id: MessageId, body: [u8], mailboxes: [Text]
 // A line of a mailbox's listing.
 pub data Entry { id: MessageId, size: Size }
 
-// Returns a mailbox's messages, oldest first.
-pub fn State.entries(self, mailbox: Str) -> List<Entry> {
-  // This mailbox's copies settle the whole listing, so it tells nothing of any other's.
+// Returns a mailbox's messages, oldest first, as far as the limit.
+pub fn State.entries(self, mailbox: Str, limit: Size) -> List<Entry> {
+  claim result.size <= limit
+
+  // This mailbox's copies settle the whole listing, so it tells nothing of any other's. A message
+  // is left out only if the listing is full of older ones.
   claim every entry in result { @copy_size(mailbox, entry.id) == entry.size }
   claim every id: MessageId {
     if @copy_size(mailbox, id) is not none {
-      any entry in result { entry.id == id }
+      (any entry in result { entry.id == id })
+        or (result.size == limit and every entry in result { entry.id < id })
     }
   }
 
   claim every i in 1..result.size { result[i - 1].id < result[i].id }
 
-  rows = @copies.all().under(mailbox).to_list()
+  rows = @copies.all().under(mailbox).limit(limit).to_list()
   rows.map(((key, mail_copy)) => Entry { id: key.1, size: mail_copy.size })
 }
 

@@ -14,6 +14,29 @@ test "a body is stored once, and goes with its last copy" {
   expect state.chunks.size() == 0
 }
 
+type Limit = Int where 1 <= it <= 5
+
+test "enough listings collect all of a mailbox, oldest first, and nothing of another" (
+  is_anns: List<Bool>,
+  limit: Limit,
+) {
+  var state = State {}, left = List<MessageId>()
+  for at, is_hers in is_anns {
+    id = at.zero_pad(6)
+    state.add_message(id, "x", if is_hers { ["ann", "bob"] } else { ["amy", "anna"] })
+    if is_hers { left.push(id) }
+  }
+
+  loop {
+    expect state.bytes_used("ann") == left.size
+    ids = state.entries("ann", limit).map(entry => entry.id)
+    expect ids == left.first_items(limit)
+    if ids.is_empty() { break }
+    state.remove_copies("ann", ids)
+    left.remove_range(0, ids.size)
+  }
+}
+
 fn is_allowed(make_edit: fn(edit State)) -> Bool {
   before = shared_message()
   var after = copy before, tx = saved_state.fake_tx("", Moment.epoch())
