@@ -977,6 +977,22 @@ test "on a full disk, a sender is told to try again" {
   })
 }
 
+test "on a full disk, a message can still be deleted" {
+  with_config(team_config, () => {
+    for text in ["one", "two"] { expect post("", ["ann"], text) == "250 2.0.0 Accepted" }
+
+    // `set_disk_fault(:full)` fails every write, even once the store has given up its reserve.
+    scenarios.main_host().edit_disk(disk => { disk.free_bytes = 0 })
+    expect post("", ["ann"], "late").starts_with("451 ")
+    sign_in("ann")
+    expect say("ann", "DELE 1\r\nQUIT") == "+OK\r\n+OK Bye"
+
+    power_loss()
+    start([])
+    expect inbox("ann") == ["two"]
+  })
+}
+
 test "a shutdown waits for a message that's being saved" {
   with_server(() => {
     _ = say("tool", "HELO tool\r\nMAIL FROM:<>\r\nRCPT TO:<ann>\r\nDATA")

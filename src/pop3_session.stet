@@ -276,6 +276,9 @@ fn remove_batch(mailbox: Str, batch: [MessageId]) {
   claim if succeeds { State.remove_copies(mailbox: mailbox, ids: batch) returned _ }
   claim if succeeds { saved_state.Database.change returned _ }
 
+  // Deleting is how people make room, so a full disk mustn't stop it.
+  claim before State.remove_copies(_) { saved_state.Tx.allow_when_full called }
+
   database.change(rules.no_caller(), (state, tx) => {
     tx.allow_when_full()
     state.remove_copies(mailbox, batch)
