@@ -49,13 +49,26 @@ const arguments =
 
 fn with_server(scenario: fn()) { with_config(config_file, scenario) }
 
+// A tested claim isn't tried on a store that has files, so each scene ends by checking the indexes.
 fn with_config(config_text: Str, scenario: fn()) {
   scenarios.run(
     main,
     settings: arguments.words().list(),
     files: [("config.json", config_text), ("passwords", passwords)],
-    scenario,
+    () => {
+      scenario()
+      _ = stop_and_check_store()
+    },
   )
+}
+
+fn stop_and_check_store() -> state.Totals {
+  if scenarios.program_is_running() { kill() }
+  scenarios.main_host().run_function(() => {
+    with saved_state.Store = saved_state_disk.open_in(database, "data") {
+      store.read_state(database.state(), saved => state.check_indexes(saved))
+    }
+  })
 }
 
 // Sends text on the named connection, which stays open, and returns what arrives.
@@ -809,6 +822,24 @@ test "QUIT removes the marked messages from that mailbox alone, for good" {
     expect inbox("bob") == ["one", "two", "six"]
     sign_in("ann")
     expect say("ann", "UIDL 1") == "+OK 1 {last_id}"
+  })
+}
+
+test "across restarts, a shared body outlasts one person's deletion, and goes with the other's" {
+  with_config(team_config, () => {
+    text = "x".repeat(199_998)
+    expect post("", ["ann", "bob"], text) == "250 2.0.0 Accepted"
+    send_sigterm()
+    start([])
+    sign_in("ann")
+    expect say("ann", "DELE 1\r\nQUIT") == "+OK\r\n+OK Bye"
+    expect stop_and_check_store() == state.Totals { used: [0, trace_size + 200_000, 0], chunks: 4 }
+
+    start([])
+    expect inbox("ann") == [] and inbox("bob") == [text]
+    sign_in("bob")
+    expect say("bob", "DELE 1\r\nQUIT") == "+OK\r\n+OK Bye"
+    expect stop_and_check_store() == state.Totals { used: [0, 0, 0], chunks: 0 }
   })
 }
 

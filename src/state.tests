@@ -1,3 +1,30 @@
+import random
+import system { FakeDisk, FakeEnv }
+import server/rules
+import server/saved_state_disk
+
+with Fs, Disk, FileInfo, FileControl = FakeDisk.new(), Env = FakeEnv {}
+
+type Person = ann | bob | cat
+
+// `used` is what counts toward each person's quota.
+pub data Totals { used: List<Size>, chunks: Size }
+
+// Compares what both indexes say with the copies themselves, and the bodies with those too.
+pub fn check_indexes(state: State) -> Totals {
+  copies = state.copies.all().to_list()
+  used = Person.all.map(person => state.bytes_used(person.name))
+  for at, person in Person.all {
+    expect used[at] == copies.filter(row => row.0.0 == person.name).sum(row => row.1.size)
+  }
+
+  ids = Set.of(copies.map(row => row.0.1))
+  for id in ids { expect state.has_copy_of(id) }
+  expect Set.of(state.chunks.all().keys().map(key => key.0)) == ids
+  expect state.copies.is_index_valid()
+  Totals { used, chunks: state.chunks.size() }
+}
+
 // Ann and Bob share a message of two chunks.
 fn shared_message() -> State {
   var state = State {}
@@ -34,6 +61,30 @@ test "enough listings collect all of a mailbox, oldest first, and nothing of ano
     if ids.is_empty() { break }
     state.remove_copies("ann", ids)
     left.remove_range(0, ids.size)
+  }
+}
+
+// A store is slow to open, so there are few runs. Steps that are drawn from a seed make each long.
+test "the indexes agree with the copies on disk, through any changes and restarts" (seed: u64) {
+  var rng = random.new(seed)
+  for _ in 0..3 {
+    with saved_state.Store = saved_state_disk.open_in(database, "data") {
+      for _ in 0..12 {
+        mailboxes = Set.of(List.filled_by(2, _ => Text(Person.all[rng.below(3)].name))).keys()
+        size = 1 + rng.below(300)
+        match rng.below(6) {
+          0 => database.erase_removed_data()
+          1 | 2 => database.change(rules.no_caller(), (state, _) => {
+            state.remove_copies(mailboxes[0], state.entries(mailboxes[0], 2).map(entry => entry.id))
+          })
+          else => database.change(rules.no_caller(), (state, tx) => {
+            state.add_message(tx.new_id(), "x".repeat(size), mailboxes)
+          })
+        }
+
+        _ = store.read_state(database.state(), state => check_indexes(state))
+      }
+    }
   }
 }
 
