@@ -33,12 +33,17 @@ claim never uses smtp_session.save except [smtp_session.run]
 
 // Those name the methods that State has today. No other code can reach the stored mail by a new
 // one.
-claim never uses saved_state.Database.change except [smtp_session.save, pop3_session.remove_batch]
+claim never uses saved_state.Database.change except [
+  smtp_session.save,
+  pop3_session.remove_batch,
+  state.add_missing_holders,
+]
 
 claim never uses store.read_state except [
   smtp_session.Session.add_recipient,
   pop3_session.read_entries,
   pop3_session.read_chunk,
+  state.add_missing_holders,
 ]
 
 // A message is read only by the function that holds it to its deadline.
@@ -98,6 +103,7 @@ fn main() {
   folder: Path = options.data?.path() else "data"
   with saved_state.Store = saved_state_disk.open_in(database, folder) {
     database.upkeep().run(() => {
+      state.add_missing_holders()
       _ = tasks.all(() => serve_smtp(options.smtp, site), () => serve_pop3(options.pop3, passwords))
     })
   }

@@ -843,6 +843,18 @@ test "across restarts, a shared body outlasts one person's deletion, and goes wi
   })
 }
 
+test "mail that an earlier build saved is kept, and one person's deletion leaves the other's" {
+  files = [("config.json", team_config.bytes), ("passwords", passwords.bytes)]
+  scenarios.run(main, autostart: false, files: files, () => {
+    scenarios.main_host().run_function(() => state.save_old_mail())
+    start(arguments.words().map(word => Text(word)))
+    sign_in("ann")
+    expect say("ann", "DELE 2\r\nQUIT") == "+OK\r\n+OK Bye"
+    expect inbox("ann") == ["1", "3"] and inbox("bob") == ["1", "2", "3"]
+    expect stop_and_check_store().chunks == 3
+  })
+}
+
 type Ending = dropped | half_a_quit | garbage | long_line | idle | killed | stopped
 
 test "a session that ends without QUIT loses nothing" {

@@ -1,5 +1,6 @@
 // The stored mail. A message's body is stored once, and each mailbox that has it holds a copy,
 // which is only a reference to that body.
+import server/rules
 import server/saved_state
 import server/store
 
@@ -14,18 +15,22 @@ data Chunk { bytes: List<u8> }
 data MailCopy { size: Size }
 type CopyKey = (Text, MessageId)  // The text is the mailbox's name.
 
-data CopyIndexes { mailbox: store.Index<Text>, message: store.Index<MessageId> }
+data CopyIndexes { mailbox: store.Index<Text> }
 
 CopyIndexes is store.Indexes<CopyKey, MailCopy> {
   fn add_keys(edit self, key: CopyKey, mail_copy: MailCopy) {
     @mailbox.add_amount(key.0, mail_copy.size)
-    @message.add(key.1)
   }
 }
+
+// Each copy has a holder, whose key is the copy's the other way round. That makes an index of the
+// copies by message. A proof can follow it, as it can't one of the store's own on disk.
+data Holder {}
 
 // Quotas let in far more copies than would fit in memory, so every table is on disk.
 pub type State {
   copies: store.Table<CopyKey, MailCopy, store.OnDisk, CopyIndexes> = store.Table(),
+  holders: store.Table<(MessageId, Text), Holder, store.OnDisk> = store.Table(),
   chunks: store.Table<(MessageId, Int), Chunk, store.OnDisk> = store.Table(),
 }
 
@@ -39,7 +44,9 @@ pub State is saved_state.Stored {
   // This runs after every change, and nothing is saved if a rule is broken.
   fn rules(before: State, after: State, edit tx: saved_state.Tx) {
     for id, change in body_changes(before, after) {
-      if not after.has_copy_of(id) {
+      if not after.has_all_holders() {
+        tx.guard_rule("a change to the mail leaves each copy with its holder", false)
+      } else if not after.has_copy_of(id) {
         tx.guard_rule("all of a body goes with its last copy", after.chunks.count_under(id) == 0)
       } else if before.has_copy_of(id) {
         is_fixed =
@@ -88,7 +95,8 @@ fn chunk_count(size: Size) -> Int { size.ceil_div(chunk_size) }
 
 // Returns a body's size as one of its copies gives it, or none if it has no copy.
 fn State.body_size(self, id: MessageId) -> Size? {
-  @copies.all_with_key(it => it.message, id).limit(1).values().first()?.size
+  (_, mailbox) = try @holders.all().under(id).limit(1).keys().first()
+  @copies.get((mailbox, id))?.size
 }
 
 // The size of a mailbox's copy of a message, or none if it has no copy.
@@ -160,6 +168,7 @@ pub fn State.add_message(edit self, id: MessageId, body: [u8], mailboxes: [Text]
     }
 
     @copies.insert((mailbox, id), MailCopy { size: body.size })
+    @holders.put((id, mailbox), Holder {})
   }
 }
 
@@ -215,6 +224,7 @@ pub fn State.remove_copies(edit self, mailbox: Str, ids: [MessageId]) {
 
   for id in ids {
     @copies.remove((mailbox, id))
+    @holders.remove((id, mailbox))
     if not @has_copy_of(id) { @remove_body(id) }
   }
 }
@@ -242,10 +252,27 @@ fn State.remove_body(edit self, id: MessageId) {
 }
 
 fn State.has_copy_of(self, id: MessageId) -> Bool {
-  // The store gives a proof no way to follow an index that's on disk.
   tested claim result == any row in @copies.entries() { row.0.1 == id }
 
-  @copies.count_by(it => it.message, id) > 0
+  @holders.count_under(id) > 0
+}
+
+fn State.has_all_holders(self) -> Bool { @holders.size() == @copies.size() }
+
+// Earlier builds saved no holders, so this has to finish before any mail changes. It's safe to run
+// it again after a crash.
+pub fn add_missing_holders(step_size: Size = 10_000) {
+  var done: CopyKey? = none
+  while not store.read_state(database.state(), state => state.has_all_holders()) {
+    done = database.change(rules.no_caller(), (state, _) => state.add_holders(done, step_size))
+  }
+}
+
+// Gives a holder to each of the next few copies, and returns the last of those.
+fn State.add_holders(edit self, done: CopyKey?, count: Size) -> CopyKey {
+  keys = @copies.all().after(done).limit(count).keys()
+  for (mailbox, id) in keys { @holders.put((id, mailbox), Holder {}) }
+  keys.last() else panic("there are more holders than copies")
 }
 
 // Whether the index was right each time that it said that a message had no copy.

@@ -2,8 +2,7 @@ import random
 import system { FakeDisk, FakeEnv }
 import server/rules
 import server/saved_state_disk
-
-with Fs, Disk, FileInfo, FileControl = FakeDisk.new(), Env = FakeEnv {}
+import server/scenarios { run_command }
 
 type Person = ann | bob | cat
 
@@ -20,6 +19,7 @@ pub fn check_indexes(state: State) -> Totals {
 
   ids = Set.of(copies.map(row => row.0.1))
   for id in ids { expect state.has_copy_of(id) }
+  expect state.holders.all().keys() == copies.map(row => (row.0.1, row.0.0)).sorted()
   expect Set.of(state.chunks.all().keys().map(key => key.0)) == ids
   expect state.copies.is_index_valid()
   Totals { used, chunks: state.chunks.size() }
@@ -65,7 +65,8 @@ test "enough listings collect all of a mailbox, oldest first, and nothing of ano
 }
 
 // A store is slow to open, so there are few runs. Steps that are drawn from a seed make each long.
-test "the indexes agree with the copies on disk, through any changes and restarts" (seed: u64) {
+test "the indexes agree with the copies on disk, through any changes and restarts" (seed: u64)
+    with Fs, Disk, FileInfo, FileControl = FakeDisk.new(), Env = FakeEnv {} {
   var rng = random.new(seed)
   for _ in 0..3 {
     with saved_state.Store = saved_state_disk.open_in(database, "data") {
@@ -88,6 +89,17 @@ test "the indexes agree with the copies on disk, through any changes and restart
   }
 }
 
+// These two edit a copy and its holder, and leave the body alone.
+fn State.put_copy(edit self, mailbox: Str, id: Str, size: Size) {
+  @copies.put((mailbox, id), MailCopy { size })
+  @holders.put((id, mailbox), Holder {})
+}
+
+fn State.drop_copy(edit self, mailbox: Str, id: Str) {
+  @copies.remove((mailbox, id))
+  @holders.remove((id, mailbox))
+}
+
 fn is_allowed(make_edit: fn(edit State)) -> Bool {
   before = shared_message()
   var after = copy before, tx = saved_state.fake_tx("", Moment.epoch())
@@ -105,16 +117,26 @@ test "the rules refuse a change that would damage or leak a body" {
   expect not is_allowed(state => state.chunks.remove(("m", 1)))
   expect not is_allowed(state => state.chunks.put(("m", 1), Chunk { bytes: ['y'] }))
   expect not is_allowed(state => state.chunks.put(("m", 2), Chunk { bytes: ['y'] }))
-  expect not is_allowed(state => state.copies.put(("ann", "n"), MailCopy { size: 1 }))
+  expect not is_allowed(state => state.put_copy("ann", "n", 1))
   expect not is_allowed(state => state.add_message("n", "x", []))
   expect not is_allowed(state => {
-    for mailbox in ["ann", "bob"] { state.copies.remove((mailbox, "m")) }
+    for mailbox in ["ann", "bob"] { state.drop_copy(mailbox, "m") }
+  })
+}
+
+test "the rules refuse a copy with no holder, and a holder with no copy" {
+  expect not is_allowed(state => state.copies.put(("ann", "n"), MailCopy { size: 1 }))
+  expect not is_allowed(state => state.copies.remove(("ann", "m")))
+  expect not is_allowed(state => {
+    state.holders.remove(("m", "bob"))
+    state.drop_copy("ann", "m")
+    state.remove_body("m")
   })
 }
 
 test "the rules refuse a removal that leaves any chunk behind" {
   expect not is_allowed(state => {
-    for mailbox in ["ann", "bob"] { state.copies.remove((mailbox, "m")) }
+    for mailbox in ["ann", "bob"] { state.drop_copy(mailbox, "m") }
     state.chunks.remove(("m", each(0, 1)))
   })
 }
@@ -122,7 +144,7 @@ test "the rules refuse a removal that leaves any chunk behind" {
 // Whether a copy of this size may be saved with these chunks, which are indexes and sizes.
 fn may_save(size: Size, chunks: [(Int, Size)]) -> Bool {
   is_allowed(state => {
-    state.copies.insert(("ann", "n"), MailCopy { size })
+    state.put_copy("ann", "n", size)
     for (index, bytes) in chunks {
       state.chunks.insert(("n", index), Chunk { bytes: List.filled(bytes, u8('x')) })
     }
@@ -145,13 +167,68 @@ test "the rules refuse a body with a chunk that's missing, extra, out of place o
 
 test "the rules refuse a copy whose size isn't its body's" {
   mailbox = each("amy", "ann", "bob", "cat")
-  expect is_allowed(state => state.copies.put((mailbox, "m"), MailCopy { size: chunk_size + 1 }))
-  expect not is_allowed(state => state.copies.put((mailbox, "m"), MailCopy {
-    size: chunk_size + 2,
-  }))
+  expect is_allowed(state => state.put_copy(mailbox, "m", chunk_size + 1))
+  expect not is_allowed(state => state.put_copy(mailbox, "m", chunk_size + 2))
 
   expect not is_allowed(state => {
     state.add_message("n", "xy", ["ann", "bob"])
-    state.copies.put((mailbox, "n"), MailCopy { size: 1 })
+    state.put_copy(mailbox, "n", 1)
+  })
+}
+
+// ## Earlier data
+
+data OldIndexes { mailbox: store.Index<Text>, message: store.Index<MessageId> }
+
+OldIndexes is store.Indexes<CopyKey, MailCopy> {
+  fn add_keys(edit self, key: CopyKey, mail_copy: MailCopy) {
+    @mailbox.add_amount(key.0, mail_copy.size)
+    @message.add(key.1)
+  }
+}
+
+// The tables of the builds that saved no holders.
+type OldState {
+  copies: store.Table<CopyKey, MailCopy, store.OnDisk, OldIndexes> = store.Table(),
+  chunks: store.Table<(MessageId, Int), Chunk, store.OnDisk> = store.Table(),
+}
+
+OldState is store.Tables
+
+OldState is saved_state.Stored {
+  fn rules(_before: OldState, _after: OldState, edit _tx: saved_state.Tx) {}
+}
+
+const old_database = saved_state.Database<OldState>.new()
+
+// Saves three messages that Ann and Bob share, as one of those builds did.
+pub fn save_old_mail() {
+  with saved_state.Store = saved_state_disk.open_in(old_database, "data") {
+    old_database.change(rules.no_caller(), (state, _) => {
+      for id in ["1", "2", "3"] {
+        body = "Return-Path: <>\r\nReceived: from tool\r\n{id}\r\n"
+        state.chunks.insert((id, 0), Chunk { bytes: body.bytes })
+        for mailbox in ["ann", "bob"] {
+          state.copies.insert((mailbox, id), MailCopy { size: body.size })
+        }
+      }
+    })
+  }
+}
+
+fn main() {
+  if Env.args() == ["old"] { return save_old_mail() }
+  with saved_state.Store = saved_state_disk.open_in(database, "data") {
+    add_missing_holders(step_size: 4)
+    totals = store.read_state(database.state(), state => check_indexes(state))
+    Console.print("{totals.used} {totals.chunks}")
+  }
+}
+
+test "whatever fails while holders are being added, the next start adds the rest" with scenarios {
+  scenarios.run(main, autostart: false, () => {
+    expect run_command("old").exit_code == 0
+    _ = simulate(() => run_command(""))
+    expect run_command("").stdout == "[123, 123, 0] 3\n"
   })
 }
