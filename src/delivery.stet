@@ -84,6 +84,7 @@ pub fn deliver(
 
   // **Nothing is lost.** No copy or body that was there is removed or replaced.
   claim state.keeps_pieces_of(old state)
+  claim if (old state).is_valid() { state.is_valid() }
   claim every mailbox: Text, other: MessageId {
     if (old state).copy_size(mailbox, other) is some(size) {
       state.copy_size(mailbox, other) == size
@@ -209,6 +210,7 @@ fn place(
 
   claim if result.delivered.size > 0 { state.has_body(id, body) }
   claim state.keeps_pieces_of(old state)
+  claim if (old state).is_valid() { state.is_valid() }
   claim if were_totals_right() { keeps_quotas(old state, state, directory) }
 
   mailboxes = directory.expand(names)

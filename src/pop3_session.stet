@@ -273,6 +273,7 @@ spec fn was_removed(id: MessageId) -> Bool {
 }
 
 fn remove_batch(mailbox: Str, batch: [MessageId]) {
+  claim before State.remove_copies(_, owner, ids) { owner == mailbox and ids == batch }
   claim if succeeds { State.remove_copies(mailbox: mailbox, ids: batch) returned _ }
   claim if succeeds { saved_state.Database.change returned _ }
 

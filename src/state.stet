@@ -43,20 +43,47 @@ pub fn State.new() -> State { State {} }
 pub State is saved_state.Stored {
   // This runs after every change, and nothing is saved if a rule is broken.
   fn rules(before: State, after: State, edit tx: saved_state.Tx) {
-    for id, change in body_changes(before, after) {
-      if not after.has_all_holders() {
-        tx.guard_rule("a change to the mail leaves each copy with its holder", false)
-      } else if not after.has_copy_of(id) {
-        tx.guard_rule("all of a body goes with its last copy", after.chunks.count_under(id) == 0)
-      } else if before.has_copy_of(id) {
-        is_fixed =
-          change.chunks.is_empty() and change.copy_sizes.all(size => size == before.body_size(id))
-        tx.guard_rule("a body and its size never change while it has a copy", is_fixed)
-      } else {
-        is_whole = change.copy_sizes.all(size => change.fills(size))
-        tx.guard_rule("a whole body is written with its first copy", is_whole)
-      }
+    guard_bodies(before, after, edit tx)
+    if not tx.skips_proof {
+      proved require if before.is_valid() { after.is_valid() }
     }
+  }
+}
+
+fn guard_bodies(before: State, after: State, edit tx: saved_state.Tx) {
+  for id, change in body_changes(before, after) {
+    if not after.has_all_holders() {
+      tx.guard_rule("a change to the mail leaves each copy with its holder", false)
+    } else if not after.has_copy_of(id) {
+      tx.guard_rule("all of a body goes with its last copy", after.chunks.count_under(id) == 0)
+    } else if before.has_copy_of(id) {
+      is_fixed =
+        change.chunks.is_empty() and change.copy_sizes.all(size => size == before.body_size(id))
+      tx.guard_rule("a body and its size never change while it has a copy", is_fixed)
+    } else {
+      is_whole = change.copy_sizes.all(size => change.fills(size))
+      tx.guard_rule("a whole body is written with its first copy", is_whole)
+    }
+  }
+}
+
+// Whether each holder has its copy. That's so of any state with no holders, as a new one or an
+// earlier build's is, and the rules above prove that every change keeps it so.
+pub spec fn State.is_valid(self) -> Bool {
+  every mailbox: Text, id: MessageId {
+    if @holders.row((id, mailbox)) is not none { @copies.row((mailbox, id)) is not none }
+  }
+}
+
+pub proof fn first_state_is_valid(state: State) {
+  claim State {}.is_valid()
+  claim if state.holders.count_in(:all) == 0 { state.is_valid() }
+}
+
+// Whether each copy has its holder, and each holder its copy.
+spec fn State.is_paired(self) -> Bool {
+  every mailbox: Text, id: MessageId {
+    (@holders.row((id, mailbox)) is none) == (@copies.row((mailbox, id)) is none)
   }
 }
 
@@ -158,6 +185,7 @@ pub fn State.add_message(edit self, id: MessageId, body: [u8], mailboxes: [Text]
   }
 
   claim @has_body(id, body) and @keeps_pieces_of(old self)
+  claim if (old self).is_valid() { @is_valid() }
 
   for index, bytes in body.chunks(chunk_size) { @chunks.insert((id, index), Chunk { bytes }) }
   for done, mailbox in mailboxes {
@@ -216,13 +244,16 @@ pub fn State.remove_copies(edit self, mailbox: Str, ids: [MessageId]) {
   }
 
   // Nobody who still has a copy loses any of its body.
-  claim if were_copies_found() {
-    every owner: Text, id: MessageId, index: Int {
+  claim if (old self).is_valid() {
+    @is_valid() and every owner: Text, id: MessageId, index: Int {
       if @copy_size(owner, id) is not none { @piece(id, index) == (old self).piece(id, index) }
     }
   }
 
+  if not @has_all_holders() { panic("`add_missing_holders` hasn't run") }
   for id in ids {
+    invariant if (old self).is_valid() { @is_paired() }
+
     @copies.remove((mailbox, id))
     @holders.remove((id, mailbox))
     if not @has_copy_of(id) { @remove_body(id) }
@@ -230,7 +261,7 @@ pub fn State.remove_copies(edit self, mailbox: Str, ids: [MessageId]) {
 }
 
 fn State.remove_body(edit self, id: MessageId) {
-  claim identical(@copies, old @copies)
+  claim identical(@copies, old @copies) and identical(@holders, old @holders)
   claim every other: MessageId, index: Int {
     @piece(other, index) == if other == id { none } else { (old self).piece(other, index) }
   }
@@ -252,12 +283,20 @@ fn State.remove_body(edit self, id: MessageId) {
 }
 
 fn State.has_copy_of(self, id: MessageId) -> Bool {
-  tested claim result == any row in @copies.entries() { row.0.1 == id }
+  claim if @is_paired() {
+    result == any owner: Text { @copy_size(owner, id) is not none }
+  }
 
   @holders.count_under(id) > 0
 }
 
-fn State.has_all_holders(self) -> Bool { @holders.size() == @copies.size() }
+fn State.has_all_holders(self) -> Bool {
+  claim if result and @is_valid() { @is_paired() } by {
+    pigeonhole(@holders.contents().keys(), key => (key.1, key.0), @copies.contents().keys())
+  }
+
+  @holders.size() == @copies.size()
+}
 
 // Earlier builds saved no holders, so this has to finish before any mail changes. It's safe to run
 // it again after a crash.
@@ -270,14 +309,10 @@ pub fn add_missing_holders(step_size: Size = 10_000) {
 
 // Gives a holder to each of the next few copies, and returns the last of those.
 fn State.add_holders(edit self, done: CopyKey?, count: Size) -> CopyKey {
+  claim identical(self, State { ..old self, holders: @holders })
+  claim if (old self).is_valid() { @is_valid() }
+
   keys = @copies.all().after(done).limit(count).keys()
   for (mailbox, id) in keys { @holders.put((id, mailbox), Holder {}) }
   keys.last() else panic("there are more holders than copies")
-}
-
-// Whether the index was right each time that it said that a message had no copy.
-pub spec fn were_copies_found() -> Bool {
-  every State.has_copy_of(state, id) returned found {
-    found or every owner: Text { state.copy_size(owner, id) is none }
-  }
 }
