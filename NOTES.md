@@ -4,16 +4,17 @@
 None.
 
 ## Rules that must always hold
-1. Everyone whom my message is addressed to, directly or through any aliases, gets exactly one copy if they have room, and nobody else gets one.
+1. Everyone whom my message is addressed to, directly or through any aliases, gets exactly one copy if they have room, or make room while it waits for them. Nobody else gets one.
 2. Once the server has accepted a message, my copy stays, unchanged, until I delete it and quit properly. A dropped connection, a crash or somebody else's deletion loses nothing.
-3. No delivery takes my mailbox over its quota.
-4. If a full mailbox misses my message, I'm told: by a refusal, or by a notice if I'm local and have room for one. This gives way to rule 5.
-5. A failure notice never causes another failure notice. That includes one that's sent on with its From line, whoever sends it.
-6. A body is stored once, however many people get it, and goes when its last copy does.
+3. No delivery, at once or late, takes my mailbox over its quota. No new message takes waiting mail over `max_bytes`.
+4. If a full mailbox misses my message, or it has to wait, or its time runs out, I'm told: by a refusal, or by a notice if I'm local and have room for one. This gives way to rule 5.
+5. A failure notice never causes another failure notice, at once or later. That includes one that's sent on with its From line, whoever sends it.
+6. A body is stored once, however many people get it or wait for it, and goes when nobody has a copy or waits for one.
 7. Only someone with my password can read or delete my mail.
 8. A message comes back with the lines that I sent, if my client doubles every leading dot, or if it doubles them only at the start and after CR LF and no line after a bare LF begins with two dots.
 9. No text in a message can end it early or be run as a command. Nor is any text that follows a refused DATA, whenever it arrives.
 10. However much mail I have, I can collect and delete all of it, oldest first, in enough sessions.
+11. Mail that waits for me ends in just one way: I get exactly one copy, unchanged, or its time runs out and I never do. No crash or deletion loses it, or repeats a copy or a notice.
 
 ## Other rules
 Addresses
@@ -38,14 +39,25 @@ Sending
 
 Quotas and notices
 - Each copy counts in full toward its mailbox's quota, until its deletion is confirmed. Lowering a quota removes nothing.
-- A full mailbox that's named directly is refused in the SMTP session where that's possible, and is otherwise listed in the notice. It gets 552 at RCPT if it's known to have no room, going by SIZE if the client gave one.
-- Those refusals let any sender work out how much room a mailbox has left.
-- A message that some mailboxes miss gets a 250 that says how many. One that nobody gets is refused with 552, unless it went to an alias and its sender got a notice.
-- A message causes one notice, which lists the full mailboxes and quotes up to 1,000 bytes of headers. A missed message isn't tried again.
+- A full mailbox that's named directly is refused in the SMTP session where that's possible, and is otherwise listed in the notice. It gets 552 at RCPT if it's known to have no room and the message couldn't wait, going by SIZE if the client gave one.
+- Those refusals let any sender work out how much room a mailbox has left, and how much mail is waiting.
+- A message that finds some mailboxes full gets a 250 that says how many, and for how many of those it waits. One that nobody gets or waits for is refused with 552, unless it went to an alias and its sender got a notice.
+- A message causes one notice at once, which lists the mailboxes that missed it and then those that it waits for, and quotes up to 1,000 bytes of headers. If none missed it, the subject is `Delayed mail: mailbox full`. A missed message isn't tried again.
 - A sender is local if its `MAIL FROM` address names a mailbox or an alias here. Any other sender may send mail too, but gets no notice, since the server never sends mail out.
 - Mail from `MAILER-DAEMON` here, which is a notice's From address, is taken to be a notice and causes none, even if the config has that name.
-- The quota outranks a notice: one that doesn't fit the sender's mailbox is dropped and logged. If nobody got the message either, it's refused.
+- The quota outranks a notice: one that doesn't fit the sender's mailbox never waits, and is dropped. The mailboxes that missed the message are then logged. If nobody got it or waits for it either, it's refused.
 - A notice for a sender that's an alias goes to that alias's mailboxes.
+
+Waiting
+- A message waits for each full mailbox whose whole quota could hold it, if all waiting mail then adds up to `max_bytes` at most. It counts once toward that, at its listed size, while it waits for anyone.
+- Waiting mail counts toward no quota, and POP3 doesn't show it. New mail that fits goes in ahead of it.
+- A message's mailboxes and deadline are fixed when it's accepted. No later config changes them, even one without `waiting`. A mailbox that's out of the config has no room.
+- A mailbox's waiting messages are tried before QUIT gets `+OK`, and before the server listens. They go oldest first, each goes in if it fits, and one that doesn't holds up no other. The copy is listed by when the message was accepted, and causes no notice.
+- If those late copies can't be saved, QUIT gets `-ERR`, but its deletions stand. The mailbox's next QUIT tries again, even if it deletes nothing.
+- A QUIT brings in no message whose deadline has passed. A start does, so one whose time ran out while the server was down gets that last try. If a start can't save its tries, the server listens anyway, and repeats them before any message's time runs out.
+- A message stops waiting within five seconds after its deadline, or before the server listens if it was down. Its sender then gets one more notice, which lists the mailboxes that were still waited for, in the order of their names. It goes where the sender's name leads by then, and if nobody gets it, those mailboxes are logged.
+- Whether a message may cause notices is settled when it's accepted. So a sender that wasn't local then gets none, even if the config has that name later.
+- Late copies and the notice that time has run out are saved even on a full disk, as deletions are.
 
 Collecting
 - One session at a time has a mailbox. Another waits for two seconds, and then gets `[IN-USE]`.
