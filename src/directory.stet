@@ -13,14 +13,21 @@ type MessageLimit = Int where 1 <= it <= largest_message
 
 pub data Mailbox { quota_bytes: Size }
 
+type WaitSeconds = Int where 1 <= it <= 2_592_000
+type WaitBytes = Int where 0 <= it
+
+// How long a message may wait for a full mailbox, and what all such mail may add up to.
+pub data WaitLimits { seconds: WaitSeconds, max_bytes: WaitBytes }
+
 pub data Directory {
   domain: Text,
   mailboxes: Map<Text, Mailbox>,
   aliases: Map<Text, List<Text>> = Map(),
   max_message_bytes: MessageLimit = largest_message,
+  waiting: WaitLimits? = none,
 }
 
-pub Directory is Json
+pub Directory is Json { null_is_none = false }
 
 pub fn load(file: Path) -> Directory {
   directory = settings.json_file<Directory>(file)

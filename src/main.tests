@@ -126,7 +126,39 @@ test "a mistake in the config stops the server from starting" {
     (`"void":`, `"cat":`, `"cat" is both a mailbox and an alias`),
     (`["void"]`, `["zed"]`, `has an unknown member, zed`),
   )
-  bad_config = config_file.replace(from, to)
+  expect_bad_setting(config_file.replace(from, to), complaint)
+}
+
+test "so does a `waiting` that isn't two whole numbers in their ranges" {
+  (waiting, complaint) = each(
+    (`{ "seconds": 0, "max_bytes": 0 }`, "seconds must be 1 to 2592000"),
+    (`{ "seconds": 2592001, "max_bytes": 0 }`, "seconds must be 1 to 2592000"),
+    (`{ "seconds": 1.5, "max_bytes": 0 }`, "seconds"),
+    (`{ "seconds": "1", "max_bytes": 0 }`, "seconds"),
+    (`{ "seconds": 1, "max_bytes": -1 }`, "max_bytes"),
+    (`{ "seconds": 1, "max_bytes": 0, "days": 1 }`, "isn't allowed here"),
+    (`{ "seconds": 1 }`, "max_bytes"),
+    (`{ "max_bytes": 0 }`, "seconds"),
+    ("null", "waiting"),
+  )
+  expect_bad_setting(with_waiting(config_file, waiting), complaint)
+}
+
+test "the server starts with `waiting` at either end of its ranges" {
+  waiting = each(
+    `{ "seconds": 1, "max_bytes": 0 }`,
+    `{ "seconds": 2592000, "max_bytes": 9223372036854775807 }`,
+  )
+  with_config(with_waiting(config_file, waiting), () => {
+    expect post("", ["ann"], "Hi") == "250 2.0.0 Accepted"
+  })
+}
+
+fn with_waiting(config_text: Str, waiting: Str) -> Text {
+  config_text.replace(`"domain":`, "\"waiting\": {waiting}, \"domain\":")
+}
+
+fn expect_bad_setting(bad_config: Str, complaint: Str) {
   files = [("config.json", bad_config.bytes), ("passwords", passwords.bytes)]
   scenarios.run(main, autostart: false, files: files, () => {
     result = run_command(arguments)
