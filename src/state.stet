@@ -4,6 +4,8 @@ import server/rules
 import server/saved_state
 import server/store
 
+part waits
+
 // A body is stored in pieces of this size, so that it can be sent without being read whole.
 const chunk_size = 64 << 10
 
@@ -32,6 +34,10 @@ pub type State {
   copies: store.Table<CopyKey, MailCopy, store.OnDisk, CopyIndexes> = store.Table(),
   holders: store.Table<(MessageId, Text), Holder, store.OnDisk> = store.Table(),
   chunks: store.Table<(MessageId, Int), Chunk, store.OnDisk> = store.Table(),
+  waits: store.Table<WaitKey, Wait, store.OnDisk, WaitIndexes> = store.Table(),
+  waiting_messages: store.Table<MessageId, WaitingMessage, store.OnDisk, WaitingIndexes> =
+    store.Table(),
+  pub readonly waiting_total: Size = 0,  // what those messages' sizes add up to
 }
 
 pub State is store.Tables
@@ -44,6 +50,7 @@ pub State is saved_state.Stored {
   // This runs after every change, and nothing is saved if a rule is broken.
   fn rules(before: State, after: State, edit tx: saved_state.Tx) {
     guard_bodies(before, after, edit tx)
+    guard_waits(before, after, edit tx)
     if not tx.skips_proof {
       proved require if before.is_valid() { after.is_valid() }
     }
@@ -54,15 +61,17 @@ fn guard_bodies(before: State, after: State, edit tx: saved_state.Tx) {
   for id, change in body_changes(before, after) {
     if not after.has_all_holders() {
       tx.guard_rule("a change to the mail leaves each copy with its holder", false)
-    } else if not after.has_copy_of(id) {
-      tx.guard_rule("all of a body goes with its last copy", after.chunks.count_under(id) == 0)
-    } else if before.has_copy_of(id) {
-      is_fixed =
-        change.chunks.is_empty() and change.copy_sizes.all(size => size == before.body_size(id))
-      tx.guard_rule("a body and its size never change while it has a copy", is_fixed)
+    } else if not after.needs_body(id) {
+      tx.guard_rule(
+        "all of a body goes with its last copy or wait",
+        after.chunks.count_under(id) == 0,
+      )
+    } else if before.needs_body(id) {
+      is_fixed = change.chunks.is_empty() and change.sizes.all(size => size == before.body_size(id))
+      tx.guard_rule("a body and its size never change while it has a copy or a wait", is_fixed)
     } else {
-      is_whole = change.copy_sizes.all(size => change.fills(size))
-      tx.guard_rule("a whole body is written with its first copy", is_whole)
+      is_whole = change.sizes.all(size => change.fills(size))
+      tx.guard_rule("a whole body is written with its first copy or wait", is_whole)
     }
   }
 }
@@ -89,7 +98,7 @@ spec fn State.is_paired(self) -> Bool {
 
 // What a change did to one message.
 type BodyChange {
-  copy_sizes: Set<Size> = Set(),    // of the copies that it wrote
+  sizes: Set<Size> = Set(),         // as the copies and waits that it wrote give it
   chunks: Map<Int, Size?> = Map(),  // by index, with none for a chunk that it removed
 }
 
@@ -98,7 +107,19 @@ fn body_changes(before: State, after: State) -> Map<MessageId, BodyChange> {
   var changes = Map<MessageId, BodyChange>()
   _ = after.copies.all_changes(before.copies, (key, _, now) => {
     edit change = changes.get_or_insert(key.1, BodyChange {})
-    if now is some(mail_copy) { change.copy_sizes.add(mail_copy.size) }
+    if now is some(mail_copy) { change.sizes.add(mail_copy.size) }
+    true
+  })
+
+  _ = after.waits.all_changes(before.waits, (key, _, now) => {
+    edit change = changes.get_or_insert(key.0, BodyChange {})
+    if now is some(wait) { change.sizes.add(wait.size) }
+    true
+  })
+
+  _ = after.waiting_messages.all_changes(before.waiting_messages, (id, _, now) => {
+    edit change = changes.get_or_insert(id, BodyChange {})
+    if now is some(message) { change.sizes.add(message.size) }
     true
   })
 
@@ -120,8 +141,9 @@ fn BodyChange.fills(self, size: Size) -> Bool {
 
 fn chunk_count(size: Size) -> Int { size.ceil_div(chunk_size) }
 
-// Returns a body's size as one of its copies gives it, or none if it has no copy.
+// Returns a body's size, or none if nobody has a copy or waits for one.
 fn State.body_size(self, id: MessageId) -> Size? {
+  if @waiting_messages.get(id) is some(message) { return message.size }
   (_, mailbox) = try @holders.all().under(id).limit(1).keys().first()
   @copies.get((mailbox, id))?.size
 }
@@ -233,7 +255,7 @@ pub fn State.chunk(self, mailbox: Str, id: MessageId, index: Int) -> List<u8>? {
   @chunks.get((id, index))?.bytes
 }
 
-// Removes a mailbox's copies of these messages, and any body that no other copy needs.
+// Removes a mailbox's copies of these messages, and any body that nobody else needs.
 pub fn State.remove_copies(edit self, mailbox: Str, ids: [MessageId]) {
   claim every owner: Text, id: MessageId {
     if owner == mailbox and ids.has(id) {
@@ -256,7 +278,7 @@ pub fn State.remove_copies(edit self, mailbox: Str, ids: [MessageId]) {
 
     @copies.remove((mailbox, id))
     @holders.remove((id, mailbox))
-    if not @has_copy_of(id) { @remove_body(id) }
+    if not @needs_body(id) { @remove_body(id) }
   }
 }
 
@@ -281,6 +303,8 @@ fn State.remove_body(edit self, id: MessageId) {
     @chunks.remove(key)
   }
 }
+
+fn State.needs_body(self, id: MessageId) -> Bool { @has_copy_of(id) or @waiting_messages.has(id) }
 
 fn State.has_copy_of(self, id: MessageId) -> Bool {
   claim if @is_paired() {

@@ -9,7 +9,8 @@ type Person = ann | bob | cat
 // `used` is what counts toward each person's quota.
 pub data Totals { used: List<Size>, chunks: Size }
 
-// Compares what both indexes say with the copies themselves, and the bodies with those too.
+// Compares what the indexes say with the copies and waits themselves, and the bodies with those
+// too.
 pub fn check_indexes(state: State) -> Totals {
   copies = state.copies.all().to_list()
   used = Person.all.map(person => state.bytes_used(person.name))
@@ -20,8 +21,13 @@ pub fn check_indexes(state: State) -> Totals {
   ids = Set.of(copies.map(row => row.0.1))
   for id in ids { expect state.has_copy_of(id) }
   expect state.holders.all().keys() == copies.map(row => (row.0.1, row.0.0)).sorted()
-  expect Set.of(state.chunks.all().keys().map(key => key.0)) == ids
   expect state.copies.is_index_valid()
+
+  waiting_ids = Set.of(state.waits.all().keys().map(key => key.0))
+  expect Set.of(state.waiting_messages.all().keys()) == waiting_ids
+  expect state.waiting_total == state.waiting_messages.all().values().sum(message => message.size)
+  expect state.waits.is_index_valid() and state.waiting_messages.is_index_valid()
+  expect Set.of(state.chunks.all().keys().map(key => key.0)) == ids.union(waiting_ids)
   Totals { used, chunks: state.chunks.size() }
 }
 
@@ -101,8 +107,11 @@ fn State.drop_copy(edit self, mailbox: Str, id: Str) {
 }
 
 fn is_allowed(make_edit: fn(edit State)) -> Bool {
-  before = shared_message()
-  var after = copy before, tx = saved_state.fake_tx("", Moment.epoch())
+  is_allowed_from(shared_message(), Moment.epoch(), make_edit)
+}
+
+fn is_allowed_from(before: State, now: Moment, make_edit: fn(edit State)) -> Bool {
+  var after = copy before, tx = saved_state.fake_tx("", now)
   make_edit(edit after)
   saved_state.run_rules(before, after, edit tx)
   tx.broken_rule is none
@@ -173,6 +182,82 @@ test "the rules refuse a copy whose size isn't its body's" {
   expect not is_allowed(state => {
     state.add_message("n", "xy", ["ann", "bob"])
     state.put_copy(mailbox, "n", 1)
+  })
+}
+
+// ## Waiting mail
+
+const deadline = Moment.epoch() + 1h
+
+// Ann has a message that waits for Bob and Cat.
+fn waiting_message() -> State {
+  var state = State {}
+  state.add_message("m", "xy", ["ann"])
+  state.add_waits("m", WaitingMessage { size: 2, deadline, notice_to: none }, ["bob", "cat"])
+  state
+}
+
+test "a waiting message counts once, toward no quota, and keeps its body until the last wait ends" {
+  var state = waiting_message()
+  state.remove_copies("ann", ["m"])
+  expect check_indexes(state) == Totals { used: [0, 0, 0], chunks: 1 } and state.waiting_total == 2
+  expect state.entries("bob", 1) == [] and state.chunk("bob", "m", 0) is none
+
+  state.add_late_copy("bob", "m")
+  expect state.chunk("bob", "m", 0) == "xy" and state.get_wait("bob", "m") is none
+  expect state.waiting_total == 2
+  is_deleted = each(true, false)
+  if is_deleted { state.remove_copies("bob", ["m"]) }
+
+  expect state.remove_waits("m") == ["cat"] and state.waiting_total == 0
+  expect check_indexes(state).chunks == if is_deleted { 0 } else { 1 }
+}
+
+test "a message stops counting as waiting with its last late copy" {
+  var state = waiting_message()
+  for mailbox in ["bob", "cat"] { state.add_late_copy(mailbox, "m") }
+  expect check_indexes(state) == Totals { used: [2, 2, 2], chunks: 1 } and state.waiting_total == 0
+}
+
+test "the rules let a wait end only with a copy or at its deadline" {
+  before = waiting_message()
+  expect is_allowed_from(before, deadline - 1ms, state => state.add_late_copy("bob", "m"))
+  expect is_allowed_from(before, deadline, state => _ = state.remove_waits("m"))
+  expect not is_allowed_from(before, deadline - 1ms, state => _ = state.remove_waits("m"))
+  expect not is_allowed_from(before, deadline - 1ms, state => state.waits.remove(("m", "bob")))
+}
+
+test "the rules refuse a change to what waits, for whom or until when" {
+  before = waiting_message()
+  expect not is_allowed_from(before, deadline, state => {
+    state.waits.put(("m", each("ann", "amy", "bob")), Wait { size: each(1, 3) })
+  })
+
+  expect not is_allowed_from(before, deadline, state => {
+    state.waits.put(("m", "amy"), Wait { size: 2 })
+  })
+
+  expect not is_allowed_from(before, deadline, state => {
+    _ = state.waiting_messages.update("m", message => message.deadline += 1s)
+  })
+
+  expect not is_allowed_from(before, deadline, state => state.remove_waiting_message("m"))
+  expect not is_allowed_from(before, deadline, state => {
+    for mailbox in ["bob", "cat"] { state.waits.remove(("m", mailbox)) }
+  })
+
+  expect not is_allowed_from(before, deadline, state => {
+    state.drop_copy("ann", "m")
+    state.remove_body("m")
+  })
+}
+
+test "the rules refuse a new wait with no body, with the wrong size, or beside a copy" {
+  (body, owners, is_right) =
+    each(("xy", ["ann"], true), ("", ["ann"], false), ("x", ["ann"], false), ("xy", ["bob"], false))
+  expect is_right == is_allowed(state => {
+    if not body.is_empty() { state.add_message("n", body, owners.map(name => Text(name))) }
+    state.add_waits("n", WaitingMessage { size: 2, deadline, notice_to: none }, ["bob"])
   })
 }
 
