@@ -3,7 +3,7 @@
 import ./addresses { Address }
 import ./directory { Directory }
 import ./headers
-import ./state { MessageId, State, were_totals_right }
+import ./state { MessageId, State, WaitingMessage, were_totals_right }
 
 // `recipients` has the local names that the client gave, which may be aliases.
 pub data Mail { sender: Address?, recipients: List<Text>, body: List<u8> }
@@ -44,17 +44,29 @@ pub spec fn keeps_quotas(before: State, after: State, directory: Directory) -> B
   }
 }
 
-// `notice` is none unless a failure notice was sent.
-pub data Outcome { message: Placement, notice: Placement? }
+// `waiting` has the full mailboxes that the message waits for. `notice` is none unless a failure
+// notice was sent.
+pub data Outcome { message: Placement, waiting: List<Text>, notice: Placement? }
+
+// The full mailboxes that will never get the message.
+pub fn Outcome.missed(self) -> List<Text> {
+  waiting = Set.of(@waiting)
+  @message.full.filter(mailbox => not waiting.has(mailbox))
+}
 
 pub fn Outcome.is_notified(self) -> Bool {
   @notice is some(notice) and not notice.delivered.is_empty()
 }
 
-// A message that left no trace in any mailbox has to be refused.
-pub fn Outcome.is_accepted(self) -> Bool { not @message.delivered.is_empty() or @is_notified() }
+// Whether anyone has the message or waits for it.
+pub fn Outcome.is_stored(self) -> Bool {
+  not (@message.delivered.is_empty() and @waiting.is_empty())
+}
 
-// Stores a message, and if a full mailbox misses it, a notice for its sender.
+// A message that left no trace has to be refused.
+pub fn Outcome.is_accepted(self) -> Bool { @is_stored() or @is_notified() }
+
+// Stores a message, and if a mailbox is too full for it, a notice for its sender.
 pub fn deliver(
   edit state: State,
   directory: Directory,
@@ -80,7 +92,7 @@ pub fn deliver(
       }
   }
 
-  claim if result.message.delivered.size > 0 { state.has_body(id, mail.body) }
+  claim if result.is_stored() { state.has_body(id, mail.body) }
 
   // **Nothing is lost.** No copy or body that was there is removed or replaced.
   claim state.keeps_pieces_of(old state)
@@ -107,7 +119,7 @@ pub fn deliver(
       and local_sender != headers.notice_author
       and not has_notice_header
       and result.message.full.size > 0
-      and (has_alias or result.message.delivered.size > 0))
+      and (has_alias or result.message.delivered.size > 0 or result.waiting.size > 0))
   claim if result.notice is some(notice) and local_sender is some(name) {
     is_offered_to(notice, directory, [name])
       and every mailbox in notice.delivered { state.copy_size(mailbox, notice_id) is not none }
@@ -142,9 +154,10 @@ pub fn deliver(
   // Nor can sending it on from anyone else, so long as it still has its From line.
   claim if has_notice_header { result.notice is none }
 
-  // **Nothing vanishes.** A message that's accepted has left a copy or a notice somewhere.
+  // **Nothing vanishes.** A message that's accepted has left a copy, a wait or a notice somewhere.
   claim if result.is_accepted() {
     (result.message.delivered.first() is some(reader) and state.copy_size(reader, id) is not none)
+      or (result.waiting.first() is some(waiter) and state.wait(waiter, id) is not none)
       or (result.notice?.delivered.first() is some(told)
         and state.copy_size(told, notice_id) is not none)
   }
@@ -158,21 +171,65 @@ pub fn deliver(
   }
 
   message = place(edit state, directory, mail.recipients, id, mail.body)
-  sender = sender_to_notify(directory, mail, message) else return Outcome { message, notice: none }
-  text = headers.failure_notice(sender, message.full, mail.body, directory.domain, notice_id, now)
+  if message.full.is_empty() { return Outcome { message, waiting: [], notice: none } }
 
-  // `place` never sends a notice of its own, so a full mailbox here is the end of the matter.
-  Outcome { message, notice: place(edit state, directory, [sender], notice_id, text) }
+  delay = start_waiting(edit state, directory, mail, id, message, now)
+  outcome = Outcome { message, waiting: delay?.mailboxes else [], notice: none }
+
+  // Here a refusal says it all, since the sender named each mailbox and none will get the message.
+  names_alias = mail.recipients.any(name => directory.aliases.has(name))
+  if not outcome.is_stored() and not names_alias { return outcome }
+
+  sender = sender_to_notify(directory, mail) else return outcome
+  text = headers.failure_notice(
+    sender,
+    outcome.missed(),
+    mail.body,
+    directory.domain,
+    notice_id,
+    now,
+    delay,
+  )
+
+  // `place` makes nothing wait and sends no notice, so a full mailbox here is the end of the
+  // matter.
+  Outcome { ..outcome, notice: place(edit state, directory, [sender], notice_id, text) }
 }
 
-// Returns the local name that's owed a failure notice, if there is one.
-fn sender_to_notify(directory: Directory, mail: Mail, message: Placement) -> Text? {
-  if message.full.is_empty() { return none }
+// Makes a message wait for each full mailbox that it can wait for, and returns none if there's
+// none.
+fn start_waiting(
+  edit state: State,
+  directory: Directory,
+  mail: Mail,
+  id: MessageId,
+  message: Placement,
+  now: Moment,
+) -> headers.Delay? {
+  limits = try directory.waiting
+  size = mail.body.size
+  mailboxes = message.full.filter(mailbox => can_wait(state, directory, mailbox, size))
+  if mailboxes.is_empty() { return none }
 
-  // Here a refusal says it all, since the sender named each mailbox and none got the message.
-  has_alias = mail.recipients.any(name => directory.aliases.has(name))
-  if message.delivered.is_empty() and not has_alias { return none }
+  // A name that the config only gains later didn't send this message.
+  sender = sender_to_notify(directory, mail)
+  notice_to = if sender is some(name) and directory.has_name(name) { sender } else { none }
+  deadline = now + Duration.from_seconds(limits.seconds)
+  if message.delivered.is_empty() { state.add_message(id, mail.body, []) }
+  state.add_waits(id, WaitingMessage { size, deadline, notice_to }, mailboxes)
+  headers.Delay { mailboxes, deadline }
+}
 
+// Whether a new message may wait for this mailbox, if it's full.
+pub fn can_wait(state: State, directory: Directory, mailbox: Str, size: Size) -> Bool {
+  directory.waiting is some(waiting)
+    and state.waiting_total + size <= waiting.max_bytes
+    and directory.mailboxes.get(mailbox) is some(limits)
+    and size <= limits.quota_bytes
+}
+
+// Returns the local name that a message's notices go to, or none if it causes no notice.
+fn sender_to_notify(directory: Directory, mail: Mail) -> Text? {
   name = try directory.local_name(try mail.sender)
   is_notice = name == headers.notice_author or headers.is_notice(mail.body, directory.domain)
   if is_notice { none } else { name }

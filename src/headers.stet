@@ -51,30 +51,43 @@ pub fn trace(sender: Address?, client: Str, domain: Str, now: Moment) -> Text {
 expect trace(none, "tool", "corp.test", Moment.epoch())
   == "Return-Path: <>\r\nReceived: from tool by corp.test; Thu, 01 Jan 1970 00:00:00 +0000\r\n"
 
-// Returns a whole message that says which mailboxes missed `original`. Like any failure notice, it
-// has no return path.
+// The full mailboxes that a message waits for, and when it will stop.
+pub data Delay { mailboxes: List<Text>, deadline: Moment }
+
+// Returns a whole message that says which mailboxes missed `original`, and which it waits for. Like
+// any failure notice, it has no return path.
 pub fn failure_notice(
   to: Str,
-  full_mailboxes: [Text],
+  missed: [Text],
   original: [u8],
   domain: Str,
   id: Str,
   now: Moment,
+  delay: Delay? = none,
 ) -> List<u8> {
   claim has_no_return_path(result)
   claim has_notice_header(result, notice_from_line(domain))
 
-  lines: List<Text> = [
+  var lines: List<Text> = [
     "To: {to}@{domain}",
-    "Subject: Undelivered mail: mailbox full",
+    "Subject: {if missed.is_empty() { "Delayed" } else { "Undelivered" }} mail: mailbox full",
     "Date: {date(now)}",
     "Message-ID: <{id}@{domain}>",
     "Auto-Submitted: auto-replied",
     "",
-    "These mailboxes had no room for your message, and won't get it:",
   ]
-    + full_mailboxes.map(mailbox => "  {mailbox}@{domain}")
-    + ["", "Its headers began:"]
+  if not missed.is_empty() {
+    lines.push("These mailboxes had no room for your message, and won't get it:")
+    lines += address_lines(missed, domain)
+  }
+
+  if delay is some(wait) {
+    until = date(wait.deadline)
+    lines.push("These mailboxes are full, and your message will wait for them until {until}:")
+    lines += address_lines(wait.mailboxes, domain)
+  }
+
+  lines += ["", "Its headers began:"]
   notice = concat([
     "Return-Path: <>\r\n",
     notice_from_line(domain),
@@ -86,6 +99,10 @@ pub fn failure_notice(
   spec second_line = "Return-Path: <>\r\n".size
   prove notice[second_line..].starts_with_no_case_ascii(notice_from_line(domain))
   notice
+}
+
+fn address_lines(mailboxes: [Text], domain: Str) -> List<Text> {
+  mailboxes.map(mailbox => "  {mailbox}@{domain}")
 }
 
 // Returns as many whole lines of a message's headers as a notice may quote.

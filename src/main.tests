@@ -1,4 +1,5 @@
 // These tests run the real main on a simulated network, disk and clock.
+import time
 import server/scenarios {
   checkpoint, close, connect_to, kill, power_loss, run_command, send_sigterm, set_disk_fault, start,
   wait, write_bytes,
@@ -50,11 +51,11 @@ const arguments =
 fn with_server(scenario: fn()) { with_config(config_file, scenario) }
 
 // A tested claim isn't tried on a store that has files, so each scene ends by checking the indexes.
-fn with_config(config_text: Str, scenario: fn()) {
+fn with_config(config_text: Str, password_text: Str = passwords, scenario: fn()) {
   scenarios.run(
     main,
     settings: arguments.words().list(),
-    files: [("config.json", config_text), ("passwords", passwords)],
+    files: [("config.json", config_text), ("passwords", password_text)],
     () => {
       scenario()
       _ = stop_and_check_store()
@@ -685,6 +686,129 @@ test "a notice that finds a full mailbox is dropped and logged" {
     expect post("pets", ["pets", "ann"], "Hi").starts_with("250 ")
     expect inbox("ann") == ["Hi"] and inbox("bob") == [] and inbox("cat").size == 1
     expect since.was_logged("nobody got a notice")
+  })
+}
+
+// ## Waiting
+
+// Dan and Eve begin with full mailboxes here, and Cat never has room.
+const waiting_config = """
+  \{
+    "domain": "corp.test",
+    "waiting": \{ "seconds": 3600, "max_bytes": 2000 },
+    "mailboxes": \{
+      "ann": \{ "quota_bytes": 1073741824 },
+      "bob": \{ "quota_bytes": 1073741824 },
+      "dan": \{ "quota_bytes": 1000 },
+      "eve": \{ "quota_bytes": 1000 },
+      "cat": \{ "quota_bytes": 0 }
+    },
+    "aliases": \{ "team": ["bob", "dan", "eve"], "all": ["team", "dan", "cat"] }
+  }
+  """
+
+const waiting_passwords = """
+  ann 0 the-password-of-ann
+  bob 0 the-password-of-bob
+  dan 0 the-password-of-dan
+  eve 0 the-password-of-eve
+  """
+
+fn with_full_mailboxes(config_text: Str = waiting_config, scenario: fn()) {
+  with_config(config_text, waiting_passwords, () => {
+    expect post_sized("", ["dan", "eve"], 1000) == "250 2.0.0 Accepted"
+    scenario()
+  })
+}
+
+// Sends a message that LIST gives this size. It's a header, an empty line and then padding.
+fn post_sized(sender: Str, recipients: [Str], size: Int, header: Str = "Subject: Hi") -> Text {
+  padding = "x".repeat(size - trace_size - sender.size - header.size - 6)
+  post(sender, recipients, "{header}\r\n\r\n{padding}")
+}
+
+// Returns the code that RCPT gets for a message from Ann.
+fn recipient_code(recipient: Str, parameters: Str = "") -> Text {
+  _ = say("tool", "HELO tool\r\nMAIL FROM:<{ann}>{parameters}")
+  say("tool", "RCPT TO:<{recipient}>")[..3]
+}
+
+// Returns the lines of each of a mailbox's messages, with the two that the server adds.
+fn whole_messages(mailbox: Str) -> List<List<Text>> {
+  sign_in(mailbox)
+  count = say(mailbox, "LIST").lines().size - 2
+  messages = List.filled_by(count, i => read_lines(mailbox, "RETR {i + 1}"))
+  expect say(mailbox, "QUIT") == "+OK Bye"
+  messages
+}
+
+fn sizes(mailbox: Str) -> List<Int> {
+  whole_messages(mailbox).map(lines => lines.sum(line => line.size + 2))
+}
+
+fn waits_for(count: Int, full: Int) -> Text {
+  "250 2.0.0 Accepted, but {full} of the mailboxes had no room; waiting for {count}"
+}
+
+// The heading of the mailboxes that are waited for, in a notice whose message waits for an hour.
+fn waiting_heading(notice: [Text]) -> Text {
+  date = notice[4].strip_prefix("Date: ") else panic("it has no Date line")
+  sent = time.parse_http(date.replace("+0000", "GMT"), Clock.now()) else panic("that's no date")
+  until = time.format_http(sent + 1h).replace("GMT", "+0000")
+  "These mailboxes are full, and your message will wait for them until {until}:"
+}
+
+const ann = "ann@corp.test"
+const undelivered = "Subject: Undelivered mail: mailbox full"
+const missed_heading = "These mailboxes had no room for your message, and won't get it:"
+
+test "one notice lists the mailboxes that missed a message, and then those that it waits for" {
+  with_full_mailboxes(() => {
+    expect post_sized(ann, ["all"], 500) == waits_for(2, full: 3)
+    expect sizes("bob") == [500] and sizes("dan") == [1000]
+
+    [notice] = whole_messages("ann") else panic("Ann should have one notice")
+    expect notice[3] == undelivered
+    expect notice[7..14] == [
+      "",
+      missed_heading,
+      "  cat@corp.test",
+      waiting_heading(notice),
+      "  dan@corp.test",
+      "  eve@corp.test",
+      "",
+    ]
+    expect notice[14..] == ["Its headers began:"] + whole_messages("bob")[0][..3]
+  })
+}
+
+test "if no mailbox missed it, the notice says only that it's delayed" {
+  with_full_mailboxes(() => {
+    expect post_sized(ann, ["dan"], 700) == waits_for(1, full: 1)
+    [notice] = whole_messages("ann") else panic("Ann should have one notice")
+    expect notice[3] == "Subject: Delayed mail: mailbox full"
+    expect notice[7..12]
+      == ["", waiting_heading(notice), "  dan@corp.test", "", "Its headers began:"]
+  })
+}
+
+test "a message waits only if the mailbox's whole quota could hold it" {
+  with_full_mailboxes(() => {
+    expect recipient_code("dan", " SIZE=903") == "250"
+      and recipient_code("dan", " SIZE=904") == "552"
+    expect recipient_code("cat") == "552"
+    expect post_sized(ann, ["dan"], 1001) == "552 5.2.2 Mailbox full"
+    expect inbox("ann") == []
+  })
+}
+
+test "of several senders who want the last of `max_bytes` at once, only those that fit wait" {
+  with_full_mailboxes(() => {
+    replies = simulate(only: [], () => tasks.map_index(3, i => {
+      post("", ["dan", "eve"], "x".repeat(1000 - trace_size - 2), connection: "tool-{i}")
+    }))
+
+    expect replies.map(reply => reply[..3]).sorted() == ["250", "250", "552"]
   })
 }
 

@@ -191,14 +191,15 @@ fn Session.add_recipient(edit self, directory: Directory, address: Address) -> T
   // check that counts is the one that's made as the message is saved.
   if directory.mailboxes.has(name) {
     size = envelope.trace.size + envelope.declared_size
-    fits = store.read_state(database.state(), state => {
+    can_take = store.read_state(database.state(), state => {
       delivery.has_room(state, directory, name, size)
+        or delivery.can_wait(state, directory, name, size)
     }) catch e {
       Log.line("can't tell how full {name} is: {e}")
       return "451 4.3.0 Can't read the mailbox, try again later"
     }
 
-    if not fits { return mailbox_full }
+    if not can_take { return mailbox_full }
   }
 
   envelope.recipients.add(name)
@@ -329,13 +330,14 @@ fn save(directory: Directory, envelope: Envelope, edit decoder: dots.Decoder) ->
   }
 
   if not outcome.is_accepted() { return mailbox_full }
-  missed = outcome.message.full
-  if missed.is_empty() { return "250 2.0.0 Accepted" }
-  if not outcome.is_notified() {
+  if outcome.message.full.is_empty() { return "250 2.0.0 Accepted" }
+  missed = outcome.missed()
+  if not missed.is_empty() and not outcome.is_notified() {
     Log.line("full mailboxes missed a message, and nobody got a notice: {missed.join(" ")}")
   }
 
-  "250 2.0.0 Accepted, but {missed.size} of the mailboxes had no room"
+  reply = "250 2.0.0 Accepted, but {outcome.message.full.size} of the mailboxes had no room"
+  if outcome.waiting.is_empty() { reply } else { "{reply}; waiting for {outcome.waiting.size}" }
 }
 
 pub fn send_goodbye(socket: net.Conn, reason: listener.EndReason) {
