@@ -292,3 +292,21 @@ fn place(
   if not delivered.is_empty() { state.add_message(id, body, delivered) }
   Placement { delivered, full }
 }
+
+// ## Late delivery
+
+// Gives a mailbox each of these messages that waits for it and fits, in order. If `now` is given,
+// it leaves out those whose deadline has come.
+pub fn deliver_late(
+  edit state: State,
+  directory: Directory,
+  mailbox: Str,
+  ids: [MessageId],
+  now: Moment?,
+) {
+  for id in ids {
+    message = state.get_wait(mailbox, id) else continue
+    if now is some(time) and message.deadline <= time { continue }
+    if has_room(state, directory, mailbox, message.size) { state.add_late_copy(mailbox, id) }
+  }
+}

@@ -15,6 +15,7 @@ import ./dots
 import ./pop3_session
 import ./smtp_session
 import ./state { database }
+import ./waiting
 
 // Mail is read or removed only by a POP3 session, and removed only as that session quits.
 claim never uses state.State.entries except [pop3_session.serve_mailbox]
@@ -23,19 +24,27 @@ claim never uses pop3_session.serve_mailbox except [pop3_session.run]
 claim never uses state.State.remove_copies except [pop3_session.Session.remove_marked]
 claim never uses pop3_session.Session.remove_marked except [pop3_session.serve_mailbox]
 
-// Only SMTP, which has to refuse mail for a full mailbox, can tell how full one is.
-claim never uses state.State.bytes_used except [smtp_session.run]
+// Only the code that delivers mail, and has to refuse it for a full mailbox, can tell how full one
+// is.
+claim never uses state.State.bytes_used except [smtp_session.run, waiting.try_mailbox]
 
 // Mail is added only by a delivery, and delivered only as an SMTP session saves a message.
 claim never uses state.State.add_message except [delivery.deliver]
 claim never uses delivery.deliver except [smtp_session.save]
 claim never uses smtp_session.save except [smtp_session.run]
 
+// Mail starts to wait only in a delivery, and is brought in only by a QUIT or a start.
+claim never uses state.State.add_waits except [delivery.deliver]
+claim never uses state.State.add_late_copy except [delivery.deliver_late]
+claim never uses delivery.deliver_late except [waiting.try_mailbox]
+claim never uses waiting.try_mailbox except [pop3_session.serve_mailbox, waiting.try_all]
+
 // Those name the methods that State has today. No other code can reach the stored mail by a new
 // one.
 claim never uses saved_state.Database.change except [
   smtp_session.save,
   pop3_session.remove_batch,
+  waiting.try_mailbox,
   state.add_missing_holders,
 ]
 
@@ -43,6 +52,7 @@ claim never uses store.read_state except [
   smtp_session.Session.add_recipient,
   pop3_session.read_entries,
   pop3_session.read_chunk,
+  waiting.has_room_for_any,
   state.add_missing_holders,
 ]
 
@@ -81,13 +91,13 @@ fn serve_smtp(address: net.Address, site: Directory) {
   if not has_listened { tasks.quit(1) }
 }
 
-fn serve_pop3(address: net.Address, passwords: Tokens) {
+fn serve_pop3(address: net.Address, site: Directory, passwords: Tokens) {
   has_listened = listener.serve(
     address.host,
     address.port,
     pop3_session.options,
     port => Console.line("POP3 on {address.line_with_port(port)}"),
-    connection => pop3_session.run(edit connection, passwords),
+    connection => pop3_session.run(edit connection, site, passwords),
     pop3_session.send_goodbye,
   )
   if not has_listened { tasks.quit(1) }
@@ -104,7 +114,11 @@ fn main() {
   with saved_state.Store = saved_state_disk.open_in(database, folder) {
     database.upkeep().run(() => {
       state.add_missing_holders()
-      _ = tasks.all(() => serve_smtp(options.smtp, site), () => serve_pop3(options.pop3, passwords))
+      waiting.try_all(site)
+      _ = tasks.all(
+        () => serve_smtp(options.smtp, site),
+        () => serve_pop3(options.pop3, site, passwords),
+      )
     })
   }
 }

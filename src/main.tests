@@ -729,6 +729,7 @@ fn post_sized(sender: Str, recipients: [Str], size: Int, header: Str = "Subject:
 
 // Returns the code that RCPT gets for a message from Ann.
 fn recipient_code(recipient: Str, parameters: Str = "") -> Text {
+  connect_to("tool", 8090)
   _ = say("tool", "HELO tool\r\nMAIL FROM:<{ann}>{parameters}")
   say("tool", "RCPT TO:<{recipient}>")[..3]
 }
@@ -809,6 +810,155 @@ test "of several senders who want the last of `max_bytes` at once, only those th
     }))
 
     expect replies.map(reply => reply[..3]).sorted() == ["250", "250", "552"]
+  })
+}
+
+// Deletes every message that a session shows, and quits.
+fn clear(mailbox: Str) {
+  mark_all(mailbox)
+  expect say(mailbox, "QUIT") == "+OK Bye"
+}
+
+fn mark_all(mailbox: Str) {
+  sign_in(mailbox)
+  for number in 1..=say(mailbox, "LIST").lines().size - 2 {
+    expect say(mailbox, "DELE {number}") == "+OK"
+  }
+}
+
+fn first_stat(mailbox: Str) -> Text {
+  sign_in(mailbox)
+  reply = say(mailbox, "STAT")
+  close(mailbox)
+  reply
+}
+
+fn start_with(config_text: Str) {
+  scenarios.write_file("config.json", config_text)
+  start([])
+}
+
+fn with_quota(config_text: Str, mailbox: Str, bytes: Int) -> Text {
+  start_of_line = "\"{mailbox}\": \{ \"quota_bytes\": "
+  config_text.replace("{start_of_line}1000 ", "{start_of_line}{bytes} ")
+}
+
+test "a waiting message arrives once, unchanged, when a QUIT makes room" {
+  with_full_mailboxes(() => {
+    expect post_sized(ann, ["all"], 500) == waits_for(2, full: 3)
+    expect first_stat("dan") == "+OK 1 1000"
+    mark_all("dan")
+    close("dan")
+    expect first_stat("dan") == "+OK 1 1000"
+
+    clear("dan")
+    expect first_stat("dan") == "+OK 1 500"
+    expect whole_messages("dan") == whole_messages("bob")
+    clear("dan")
+    expect inbox("dan") == [] and inbox("ann").size == 1
+  })
+}
+
+test "a message that doesn't fit holds up no other, and is listed by when it was accepted" {
+  with_full_mailboxes(() => {
+    for size in [700, 600, 200] {
+      expect recipient_code("dan") == "250"
+      expect post_sized(ann, ["dan"], size) == waits_for(1, full: 1)
+    }
+
+    subjects = whole_messages("ann").map(notice => notice[3])
+    expect subjects == List.filled(3, "Subject: Delayed mail: mailbox full")
+    clear("dan")
+    expect sizes("dan") == [700, 200]
+    expect post(ann, ["dan"], "D") == "250 2.0.0 Accepted"
+    sign_in("dan")
+    expect say("dan", "DELE 1\r\nQUIT") == "+OK\r\n+OK Bye"
+    expect sizes("dan") == [600, 200, 100]
+  })
+}
+
+test "a message counts once toward `max_bytes`, until nobody waits for it" {
+  with_full_mailboxes(() => {
+    for header in ["Subject: 1", "Subject: 2"] {
+      expect post_sized(ann, ["team"], 1000, header) == waits_for(2, full: 2)
+    }
+
+    expect post(ann, ["team"], "3") == "250 2.0.0 Accepted, but 2 of the mailboxes had no room"
+    notice = whole_messages("ann")[2]
+    expect notice[3] == undelivered
+    expect notice[8..12] == [missed_heading, "  dan@corp.test", "  eve@corp.test", ""]
+
+    for mailbox in ["dan", "eve"] {
+      expect recipient_code("dan") == "552"
+      clear(mailbox)
+      expect inbox(mailbox) is [first] and first.starts_with("Subject: 1")
+    }
+
+    expect recipient_code("dan") == "250"
+    for mailbox in ["dan", "eve"] {
+      clear(mailbox)
+      expect inbox(mailbox) is [second] and second.starts_with("Subject: 2")
+      clear(mailbox)
+      expect inbox(mailbox) == []
+    }
+  })
+}
+
+test "the server's own notices never wait" {
+  with_full_mailboxes(() => {
+    expect post_sized("eve@corp.test", ["dan"], 300) == waits_for(1, full: 1)
+    for mailbox in ["eve", "dan"] { clear(mailbox) }
+    expect sizes("eve") == [] and sizes("dan") == [300]
+  })
+}
+
+test "mail goes on waiting for the same mailboxes under any later config, and a start tries it" {
+  with_full_mailboxes(() => {
+    expect post_sized(ann, ["team"], 500) == waits_for(2, full: 2)
+    sent = whole_messages("bob")
+    clear("bob")
+    kill()
+    start_with(
+      with_quota(waiting_config, "dan", 1500)
+        .replace(`"waiting": { "seconds": 3600, "max_bytes": 2000 },`, "")
+        .replace(`["bob", "dan", "eve"]`, `["ann"]`)
+    )
+    expect first_stat("dan") == "+OK 2 1500"
+    expect recipient_code("eve") == "552"
+    clear("eve")
+    expect whole_messages("eve") == sent and inbox("ann").size == 1
+  })
+}
+
+test "when two people make room at once, and more mail comes, each gets everything once" {
+  with_full_mailboxes(() => {
+    _ = post_sized("", ["dan", "eve"], 500)
+    for mailbox in ["dan", "eve"] { mark_all(mailbox) }
+    (dans, eves, tools) = simulate(
+      only: [],
+      () => tasks.all(
+        () => say("dan", "QUIT"),
+        () => say("eve", "QUIT"),
+        () => post_sized("", ["dan", "eve"], 400),
+      ),
+    )
+
+    expect dans == "+OK Bye" and eves == "+OK Bye" and tools.starts_with("250")
+    expect sizes("dan") == [500, 400] and sizes("eve") == [500, 400]
+  })
+}
+
+test "on a full disk, a deletion still works, and brings in what waits" {
+  with_full_mailboxes(() => {
+    _ = post_sized(ann, ["dan"], 500)
+    scenarios.main_host().edit_disk(disk => { disk.free_bytes = 0 })
+    expect post("", ["ann"], "late").starts_with("451 ")
+    clear("dan")
+    expect first_stat("dan") == "+OK 1 500"
+
+    power_loss()
+    start([])
+    expect sizes("dan") == [500]
   })
 }
 

@@ -7,9 +7,11 @@ import server/rules
 import server/saved_state
 import server/slots
 import server/store
+import ./directory { Directory }
 import ./dots
 import ./pop3_commands { Action, Command, Number }
 import ./state { database, Entry, MessageId, State }
+import ./waiting
 
 const max_line_size = 1_000
 
@@ -45,14 +47,15 @@ type Session { mailbox: Text, entries: List<Entry>, marked: Set<MessageId> = Set
 
 data NoSuchMessage {}
 
-// `step_size` is how many chunks one change may remove.
+// `step_size` is how many chunks one change may remove, or how many waiting messages it may try.
 pub fn run(
   edit connection: listener.Connection,
+  directory: Directory,
   passwords: Tokens,
   step_size: Size = chunks_per_removal,
 ) {
   // A session opens only the mailbox whose password it gave.
-  claim before serve_mailbox(_, opened) {
+  claim before serve_mailbox(_, _, opened) {
     any auth_throttle.verify_token_text(_, _, _) returned checked { checked == :valid(opened) }
   }
 
@@ -62,7 +65,7 @@ pub fn run(
     "mailbox {mailbox}",
     () => 1,
     lock_wait,
-    () => serve_mailbox(edit connection, mailbox, step_size),
+    () => serve_mailbox(edit connection, directory, mailbox, step_size),
   )
   connection.send(last_reply else "-ERR [IN-USE] Another session has this mailbox\r\n")
 }
@@ -135,14 +138,26 @@ spec fn has_every_mark(session: Session) -> Bool {
 
 // Runs commands until the client quits, and returns the reply to that. If the session ends in any
 // other way, this fails, and the marks are forgotten.
-fn serve_mailbox(edit connection: listener.Connection, mailbox: Str, step_size: Size) -> Text {
+fn serve_mailbox(
+  edit connection: listener.Connection,
+  directory: Directory,
+  mailbox: Str,
+  step_size: Size,
+) -> Text {
   claim before Session.remove_marked(_) { last next_command returned :quit }
   claim if succeeds and result == goodbye { Session.remove_marked returned _ }
+
+  // Waiting mail is tried once the removals are over, and before the +OK.
+  claim if succeeds and result == goodbye {
+    after Session.remove_marked returned _ { waiting.try_mailbox(mailbox: mailbox) returned _ }
+  }
 
   // It lists, reads and removes mail in its own mailbox alone.
   claim before State.entries(_, owner, _) { owner == mailbox }
   claim before State.chunk(_, owner, _, _) { owner == mailbox }
   claim before State.remove_copies(_, owner, _) { owner == mailbox }
+  claim before State.bytes_used(_, owner) { owner == mailbox }
+  claim before State.add_late_copy(_, owner, _) { owner == mailbox }
 
   // It removes just what the client asked it to.
   claim before Session.remove_marked(quitting) { has_every_mark(quitting) }
@@ -173,12 +188,21 @@ fn serve_mailbox(edit connection: listener.Connection, mailbox: Str, step_size: 
       :quit => {
         // A client may send QUIT before it has read a message. If that can't be sent, it's kept.
         connection.flush()
+        var reply: Text = goodbye
         session.remove_marked(step_size) catch e {
           Log.line("can't remove messages from {mailbox}: {e}")
-          return "-ERR [SYS/TEMP] Some deleted messages may not have been removed\r\n"
+          reply = "-ERR [SYS/TEMP] Some deleted messages may not have been removed\r\n"
         }
 
-        return goodbye
+        // Even a QUIT that failed may have made room, and so may an earlier one whose tries failed.
+        waiting.try_mailbox(directory, mailbox, :quit, step_size) catch e {
+          Log.line("can't deliver the mail that waits for {mailbox}: {e}")
+          if reply == goodbye {
+            reply = "-ERR [SYS/TEMP] Some waiting mail may not have arrived\r\n"
+          }
+        }
+
+        return reply
       }
     }
   }

@@ -22,6 +22,7 @@ fn add_mail(edit state: State) {
 
 fn main() {
   passwords = config.tokens_from_file("passwords")
+  site = Directory { domain: "corp.test", mailboxes: Map() }
   var opened = saved_state_disk.open_in(database, "data")
   if Env.get("UNREADABLE") is some(key) { opened.fail_reads(key) }
   with saved_state.Store = edit opened {
@@ -35,7 +36,7 @@ fn main() {
         8090,
         options,
         _ => {},
-        connection => run(edit connection, passwords, step_size: 2),
+        connection => run(edit connection, site, passwords, step_size: 2),
         send_goodbye,
       )
     )

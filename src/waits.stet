@@ -70,6 +70,18 @@ pub fn State.get_wait(self, mailbox: Str, id: MessageId) -> WaitingMessage? {
   if @waits.has((id, mailbox)) { @waiting_messages.get(id) } else { none }
 }
 
+// Returns the next few messages that wait for a mailbox, oldest first.
+pub fn State.waiting_ids(self, mailbox: Str, done: MessageId?, count: Size) -> List<MessageId> {
+  last_key: WaitKey? = if done is some(id) { (id, mailbox) } else { none }
+  keys = @waits.all_with_key(it => it.mailbox, mailbox).after(last_key).limit(count).keys()
+  keys.map(key => key.0)
+}
+
+// Returns the size of the smallest message that waits for a mailbox, or none if none does.
+pub fn State.smallest_wait(self, mailbox: Str) -> Size? {
+  @waits.all_by(it => it.size).under(mailbox).limit(1).values().first()?.size
+}
+
 // Makes a message wait for these mailboxes. Its body has to be stored by the same change.
 pub fn State.add_waits(edit self, id: MessageId, message: WaitingMessage, mailboxes: [Text]) {
   @waiting_messages.insert(id, message)
