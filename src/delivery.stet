@@ -293,7 +293,7 @@ fn place(
   Placement { delivered, full }
 }
 
-// ## Late delivery
+// ## The end of a wait
 
 // Gives a mailbox each of these messages that waits for it and fits, in order. If `now` is given,
 // it leaves out those whose deadline has come.
@@ -309,4 +309,23 @@ pub fn deliver_late(
     if now is some(time) and message.deadline <= time { continue }
     if has_room(state, directory, mailbox, message.size) { state.add_late_copy(mailbox, id) }
   }
+}
+
+// The mailboxes that were still waited for when time ran out, and those that got the notice.
+pub data Expiry { missed: List<Text>, told: List<Text> }
+
+// Stops a message from waiting, and stores a notice for its sender if it's owed one.
+pub fn expire(
+  edit state: State,
+  directory: Directory,
+  id: MessageId,
+  message: WaitingMessage,
+  notice_id: MessageId,
+  now: Moment,
+) -> Expiry {
+  sender = message.notice_to else return Expiry { missed: state.remove_waits(id), told: [] }
+  start = state.first_waiting_piece(id)
+  missed = state.remove_waits(id)
+  text = headers.failure_notice(sender, missed, start, directory.domain, notice_id, now)
+  Expiry { missed, told: place(edit state, directory, [sender], notice_id, text).delivered }
 }

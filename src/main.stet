@@ -26,10 +26,15 @@ claim never uses pop3_session.Session.remove_marked except [pop3_session.serve_m
 
 // Only the code that delivers mail, and has to refuse it for a full mailbox, can tell how full one
 // is.
-claim never uses state.State.bytes_used except [smtp_session.run, waiting.try_mailbox]
+claim never uses state.State.bytes_used except [
+  smtp_session.run,
+  waiting.try_mailbox,
+  delivery.expire,
+]
 
-// Mail is added only by a delivery, and delivered only as an SMTP session saves a message.
-claim never uses state.State.add_message except [delivery.deliver]
+// Mail is added only by a delivery or as a notice that time has run out, and delivered only as an
+// SMTP session saves a message.
+claim never uses state.State.add_message except [delivery.deliver, delivery.expire]
 claim never uses delivery.deliver except [smtp_session.save]
 claim never uses smtp_session.save except [smtp_session.run]
 
@@ -39,12 +44,18 @@ claim never uses state.State.add_late_copy except [delivery.deliver_late]
 claim never uses delivery.deliver_late except [waiting.try_mailbox]
 claim never uses waiting.try_mailbox except [pop3_session.serve_mailbox, waiting.try_all]
 
+// Otherwise a wait ends only when its time runs out, and only that notice quotes a stored message.
+claim never uses state.State.remove_waits except [delivery.expire]
+claim never uses state.State.first_waiting_piece except [delivery.expire]
+claim never uses delivery.expire except [waiting.expire_overdue]
+
 // Those name the methods that State has today. No other code can reach the stored mail by a new
 // one.
 claim never uses saved_state.Database.change except [
   smtp_session.save,
   pop3_session.remove_batch,
   waiting.try_mailbox,
+  waiting.expire_overdue,
   state.add_missing_holders,
 ]
 
@@ -53,6 +64,7 @@ claim never uses store.read_state except [
   pop3_session.read_entries,
   pop3_session.read_chunk,
   waiting.has_room_for_any,
+  waiting.is_any_overdue,
   state.add_missing_holders,
 ]
 
@@ -79,7 +91,7 @@ fn load_passwords(file: Path, site: Directory) -> Tokens {
   passwords
 }
 
-fn serve_smtp(address: net.Address, site: Directory) {
+fn serve_smtp(address: net.Address, site: Directory, has_tried: Bool) {
   has_listened = listener.serve(
     address.host,
     address.port,
@@ -87,6 +99,7 @@ fn serve_smtp(address: net.Address, site: Directory) {
     port => Console.line("SMTP on {address.line_with_port(port)}"),
     connection => smtp_session.run(edit connection, site),
     smtp_session.send_goodbye,
+    background: () => waiting.watch_deadlines(site, has_tried),
   )
   if not has_listened { tasks.quit(1) }
 }
@@ -114,9 +127,9 @@ fn main() {
   with saved_state.Store = saved_state_disk.open_in(database, folder) {
     database.upkeep().run(() => {
       state.add_missing_holders()
-      waiting.try_all(site)
+      has_tried = waiting.catch_up(site, has_tried: false)
       _ = tasks.all(
-        () => serve_smtp(options.smtp, site),
+        () => serve_smtp(options.smtp, site, has_tried),
         () => serve_pop3(options.pop3, site, passwords),
       )
     })

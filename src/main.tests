@@ -962,6 +962,148 @@ test "on a full disk, a deletion still works, and brings in what waits" {
   })
 }
 
+// ## Running out of time
+
+const brief_config: Text = waiting_config.replace("3600", "5")
+
+// Expects the notice that time ran out for just these mailboxes, on a message from `post_sized`.
+fn expect_ran_out(notice: [Text], mailboxes: [Str]) {
+  expect notice[3] == undelivered and notice[8] == missed_heading
+  expect notice[9..notice.size - 5] == mailboxes.map(mailbox => "  {mailbox}@corp.test")
+  expect notice.last_items(5) is ["", "Its headers began:", path, _, "Subject: Hi"]
+    and path.starts_with("Return-Path: <")
+}
+
+test "when time runs out on an idle server, the sender is told of just those still waited for" {
+  with_full_mailboxes(brief_config, () => {
+    expect post_sized(ann, ["team"], 500) == waits_for(2, full: 2)
+    clear("dan")
+    wait(11s)
+    [_, notice] = whole_messages("ann") else panic("Ann should have two notices")
+    expect_ran_out(notice, ["eve"])
+    clear("eve")
+    expect sizes("eve") == [] and sizes("dan") == [500]
+
+    for mailbox in ["bob", "dan"] { clear(mailbox) }
+    expect stop_and_check_store().chunks == 2  // Those are Ann's notices.
+  })
+}
+
+test "mail that causes no notice may wait, and causes none when its time runs out" {
+  with_full_mailboxes(brief_config, () => {
+    since = checkpoint()
+    expect post_sized("", ["team"], 300) == waits_for(2, full: 2)
+    expect post_sized("ci@else.test", ["team"], 300) == waits_for(2, full: 2)
+    expect post_sized(ann, ["team"], 300, "From: MAILER-DAEMON@corp.test") == waits_for(2, full: 2)
+    clear("dan")
+    expect sizes("dan") == [300, 300, 300] and not since.was_logged("nobody got a notice")
+
+    wait(11s)
+    clear("eve")
+    expect sizes("eve") == [] and sizes("ann") == [] and sizes("bob") == [300, 300, 300]
+    expect since.log_lines().count(line => line.ends_with("nobody got a notice: eve")) == 3
+  })
+}
+
+test "a message whose time ran out while the server was down gets one try first" {
+  with_full_mailboxes(brief_config, () => {
+    expect post_sized(ann, ["team"], 500) == waits_for(2, full: 2)
+    kill()
+    wait(11s)
+    scenarios.write_file("passwords", waiting_passwords.replace("\neve 0 the-password-of-eve", ""))
+    start_with(
+      with_quota(brief_config, "dan", 1500)
+        .replace(`"eve": { "quota_bytes": 1000 },`, "")
+        .replace(`, "eve"]`, "]")
+    )
+    expect first_stat("dan") == "+OK 2 1500"
+    [_, notice] = whole_messages("ann") else panic("Ann should have two notices")
+    expect_ran_out(notice, ["eve"])
+
+    kill()
+    start([])
+    wait(11s)
+    expect sizes("ann").size == 2
+  })
+}
+
+test "a deadline stays as it was under a later config, and a QUIT just before it is in time" {
+  with_full_mailboxes(() => {
+    expect post_sized(ann, ["team"], 500) == waits_for(2, full: 2)
+    kill()
+    start_with(each(brief_config, waiting_config.replace("3600", "2592000")))
+    scenarios.move_clock(3590s)
+    wait(5s)
+    clear("dan")
+    expect sizes("dan") == [500] and sizes("ann").size == 1
+    wait(10s)
+    expect_ran_out(whole_messages("ann")[1], ["eve"])
+  })
+}
+
+test "a QUIT brings in nothing that's past its deadline, even before the wait has been ended" {
+  with_full_mailboxes(() => {
+    _ = post_sized(ann, ["dan"], 500)
+    mark_all("dan")
+    scenarios.move_clock(1h)
+    expect say("dan", "QUIT") == "+OK Bye"
+    wait(5s)
+    expect sizes("dan") == []
+    expect_ran_out(whole_messages("ann")[1], ["dan"])
+  })
+}
+
+test "the last notice goes where the sender's name leads by then, if it was local at first" {
+  with_full_mailboxes(brief_config.replace(`"team":`, `"ci": ["ann"], "team":`), () => {
+    for sender in ["ci", "zed"] {
+      expect post_sized(sender, ["dan"], 500) == waits_for(1, full: 1)
+    }
+
+    kill()
+    start_with(brief_config.replace(`"team":`, `"ci": ["bob"], "zed": ["bob"], "team":`))
+    wait(11s)
+    expect sizes("ann").size == 1
+    [notice] = whole_messages("bob") else panic("Bob should have one notice")
+    expect notice[2] == "To: ci@corp.test"
+  })
+}
+
+test "a last notice that finds a full mailbox doesn't wait, and is logged" {
+  with_full_mailboxes(brief_config, () => {
+    since = checkpoint()
+    _ = post_sized("eve", ["dan"], 300)
+    wait(11s)
+    expect since.was_logged("ran out of time, and nobody got a notice: dan")
+    clear("eve")
+    expect sizes("eve") == []
+  })
+}
+
+test "neither notice causes another if it's sent on, and waits, and runs out of time" {
+  with_full_mailboxes(brief_config, () => {
+    _ = post_sized(ann, ["dan"], 300)
+    wait(11s)
+    notices = whole_messages("ann")
+    expect notices.size == 2
+    for notice in notices {
+      expect post(ann, ["dan"], notice.join("\r\n")) == waits_for(1, full: 1)
+    }
+
+    wait(11s)
+    expect whole_messages("ann") == notices
+  })
+}
+
+test "time runs out on a full disk too" {
+  with_full_mailboxes(brief_config, () => {
+    _ = post_sized(ann, ["dan"], 500)
+    scenarios.main_host().edit_disk(disk => { disk.free_bytes = 0 })
+    expect post("", ["ann"], "late").starts_with("451 ")
+    wait(10s)
+    expect_ran_out(whole_messages("ann")[1], ["dan"])
+  })
+}
+
 // ## Collecting
 
 test "a mailbox opens only with its own password" {

@@ -1,7 +1,9 @@
-// Brings waiting mail into the mailboxes that have made room for it. A mailbox may be waited for by
-// millions of messages, so that's done in steps, each of which is one change to the store.
+// Brings waiting mail into the mailboxes that have made room for it, and ends its wait when time
+// runs out. Millions of messages may be waiting, so both are done in steps, each of which is one
+// change to the store.
 import tasks
 import server/rules
+import server/saved_state
 import server/store
 import ./delivery
 import ./directory { Directory }
@@ -9,6 +11,14 @@ import ./state { database, MessageId }
 
 // Other writers wait for a change.
 const rows_per_step = 256
+
+// A change reads the bodies that it removes, so this much of one counts as a row.
+const bytes_per_row = 16 << 10
+
+const check_interval = 500ms
+
+// The log cuts a text off at 1,000 bytes, and a name may have 64.
+const names_per_log_line = 15
 
 // A start gives one more try to a message whose deadline has passed, and a QUIT doesn't.
 pub type Occasion = start | quit
@@ -42,13 +52,61 @@ fn has_room_for_any(directory: Directory, mailbox: Str) -> Bool {
   })
 }
 
-// Tries every mailbox, as a start has to. A failure is only logged, since people need the server in
-// order to free the disk.
-pub fn try_all(directory: Directory) {
+// Does what's due: first the tries of a start, unless they've been made, and then the end of each
+// wait whose time has run out. Returns whether those tries have been made. A failure is only
+// logged, since people need the server in order to free the disk.
+pub fn catch_up(directory: Directory, has_tried: Bool, step_size: Size = rows_per_step) -> Bool {
+  if database.state().waiting_total == 0 { return true }
+  if not has_tried and not try_all(directory, step_size) { return false }
+
+  // A read that fails in a change stops its task.
+  tasks.isolated(() => expire_overdue(directory, step_size)) catch e {
+    Log.line("can't end the waits whose time has run out: {e}")
+  }
+
+  true
+}
+
+// Runs until it's canceled. `has_tried` is what `catch_up` returned at the start.
+pub fn watch_deadlines(directory: Directory, has_tried: Bool) {
+  var is_tried = has_tried
+  while tasks.sleep(check_interval) is :woke { is_tried = catch_up(directory, is_tried) }
+}
+
+// Returns false if any mailbox couldn't be tried.
+fn try_all(directory: Directory, step_size: Size) -> Bool {
+  var has_tried = true
   for mailbox, _ in directory.mailboxes {
-    // A read that fails in a change stops its task.
-    tasks.isolated(() => try_mailbox(directory, mailbox, :start)) catch e {
+    tasks.isolated(() => try_mailbox(directory, mailbox, :start, step_size)) catch e {
       Log.line("can't deliver the mail that waits for {mailbox}: {e}")
+      has_tried = false
     }
+  }
+
+  has_tried
+}
+
+fn expire_overdue(directory: Directory, step_size: Size) {
+  while is_any_overdue(Clock.now()) {
+    database.change(rules.no_caller(), (state, tx) => {
+      tx.allow_when_full()  // This frees a body, and a deadline holds on a full disk too.
+      var rows = 0
+      for (id, message) in state.overdue(tx.now, step_size) {
+        if rows >= step_size { break }
+        expiry = delivery.expire(edit state, directory, id, message, tx.new_id(), tx.now)
+        rows += message.size / bytes_per_row + expiry.missed.size + expiry.told.size
+        if expiry.told.is_empty() { log_untold(edit tx, expiry.missed) }
+      }
+    })
+  }
+}
+
+fn is_any_overdue(now: Moment) -> Bool {
+  store.read_state(database.state(), state => not state.overdue(now, 1).is_empty())
+}
+
+fn log_untold(edit tx: saved_state.Tx, missed: [Text]) {
+  for names in missed.chunks(names_per_log_line) {
+    tx.log_after_commit("a message ran out of time, and nobody got a notice: {names.join(" ")}")
   }
 }

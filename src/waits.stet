@@ -82,6 +82,16 @@ pub fn State.smallest_wait(self, mailbox: Str) -> Size? {
   @waits.all_by(it => it.size).under(mailbox).limit(1).values().first()?.size
 }
 
+// Returns the first few messages whose deadline has come, earliest first.
+pub fn State.overdue(self, now: Moment, count: Size) -> List<(MessageId, WaitingMessage)> {
+  @waiting_messages.all_by(it => it.deadline).through(now).limit(count).to_list()
+}
+
+// Returns the first piece of a waiting message, which has all that a notice quotes.
+pub fn State.first_waiting_piece(self, id: MessageId) -> List<u8> {
+  @chunks.get((id, 0))?.bytes else panic("a waiting message has a body")
+}
+
 // Makes a message wait for these mailboxes. Its body has to be stored by the same change.
 pub fn State.add_waits(edit self, id: MessageId, message: WaitingMessage, mailboxes: [Text]) {
   @waiting_messages.insert(id, message)
