@@ -304,7 +304,7 @@ fn State.remove_body(edit self, id: MessageId) {
   }
 }
 
-fn State.needs_body(self, id: MessageId) -> Bool { @has_copy_of(id) or @waiting_messages.has(id) }
+fn State.needs_body(self, id: MessageId) -> Bool { @has_copy_of(id) or @is_waiting(id) }
 
 fn State.has_copy_of(self, id: MessageId) -> Bool {
   claim if @is_paired() {

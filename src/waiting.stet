@@ -9,8 +9,8 @@ import ./delivery
 import ./directory { Directory }
 import ./state { database, MessageId }
 
-// Other writers wait for a change.
-const rows_per_step = 256
+// Other writers wait for a change, but a much smaller one would fall behind a flood of new mail.
+const rows_per_step = 1_024
 
 // A change reads the bodies that it removes, so this much of one counts as a row.
 const bytes_per_row = 16 << 10

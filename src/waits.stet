@@ -64,6 +64,10 @@ pub spec fn State.wait(self, mailbox: Text, id: MessageId) -> WaitingMessage? {
 // What the waiting messages add up to. Each counts once, however many it waits for.
 pub spec fn State.bytes_waiting(self) -> Int { @waiting_messages.sum(message => message.size) }
 
+fn State.is_waiting(self, id: MessageId) -> Bool {
+  @waiting_messages.size() > 0 and @waiting_messages.has(id)  // The first test saves a read.
+}
+
 pub fn State.get_wait(self, mailbox: Str, id: MessageId) -> WaitingMessage? {
   claim result == @wait(mailbox, id)
 
