@@ -1,4 +1,6 @@
-import ./directory { Mailbox }
+import random
+import ./state as stored
+import ./directory { Mailbox, WaitLimits }
 
 fn office(quota_bytes: Size) -> Directory {
   Directory {
@@ -69,12 +71,15 @@ test "a full mailbox that's named directly causes a notice only if others got th
 }
 
 // ## A model
-// Random aliases, quotas, messages and deletions, against a plain reading of the spec. The model
-// takes only a notice's wording from the real code.
+// Random aliases, quotas, messages, deletions, pauses and restarts, against a plain reading of the
+// spec. The model takes only a notice's wording from the real code.
 
 type Name = ann | bob | cat | red | green | blue
 type Bytes = Int where 1 <= it <= 600
 type Quota = Int where 0 <= it <= 1_500
+type Seconds = Int where 1 <= it <= 4
+
+data Limits { seconds: Seconds, max_bytes: Quota }
 
 table Line     | text: Str                          | is_notice_from: Bool {
   notice_from  | "From: MAILER-DAEMON@corp.test"    | true
@@ -92,11 +97,21 @@ table Line     | text: Str                          | is_notice_from: Bool {
 type Step =
   | send(sender: Name?, first: Name, second: Name, lines: List<Line>, size: Bytes)
   | delete(Name, index: u8)
+  | pause
+  | restart(down: Seconds, quotas: [Quota; 3], limits: Limits?)
 
 const people: List<Name> = [:ann, :bob, :cat]
 
 data Letter { id: Text, body: List<u8> }
-data Model { links: List<(Name, Name)>, quotas: [Quota; 3], letters: [List<Letter>; 3] }
+data Held { letter: Letter, names: List<Text>, deadline: Moment, sender: Name? }
+
+data Model {
+  links: List<(Name, Name)>,
+  quotas: [Quota; 3],
+  limits: Limits?,
+  letters: [List<Letter>; 3] = [[], [], []],
+  held: List<Held> = [],
+}
 
 // Tries every route that doesn't repeat a name.
 fn Model.leads_to(self, name: Name, person: Name, route: [Name] = []) -> Bool {
@@ -110,7 +125,7 @@ fn Model.hand_out(edit self, names: [Name], letter: Letter) -> (Int, List<Text>)
   var count = 0, full = List<Text>()
   for i, person in people {
     if not names.any(name => @leads_to(name, person)) { continue }
-    if @letters[i].sum(held => held.body.size) + letter.body.size > @quotas[i] {
+    if not @has_room(i, letter) {
       full.push(person.name)
     } else {
       @letters[i].push(letter)
@@ -121,8 +136,60 @@ fn Model.hand_out(edit self, names: [Name], letter: Letter) -> (Int, List<Text>)
   (count, full)
 }
 
+fn Model.has_room(self, i: Int, letter: Letter) -> Bool {
+  @letters[i].sum(held => held.body.size) + letter.body.size <= @quotas[i]
+}
+
+fn Model.held_bytes(self) -> Int { @held.sum(held => held.letter.body.size) }
+
+// Returns those of the full mailboxes that the letter waits for.
+fn Model.hold(edit self, full: [Text], letter: Letter, sender: Name?, now: Moment) -> List<Text> {
+  limits = @limits else return []
+  var names = List<Text>()
+  for i, person in people {
+    if full.has(person.name) and letter.body.size <= @quotas[i] { names.push(person.name) }
+  }
+
+  if names.is_empty() or @held_bytes() + letter.body.size > limits.max_bytes { return [] }
+  @held.push(Held { letter, names, deadline: now + 1s * limits.seconds, sender })
+  names
+}
+
+fn Model.bring_in(edit self, i: Int) {
+  for at in 0..@held.size {
+    if @held[at].names.has(people[i].name) and @has_room(i, @held[at].letter) {
+      @letters[i].push(@held[at].letter)
+      @held[at].names.retain(name => name != people[i].name)
+    }
+  }
+
+  @letters[i].sort_by(letter => letter.id[..])
+  @held.retain(held => not held.names.is_empty())
+}
+
+fn Model.run_out(edit self, step: Int, now: Moment) {
+  due = @held.filter(held => held.deadline <= now).sorted_by(held => held.deadline)
+  @held.retain(held => held.deadline > now)
+  for at, held in due {
+    name = held.sender else continue
+    id = last_notice_id(step, at)
+    body = headers.failure_notice(name.name, held.names, held.letter.body, "corp.test", id, now)
+    _ = @hand_out([name], Letter { id, body })
+  }
+}
+
+fn last_notice_id(step: Int, at: Int) -> Text { "{step.zero_pad(6)}c{at.zero_pad(6)}" }
+
+fn try_all_waiting(edit state: State, directory: Directory, mailbox: Str, now: Moment?) {
+  deliver_late(edit state, directory, mailbox, state.waiting_ids(mailbox, none, 1_000), now)
+}
+
 fn Model.directory(self) -> Directory {
   var directory = Directory { domain: "corp.test", mailboxes: Map() }
+  if @limits is some(limits) {
+    directory.waiting = WaitLimits { seconds: limits.seconds, max_bytes: limits.max_bytes }
+  }
+
   for i, name in Name.all {
     if people.has(name) {
       directory.mailboxes[name.name] = Mailbox { quota_bytes: @quotas[i] }
@@ -138,10 +205,35 @@ fn Model.directory(self) -> Directory {
 test "delivery agrees with a plain model" (
   links: List<(Name, Name)>,
   quotas: [Quota; 3],
+  limits: Limits?,
   steps: List<Step>,
 ) {
-  var model = Model { links, quotas, letters: [[], [], []] }, state = State.new()
-  directory = model.directory()
+  compare_with_model(Model { links, quotas, limits }, steps)
+}
+
+// Drawn steps seldom fill a mailbox and then make room in time, and these do.
+test "so does a busy day, in which much of the mail waits" (seed: u64) {
+  var rng = random.new(seed)
+  limits = Limits { seconds: 3, max_bytes: 1_500 }
+  var steps = List<Step>()
+  for _ in 0..40 {
+    (name, other) = (Name.all[rng.below(4)], Name.all[rng.below(4)])
+    quotas: [Quota; 3] = [1_500, 300 + rng.below(400), rng.below(600)]
+    steps.push(match rng.below(12) {
+      0 => :restart(1 + rng.below(4), quotas, if rng.below(4) > 0 { limits } else { none })
+      1 | 2 => :pause
+      3..=7 => :delete(name, u8(rng.below(3)))
+      else =>
+        :send(if rng.below(4) > 0 { Name.ann } else { none }, name, other, [], 1 + rng.below(400))
+    })
+  }
+
+  links: List<(Name, Name)> = [(:red, :bob), (:red, :cat)]
+  compare_with_model(Model { links, quotas: [1_500, 500, 400], limits }, steps)
+}
+
+fn compare_with_model(take model: Model, steps: [Step]) {
+  var state = State.new(), directory = model.directory(), now = Moment.epoch()
   for at, step in steps {
     match step {
       :send(sender, first, second, lines, size) => {
@@ -149,39 +241,65 @@ test "delivery agrees with a plain model" (
         body = concat([lines.map(line => "{line.text}\r\n").join(""), "x".repeat(size)])
         address = if sender is some(name) { addresses.parse(name.name) } else { none }
         mail = Mail { sender: address, recipients: [first.name, second.name], body }
-        outcome = deliver(edit state, directory, mail, id, notice_id, Moment.epoch())
+        outcome = deliver(edit state, directory, mail, id, notice_id, now)
 
-        (copies, full) = model.hand_out([first, second], Letter { id, body })
-        expect outcome.message.full.sorted() == full
-        is_plain_refusal = copies == 0 and people.has(first) and people.has(second)
         header_lines = lines[..lines.find(:empty) else lines.size]
-        is_notice = header_lines.any(line => line.is_notice_from)
+        notice_to = if header_lines.any(line => line.is_notice_from) { none } else { sender }
+        (copies, full) = model.hand_out([first, second], Letter { id, body })
+        waiting = model.hold(full, Letter { id, body }, notice_to, now)
+        expect outcome.message.full.sorted() == full and outcome.waiting.sorted() == waiting
+        is_plain_refusal = copies + waiting.size == 0 and people.has(first) and people.has(second)
         var notices = 0
-        if sender is some(name) and not (full.is_empty() or is_plain_refusal or is_notice) {
-          text = headers.failure_notice(
-            name.name,
-            outcome.message.full,
-            body,
-            "corp.test",
-            notice_id,
-            Moment.epoch(),
-          )
+        if notice_to is some(name) and not (full.is_empty() or is_plain_refusal) {
+          missed = outcome.message.full.filter(mailbox => not waiting.has(mailbox))
+          delay = if model.held.last() is some(held) and held.letter.id == id {
+            some(headers.Delay { mailboxes: outcome.waiting, deadline: held.deadline })
+          } else {
+            none
+          }
+
+          text = headers.failure_notice(name.name, missed, body, "corp.test", notice_id, now, delay)
           notices = model.hand_out([name], Letter { id: notice_id, body: text }).0
         }
 
-        expect outcome.is_accepted() == (copies + notices > 0)
+        expect outcome.is_accepted() == (copies + waiting.size + notices > 0)
       }
       :delete(name, index) => if people.find(name) is some(i) and not model.letters[i].is_empty() {
         letter = model.letters[i].remove(Int(index) % model.letters[i].size)
+        model.bring_in(i)
         state.remove_copies(name.name, [letter.id])
+        try_all_waiting(edit state, directory, name.name, now)
+      }
+      :pause => now += 1s
+      :restart(down, quotas, limits) => {
+        now += 1s * down
+        model = Model { ..model, quotas, limits }
+        directory = model.directory()
+        for i, person in people {
+          model.bring_in(i)
+          try_all_waiting(edit state, directory, person.name, none)
+        }
       }
     }
 
+    model.run_out(at, now)
+    for index, (id, message) in state.overdue(now, steps.size) {
+      _ = expire(edit state, directory, id, message, last_notice_id(at, index), now)
+    }
+
+    expect state.waiting_total == model.held_bytes()
+    ids = model.letters.flat_map(letters => letters.map(letter => letter.id))
+      + model.held.map(held => held.letter.id)
+    expect stored.check_indexes(state).chunks == Set.of(ids).size
     for i, person in people {
-      entries = state.entries(person.name, 2 * steps.size)
-      stored = entries.map(entry => (entry.id, state.chunk(person.name, entry.id, 0)))
-      expect stored == model.letters[i].map(letter => (letter.id, some(letter.body)))
+      entries = state.entries(person.name, 3 * steps.size)
+      kept = entries.map(entry => (entry.id, state.chunk(person.name, entry.id, 0)))
+      expect kept == model.letters[i].map(letter => (letter.id, some(letter.body)))
       expect state.bytes_used(person.name) == model.letters[i].sum(letter => letter.body.size)
+
+      awaited = model.held.filter(held => held.names.has(person.name)).map(held => held.letter)
+      expect state.waiting_ids(person.name, none, steps.size) == awaited.map(letter => letter.id)
+      expect state.smallest_wait(person.name) == awaited.map(letter => letter.body.size).min()
     }
   }
 }
