@@ -1437,6 +1437,77 @@ test "whatever fails, QUIT removes nothing that wasn't marked, and a +OK means t
   })
 }
 
+test "whatever fails, a message waits for all its mailboxes or none, and a 250 means all" {
+  with_full_mailboxes(() => {
+    _ = say("tool", "MAIL FROM:<ann>\r\nRCPT TO:<team>\r\nDATA")
+    reply = simulate(() => say("tool", "Hi\r\n."))
+    wait(1s)  // After a crash at its very end, `simulate` can return before the server is back.
+
+    for mailbox in ["dan", "eve"] { clear(mailbox) }
+    counts = ["ann", "bob", "dan", "eve"].map(mailbox => inbox(mailbox).size)
+    expect counts == [1, 1, 1, 1] or (counts == [0, 0, 0, 0] and not reply.starts_with("250"))
+  })
+}
+
+test "whatever fails in a QUIT, what waits arrives once, and a +OK means that it has" {
+  with_full_mailboxes(() => {
+    _ = post_sized("", ["dan"], 500)
+    mark_all("dan")
+    reply = simulate(() => say("dan", "QUIT"))
+    wait(1s)
+
+    if reply == "+OK Bye" { expect first_stat("dan") == "+OK 1 500" }
+    if sizes("dan") == [1000] { clear("dan") }
+    expect sizes("dan") == [500]
+    clear("dan")
+    expect stop_and_check_store().chunks == 1  // That's Eve's.
+  })
+}
+
+test "whatever fails as time runs out, the sender is told once, and the message never arrives" {
+  with_full_mailboxes(brief_config, () => {
+    _ = post_sized(ann, ["dan"], 500)
+    wait(3s)
+    simulate(() => wait(3s))
+    wait(5s)
+
+    clear("dan")
+    expect sizes("dan") == []
+    [_, notice] = whole_messages("ann") else panic("Ann should have two notices")
+    expect_ran_out(notice, ["dan"])
+  })
+}
+
+test "a QUIT whose late copies can't be saved gets -ERR, and the next one brings them in" {
+  with_full_mailboxes(() => {
+    _ = post_sized("", ["dan"], 500)
+    mark_all("dan")
+    set_disk_fault(:slow(1s))
+    expect write_bytes("dan", "QUIT\r\n", 500ms).bytes() == ""  // The removal is syncing.
+    set_disk_fault(:full)
+    expect send("dan", "") == "-ERR [SYS/TEMP] Some waiting mail may not have arrived\r\n"
+
+    set_disk_fault(:ok)
+    expect sizes("dan") == [] and sizes("dan") == [500]
+  })
+}
+
+test "a start whose tries can't be saved still listens, and makes them before any time runs out" {
+  with_full_mailboxes(brief_config, () => {
+    _ = post_sized(ann, ["dan", "eve"], 500)
+    kill()
+    wait(11s)
+    set_disk_fault(:full)
+    start_with(with_quota(brief_config, "dan", 1500))
+    expect first_stat("dan") == "+OK 1 1000"
+
+    set_disk_fault(:ok)
+    wait(5s)
+    expect first_stat("dan") == "+OK 2 1500"
+    expect_ran_out(whole_messages("ann")[1], ["eve"])
+  })
+}
+
 // pop3_session.tests tries every fault in such a QUIT, with smaller steps.
 test "a crash between the steps of a large QUIT leaves the rest of the messages whole" {
   with_server(() => {
