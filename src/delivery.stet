@@ -44,6 +44,14 @@ pub spec fn keeps_quotas(before: State, after: State, directory: Directory) -> B
   }
 }
 
+// Whether a mailbox's whole quota could hold a new message, and `max_bytes` leaves room for it.
+pub spec fn may_wait(state: State, directory: Directory, mailbox: Text, size: Int) -> Bool {
+  directory.waiting is some(waiting)
+    and directory.mailboxes.get(mailbox) is some(limits)
+    and size <= limits.quota_bytes
+    and state.bytes_waiting() + size <= waiting.max_bytes
+}
+
 // `waiting` has the full mailboxes that the message waits for. `notice` is none unless a failure
 // notice was sent.
 pub data Outcome { message: Placement, waiting: List<Text>, notice: Placement? }
@@ -93,6 +101,37 @@ pub fn deliver(
   }
 
   claim if result.is_stored() { state.has_body(id, mail.body) }
+
+  // **Waiting.** It waits for just the full mailboxes that it may, until `seconds` from now. No
+  // other wait begins or ends, so its notice never waits.
+  claim if (old state).is_valid() {
+    every mailbox: Text {
+      result.waiting.has(mailbox)
+        == (result.message.full.has(mailbox)
+          and may_wait(old state, directory, mailbox, mail.body.size))
+    }
+  }
+
+  claim every mailbox in result.waiting {
+    state.wait(mailbox, id) is some(waiting)
+      and waiting.size == mail.body.size
+      and directory.waiting is some(limits)
+      and waiting.deadline == now + Duration.from_seconds(limits.seconds)
+  }
+
+  claim if (old state).is_valid() {
+    every mailbox: Text, other: MessageId {
+      if other != id or not result.waiting.has(mailbox) {
+        state.wait(mailbox, other) == (old state).wait(mailbox, other)
+      }
+    }
+  }
+
+  // Waiting mail never grows past `max_bytes`, or at all without that setting.
+  claim if (old state).is_valid() {
+    state.bytes_waiting() == (old state).bytes_waiting()
+      or (directory.waiting is some(limits) and state.bytes_waiting() <= limits.max_bytes)
+  }
 
   // **Nothing is lost.** No copy or body that was there is removed or replaced.
   claim state.keeps_pieces_of(old state)
@@ -153,6 +192,19 @@ pub fn deliver(
 
   // Nor can sending it on from anyone else, so long as it still has its From line.
   claim if has_notice_header { result.notice is none }
+
+  // The same goes for the notice that time has run out, and any other local sender is owed that.
+  claim every mailbox in result.waiting {
+    state.wait(mailbox, id)?.notice_to
+      == if local_sender is some(name)
+          and directory.has_name(name)
+          and name != headers.notice_author
+          and not has_notice_header {
+            local_sender
+          } else {
+            none
+          }
+  }
 
   // **Nothing vanishes.** A message that's accepted has left a copy, a wait or a notice somewhere.
   claim if result.is_accepted() {
@@ -222,6 +274,8 @@ fn start_waiting(
 
 // Whether a new message may wait for this mailbox, if it's full.
 pub fn can_wait(state: State, directory: Directory, mailbox: Str, size: Size) -> Bool {
+  claim if state.is_valid() { result == may_wait(state, directory, mailbox, size) }
+
   directory.waiting is some(waiting)
     and state.waiting_total + size <= waiting.max_bytes
     and directory.mailboxes.get(mailbox) is some(limits)
@@ -266,7 +320,7 @@ fn place(
   }
 
   claim if result.delivered.size > 0 { state.has_body(id, body) }
-  claim state.keeps_pieces_of(old state)
+  claim state.keeps_pieces_of(old state) and state.has_waits_of(old state)
   claim if (old state).is_valid() { state.is_valid() }
   claim if were_totals_right() { keeps_quotas(old state, state, directory) }
 
@@ -295,6 +349,43 @@ fn place(
 
 // ## The end of a wait
 
+spec fn is_unchanged(before: State, after: State, mailbox: Text, id: MessageId) -> Bool {
+  after.wait(mailbox, id) == before.wait(mailbox, id)
+    and after.copy_size(mailbox, id) == before.copy_size(mailbox, id)
+}
+
+spec fn is_in_time(message: WaitingMessage, now: Moment?) -> Bool {
+  if now is some(time) { time < message.deadline }
+}
+
+// Whether a wait has ended in time with the mailbox's first copy of that message.
+spec fn has_arrived(
+  before: State,
+  after: State,
+  mailbox: Text,
+  id: MessageId,
+  now: Moment?,
+) -> Bool {
+  before.wait(mailbox, id) is some(message)
+    and is_in_time(message, now)
+    and before.copy_size(mailbox, id) is none
+    and after.copy_size(mailbox, id) == message.size
+    and after.wait(mailbox, id) is none
+}
+
+// Whether a message still waits for a mailbox that could take it now.
+spec fn is_owed(
+  state: State,
+  directory: Directory,
+  mailbox: Text,
+  id: MessageId,
+  now: Moment?,
+) -> Bool {
+  state.wait(mailbox, id) is some(message)
+    and is_in_time(message, now)
+    and fits(state, directory, mailbox, message.size)
+}
+
 // Gives a mailbox each of these messages that waits for it and fits, in order. If `now` is given,
 // it leaves out those whose deadline has come.
 pub fn deliver_late(
@@ -304,6 +395,21 @@ pub fn deliver_late(
   ids: [MessageId],
   now: Moment?,
 ) {
+  // **Exactly once.** The only change is that some of this mailbox's waits become copies, in time.
+  claim every owner: Text, id: MessageId {
+    is_unchanged(old state, state, owner, id)
+      or (owner == mailbox and has_arrived(old state, state, owner, id, now))
+  }
+
+  claim state.keeps_needed_bodies_of(old state)
+  claim if (old state).is_valid() { state.is_valid() }
+
+  // **Quotas.** It takes no mailbox over its quota, and passes over no message that would fit.
+  claim if were_totals_right() { keeps_quotas(old state, state, directory) }
+  claim if were_totals_right() {
+    every id in ids { not is_owed(state, directory, mailbox, id, now) }
+  }
+
   for id in ids {
     message = state.get_wait(mailbox, id) else continue
     if now is some(time) and message.deadline <= time { continue }
@@ -311,21 +417,75 @@ pub fn deliver_late(
   }
 }
 
-// The mailboxes that were still waited for when time ran out, and those that got the notice.
-pub data Expiry { missed: List<Text>, told: List<Text> }
+// A message's size, the mailboxes that it still waited for, and those that got the notice.
+pub data Expiry { size: Size, missed: List<Text>, told: List<Text> }
 
 // Stops a message from waiting, and stores a notice for its sender if it's owed one.
 pub fn expire(
   edit state: State,
   directory: Directory,
   id: MessageId,
-  message: WaitingMessage,
   notice_id: MessageId,
   now: Moment,
 ) -> Expiry {
-  sender = message.notice_to else return Expiry { missed: state.remove_waits(id), told: [] }
+  require id != notice_id
+
+  // All of this message's waits end, none before its deadline, and no other wait begins or ends.
+  claim every mailbox: Text {
+    result.missed.has(mailbox) == ((old state).wait(mailbox, id) is not none)
+  }
+
+  claim every mailbox: Text, other: MessageId {
+    state.wait(mailbox, other) == if other == id { none } else { (old state).wait(mailbox, other) }
+  }
+
+  // It gives nobody the message. At most it stores one notice, and only for a sender that's owed
+  // one.
+  claim every mailbox: Text, other: MessageId {
+    if other == notice_id and result.told.has(mailbox) {
+      state.copy_size(mailbox, other) is not none and (old state).copy_size(mailbox, other) is none
+    } else {
+      state.copy_size(mailbox, other) == (old state).copy_size(mailbox, other)
+    }
+  }
+
+  claim every mailbox: Text {
+    if (old state).wait(mailbox, id) is some(waited) {
+      waited.deadline <= now
+        and if waited.notice_to is some(name) {
+          last place(_, _, _, placed, _) returned notice
+            and placed == notice_id
+            and is_offered_to(notice, directory, [name])
+            and notice.delivered == result.told
+        } else {
+          result.told.is_empty()
+        }
+    }
+  }
+
+  claim if not result.told.is_empty() {
+    state.piece(notice_id, 0) is some(start) and headers.has_no_return_path(start)
+  }
+
+  // Nobody who has a copy or waits for one loses any of its body.
+  claim if (old state).is_valid() {
+    state.is_valid() and every owner: Text, other: MessageId, index: Int {
+      is_needed =
+        state.wait(owner, other) is not none or (old state).copy_size(owner, other) is not none
+      if is_needed and (old state).piece(other, index) is some(bytes) {
+        state.piece(other, index) == bytes
+      }
+    }
+  }
+
+  claim if were_totals_right() { keeps_quotas(old state, state, directory) }
+
+  message = state.waiting_message(id)
+  if now < message.deadline { panic("its time hasn't run out") }
+  size = message.size
+  sender = message.notice_to else return Expiry { size, missed: state.remove_waits(id), told: [] }
   start = state.first_waiting_piece(id)
   missed = state.remove_waits(id)
   text = headers.failure_notice(sender, missed, start, directory.domain, notice_id, now)
-  Expiry { missed, told: place(edit state, directory, [sender], notice_id, text).delivered }
+  Expiry { size, missed, told: place(edit state, directory, [sender], notice_id, text).delivered }
 }

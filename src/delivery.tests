@@ -283,8 +283,8 @@ fn compare_with_model(take model: Model, steps: [Step]) {
     }
 
     model.run_out(at, now)
-    for index, (id, message) in state.overdue(now, steps.size) {
-      _ = expire(edit state, directory, id, message, last_notice_id(at, index), now)
+    for index, id in state.overdue(now, steps.size) {
+      _ = expire(edit state, directory, id, last_notice_id(at, index), now)
     }
 
     expect state.waiting_total == model.held_bytes()

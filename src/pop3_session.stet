@@ -152,6 +152,8 @@ fn serve_mailbox(
     after Session.remove_marked returned _ { waiting.try_mailbox(mailbox: mailbox) returned _ }
   }
 
+  claim before waiting.try_mailbox(_, _, occasion, _) { occasion is :quit }
+
   // It lists, reads and removes mail in its own mailbox alone.
   claim before State.entries(_, owner, _) { owner == mailbox }
   claim before State.chunk(_, owner, _, _) { owner == mailbox }

@@ -76,17 +76,23 @@ fn guard_bodies(before: State, after: State, edit tx: saved_state.Tx) {
   }
 }
 
-// Whether each holder has its copy. That's so of any state with no holders, as a new one or an
-// earlier build's is, and the rules above prove that every change keeps it so.
+// Whether each holder has its copy, each wait has its message, and the waiting total is right.
+// That's so of any state with no holders and no waiting mail, as a new one or the earliest builds'
+// is, and the rules above prove that every change keeps it so.
 pub spec fn State.is_valid(self) -> Bool {
-  every mailbox: Text, id: MessageId {
+  @has_valid_waits() and every mailbox: Text, id: MessageId {
     if @holders.row((id, mailbox)) is not none { @copies.row((mailbox, id)) is not none }
   }
 }
 
 pub proof fn first_state_is_valid(state: State) {
   claim State {}.is_valid()
-  claim if state.holders.count_in(:all) == 0 { state.is_valid() }
+
+  spec has_no_waits = state.waits.count_in(:all) == 0
+    and state.waiting_messages.count_in(:all) == 0
+    and state.waiting_total == 0
+  claim if has_no_waits { state.has_valid_waits() }
+  claim if has_no_waits and state.holders.count_in(:all) == 0 { state.is_valid() }
 }
 
 // Whether each copy has its holder, and each holder its copy.
@@ -173,6 +179,15 @@ pub spec fn State.keeps_pieces_of(self, before: State) -> Bool {
   }
 }
 
+// Whether nobody who has a copy or waits for one has had any of its body changed.
+pub spec fn State.keeps_needed_bodies_of(self, before: State) -> Bool {
+  every owner: Text, id: MessageId, index: Int {
+    if @copy_size(owner, id) is not none or @wait(owner, id) is not none {
+      @piece(id, index) == before.piece(id, index)
+    }
+  }
+}
+
 // What a mailbox's copies add up to. Each counts in full, even though the body is shared.
 pub spec fn State.bytes_held(self, mailbox: Text) -> Int {
   @copies.entries().sum(row => if row.0.0 == mailbox { Int(row.1.size) } else { 0 })
@@ -206,7 +221,7 @@ pub fn State.add_message(edit self, id: MessageId, body: [u8], mailboxes: [Text]
       == (old self).bytes_held(mailbox) + if mailboxes.has(mailbox) { body.size } else { 0 }
   }
 
-  claim @has_body(id, body) and @keeps_pieces_of(old self)
+  claim @has_body(id, body) and @keeps_pieces_of(old self) and @has_waits_of(old self)
   claim if (old self).is_valid() { @is_valid() }
 
   for index, bytes in body.chunks(chunk_size) { @chunks.insert((id, index), Chunk { bytes }) }
@@ -265,16 +280,12 @@ pub fn State.remove_copies(edit self, mailbox: Str, ids: [MessageId]) {
     }
   }
 
-  // Nobody who still has a copy loses any of its body.
-  claim if (old self).is_valid() {
-    @is_valid() and every owner: Text, id: MessageId, index: Int {
-      if @copy_size(owner, id) is not none { @piece(id, index) == (old self).piece(id, index) }
-    }
-  }
+  claim @has_waits_of(old self)
+  claim if (old self).is_valid() { @is_valid() and @keeps_needed_bodies_of(old self) }
 
   if not @has_all_holders() { panic("`add_missing_holders` hasn't run") }
   for id in ids {
-    invariant if (old self).is_valid() { @is_paired() }
+    invariant if (old self).is_valid() { @is_paired() and @keeps_needed_bodies_of(old self) }
 
     @copies.remove((mailbox, id))
     @holders.remove((id, mailbox))
@@ -283,7 +294,7 @@ pub fn State.remove_copies(edit self, mailbox: Str, ids: [MessageId]) {
 }
 
 fn State.remove_body(edit self, id: MessageId) {
-  claim identical(@copies, old @copies) and identical(@holders, old @holders)
+  claim identical(self, State { ..old self, chunks: @chunks })
   claim every other: MessageId, index: Int {
     @piece(other, index) == if other == id { none } else { (old self).piece(other, index) }
   }

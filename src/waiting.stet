@@ -31,6 +31,8 @@ pub fn try_mailbox(
   occasion: Occasion,
   step_size: Size = rows_per_step,
 ) {
+  claim before delivery.deliver_late(_) { saved_state.Tx.allow_when_full called }
+
   var done: MessageId? = none
   while has_room_for_any(directory, mailbox) {
     tried = database.change(rules.no_caller(), (state, tx) => {
@@ -87,14 +89,16 @@ fn try_all(directory: Directory, step_size: Size) -> Bool {
 }
 
 fn expire_overdue(directory: Directory, step_size: Size) {
+  claim before delivery.expire(_) { saved_state.Tx.allow_when_full called }
+
   while is_any_overdue(Clock.now()) {
     database.change(rules.no_caller(), (state, tx) => {
       tx.allow_when_full()  // This frees a body, and a deadline holds on a full disk too.
       var rows = 0
-      for (id, message) in state.overdue(tx.now, step_size) {
+      for id in state.overdue(tx.now, step_size) {
         if rows >= step_size { break }
-        expiry = delivery.expire(edit state, directory, id, message, tx.new_id(), tx.now)
-        rows += message.size / bytes_per_row + expiry.missed.size + expiry.told.size
+        expiry = delivery.expire(edit state, directory, id, tx.new_id(), tx.now)
+        rows += expiry.size / bytes_per_row + expiry.missed.size + expiry.told.size
         if expiry.told.is_empty() { log_untold(edit tx, expiry.missed) }
       }
     })

@@ -64,7 +64,22 @@ pub spec fn State.wait(self, mailbox: Text, id: MessageId) -> WaitingMessage? {
 // What the waiting messages add up to. Each counts once, however many it waits for.
 pub spec fn State.bytes_waiting(self) -> Int { @waiting_messages.sum(message => message.size) }
 
+spec fn State.has_valid_waits(self) -> Bool {
+  @waiting_total == @bytes_waiting() and every mailbox: Text, id: MessageId {
+    if @waits.row((id, mailbox)) is not none { @waiting_messages.row(id) is not none }
+  }
+}
+
+// Whether just the same mail waits as in `before`.
+pub spec fn State.has_waits_of(self, before: State) -> Bool {
+  identical(@waits, before.waits)
+    and identical(@waiting_messages, before.waiting_messages)
+    and @waiting_total == before.waiting_total
+}
+
 fn State.is_waiting(self, id: MessageId) -> Bool {
+  claim result == (@waiting_messages.row(id) is not none)
+
   @waiting_messages.size() > 0 and @waiting_messages.has(id)  // The first test saves a read.
 }
 
@@ -87,8 +102,16 @@ pub fn State.smallest_wait(self, mailbox: Str) -> Size? {
 }
 
 // Returns the first few messages whose deadline has come, earliest first.
-pub fn State.overdue(self, now: Moment, count: Size) -> List<(MessageId, WaitingMessage)> {
-  @waiting_messages.all_by(it => it.deadline).through(now).limit(count).to_list()
+pub fn State.overdue(self, now: Moment, count: Size) -> List<MessageId> {
+  @waiting_messages.all_by(it => it.deadline).through(now).limit(count).keys()
+}
+
+pub fn State.waiting_message(self, id: MessageId) -> WaitingMessage {
+  claim every mailbox: Text {
+    if @wait(mailbox, id) is some(message) { result == message }
+  }
+
+  @waiting_messages.get(id) else panic("that message isn't waiting")
 }
 
 // Returns the first piece of a waiting message, which has all that a notice quotes.
@@ -98,6 +121,17 @@ pub fn State.first_waiting_piece(self, id: MessageId) -> List<u8> {
 
 // Makes a message wait for these mailboxes. Its body has to be stored by the same change.
 pub fn State.add_waits(edit self, id: MessageId, message: WaitingMessage, mailboxes: [Text]) {
+  claim identical(@copies, old @copies) and identical(@chunks, old @chunks)
+  claim @bytes_waiting() == (old self).bytes_waiting() + message.size
+  claim every mailbox in mailboxes { @wait(mailbox, id) == message }
+  claim if (old self).is_valid() {
+    @is_valid() and every mailbox: Text, other: MessageId {
+      if other != id or not mailboxes.has(mailbox) {
+        @wait(mailbox, other) == (old self).wait(mailbox, other)
+      }
+    }
+  }
+
   @waiting_messages.insert(id, message)
   @waiting_total += message.size
   for mailbox in mailboxes { @waits.insert((id, mailbox), Wait { size: message.size }) }
@@ -105,6 +139,25 @@ pub fn State.add_waits(edit self, id: MessageId, message: WaitingMessage, mailbo
 
 // Ends a wait by giving its mailbox a copy.
 pub fn State.add_late_copy(edit self, mailbox: Str, id: MessageId) {
+  claim (old self).wait(mailbox, id) is some(waited)
+    and (old self).copy_size(mailbox, id) is none
+    and @copy_size(mailbox, id) == waited.size
+    and @wait(mailbox, id) is none
+    and every owner: Text {
+      @bytes_held(owner)
+        == (old self).bytes_held(owner) + if owner == mailbox { waited.size } else { 0 }
+    }
+
+  claim every owner: Text, other: MessageId {
+    if owner != mailbox or other != id {
+      @copy_size(owner, other) == (old self).copy_size(owner, other)
+        and @wait(owner, other) == (old self).wait(owner, other)
+    }
+  }
+
+  claim identical(@chunks, old @chunks)
+  claim if (old self).is_valid() { @is_valid() }
+
   message = @get_wait(mailbox, id) else panic("a late copy needs a wait")
   @copies.insert((mailbox, id), MailCopy { size: message.size })
   @holders.put((id, mailbox), Holder {})
@@ -115,16 +168,50 @@ pub fn State.add_late_copy(edit self, mailbox: Str, id: MessageId) {
 // Ends all of a message's waits with no copy, and returns their mailboxes. The body goes too,
 // unless somebody has a copy.
 pub fn State.remove_waits(edit self, id: MessageId) -> List<Text> {
+  claim every mailbox: Text {
+    result.has(mailbox) == ((old self).wait(mailbox, id) is not none)
+  }
+
+  claim every mailbox: Text, other: MessageId {
+    @wait(mailbox, other) == if other == id { none } else { (old self).wait(mailbox, other) }
+  }
+
+  claim identical(@copies, old @copies)
+  claim if (old self).is_valid() { @is_valid() and @keeps_needed_bodies_of(old self) }
+
   if not @has_all_holders() { panic("`add_missing_holders` hasn't run") }
-  keys = @waits.all().under(id).keys()
-  for key in keys { @waits.remove(key) }
+  mailboxes = @awaited_mailboxes(id)
+  for done, mailbox in mailboxes {
+    invariant identical(self, State { ..old self, waits: @waits })
+    invariant every owner: Text, other: MessageId {
+      (@waits.row((other, owner)) is none)
+        == ((old self).waits.row((other, owner)) is none
+          or (other == id and mailboxes[..done].has(owner)))
+    }
+
+    @waits.remove((id, mailbox))
+  }
+
   @remove_waiting_message(id)
   if not @has_copy_of(id) { @remove_body(id) }
+  mailboxes
+}
+
+fn State.awaited_mailboxes(self, id: MessageId) -> List<Text> {
+  claim every mailbox: Text {
+    result.has(mailbox) == (@waits.row((id, mailbox)) is not none)
+  }
+
+  keys = @waits.all().under(id).keys()
+  prove every key in keys { key.0 == id and @waits.row(key) is not none }
+  prove every mailbox: Text {
+    if @waits.row((id, mailbox)) is not none { keys.has((id, mailbox)) }
+  }
+
   keys.map(key => key.1)
 }
 
 fn State.remove_waiting_message(edit self, id: MessageId) {
-  message = @waiting_messages.get(id) else panic("a wait has its message")
-  @waiting_total -= message.size
+  @waiting_total -= @waiting_message(id).size
   @waiting_messages.remove(id)
 }
