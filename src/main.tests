@@ -1104,6 +1104,27 @@ test "time runs out on a full disk too" {
   })
 }
 
+test "so many that the store won't take them at once arrive or run out on a full disk too" {
+  config_text = with_quota(waiting_config.replace("2000 ", "20000 "), "dan", 20_000)
+  with_config(config_text, waiting_passwords, () => {
+    _ = post_sized("", ["dan"], 20_000)
+    for _ in 0..140 {
+      _ = say("tool", "MAIL FROM:<ann>\r\nRCPT TO:<dan>\r\nDATA\r\nHi\r\n.")
+    }
+
+    scenarios.main_host().edit_disk(disk => { disk.free_bytes = 0 })
+    wait(each(0s, 1m))  // The store may or may not have noticed yet.
+    if each(true, false) {
+      clear("dan")
+      expect first_stat("dan").starts_with("+OK 140 ")
+    } else {
+      scenarios.move_clock(1h)
+      wait(5s)
+      expect first_stat("ann").starts_with("+OK 280 ")
+    }
+  })
+}
+
 // ## Collecting
 
 test "a mailbox opens only with its own password" {

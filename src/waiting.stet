@@ -1,6 +1,7 @@
 // Brings waiting mail into the mailboxes that have made room for it, and ends its wait when time
 // runs out. Millions of messages may be waiting, so both are done in steps, each of which is one
 // change to the store.
+import error
 import tasks
 import server/rules
 import server/saved_state
@@ -33,18 +34,28 @@ pub fn try_mailbox(
 ) {
   claim before delivery.deliver_late(_) { saved_state.Tx.allow_when_full called }
 
-  var done: MessageId? = none
+  var done: MessageId? = none, step = step_size
   while has_room_for_any(directory, mailbox) {
     tried = database.change(rules.no_caller(), (state, tx) => {
       tx.allow_when_full()  // A copy takes about as much of the disk as the wait that it ends.
-      ids = state.waiting_ids(mailbox, done, step_size)
+      ids = state.waiting_ids(mailbox, done, step)
       now = if occasion is :quit { some(tx.now) } else { none }
       delivery.deliver_late(edit state, directory, mailbox, ids, now)
       ids
-    })
+    }) catch e {
+      step = smaller_step(step, e)
+      continue
+    }
 
     done = tried.last() else return
   }
+}
+
+// On a full disk the store takes only small changes. So this returns the size to try after a step
+// was refused, or passes the failure on if that can't help.
+fn smaller_step(step: Size, refusal: error.Error) -> Size {
+  if step <= 1 or not refusal.had_no_effect() { fail refusal }
+  step / 2
 }
 
 fn has_room_for_any(directory: Directory, mailbox: Str) -> Bool {
@@ -91,17 +102,20 @@ fn try_all(directory: Directory, step_size: Size) -> Bool {
 fn expire_overdue(directory: Directory, step_size: Size) {
   claim before delivery.expire(_) { saved_state.Tx.allow_when_full called }
 
+  var step = step_size
   while is_any_overdue(Clock.now()) {
     database.change(rules.no_caller(), (state, tx) => {
       tx.allow_when_full()  // This frees a body, and a deadline holds on a full disk too.
       var rows = 0
-      for id in state.overdue(tx.now, step_size) {
-        if rows >= step_size { break }
+      for id in state.overdue(tx.now, step) {
+        if rows >= step { break }
         expiry = delivery.expire(edit state, directory, id, tx.new_id(), tx.now)
         rows += expiry.size / bytes_per_row + expiry.missed.size + expiry.told.size
         if expiry.told.is_empty() { log_untold(edit tx, expiry.missed) }
       }
-    })
+    }) catch e {
+      step = smaller_step(step, e)
+    }
   }
 }
 
