@@ -57,7 +57,7 @@ Waiting
 - A QUIT brings in no message whose deadline has passed. A start does, so one whose time ran out while the server was down gets that last try. If a start can't save its tries, the server listens anyway, and repeats them before any message's time runs out.
 - A message stops waiting within five seconds after its deadline, or before the server listens if it was down. Its sender then gets one more notice, which lists the mailboxes that were still waited for, in the order of their names. It goes where the sender's name leads by then, and if nobody gets it, those mailboxes are logged.
 - Whether a message may cause notices is settled when it's accepted. So a sender that wasn't local then gets none, even if the config has that name later.
-- Late copies and the notice that time has run out are saved even on a full disk, as deletions are.
+- On a full disk, deletions come first. Late copies and the notice that time has run out are still saved, so long as the store has room in its reserve for such small changes. Otherwise QUIT gets that `-ERR`, and overdue messages count toward `max_bytes` until their notices can be saved.
 
 Collecting
 - One session at a time has a mailbox. Another waits for two seconds, and then gets `[IN-USE]`.
