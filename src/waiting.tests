@@ -65,6 +65,7 @@ test "whatever fails in a late start, the next one repeats no copy or notice, an
     expect run_command("send").exit_code == 0
     wait(1m)
     _ = simulate(() => run_command(""))
+    scenarios.move_clock(30 * scenarios.day)  // One of the faults sets the date back.
     expect run_command("").stdout == "01357 14 1 0\n"
   })
 }
