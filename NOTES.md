@@ -1,7 +1,8 @@
 # Notes
 
 ## Open questions
-None.
+- Should the operator hear of lost mail from `<>`? For now they don't, since that's how a failure notice is sent, and rule 5 outranks telling them. So a tool has to send from an address to be reported.
+- Should the operator's notices count toward their quota? For now they do, by rule 3. So rule 12 covers the delivery that causes a notice, but one that's left in a mailbox takes room from later mail, including mail that waits for that mailbox.
 
 ## Rules that must always hold
 1. Everyone whom my message is addressed to, directly or through any aliases, gets exactly one copy if they have room, or make room while it waits for them. Nobody else gets one.
@@ -15,6 +16,8 @@ None.
 9. No text in a message can end it early or be run as a command. Nor is any text that follows a refused DATA, whenever it arrives.
 10. However much mail I have, I can collect and delete all of it, oldest first, in enough sessions.
 11. Mail that waits for me ends in just one way: I get exactly one copy, unchanged, or its time runs out and I never do. No crash or deletion loses it, or repeats a copy or a notice.
+12. Telling the operator never changes the reply to my message, or who gets it.
+13. The operator hears at most once that a mailbox missed a message, even across a crash.
 
 ## Other rules
 Addresses
@@ -42,7 +45,7 @@ Quotas and notices
 - A full mailbox that's named directly is refused in the SMTP session where that's possible, and is otherwise listed in the notice. It gets 552 at RCPT if it's known to have no room and the message couldn't wait, going by SIZE if the client gave one.
 - Those refusals let any sender work out how much room a mailbox has left, and how much mail is waiting.
 - A message that finds some mailboxes full gets a 250 that says how many, and for how many of those it waits. One that nobody gets or waits for is refused with 552, unless it went to an alias and its sender got a notice.
-- A message causes one notice at once, which lists the mailboxes that missed it and then those that it waits for, and quotes up to 1,000 bytes of headers. If none missed it, the subject is `Delayed mail: mailbox full`. A missed message isn't tried again.
+- A local sender gets one notice at once, which lists the mailboxes that missed it and then those that it waits for, and quotes up to 1,000 bytes of headers. If none missed it, the subject is `Delayed mail: mailbox full`. A missed message isn't tried again.
 - A sender is local if its `MAIL FROM` address names a mailbox or an alias here. Any other sender may send mail too, but gets no notice, since the server never sends mail out.
 - Mail from `MAILER-DAEMON` here, which is a notice's From address, is taken to be a notice and causes none, even if the config has that name.
 - The quota outranks a notice: one that doesn't fit the sender's mailbox never waits, and is dropped. The mailboxes that missed the message are then logged. If nobody got it or waits for it either, it's refused.
@@ -55,9 +58,16 @@ Waiting
 - A mailbox's waiting messages are tried before QUIT gets `+OK`, and before the server listens. They go oldest first, each goes in if it fits, and one that doesn't holds up no other. The copy is listed by when the message was accepted, and causes no notice.
 - If those late copies can't be saved, QUIT gets `-ERR`, but its deletions stand. The mailbox's next QUIT tries again, even if it deletes nothing.
 - A QUIT brings in no message whose deadline has passed. A start does, so one whose time ran out while the server was down gets that last try. If a start can't save its tries, the server listens anyway, and repeats them before any message's time runs out.
-- A message stops waiting within five seconds after its deadline, or before the server listens if it was down. Its sender then gets one more notice, which lists the mailboxes that were still waited for, in the order of their names. It goes where the sender's name leads by then, and if nobody gets it, those mailboxes are logged.
+- A message stops waiting within five seconds after its deadline, or before the server listens if it was down. A local sender then gets one more notice, which lists the mailboxes that were still waited for, in the order of their names. It goes where the sender's name leads by then, and if nobody gets it, those mailboxes are logged.
 - Whether a message may cause notices is settled when it's accepted. So a sender that wasn't local then gets none, even if the config has that name later.
 - On a full disk, deletions come first. Late copies and the notice that time has run out are still saved, so long as the store has room in its reserve for such small changes. Otherwise QUIT gets that `-ERR`, and overdue messages count toward `max_bytes` until their notices can be saved.
+
+The operator
+- When a full mailbox misses an accepted message from an address that isn't local, the operator gets one notice at once for the mailboxes that it can't wait for, and one when time runs out for those that it still waited for.
+- That notice gives the sender as in the Return-Path line, and the mailboxes in the order of their names. It quotes nothing else of the message.
+- The operator isn't told of a refusal, a mailbox that's only being waited for, or mail that counts as a notice. Nor of a local sender's mail, even if that sender has no room for a notice, leads to no mailbox or has since left the config.
+- A message that was accepted with no operator set is never reported. Any other is reported to whoever is the operator when the notice is sent.
+- The notice goes to each of the operator's mailboxes that has room once the message itself has been delivered, and never waits. If nobody gets it, the mailboxes that missed the message are logged.
 
 Collecting
 - One session at a time has a mailbox. Another waits for two seconds, and then gets `[IN-USE]`.
