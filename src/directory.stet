@@ -25,6 +25,7 @@ pub data Directory {
   aliases: Map<Text, List<Text>> = Map(),
   max_message_bytes: MessageLimit = largest_message,
   waiting: WaitLimits? = none,
+  operator: Text? = none,  // who's told of lost mail whose sender isn't local
 }
 
 pub Directory is Json { null_is_none = false }
@@ -61,6 +62,10 @@ fn Directory.check(self) {
         fail settings.invalid("--config", "the alias {name} has an unknown member, {member}")
       }
     }
+  }
+
+  if @operator is some(name) and not @has_name(name) {
+    fail settings.invalid("--config", "the operator {name} isn't a mailbox or an alias")
   }
 }
 

@@ -159,6 +159,21 @@ fn with_waiting(config_text: Str, waiting: Str) -> Text {
   config_text.replace(`"domain":`, "\"waiting\": {waiting}, \"domain\":")
 }
 
+test "the server won't start with an `operator` that isn't the name of a mailbox or an alias" {
+  operator = each(`"nobody"`, `"ops@corp.test"`, `""`, "null", `"Ops"`, `["ops"]`)
+  expect_bad_setting(with_operator(config_file, operator), "operator")
+}
+
+test "it starts with any that is" {
+  with_config(with_operator(config_file, each(`"ann"`, `"ops"`, `"void"`)), () => {
+    expect post("", ["ann"], "Hi") == "250 2.0.0 Accepted"
+  })
+}
+
+fn with_operator(config_text: Str, operator: Str) -> Text {
+  config_text.replace(`"domain":`, "\"operator\": {operator}, \"domain\":")
+}
+
 fn expect_bad_setting(bad_config: Str, complaint: Str) {
   files = [("config.json", bad_config.bytes), ("passwords", passwords.bytes)]
   scenarios.run(main, autostart: false, files: files, () => {
