@@ -53,7 +53,7 @@ pub spec fn may_wait(state: State, directory: Directory, mailbox: Text, size: In
 }
 
 // `waiting` has the full mailboxes that the message waits for. `notice` is none unless a failure
-// notice was sent.
+// notice was sent, to the sender or to the operator.
 pub data Outcome { message: Placement, waiting: List<Text>, notice: Placement? }
 
 // The full mailboxes that will never get the message.
@@ -74,7 +74,8 @@ pub fn Outcome.is_stored(self) -> Bool {
 // A message that left no trace has to be refused.
 pub fn Outcome.is_accepted(self) -> Bool { @is_stored() or @is_notified() }
 
-// Stores a message, and if a mailbox is too full for it, a notice for its sender.
+// Stores a message, and if a mailbox is too full for it, a notice for its sender or the
+// operator.
 pub fn deliver(
   edit state: State,
   directory: Directory,
@@ -143,7 +144,8 @@ pub fn deliver(
   }
 
   // **Notices.** A local sender is sent one if a mailbox was full, unless the message is refused
-  // and went to no alias, or is itself a notice. Nobody else is ever sent one.
+  // and went to no alias, or is itself a notice. For any other address the operator is sent one,
+  // if a mailbox missed a message that's stored and isn't a notice. Nobody else is ever sent one.
   spec local_sender = if mail.sender is some(address) {
     directory.local_name(address)
   } else {
@@ -153,16 +155,28 @@ pub fn deliver(
   spec has_notice_header =
     headers.has_notice_header(mail.body, headers.notice_from_line(directory.domain))
   spec has_alias = any name in mail.recipients { directory.aliases.has(name) }
+  spec is_local = local_sender is some(known) and directory.has_name(known)
+  spec may_cause_notice =
+    mail.sender is not none and local_sender != headers.notice_author and not has_notice_header
+  spec is_stored = result.message.delivered.size > 0 or result.waiting.size > 0
+  spec was_missed = any mailbox in result.message.full { not result.waiting.has(mailbox) }
   claim (result.notice is not none)
-    == (local_sender is not none
-      and local_sender != headers.notice_author
-      and not has_notice_header
-      and result.message.full.size > 0
-      and (has_alias or result.message.delivered.size > 0 or result.waiting.size > 0))
-  claim if result.notice is some(notice) and local_sender is some(name) {
-    is_offered_to(notice, directory, [name])
+    == (may_cause_notice
+      and if is_local {
+        result.message.full.size > 0 and (has_alias or is_stored)
+      } else {
+        directory.operator is not none and was_missed and is_stored
+      })
+
+  spec reader = if is_local { local_sender } else { directory.operator }
+  claim if result.notice is some(notice) {
+    reader is some(name)
+      and is_offered_to(notice, directory, [name])
       and every mailbox in notice.delivered { state.copy_size(mailbox, notice_id) is not none }
   }
+
+  // Telling the operator never turns a refusal into a 250.
+  claim if not is_local { result.is_accepted() == is_stored }
 
   // It's placed as any message is, so each of those mailboxes gets it if it has room.
   claim if result.notice is some(notice) {
@@ -208,7 +222,7 @@ pub fn deliver(
 
   // **Nothing vanishes.** A message that's accepted has left a copy, a wait or a notice somewhere.
   claim if result.is_accepted() {
-    (result.message.delivered.first() is some(reader) and state.copy_size(reader, id) is not none)
+    (result.message.delivered.first() is some(owner) and state.copy_size(owner, id) is not none)
       or (result.waiting.first() is some(waiter) and state.wait(waiter, id) is not none)
       or (result.notice?.delivered.first() is some(told)
         and state.copy_size(told, notice_id) is not none)
@@ -227,6 +241,14 @@ pub fn deliver(
 
   delay = start_waiting(edit state, directory, mail, id, message, now)
   outcome = Outcome { message, waiting: delay?.mailboxes else [], notice: none }
+
+  // The message has been placed first, so this notice can't take its room.
+  if sender_to_report(directory, mail) is some(address) {
+    missed = outcome.missed()
+    if missed.is_empty() or not outcome.is_stored() { return outcome }
+    notice = tell_operator(edit state, directory, address, missed, notice_id, now)
+    return Outcome { ..outcome, notice }
+  }
 
   // Here a refusal says it all, since the sender named each mailbox and none will get the message.
   names_alias = mail.recipients.any(name => directory.aliases.has(name))
@@ -263,9 +285,8 @@ fn start_waiting(
   mailboxes = message.full.filter(mailbox => can_wait(state, directory, mailbox, size))
   if mailboxes.is_empty() { return none }
 
-  // A name that the config only gains later didn't send this message.
-  sender = sender_to_notify(directory, mail)
-  notice_to = if sender is some(name) and directory.has_name(name) { sender } else { none }
+  // This is settled now, since a name that the config only gains later didn't send this message.
+  notice_to = sender_to_notify(directory, mail)
   deadline = now + Duration.from_seconds(limits.seconds)
   if message.delivered.is_empty() { state.add_message(id, mail.body, []) }
   state.add_waits(id, WaitingMessage { size, deadline, notice_to }, mailboxes)
@@ -282,11 +303,43 @@ pub fn can_wait(state: State, directory: Directory, mailbox: Str, size: Size) ->
     and size <= limits.quota_bytes
 }
 
-// Returns the local name that a message's notices go to, or none if it causes no notice.
-fn sender_to_notify(directory: Directory, mail: Mail) -> Text? {
+// Whether a message counts as a failure notice, and so causes none.
+fn is_notice(directory: Directory, mail: Mail) -> Bool {
+  sender = mail.sender else return true
+  directory.local_name(sender) == headers.notice_author
+    or headers.is_notice(mail.body, directory.domain)
+}
+
+// Returns the mailbox or alias that sent a message, or none if its sender isn't local.
+fn known_sender(directory: Directory, mail: Mail) -> Text? {
   name = try directory.local_name(try mail.sender)
-  is_notice = name == headers.notice_author or headers.is_notice(mail.body, directory.domain)
-  if is_notice { none } else { name }
+  if directory.has_name(name) { name } else { none }
+}
+
+// Returns the local name that a message's notices go to, or none if its sender gets none.
+fn sender_to_notify(directory: Directory, mail: Mail) -> Text? {
+  name = try known_sender(directory, mail)
+  if is_notice(directory, mail) { none } else { name }
+}
+
+// Returns the address that the operator's notices about a message name, or none if they get none.
+fn sender_to_report(directory: Directory, mail: Mail) -> Text? {
+  if directory.operator is none or known_sender(directory, mail) is not none { return none }
+  if is_notice(directory, mail) { none } else { mail.sender?.text() }
+}
+
+// Sends a notice that these mailboxes missed a message, or returns none if there's no operator.
+fn tell_operator(
+  edit state: State,
+  directory: Directory,
+  sender: Str,
+  missed: [Text],
+  notice_id: MessageId,
+  now: Moment,
+) -> Placement? {
+  operator = try directory.operator
+  text = headers.operator_notice(operator, sender, missed, directory.domain, notice_id, now)
+  place(edit state, directory, [operator], notice_id, text)
 }
 
 pub spec fn fits(state: State, directory: Directory, mailbox: Text, size: Int) -> Bool {

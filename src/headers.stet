@@ -68,14 +68,7 @@ pub fn failure_notice(
   claim has_no_return_path(result)
   claim has_notice_header(result, notice_from_line(domain))
 
-  var lines: List<Text> = [
-    "To: {to}@{domain}",
-    "Subject: {if missed.is_empty() { "Delayed" } else { "Undelivered" }} mail: mailbox full",
-    "Date: {date(now)}",
-    "Message-ID: <{id}@{domain}>",
-    "Auto-Submitted: auto-replied",
-    "",
-  ]
+  var lines = List<Text>()
   if not missed.is_empty() {
     lines.push("These mailboxes had no room for your message, and won't get it:")
     lines += address_lines(missed, domain)
@@ -88,12 +81,54 @@ pub fn failure_notice(
   }
 
   lines += ["", "Its headers began:"]
+  status = if missed.is_empty() { "Delayed" } else { "Undelivered" }
+  write_notice(to, status, lines, domain, id, now, quoted: first_headers(original))
+}
+
+// Returns a whole message that says which mailboxes missed one from `sender`. It quotes nothing,
+// since that message wasn't for the operator.
+pub fn operator_notice(
+  to: Str,
+  sender: Str,
+  missed: [Text],
+  domain: Str,
+  id: Str,
+  now: Moment,
+) -> List<u8> {
+  claim has_no_return_path(result)
+  claim has_notice_header(result, notice_from_line(domain))
+
+  heading = "These mailboxes had no room for a message from <{sender}>, and won't get it:"
+  lines = [heading] + address_lines(missed.sorted(), domain)
+  write_notice(to, "Undelivered", lines, domain, id, now, quoted: [])
+}
+
+fn write_notice(
+  to: Str,
+  status: Str,
+  lines: [Text],
+  domain: Str,
+  id: Str,
+  now: Moment,
+  quoted: [u8],
+) -> List<u8> {
+  claim has_no_return_path(result)
+  claim has_notice_header(result, notice_from_line(domain))
+
+  header_lines: List<Text> = [
+    "To: {to}@{domain}",
+    "Subject: {status} mail: mailbox full",
+    "Date: {date(now)}",
+    "Message-ID: <{id}@{domain}>",
+    "Auto-Submitted: auto-replied",
+    "",
+  ]
   notice = concat([
     "Return-Path: <>\r\n",
     notice_from_line(domain),
-    lines.join("\r\n"),
+    (header_lines + lines).join("\r\n"),
     "\r\n",
-    first_headers(original),
+    quoted,
   ])
 
   spec second_line = "Return-Path: <>\r\n".size

@@ -1140,6 +1140,166 @@ test "so many that the store won't take them at once arrive or run out on a full
   })
 }
 
+// ## Telling the operator
+
+// Dan begins with a full mailbox here, and Cat never has room.
+const operator_config = """
+  \{
+    "domain": "corp.test",
+    "operator": "ops",
+    "mailboxes": \{
+      "ann": \{ "quota_bytes": 1073741824 },
+      "bob": \{ "quota_bytes": 1073741824 },
+      "olga": \{ "quota_bytes": 1073741824 },
+      "pat": \{ "quota_bytes": 1073741824 },
+      "dan": \{ "quota_bytes": 1000 },
+      "cat": \{ "quota_bytes": 0 }
+    },
+    "aliases": \{
+      "away": ["bob", "dan"],
+      "full": ["dan", "cat"],
+      "all": ["away", "full"],
+      "ops": ["olga", "pat"],
+      "void": []
+    }
+  }
+  """
+
+fn with_dan_full(config_text: Str = operator_config, scenario: fn()) {
+  lines = ["ann", "bob", "olga", "pat", "dan"].map(name => "{name} 0 the-password-of-{name}")
+  with_config(config_text, lines.join("\n"), () => {
+    expect post_sized("", ["dan"], 1000) == "250 2.0.0 Accepted"
+    scenario()
+  })
+}
+
+// Puts another operator in the place of `ops`, or none.
+fn change_operator(config_text: Str, operator: Str?) -> Text {
+  setting = if operator is some(name) { "\"operator\": \"{name}\"," } else { "" }
+  config_text.replace(`"operator": "ops",`, setting)
+}
+
+const ci = "ci@corp.test"
+const build_report = "Subject: Build\r\n\r\nDone"
+const missed_two = "250 2.0.0 Accepted, but 2 of the mailboxes had no room"
+
+// Expects the whole of an operator's notice that just these mailboxes missed a message.
+fn expect_report(notice: [Text], mailboxes: [Str], sender: Str = ci, to: Str = "ops") {
+  expect notice[..4]
+    == ["Return-Path: <>", "From: MAILER-DAEMON@corp.test", "To: {to}@corp.test", undelivered]
+  expect notice[4].starts_with("Date: ") and notice[5].starts_with("Message-ID: <")
+  expect notice[6..9] == [
+    "Auto-Submitted: auto-replied",
+    "",
+    "These mailboxes had no room for a message from <{sender}>, and won't get it:",
+  ]
+  expect notice[9..] == mailboxes.map(mailbox => "  {mailbox}@corp.test")
+}
+
+fn only_message(mailbox: Str) -> List<Text> {
+  [message] = whole_messages(mailbox) else panic("{mailbox} should have one message")
+  message
+}
+
+test "the operator gets one notice of the mailboxes that missed a tool's message" {
+  with_dan_full(() => {
+    since = checkpoint()
+    expect post(ci, ["all"], build_report) == missed_two
+    expect inbox("bob") == [build_report]
+    for mailbox in ["olga", "pat"] { expect_report(only_message(mailbox), ["cat", "dan"]) }
+
+    expect post("Backup@else.test", ["all"], build_report) == missed_two
+    expect post(ci, ["bob"], build_report) == "250 2.0.0 Accepted"
+    for mailbox in ["olga", "pat"] {
+      [_, notice] = whole_messages(mailbox) else panic("{mailbox} should have two notices")
+      expect_report(notice, ["cat", "dan"], sender: "Backup@else.test")
+    }
+
+    expect not since.was_logged("nobody got a notice")
+  })
+}
+
+test "that notice spells the sender as the Return-Path line does" {
+  with_dan_full(() => {
+    senders = ["CI", `"c\i"@Corp.Test`, "@relay:ci@corp.test", "ann@else.test", "x".repeat(254)]
+    for sender in senders { expect post(sender, ["away"], build_report) == missed_one }
+
+    (messages, notices) = (whole_messages("bob"), whole_messages("olga"))
+    expect messages.size == senders.size and notices.size == senders.size
+    for at, message in messages {
+      path = message[0].trim_prefix("Return-Path: <").trim_suffix(">")
+      expect_report(notices[at], ["dan"], sender: path)
+    }
+  })
+}
+
+test "the operator isn't told of a local sender's mail, even if that sender can't be" {
+  with_dan_full(() => {
+    for sender in [ann, "dan", "Full@corp.test", "void"] {
+      expect post(sender, ["all"], build_report) == missed_two
+    }
+
+    expect only_message("ann")[8..11] == [missed_heading, "  dan@corp.test", "  cat@corp.test"]
+    expect inbox("olga") == []
+  })
+}
+
+test "the operator isn't told of a refusal" {
+  with_dan_full(() => {
+    _ = say("tool", "MAIL FROM:<{ci}>")
+    expect say("tool", "RCPT TO:<cat>") == "552 5.2.2 Mailbox full"
+    expect say("tool", "RCPT TO:<bob>") == "250 2.1.5 OK"
+    _ = say("tool", "DATA")
+    expect say("tool", "{build_report}\r\n.") == "250 2.0.0 Accepted"
+    expect post(ci, ["full"], build_report) == "552 5.2.2 Mailbox full"
+    expect inbox("olga") == []
+  })
+}
+
+test "a notice causes none for the operator, however it's sent on" {
+  with_dan_full(() => {
+    _ = post(ci, ["away"], build_report)
+    notice = only_message("olga")
+    expect post(ci, ["away"], notice.join("\r\n")) == missed_one
+    for sender in ["", "MAILER-DAEMON@corp.test"] {
+      expect post(sender, ["away"], build_report) == missed_one
+    }
+
+    expect whole_messages("olga") == [notice]
+  })
+}
+
+test "the operator's notice takes no room from the message, and is logged if nobody gets it" {
+  with_dan_full(change_operator(operator_config, each("dan", "full", "void")), () => {
+    clear("dan")
+    since = checkpoint()
+    expect post_sized(ci, ["full"], 1000) == missed_one
+    expect sizes("dan") == [1000]
+    expect since.was_logged("nobody got a notice: cat")
+  })
+}
+
+test "an operator who has no room for a message, but has for the notice, is told of that too" {
+  with_dan_full(change_operator(operator_config, "full"), () => {
+    clear("dan")
+    expect post_sized(ci, ["away"], 1001) == missed_one
+    expect_report(only_message("dan"), ["dan"], to: "full")
+  })
+}
+
+test "when several tools lose mail at once, the operator is told once of each" {
+  with_dan_full(() => {
+    replies = simulate(only: [], () => tasks.map_index(3, i => {
+      post("ci{i}", ["all"], build_report, connection: "tool-{i}")
+    }))
+
+    expect replies.all(reply => reply == missed_two)
+    notices = whole_messages("olga").sorted_by(notice => notice[8][..])
+    expect notices.size == 3
+    for i, notice in notices { expect_report(notice, ["cat", "dan"], sender: "ci{i}") }
+  })
+}
+
 // ## Collecting
 
 test "a mailbox opens only with its own password" {
