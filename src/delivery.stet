@@ -207,17 +207,13 @@ pub fn deliver(
   // Nor can sending it on from anyone else, so long as it still has its From line.
   claim if has_notice_header { result.notice is none }
 
-  // The same goes for the notice that time has run out, and any other local sender is owed that.
+  // The same goes for the notice that time has run out. Any other local sender is owed that, and
+  // for any other address the operator is, if there's one now.
+  spec is_reported = may_cause_notice and not is_local and directory.operator is not none
   claim every mailbox in result.waiting {
-    state.wait(mailbox, id)?.notice_to
-      == if local_sender is some(name)
-          and directory.has_name(name)
-          and name != headers.notice_author
-          and not has_notice_header {
-            local_sender
-          } else {
-            none
-          }
+    state.wait(mailbox, id) is some(waiting)
+      and waiting.notice_to == (if may_cause_notice and is_local { local_sender } else { none })
+      and waiting.report_from == (if is_reported { mail.sender?.text() } else { none })
   }
 
   // **Nothing vanishes.** A message that's accepted has left a copy, a wait or a notice somewhere.
@@ -287,9 +283,10 @@ fn start_waiting(
 
   // This is settled now, since a name that the config only gains later didn't send this message.
   notice_to = sender_to_notify(directory, mail)
+  report_from = sender_to_report(directory, mail)
   deadline = now + Duration.from_seconds(limits.seconds)
   if message.delivered.is_empty() { state.add_message(id, mail.body, []) }
-  state.add_waits(id, WaitingMessage { size, deadline, notice_to }, mailboxes)
+  state.add_waits(id, WaitingMessage { size, deadline, notice_to, report_from }, mailboxes)
   headers.Delay { mailboxes, deadline }
 }
 
@@ -473,7 +470,7 @@ pub fn deliver_late(
 // A message's size, the mailboxes that it still waited for, and those that got the notice.
 pub data Expiry { size: Size, missed: List<Text>, told: List<Text> }
 
-// Stops a message from waiting, and stores a notice for its sender if it's owed one.
+// Stops a message from waiting, and stores a notice if its sender or the operator is owed one.
 pub fn expire(
   edit state: State,
   directory: Directory,
@@ -492,8 +489,8 @@ pub fn expire(
     state.wait(mailbox, other) == if other == id { none } else { (old state).wait(mailbox, other) }
   }
 
-  // It gives nobody the message. At most it stores one notice, and only for a sender that's owed
-  // one.
+  // It gives nobody the message. At most it stores one notice, and only for a sender or an
+  // operator that's owed one.
   claim every mailbox: Text, other: MessageId {
     if other == notice_id and result.told.has(mailbox) {
       state.copy_size(mailbox, other) is not none and (old state).copy_size(mailbox, other) is none
@@ -504,8 +501,9 @@ pub fn expire(
 
   claim every mailbox: Text {
     if (old state).wait(mailbox, id) is some(waited) {
+      reader = if waited.report_from is none { waited.notice_to } else { directory.operator }
       waited.deadline <= now
-        and if waited.notice_to is some(name) {
+        and if reader is some(name) {
           last place(_, _, _, placed, _) returned notice
             and placed == notice_id
             and is_offered_to(notice, directory, [name])
@@ -536,6 +534,12 @@ pub fn expire(
   message = state.waiting_message(id)
   if now < message.deadline { panic("its time hasn't run out") }
   size = message.size
+  if message.report_from is some(address) {
+    missed = state.remove_waits(id)
+    notice = tell_operator(edit state, directory, address, missed, notice_id, now)
+    return Expiry { size, missed, told: notice?.delivered else [] }
+  }
+
   sender = message.notice_to else return Expiry { size, missed: state.remove_waits(id), told: [] }
   start = state.first_waiting_piece(id)
   missed = state.remove_waits(id)

@@ -1166,11 +1166,14 @@ const operator_config = """
   """
 
 fn with_dan_full(config_text: Str = operator_config, scenario: fn()) {
-  lines = ["ann", "bob", "olga", "pat", "dan"].map(name => "{name} 0 the-password-of-{name}")
-  with_config(config_text, lines.join("\n"), () => {
+  with_config(config_text, password_lines(["ann", "bob", "olga", "pat", "dan"]), () => {
     expect post_sized("", ["dan"], 1000) == "250 2.0.0 Accepted"
     scenario()
   })
+}
+
+fn password_lines(mailboxes: [Str]) -> Text {
+  mailboxes.map(name => "{name} 0 the-password-of-{name}").join("\n")
 }
 
 // Puts another operator in the place of `ops`, or none.
@@ -1297,6 +1300,95 @@ test "when several tools lose mail at once, the operator is told once of each" {
     notices = whole_messages("olga").sorted_by(notice => notice[8][..])
     expect notices.size == 3
     for i, notice in notices { expect_report(notice, ["cat", "dan"], sender: "ci{i}") }
+  })
+}
+
+const brief_operator_config: Text =
+  with_waiting(operator_config, `{ "seconds": 5, "max_bytes": 2000 }`)
+
+test "the operator is told at once of a mailbox that can't be waited for, and later of the rest" {
+  with_dan_full(brief_operator_config, () => {
+    since = checkpoint()
+    expect post(ci, ["all"], build_report) == waits_for(1, full: 2)
+    expect_report(only_message("olga"), ["cat"])
+    wait(11s)
+    [_, notice] = whole_messages("olga") else panic("Olga should have two notices")
+    expect_report(notice, ["dan"])
+    expect not since.was_logged("nobody got a notice")
+  })
+}
+
+test "the operator never hears of a mailbox that makes room in time" {
+  with_dan_full(brief_operator_config, () => {
+    expect post(ci, ["all"], build_report) == waits_for(1, full: 2)
+    clear("dan")
+    expect inbox("dan") == [build_report]
+    wait(11s)
+    expect_report(only_message("olga"), ["cat"])
+  })
+}
+
+test "the last notice goes to whoever is the operator by then, though the sender is local now" {
+  with_dan_full(brief_operator_config, () => {
+    expect post(ci, ["away"], build_report) == waits_for(1, full: 1)
+    expect inbox("olga") == []
+    kill()
+    wait(11s)
+    scenarios.write_file("passwords", password_lines(["ann", "olga", "ci"]))
+    start_with(
+      change_operator(brief_operator_config, "ann")
+        .replace(`"cat": {`, `"ci": { "quota_bytes": 1073741824 }, "cat": {`)
+    )
+    notice = only_message("ann")
+    expect_report(notice, ["dan"], to: "ann")
+    expect inbox("olga") == [] and inbox("ci") == []
+
+    kill()
+    start([])
+    wait(11s)
+    expect whole_messages("ann") == [notice]
+  })
+}
+
+test "a message that was accepted with no operator is never reported" {
+  with_dan_full(change_operator(brief_operator_config, none), () => {
+    since = checkpoint()
+    expect post(ci, ["all"], build_report) == waits_for(1, full: 2)
+    kill()
+    start_with(brief_operator_config)
+    wait(11s)
+    expect inbox("olga") == []
+    expect since.was_logged("nobody got a notice: cat")
+    expect since.was_logged("nobody got a notice: dan")
+  })
+}
+
+test "nor is a notice that waits, or mail whose local sender has since left the config" {
+  with_dan_full(brief_operator_config.replace(`"void":`, `"ci": ["ann"], "void":`), () => {
+    for sender in [ci, "", "MAILER-DAEMON@corp.test"] {
+      expect post(sender, ["away"], build_report) == waits_for(1, full: 1)
+    }
+
+    expect post("cron", ["away"], "From: MAILER-DAEMON@corp.test") == waits_for(1, full: 1)
+    kill()
+    since = checkpoint()
+    start_with(brief_operator_config)
+    wait(11s)
+    expect inbox("olga") == []
+    expect since.log_lines().count(line => line.ends_with("nobody got a notice: dan")) == 4
+  })
+}
+
+test "if the operator is gone or full when time runs out, the mailboxes are logged" {
+  with_dan_full(brief_operator_config, () => {
+    expect post(ci, ["away"], build_report) == waits_for(1, full: 1)
+    kill()
+    since = checkpoint()
+    start_with(change_operator(brief_operator_config, each(none, some("dan"))))
+    wait(11s)
+    expect since.was_logged("ran out of time, and nobody got a notice: dan")
+    clear("dan")
+    expect inbox("dan") == [] and inbox("olga") == []
   })
 }
 

@@ -2,8 +2,13 @@
 // mailbox that it waits for has a wait in place of a copy.
 part of state
 
-// `notice_to` is the local name to tell if time runs out, or none if the message causes no notice.
-pub data WaitingMessage { size: Size, deadline: Moment, notice_to: Text? }
+// The last two fields say who's told if time runs out. With neither, the message causes no notice.
+pub data WaitingMessage {
+  size: Size,
+  deadline: Moment,
+  notice_to: Text?,           // its sender's local name
+  report_from: Text? = none,  // the address to name to the operator, if its sender isn't local
+}
 
 data WaitingIndexes { deadline: store.Index<Moment> }
 
