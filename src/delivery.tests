@@ -71,8 +71,8 @@ test "a full mailbox that's named directly causes a notice only if others got th
 }
 
 // ## A model
-// Random aliases, quotas, messages, deletions, pauses and restarts, against a plain reading of the
-// spec. The model takes only a notice's wording from the real code.
+// Random aliases, quotas, operators, messages, deletions, pauses and restarts, against a plain
+// reading of the spec. The model takes only a notice's wording from the real code.
 
 type Name = ann | bob | cat | red | green | blue
 type Bytes = Int where 1 <= it <= 600
@@ -93,22 +93,38 @@ table Line     | text: Str                          | is_notice_from: Bool {
   after_cr     | "a\rFrom: MAILER-DAEMON@corp.test" | false
 }
 
+table Stranger | address: Str {
+  tool         | "ci@corp.test"
+  foreign      | "Ann@else.test"
+}
+
+type Sender = nobody | local(Name) | stranger(Stranger)
+
+fn Sender.address(self) -> Address? {
+  match self {
+    :nobody => none
+    :local(name) => addresses.parse(name.name)
+    :stranger(stranger) => addresses.parse(stranger.address)
+  }
+}
+
 // A message has these lines, and then `size` more bytes.
 type Step =
-  | send(sender: Name?, first: Name, second: Name, lines: List<Line>, size: Bytes)
+  | send(sender: Sender, first: Name, second: Name, lines: List<Line>, size: Bytes)
   | delete(Name, index: u8)
   | pause
-  | restart(down: Seconds, quotas: [Quota; 3], limits: Limits?)
+  | restart(down: Seconds, quotas: [Quota; 3], limits: Limits?, operator: Name?)
 
 const people: List<Name> = [:ann, :bob, :cat]
 
 data Letter { id: Text, body: List<u8> }
-data Held { letter: Letter, names: List<Text>, deadline: Moment, sender: Name? }
+data Held { letter: Letter, names: List<Text>, deadline: Moment, sender: Sender }
 
 data Model {
   links: List<(Name, Name)>,
   quotas: [Quota; 3],
   limits: Limits?,
+  operator: Name?,
   letters: [List<Letter>; 3] = [[], [], []],
   held: List<Held> = [],
 }
@@ -143,7 +159,7 @@ fn Model.has_room(self, i: Int, letter: Letter) -> Bool {
 fn Model.held_bytes(self) -> Int { @held.sum(held => held.letter.body.size) }
 
 // Returns those of the full mailboxes that the letter waits for.
-fn Model.hold(edit self, full: [Text], letter: Letter, sender: Name?, now: Moment) -> List<Text> {
+fn Model.hold(edit self, full: [Text], letter: Letter, sender: Sender, now: Moment) -> List<Text> {
   limits = @limits else return []
   var names = List<Text>()
   for i, person in people {
@@ -171,11 +187,19 @@ fn Model.run_out(edit self, step: Int, now: Moment) {
   due = @held.filter(held => held.deadline <= now).sorted_by(held => held.deadline)
   @held.retain(held => held.deadline > now)
   for at, held in due {
-    name = held.sender else continue
     id = last_notice_id(step, at)
+    if held.sender is :stranger(stranger) { @report(stranger, held.names, id, now) }
+    :local(name) = held.sender else continue
     body = headers.failure_notice(name.name, held.names, held.letter.body, "corp.test", id, now)
     _ = @hand_out([name], Letter { id, body })
   }
+}
+
+fn Model.report(edit self, stranger: Stranger, missed: [Text], id: Str, now: Moment) {
+  operator = @operator else return
+  if missed.is_empty() { return }
+  body = headers.operator_notice(operator.name, stranger.address, missed, "corp.test", id, now)
+  _ = @hand_out([operator], Letter { id, body })
 }
 
 fn last_notice_id(step: Int, at: Int) -> Text { "{step.zero_pad(6)}c{at.zero_pad(6)}" }
@@ -186,6 +210,7 @@ fn try_all_waiting(edit state: State, directory: Directory, mailbox: Str, now: M
 
 fn Model.directory(self) -> Directory {
   var directory = Directory { domain: "corp.test", mailboxes: Map() }
+  if @operator is some(name) { directory.operator = name.name }
   if @limits is some(limits) {
     directory.waiting = WaitLimits { seconds: limits.seconds, max_bytes: limits.max_bytes }
   }
@@ -206,9 +231,10 @@ test "delivery agrees with a plain model" (
   links: List<(Name, Name)>,
   quotas: [Quota; 3],
   limits: Limits?,
+  operator: Name?,
   steps: List<Step>,
 ) {
-  compare_with_model(Model { links, quotas, limits }, steps)
+  compare_with_model(Model { links, quotas, limits, operator }, steps)
 }
 
 // Drawn steps seldom fill a mailbox and then make room in time, and these do.
@@ -219,17 +245,39 @@ test "so does a busy day, in which much of the mail waits" (seed: u64) {
   for _ in 0..40 {
     (name, other) = (Name.all[rng.below(4)], Name.all[rng.below(4)])
     quotas: [Quota; 3] = [1_500, 300 + rng.below(400), rng.below(600)]
+    sender: Sender = match rng.below(6) {
+      0 => :nobody
+      1 | 2 => :stranger(Stranger.all[rng.below(2)])
+      else => :local(:ann)
+    }
+
+    operator = if rng.below(4) > 0 { some(name) } else { none }
     steps.push(match rng.below(12) {
-      0 => :restart(1 + rng.below(4), quotas, if rng.below(4) > 0 { limits } else { none })
+      0 => :restart(
+        1 + rng.below(4),
+        quotas,
+        if rng.below(4) > 0 { limits } else { none },
+        operator,
+      )
       1 | 2 => :pause
       3..=7 => :delete(name, u8(rng.below(3)))
-      else =>
-        :send(if rng.below(4) > 0 { Name.ann } else { none }, name, other, [], 1 + rng.below(400))
+      else => :send(sender, name, other, [], 1 + rng.below(400))
     })
   }
 
   links: List<(Name, Name)> = [(:red, :bob), (:red, :cat)]
-  compare_with_model(Model { links, quotas: [1_500, 500, 400], limits }, steps)
+  compare_with_model(Model { links, quotas: [1_500, 500, 400], limits, operator: :ann }, steps)
+}
+
+fn outcome_with_no_operator(
+  take state: State,
+  directory: Directory,
+  mail: Mail,
+  id: MessageId,
+  notice_id: MessageId,
+  now: Moment,
+) -> Outcome {
+  deliver(edit state, Directory { ..directory, operator: none }, mail, id, notice_id, now)
 }
 
 fn compare_with_model(take model: Model, steps: [Step]) {
@@ -239,19 +287,27 @@ fn compare_with_model(take model: Model, steps: [Step]) {
       :send(sender, first, second, lines, size) => {
         (id, notice_id) = ("{at.zero_pad(6)}a", "{at.zero_pad(6)}b")
         body = concat([lines.map(line => "{line.text}\r\n").join(""), "x".repeat(size)])
-        address = if sender is some(name) { addresses.parse(name.name) } else { none }
-        mail = Mail { sender: address, recipients: [first.name, second.name], body }
+        mail = Mail { sender: sender.address(), recipients: [first.name, second.name], body }
+        untold = outcome_with_no_operator(copy state, directory, mail, id, notice_id, now)
         outcome = deliver(edit state, directory, mail, id, notice_id, now)
+        expect outcome.message == untold.message and outcome.waiting == untold.waiting
+        expect outcome.is_accepted() == untold.is_accepted()
 
         header_lines = lines[..lines.find(:empty) else lines.size]
-        notice_to = if header_lines.any(line => line.is_notice_from) { none } else { sender }
+        is_silent = header_lines.any(line => line.is_notice_from)
+          or (sender is :stranger(_) and model.operator is none)
+        cause: Sender = if is_silent { :nobody } else { sender }
         (copies, full) = model.hand_out([first, second], Letter { id, body })
-        waiting = model.hold(full, Letter { id, body }, notice_to, now)
+        waiting = model.hold(full, Letter { id, body }, cause, now)
         expect outcome.message.full.sorted() == full and outcome.waiting.sorted() == waiting
         is_plain_refusal = copies + waiting.size == 0 and people.has(first) and people.has(second)
         var notices = 0
-        if notice_to is some(name) and not (full.is_empty() or is_plain_refusal) {
-          missed = outcome.message.full.filter(mailbox => not waiting.has(mailbox))
+        missed = outcome.message.full.filter(mailbox => not waiting.has(mailbox))
+        if cause is :stranger(stranger) and copies + waiting.size > 0 {
+          model.report(stranger, missed, notice_id, now)
+        }
+
+        if cause is :local(name) and not (full.is_empty() or is_plain_refusal) {
           delay = if model.held.last() is some(held) and held.letter.id == id {
             some(headers.Delay { mailboxes: outcome.waiting, deadline: held.deadline })
           } else {
@@ -271,9 +327,9 @@ fn compare_with_model(take model: Model, steps: [Step]) {
         try_all_waiting(edit state, directory, name.name, now)
       }
       :pause => now += 1s
-      :restart(down, quotas, limits) => {
+      :restart(down, quotas, limits, operator) => {
         now += 1s * down
-        model = Model { ..model, quotas, limits }
+        model = Model { ..model, quotas, limits, operator }
         directory = model.directory()
         for i, person in people {
           model.bring_in(i)
