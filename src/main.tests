@@ -1766,6 +1766,27 @@ test "whatever fails as time runs out, the sender is told once, and the message 
   })
 }
 
+test "whatever fails, the operator is told once if a message is saved, and not if it isn't" {
+  with_dan_full(() => {
+    _ = say("tool", "MAIL FROM:<{ci}>\r\nRCPT TO:<all>\r\nDATA")
+    reply = simulate(() => say("tool", "{build_report}\r\n."))
+    wait(1s)
+
+    counts = ["bob", "olga", "pat"].map(mailbox => inbox(mailbox).size)
+    expect counts == [1, 1, 1] or (counts == [0, 0, 0] and not reply.starts_with("250"))
+  })
+}
+
+test "whatever fails as a tool's mail runs out of time, the operator is told once" {
+  with_dan_full(brief_operator_config, () => {
+    _ = post(ci, ["away"], build_report)
+    wait(3s)
+    simulate(() => wait(3s))
+    wait(5s)
+    expect_report(only_message("olga"), ["dan"])
+  })
+}
+
 test "a QUIT whose late copies can't be saved gets -ERR, and the next one brings them in" {
   with_full_mailboxes(() => {
     _ = post_sized("", ["dan"], 500)
