@@ -178,6 +178,17 @@ pub fn deliver(
   // Telling the operator never turns a refusal into a 250.
   claim if not is_local { result.is_accepted() == is_stored }
 
+  // The operator is told of just the full mailboxes that it doesn't wait for, so of none that
+  // `expire` could tell of again.
+  claim if not is_local and result.notice is not none {
+    last headers.operator_notice(_, address, listed, _, _, _) returned _
+      and mail.sender?.text() == address
+      and every mailbox: Text {
+        listed.has(mailbox)
+          == (result.message.full.has(mailbox) and not result.waiting.has(mailbox))
+      }
+  }
+
   // It's placed as any message is, so each of those mailboxes gets it if it has room.
   claim if result.notice is some(notice) {
     last place(_, site, _, placed, _) returned placement
@@ -511,6 +522,16 @@ pub fn expire(
         } else {
           result.told.is_empty()
         }
+    }
+  }
+
+  // The operator is told of just the waits that end here.
+  claim every mailbox: Text {
+    if (old state).wait(mailbox, id)?.report_from is some(sender)
+        and directory.operator is not none {
+      last headers.operator_notice(_, address, listed, _, _, _) returned _
+        and address == sender
+        and listed == result.missed
     }
   }
 
