@@ -3,6 +3,7 @@
 ## Open questions
 - Should the operator hear of lost mail from `<>`? For now they don't, since that's how a failure notice is sent, and rule 5 outranks telling them. So a tool has to send from an address to be reported.
 - Should the operator's notices count toward their quota? For now they do, by rule 3. So rule 12 covers the delivery that causes a notice, but one that's left in a mailbox takes room from later mail, including mail that waits for that mailbox.
+- Should the operator's notice be saved in the same change as its message? For now it is, so that no crash loses it. The cost to rule 12 is that the message fails too if that notice makes the change fail, as when the operator's mailbox can't be read, or at README.md's limit of some 100,000 listed mailboxes.
 
 ## Rules that must always hold
 1. Everyone whom my message is addressed to, directly or through any aliases, gets exactly one copy if they have room, or make room while it waits for them. Nobody else gets one.
