@@ -32,3 +32,28 @@ Two bugs, and five gaps for the owner to decide. Everything ran on the built ser
 - Deleting up to 1,200 messages in one QUIT on a full disk.
 
 One start was slower than README.md suggests. Bringing one waiting message into 20,000 mailboxes, whose quotas had been raised, took 16 seconds, and into 100,000 took 43.
+
+## 2027-01-07, at f22435a
+No new bug, and five more gaps for the owner to decide. The code hasn't changed since the review above, so its two bugs stand. Everything ran on the built server with `STET_MEMORY=512M`, except the unreadable mailbox and the clock changes, which were simulated in a copy of the project.
+
+### For the owner to decide
+1. **A client that sends QUIT ahead and then drops loses a message that it never read.** Bob has one message. His client sends `RETR 1`, `DELE 1` and `QUIT` in one write, as the server's PIPELINING invites, and closes without reading. At 1 KB and at 50 KB the message was gone, ten times of ten. At 100 KB and over it was kept. He did send QUIT, so POP3 allows this, but SPEC.md and rule 2 say that a dropped connection loses nothing, and nothing gives this exception.
+2. **If the operator's mailbox can't be read, other people's waits stop running out.** This is the gap in NOTES.md that the review above couldn't try. I made reads of `olga`, the operator, fail by the store's `fail_reads`. Bytes changed in real files never had that effect.
+   - As NOTES.md warns, a message from `ci@corp.test` to Bob and two full mailboxes gets 451, and Bob has nothing. With no operator it gets 250.
+   - It doesn't warn of this. With `seconds` 5, a message from `ci@corp.test` waits for Dan, and then one from Ann does. A minute later Ann hadn't been told that her time ran out, and the log said twice a second that it `can't end the waits`. With no operator she was told.
+3. **A notice can show a script's whole message to people whom it wasn't for.** `dev` is Ann and Bob, and `pay` is `hr` and the full `cat`. A script pipes the two lines `The new payroll password is` and `hunter2` into curl, from `dev@corp.test` to `pay@corp.test`. Bob's notice has both lines under `Its headers began:`, since there's no empty line above them. NOTES.md says that a notice quotes headers, and goes to all of a sender that's an alias.
+4. **A tool that pipes its output into curl can lose mail, or make another tool lose it, with no notice or log line.** Only curl's exit code shows it. NOTES.md gives both limits.
+   - `(echo Start; sleep 70; echo Done) | curl -T - …` is cut off, and curl exits with 55.
+   - While two tools each streamed a log of over 128 KiB for 150 seconds, a third on the same machine couldn't send 200 KB. curl gave up after two minutes, with 28.
+5. **Whoever is next given a mailbox's name gets its old mail.** I took `hr` out of the config and the passwords, and later added it again. It had both of its messages. NOTES.md says so, but README.md doesn't, and a new person could be given the name of one who left.
+
+### What else I tried, and found right
+- Data from three earlier builds, with 300,000 copies and four kills or SIGTERMs during the indexing, and with mail waiting from before the operator setting. README.md says that builds from before `waiting` refuse the data once mail has waited. One opened it when nothing waited any more.
+- Twelve kills and SIGTERMs while two tools sent 32 MiB messages. All 99 that got 250 came back once, unchanged.
+- Waits that run out for 6,000 messages, live and at a start, and for one message to 115,000 mailboxes. Each message was logged or reported. At 150,000 the sender is reset, like the limits above.
+- The timeouts for silence in real time, a client that stays just inside them, and readers that are slow or stall. One that reads 2 KB a second is cut off.
+- Three hundred senders at once, 150 people collecting at once, three million copies, and 60,000 waiting messages of which only the last fits. The disk was freed within 15 seconds of deleting 1.9 GB. Idle connections from one address didn't shut out another.
+- Eighty random runs against a model of my own, with quotas at their edges, dropped sessions, and aliases, quotas and `max_bytes` that change between kills.
+- 150 messages of dots, CRs and long lines through curl both ways, clients that close their sending side early, and mailboxes named `.`, `..` and `a+b`.
+- The data folder removed, moved or replaced while in use, which soon gives 451. With any one file missing, the server refused to start or had all the mail.
+- The clock set back by 30 seconds or a day while mail waits. Order was kept, and the waits still ran out.
