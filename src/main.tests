@@ -1392,6 +1392,65 @@ test "if the operator is gone or full when time runs out, the mailboxes are logg
   })
 }
 
+// ## What a notice quotes
+
+// Cat never has room here, and Dan has room for 1,000 bytes.
+const payroll_config = """
+  \{
+    "domain": "corp.test",
+    "mailboxes": \{
+      "ann": \{ "quota_bytes": 8589934592 },
+      "bob": \{ "quota_bytes": 8589934592 },
+      "hr": \{ "quota_bytes": 8589934592 },
+      "dan": \{ "quota_bytes": 1000 },
+      "cat": \{ "quota_bytes": 0 }
+    },
+    "aliases": \{ "dev": ["ann", "bob"], "pay": ["hr", "cat"] }
+  }
+  """
+
+fn with_payroll(config_text: Str = payroll_config, scenario: fn()) {
+  with_config(config_text, password_lines(["ann", "bob", "hr", "dan"]), scenario)
+}
+
+// Returns what a notice quotes after the server's two lines.
+fn own_quote(notice: [Text], sender: Str) -> List<Text> {
+  heading = notice.find("Its headers began:") else panic("it quotes nothing")
+  expect notice[heading + 1] == "Return-Path: <{sender}>"
+  expect notice[heading + 2].starts_with("Received: from tool by corp.test; ")
+  notice[heading + 3..]
+}
+
+const dev = "dev@corp.test"
+const secret_text = "The new payroll password is\r\nhunter2"
+
+test "a notice quotes nothing from the first line that's no part of a header" {
+  cases: List<(Text, List<Text>)> = [
+    (secret_text, []),
+    ("  hunter2\r\nhunter2", []),
+    ("Subject: Pay\r\nThe password is\r\nNote: hunter2", ["Subject: Pay"]),
+  ]
+  (text, quoted) = each(cases)
+  with_payroll(() => {
+    expect post(dev, ["pay"], text) == missed_one
+    expect inbox("hr") == [text]
+    for mailbox in ["ann", "bob"] {
+      notice = only_message(mailbox)
+      expect notice[8..11] == [missed_heading, "  cat@corp.test", ""]
+      expect own_quote(notice, dev) == quoted
+    }
+  })
+}
+
+test "a notice that a message waits, or that its time has run out, quotes none of its text" {
+  with_payroll(with_waiting(payroll_config, `{ "seconds": 5, "max_bytes": 2000 }`), () => {
+    expect post_sized("", ["dan"], 1000) == "250 2.0.0 Accepted"
+    expect post(dev, ["dan"], secret_text) == waits_for(1, full: 1)
+    wait(11s)
+    expect whole_messages("bob").map(notice => own_quote(notice, dev)) == [[], []]
+  })
+}
+
 // ## Collecting
 
 test "a mailbox opens only with its own password" {
