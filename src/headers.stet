@@ -140,6 +140,57 @@ fn address_lines(mailboxes: [Text], domain: Str) -> List<Text> {
   mailboxes.map(mailbox => "  {mailbox}@{domain}")
 }
 
+// ## What a notice quotes
+
+// Whether a text begins with a name and a colon.
+pub spec fn begins_header(text: [u8]) -> Bool {
+  any colon in 1..text.size {
+    text[colon] == ':' and every at in 0..colon { '!' <= text[at] <= '~' and text[at] != ':' }
+  }
+}
+
+// Whether the line at `at` is part of a header, if all the lines above it are.
+pub spec fn is_header_line(text: [u8], at: Int) -> Bool {
+  begins_header(text[at..]) or (at > 0 and text.get(at) is some(' ' | '\t'))
+}
+
+// Whether the headers of a text are its first `size` bytes.
+pub spec fn has_headers_of_size(text: [u8], size: Int) -> Bool {
+  0 <= size <= text.size
+    and begins_line(text, size)
+    and not is_header_line(text, size)
+    and every at in 0..size {
+      if begins_line(text, at) { is_header_line(text, at) }
+    }
+}
+
+pub spec fn is_one_line(text: [u8]) -> Bool { text.find('\n') == text.size - 1 }
+
+// Two messages with the same headers cause the same notice, so it shows nothing else of either.
+pub proof fn notice_shows_only_headers(
+  one: [u8],
+  other: [u8],
+  second_line: Size,
+  own: Size,
+  size: Size,
+  to: Str,
+  missed: [Text],
+  domain: Str,
+  id: Str,
+  now: Moment,
+  delay: Delay?,
+) {
+  // Both begin with the server's two lines, and then have `size` bytes of their own headers.
+  require second_line <= own and own + size <= min(one.size, other.size)
+  require is_one_line(one[..second_line]) and is_one_line(one[second_line..own])
+  require has_headers_of_size(one[own..], size)
+  require has_headers_of_size(other[own..], size)
+  require one[..own + size] == other[..own + size]
+
+  claim failure_notice(to, missed, one, domain, id, now, delay)
+    == failure_notice(to, missed, other, domain, id, now, delay)
+}
+
 // Returns as many whole lines of a message's headers as a notice may quote.
 fn first_headers(message: [u8]) -> [u8] {
   start = message.first_items(max_quoted_size)
