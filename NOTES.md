@@ -19,6 +19,7 @@
 11. Mail that waits for me ends in just one way: I get exactly one copy, unchanged, or its time runs out and I never do. No crash or deletion loses it, or repeats a copy or a notice.
 12. Telling the operator never changes the reply to my message, or who gets it.
 13. The operator hears at most once that a mailbox missed a message, even across a crash.
+14. A notice quotes nothing of my message but its headers.
 
 ## Other rules
 Addresses
@@ -47,6 +48,7 @@ Quotas and notices
 - Those refusals let any sender work out how much room a mailbox has left, and how much mail is waiting.
 - A message that finds some mailboxes full gets a 250 that says how many, and for how many of those it waits. One that nobody gets or waits for is refused with 552, unless it went to an alias and its sender got a notice.
 - A local sender gets one notice at once, which lists the mailboxes that missed it and then those that it waits for, and quotes up to 1,000 bytes of headers. If none missed it, the subject is `Delayed mail: mailbox full`. A missed message isn't tried again.
+- A header is a line that begins with a name and a colon, together with the lines right after it that begin with a space or tab. A name is one or more printable ASCII bytes, none a space or colon. A message's headers end at its first line that's no part of one.
 - A sender is local if its `MAIL FROM` address names a mailbox or an alias here. Any other sender may send mail too, but gets no notice, since the server never sends mail out.
 - Mail from `MAILER-DAEMON` here, which is a notice's From address, is taken to be a notice and causes none, even if the config has that name.
 - The quota outranks a notice: one that doesn't fit the sender's mailbox never waits, and is dropped. The mailboxes that missed the message are then logged. If nobody got it or waits for it either, it's refused.

@@ -82,7 +82,7 @@ pub fn failure_notice(
 
   lines += ["", "Its headers began:"]
   status = if missed.is_empty() { "Delayed" } else { "Undelivered" }
-  write_notice(to, status, lines, domain, id, now, quoted: first_headers(original))
+  write_notice(to, status, lines, domain, id, now, quoted: Headers.of(original).quote())
 }
 
 // Returns a whole message that says which mailboxes missed one from `sender`. It quotes nothing,
@@ -191,13 +191,55 @@ pub proof fn notice_shows_only_headers(
     == failure_notice(to, missed, other, domain, id, now, delay)
 }
 
-// Returns as many whole lines of a message's headers as a notice may quote.
-fn first_headers(message: [u8]) -> [u8] {
-  start = message.first_items(max_quoted_size)
-  (header_lines, _) = start.cut_bytes("\r\n\r\n")
-  line_end = start.first_items(header_lines.size + 2).find_last('\n') else return []
-  start[..line_end + 1]
+// The server's two lines and the sender's headers, in whole lines. They're kept apart, or a first
+// line that begins with a space would pass for more of the Received line.
+type Headers { server_lines: [u8], own: [u8] }
+
+fn Headers.of(message: [u8]) -> Headers {
+  second_line = first_line(message).size
+  own = second_line + first_line(message[second_line..]).size
+  Headers { server_lines: message[..own], own: leading_headers(message[own..]) }
 }
 
-expect first_headers(each("A: 1\r\nB: 2\r\n\r\nbody\r\n", "A: 1\r\nB: 2\r\n")) == "A: 1\r\nB: 2\r\n"
-expect first_headers("A: 1\r\nB: {"x".repeat(max_quoted_size)}\r\n\r\n") == "A: 1\r\n"
+// Returns as many whole lines as a notice may quote.
+fn Headers.quote(self) -> List<u8> {
+  lines = concat([@server_lines, @own.first_items(max_quoted_size)])
+  last_end = lines.first_items(max_quoted_size).find_last('\n') else return []
+  lines[..last_end + 1]
+}
+
+// Returns a text's first line with its ending, or nothing if it has no whole line.
+fn first_line(text: [u8]) -> [u8] {
+  end = text.find('\n') else return []
+  text[..end + 1]
+}
+
+fn leading_headers(text: [u8]) -> [u8] {
+  claim result == text[..result.size]
+  claim every size in 0..=text.size {
+    if has_headers_of_size(text, size) { result.size == size }
+  }
+
+  var size = 0
+  loop {
+    invariant size <= text.size and begins_line(text, size)
+    invariant every at in 0..size {
+      if begins_line(text, at) { is_header_line(text, at) }
+    }
+
+    line = first_line(text[size..])
+    prove if line.size > 0 { begins_header(line) == begins_header(text[size..]) }
+    is_continued = size > 0 and is_continuation(line)
+    if not is_continued and header_name(line) is none { return text[..size] }
+    size += line.size
+  }
+}
+
+fn is_continuation(line: [u8]) -> Bool { line.first() is some(' ' | '\t') }
+
+fn header_name(line: [u8]) -> [u8]? {
+  claim (result is not none) == begins_header(line)
+
+  end = try line.find_where(byte => byte == ':' or byte is not '!'..='~')
+  if end > 0 and line[end] == ':' { line[..end] } else { none }
+}

@@ -45,8 +45,24 @@ fn expected_quote(lines: [(Line, Padding)]) -> Text {
   quoted
 }
 
-test "a notice quotes what a plain model does" (lines: List<(Line, Padding)>) {
-  message = server_lines + lines.map(((line, padding)) => written(line, padding)).join("")
+// Returns the quote in the notice about a message that was sent as this text.
+fn quote_for(text: Str) -> Text {
+  message = server_lines + text
   notice = failure_notice("ann", ["cat"], message, "corp.test", "1", Moment.epoch()).utf8_lossy()
-  expect notice.cut_text("Its headers began:\r\n").1 == expected_quote(lines)
+  notice.cut_text("Its headers began:\r\n").1 else panic("it quotes nothing")
+}
+
+test "a notice quotes what a plain model does" (lines: List<(Line, Padding)>) {
+  text = lines.map(((line, padding)) => written(line, padding)).join("")
+  expect quote_for(text) == expected_quote(lines)
+}
+
+test "a notice quotes the headers, whether or not a body follows" {
+  expect quote_for("A: 1\r\nB: 2\r\n{each("\r\nbody\r\n", "")}") == "{server_lines}A: 1\r\nB: 2\r\n"
+}
+
+test "a notice quotes 1,000 bytes at most, in whole lines" {
+  header = "A: {"x".repeat(1_000 - server_lines.size - 5)}"
+  expect quote_for("{header}\r\nB:\r\n") == "{server_lines}{header}\r\n"
+  expect quote_for("{header}x\r\nB:\r\n") == server_lines
 }
