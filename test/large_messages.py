@@ -1,7 +1,8 @@
 #!/usr/bin/env python3
 """Sends large messages at the same time, in 512 MB. Each has to get 250, and come back unchanged.
 
-The test runner sets PROGRAM and PORT, and starts this in an empty folder.
+The test runner sets PROGRAM and PORT, and starts this in an empty folder. slow/largest_crowd.sh
+passes `largest`, for a case that takes minutes and 8 GiB of disk.
 """
 import contextlib
 import json
@@ -10,12 +11,14 @@ import poplib
 import random
 import smtplib
 import subprocess
+import sys
 import tempfile
 from concurrent.futures import ThreadPoolExecutor
 
 SMTP_PORT = int(os.environ["PORT"])
 POP3_PORT = SMTP_PORT + 1
 LARGEST = 32 << 20
+CROWD = 256  # In 512 MB, the server takes this many SMTP connections.
 
 # The store can't compress these lines. Each takes 1 KiB, and none begins with a dot.
 NOISE = random.Random(1).randbytes(LARGEST).translate(bytes.maketrans(b"\r\n.", b"rnd"))
@@ -25,7 +28,7 @@ LINES = memoryview(b"".join(NOISE[at:at + 1022] + b"\r\n" for at in range(0, LAR
 @contextlib.contextmanager
 def server():
     with open("config.json", "w") as file:
-        json.dump({"domain": "corp.test", "mailboxes": {"bob": {"quota_bytes": 8 << 30}}}, file)
+        json.dump({"domain": "corp.test", "mailboxes": {"bob": {"quota_bytes": 16 << 30}}}, file)
     with open("passwords", "w") as file:
         file.write("bob 0 the-password-of-bob\n")
     with tempfile.TemporaryDirectory(dir=".") as folder:
@@ -80,6 +83,16 @@ def send_at_once(sizes):
         assert bobs_sizes() == list(enumerate(sizes))
 
 
-for _ in range(10):
-    send_at_once([LARGEST] * 4)
-send_at_once([LARGEST] * 12)
+def sizes_of_every_order(count):
+    """Returns sizes from 1 KiB up, of which about one in twenty is the largest."""
+    rng = random.Random(2)
+    return [min(int(2 ** rng.uniform(0, 15.8)) << 10, LARGEST) for _ in range(count)]
+
+
+if sys.argv[1:] == ["largest"]:
+    send_at_once([LARGEST] * CROWD)
+else:
+    send_at_once(sizes_of_every_order(CROWD))
+    for _ in range(10):
+        send_at_once([LARGEST] * 4)
+    send_at_once([LARGEST] * 12)
