@@ -20,6 +20,7 @@
 12. Telling the operator never changes the reply to my message, or who gets it.
 13. The operator hears at most once that a mailbox missed a message, even across a crash.
 14. A notice quotes nothing of my message but its headers.
+15. In 512 MB, sending the largest messages at once gets none of them reset for lack of memory.
 
 ## Other rules
 Addresses
@@ -39,7 +40,7 @@ Sending
 - A command may be 1,000 bytes long. A longer line, or one that isn't a command, closes the connection, in POP3 too.
 - Every DATA that doesn't get 354 closes the connection, once its refusal and all earlier replies are sent. A refused MAIL or RCPT, or a message that's refused after its last dot, leaves it open.
 - After 451 or a lost reply, the message may still have been saved, for all of its recipients or none. Sending it again makes a second message.
-- Messages over 128 KiB take turns, four at a time and two for one client address. One that waits for two minutes gets 421.
+- Messages over 128 KiB take turns, four at a time and two for one client address. Those over 2 MiB then take turns again, two at a time and one for an address, and are saved one at a time. A message that waits two minutes for a turn gets 421. The server's two lines don't count toward these sizes.
 - A client is cut off after five silent minutes between commands, one silent minute within a message, or ten minutes for a whole message.
 
 Quotas and notices

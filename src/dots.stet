@@ -22,7 +22,7 @@ type Position =
 pub type Decoder {
   max_size: Size,
   body: List<u8> = [],
-  is_too_large: Bool = false,
+  size: Size = 0,  // of the message so far, with any of it that's over `max_size`
   position: Position = :line_start,
   // The line ending of the DATA command, and then all the bytes that have been used.
   pub readonly wire: ProofOnly<List<u8>> = proof_only(['\r', '\n']),
@@ -46,16 +46,22 @@ pub spec fn is_one_message(bytes: [u8]) -> Bool {
 
 // The message is put after `start`, which doesn't count toward `max_size`.
 pub fn Decoder.new(max_size: Size, start: [u8] = []) -> Decoder {
-  Decoder { max_size: start.size + max_size, body: start }
+  Decoder { max_size, body: start }
 }
 
-pub fn Decoder.size(self) -> Size { @body.size }
+// Returns how much of the message is in memory.
+pub fn Decoder.kept_size(self) -> Size { min(@size, @max_size) }
+
+pub fn Decoder.free_spare_memory(edit self) { @body.shrink_to_fit() }
+
+// Makes room for the largest message in one step. Growing to that size would take more.
+pub fn Decoder.reserve_max_size(edit self) { @body.reserve_exact(@max_size - @kept_size()) }
 
 pub fn Decoder.is_finished(self) -> Bool { @position is :finished }
 
 // Returns the message, or none if it was over the size limit.
 pub fn Decoder.take_body(edit self) -> List<u8>? {
-  if @is_too_large { none } else { replace(edit @body, []) }
+  if @size > @max_size { none } else { replace(edit @body, []) }
 }
 
 // Returns how many bytes it used, which is all of them unless the message ended first.
@@ -108,7 +114,8 @@ fn Decoder.end_line(edit self) -> Position {
 }
 
 fn Decoder.keep(edit self, byte: u8) {
-  if @body.size < @max_size { @body.push(byte) } else { @is_too_large = true }
+  if @size < @max_size { @body.push(byte) }
+  @size += 1
 }
 
 // Whether every line that begins with a dot has a second one, so that none can end a message. A

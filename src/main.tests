@@ -1714,6 +1714,37 @@ test "senders who stall in large messages hold up no small ones, and are soon cu
   })
 }
 
+// Begins a message to Ann on each of these connections, and sends this much of it.
+fn stall(connections: [Str], size: Int) {
+  for connection in connections {
+    _ = say(connection, "HELO tool\r\nMAIL FROM:<>\r\nRCPT TO:<ann>\r\nDATA")
+    expect write_bytes(connection, "x".repeat(size), 1s).bytes() == ""
+  }
+}
+
+test "a message of just 128 KiB waits for no turn, and one with a byte more does" {
+  with_server(() => {
+    (size, reply) = each((128 << 10, accepted), ((128 << 10) + 1, ""))
+    stall(["a", "b"], 150_000)
+    begin_message("bob")
+    expect send("tool", "{"x".repeat(size - 2)}\r\n") == ""
+    expect send("tool", ".\r\n") == reply
+  })
+}
+
+test "a sender who stalls in a very large message holds up only the very large ones" {
+  with_config(team_config, () => {
+    size = (2 << 20) + 1
+    stall(["a"], size)
+    expect post("", ["bob"], "x".repeat(150_000)) == "250 2.0.0 Accepted"
+    stall(["b"], size)
+    expect send("b", "\r\n.\r\n") == ""
+    close("a")
+    expect send("b", "") == accepted
+    expect first_stat("ann") == "+OK 1 {trace_size + size + 2}"
+  })
+}
+
 test "a large message that waits too long for its turn gets 421, and none of it is run" {
   with_server(() => {
     large = "NOOP\r\n".repeat(25_000)

@@ -15,8 +15,18 @@ import ./state { database }
 
 const max_line_size = 1_000
 const large_message_size = 128 << 10
-const large_slots = 4
+const very_large_message_size = 2 << 20
 const message_timeout = 10m
+const turn_timeout = 2m
+
+// A message is held in memory until it's saved, and saving it takes several times its size. So a
+// large one needs the first of these turns, and a very large one needs all three. That leaves room
+// in 512 MB for every other connection to wait for a turn.
+table Turn   | slots: Int | slots_per_address: Int {
+  large      | 4          | 2
+  very_large | 2          | 1
+  saving     | 1          | 1
+}
 
 // RFC 5321 asks a server to wait five minutes for a command.
 pub const options: listener.Options = listener.Options {
@@ -231,29 +241,35 @@ fn Session.receive_message(
   deadline = Clock.monotonic() + message_timeout
   var decoder = dots.Decoder(directory.max_message_bytes, start: envelope.trace)
   spec before = connection.consumed
-  while not decoder.is_finished() and decoder.size() < large_message_size {
-    invariant has_decoded_since(before, connection, decoder)
-
-    read_more(edit connection, edit decoder, deadline)
-  }
-
+  read_message(edit connection, edit decoder, deadline, until_over: large_message_size)
   if decoder.is_finished() { return save(directory, envelope, edit decoder) }
 
-  // A message is held in memory until it's saved, so large ones take turns.
-  reply = slots.run_when_free(
-    "large messages",
-    () => large_slots,
-    2m,
-    max_per_tenant: large_slots / 2,
-    () => {
-      read_rest(edit connection, edit decoder, deadline)
-      save(directory, envelope, edit decoder)
-    },
-  ) else fail listener.EndReason.full
+  decoder.free_spare_memory()
+  reply = in_turn(:large, () => {
+    read_message(edit connection, edit decoder, deadline, until_over: very_large_message_size)
+    if decoder.is_finished() { return save(directory, envelope, edit decoder) }
+
+    in_turn(:very_large, () => {
+      decoder.reserve_max_size()
+      read_message(edit connection, edit decoder, deadline)
+      in_turn(:saving, () => save(directory, envelope, edit decoder))
+    })
+  })
+
   prove has_decoded_since(before, connection, decoder)
   prove decoder.is_finished()
   prove any save(_, _, decoded) returned _ { decoded.wire == decoder.wire }
   reply
+}
+
+fn in_turn(turn: Turn, work: fn() -> Text fails listener.EndReason) -> Text {
+  slots.run_when_free(
+    "{turn.name} messages",
+    () => turn.slots,
+    turn_timeout,
+    max_per_tenant: turn.slots_per_address,
+    work,
+  ) else fail listener.EndReason.full
 }
 
 // Whether the decoder has had just the bytes that the connection has given after `before`.
@@ -265,16 +281,21 @@ spec fn has_decoded_since(
   decoder.wire.starts_with("\r\n") and connection.consumed == before + decoder.wire[2..]
 }
 
-fn read_rest(
+// Reads until the message has ended, or more than `until_over` bytes of it are in memory.
+fn read_message(
   edit connection: listener.Connection,
   edit decoder: dots.Decoder,
   deadline: MonotonicTime,
+  until_over: Size? = none,
 ) {
   claim (old decoder.wire).is_prefix_of(decoder.wire)
   claim connection.consumed == old connection.consumed + decoder.wire[(old decoder.wire).size..]
-  claim if succeeds { decoder.is_finished() }
+  claim if succeeds and until_over is none { decoder.is_finished() }
 
-  while not decoder.is_finished() { read_more(edit connection, edit decoder, deadline) }
+  while not decoder.is_finished() {
+    if until_over is some(size) and decoder.kept_size() > size { return }
+    read_more(edit connection, edit decoder, deadline)
+  }
 }
 
 fn read_more(

@@ -22,7 +22,7 @@ CROWD = 256  # In 512 MB, the server takes this many SMTP connections.
 
 # The store can't compress these lines. Each takes 1 KiB, and none begins with a dot.
 NOISE = random.Random(1).randbytes(LARGEST).translate(bytes.maketrans(b"\r\n.", b"rnd"))
-LINES = memoryview(b"".join(NOISE[at:at + 1022] + b"\r\n" for at in range(0, LARGEST, 1024)))
+LINES = b"".join(NOISE[at:at + 1022] + b"\r\n" for at in range(0, LARGEST, 1024))
 
 
 @contextlib.contextmanager
@@ -56,7 +56,7 @@ def post(number, size):
         client.mail("ci")
         client.rcpt("bob")
         assert client.docmd("DATA")[0] == 354
-        for part in [b"%08d" % number, LINES[8:size], b".\r\n"]:
+        for part in [b"%08d" % number, memoryview(LINES)[8:size], b".\r\n"]:
             client.send(part)
         return client.getreply()[0]
 
@@ -67,9 +67,13 @@ def bobs_sizes():
     client.user("bob")
     client.pass_("the-password-of-bob")
     found = []
-    for index in range(client.stat()[0]):
-        message = b"\r\n".join(client.retr(index + 1)[1][2:]) + b"\r\n"
-        assert message[8:] == LINES[8:len(message)].tobytes()
+    for index, size in [map(int, line.split()) for line in client.list()[1]]:
+        # `retr` reads a line at a time, which would double this script's time.
+        client.sock.sendall(b"RETR %d\r\n" % index)
+        assert client.file.readline() == b"+OK\r\n"
+        trace = client.file.readline() + client.file.readline()
+        message = client.file.read(size - len(trace))
+        assert LINES.startswith(memoryview(message)[8:], 8) and client.file.readline() == b".\r\n"
         found.append((int(message[:8]), len(message)))
     client.quit()
     return sorted(found)
