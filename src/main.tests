@@ -1392,6 +1392,51 @@ test "if the operator is gone or full when time runs out, the mailboxes are logg
   })
 }
 
+// ## The log of lost mail
+
+const lost_heading = "full mailboxes missed a message, and nobody got a notice: "
+
+// The alias `all` is Bob and these mailboxes, each of which has this quota. Cat never has room.
+fn crowd_config(names: [Text], quota: Int = 0) -> Text {
+  mailboxes = names.map(name => "\"{name}\": \{ \"quota_bytes\": {quota} }, ").join("")
+  members = names.map(name => "\"{name}\", ").join("")
+  team_config
+    .replace(`"cat": {`, "{mailboxes}\"cat\": \{")
+    .replace(`"pets":`, "\"all\": [{members}\"bob\"], \"pets\":")
+}
+
+// Returns the names in the log's lines that begin with this heading, in order of name.
+fn logged_names(since: scenarios.Checkpoint, heading: Str) -> List<Text> {
+  lists = since.log_lines().filter_map(line => line.strip_prefix(heading).map(list => Text(list)))
+  lists.flat_map(list => list.trim_chars(`"`).words().map(name => Text(name))).sorted()
+}
+
+test "if nobody gets a notice, the log names each of sixty mailboxes once" {
+  names = List.filled_by(60, i => "firstname.lastname{i.zero_pad(2)}")
+  plain = crowd_config(names)
+  cases: List<(Text, Text)> = [
+    (plain, ci),
+    (with_operator(plain, `"cat"`), ci),
+    (plain, "cat@corp.test"),
+    (plain, ""),
+  ]
+  (config_text, sender) = cases[each(0..cases.size)]
+  with_config(config_text, () => {
+    since = checkpoint()
+    expect post(sender, ["all"], "Hi") == "250 2.0.0 Accepted, but 60 of the mailboxes had no room"
+    expect logged_names(since, lost_heading) == names
+  })
+}
+
+test "the log names each of 2,000 mailboxes that have the longest names" {
+  names = List.filled_by(2_000, i => i.zero_pad(64))
+  with_config(crowd_config(names), () => {
+    since = checkpoint()
+    expect post(ci, ["all"], "Hi") == "250 2.0.0 Accepted, but 2000 of the mailboxes had no room"
+    expect logged_names(since, lost_heading) == names
+  })
+}
+
 // ## What a notice quotes
 
 // Cat never has room here, and Dan has room for 1,000 bytes.
