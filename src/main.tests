@@ -1395,11 +1395,13 @@ test "if the operator is gone or full when time runs out, the mailboxes are logg
 // ## The log of lost mail
 
 const lost_heading = "full mailboxes missed a message, and nobody got a notice: "
+const ran_out_heading = "a message ran out of time, and nobody got a notice: "
 
-// The alias `all` is Bob and these mailboxes, each of which has this quota. Cat never has room.
-fn crowd_config(names: [Text], quota: Int = 0) -> Text {
-  mailboxes = names.map(name => "\"{name}\": \{ \"quota_bytes\": {quota} }, ").join("")
-  members = names.map(name => "\"{name}\", ").join("")
+// The alias `all` is Bob, these mailboxes that never have room, and these that have 1,000 bytes.
+fn crowd_config(full: [Text], small: [Text] = []) -> Text {
+  quotas = full.map(name => (name, 0)) + small.map(name => (name, 1_000))
+  mailboxes = quotas.map(((name, quota)) => "\"{name}\": \{ \"quota_bytes\": {quota} }, ").join("")
+  members = (full + small).map(name => "\"{name}\", ").join("")
   team_config
     .replace(`"cat": {`, "{mailboxes}\"cat\": \{")
     .replace(`"pets":`, "\"all\": [{members}\"bob\"], \"pets\":")
@@ -1435,6 +1437,29 @@ test "the log names each of 2,000 mailboxes that have the longest names" {
     expect post(ci, ["all"], "Hi") == "250 2.0.0 Accepted, but 2000 of the mailboxes had no room"
     expect logged_names(since, lost_heading) == names
   })
+}
+
+type Count = Int where 0 <= it <= 100
+type NameSize = Int where 3 <= it <= 64
+
+test "the log names just those who lose a message, whole and once, at once or when time runs out" (
+  full_count: Count,
+  small_count: Count,
+  name_sizes: [NameSize; 2],
+) {
+  names = List.filled_by(full_count + small_count, i => i.zero_pad(name_sizes[i % 2]))
+  (full, small) = (names[..full_count], names[full_count..])
+  with_config(
+    with_waiting(crowd_config(full, small), `{ "seconds": 1, "max_bytes": 2000 }`),
+    () => {
+      _ = post_sized("", ["all"], 1000)
+      since = checkpoint()
+      expect post(ci, ["all"], "Hi").starts_with("250 ")
+      wait(6s)
+      expect logged_names(since, lost_heading) == full.sorted()
+      expect logged_names(since, ran_out_heading) == small.sorted()
+    },
+  )
 }
 
 // ## What a notice quotes
