@@ -21,6 +21,7 @@
 13. The operator hears at most once that a mailbox missed a message, even across a crash.
 14. A notice quotes nothing of my message but its headers.
 15. In 512 MB, sending the largest messages at once gets none of them reset for lack of memory.
+16. If nobody gets a notice, the log names every mailbox that missed my accepted message.
 
 ## Other rules
 Addresses
@@ -53,6 +54,7 @@ Quotas and notices
 - A sender is local if its `MAIL FROM` address names a mailbox or an alias here. Any other sender may send mail too, but gets no notice, since the server never sends mail out.
 - Mail from `MAILER-DAEMON` here, which is a notice's From address, is taken to be a notice and causes none, even if the config has that name.
 - The quota outranks a notice: one that doesn't fit the sender's mailbox never waits, and is dropped. The mailboxes that missed the message are then logged. If nobody got it or waits for it either, it's refused.
+- The log names each of those mailboxes whole and once, up to 15 to a line, and each line begins the same way.
 - A notice for a sender that's an alias goes to that alias's mailboxes.
 
 Waiting

@@ -78,6 +78,11 @@ pub fn Directory.local_name(self, address: Address) -> Text? {
   address.unquoted_name().lower_ascii()
 }
 
+// Joins names into lists that each fit in a line of the log, which cuts a text off at 1,000 bytes.
+pub fn lists_for_log(names: [Text]) -> List<Text> {
+  names.chunks(1_000 / (max_name_size + 1)).map(few => few.join(" "))
+}
+
 // ## Aliases
 
 // Whether a group has every member of each alias that's in it.

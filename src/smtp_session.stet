@@ -7,7 +7,7 @@ import server/slots
 import server/store
 import ./addresses { Address }
 import ./delivery { Mail }
-import ./directory { Directory }
+import ./directory { Directory, lists_for_log }
 import ./dots
 import ./headers
 import ./smtp_commands { is_data }
@@ -352,9 +352,10 @@ fn save(directory: Directory, envelope: Envelope, edit decoder: dots.Decoder) ->
 
   if not outcome.is_accepted() { return mailbox_full }
   if outcome.message.full.is_empty() { return "250 2.0.0 Accepted" }
-  missed = outcome.missed()
-  if not missed.is_empty() and not outcome.is_notified() {
-    Log.line("full mailboxes missed a message, and nobody got a notice: {missed.join(" ")}")
+  if not outcome.is_notified() {
+    for names in lists_for_log(outcome.missed()) {
+      Log.line("full mailboxes missed a message, and nobody got a notice: {names}")
+    }
   }
 
   reply = "250 2.0.0 Accepted, but {outcome.message.full.size} of the mailboxes had no room"

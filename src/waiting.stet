@@ -7,7 +7,7 @@ import server/rules
 import server/saved_state
 import server/store
 import ./delivery
-import ./directory { Directory }
+import ./directory { Directory, lists_for_log }
 import ./state { database, MessageId }
 
 // Other writers wait for a change, but a much smaller one would fall behind a flood of new mail.
@@ -17,9 +17,6 @@ const rows_per_step = 1_024
 const bytes_per_row = 16 << 10
 
 const check_interval = 500ms
-
-// The log cuts a text off at 1,000 bytes, and a name may have 64.
-const names_per_log_line = 15
 
 // A start gives one more try to a message whose deadline has passed, and a QUIT doesn't.
 pub type Occasion = start | quit
@@ -124,7 +121,7 @@ fn is_any_overdue(now: Moment) -> Bool {
 }
 
 fn log_untold(edit tx: saved_state.Tx, missed: [Text]) {
-  for names in missed.chunks(names_per_log_line) {
-    tx.log_after_commit("a message ran out of time, and nobody got a notice: {names.join(" ")}")
+  for names in lists_for_log(missed) {
+    tx.log_after_commit("a message ran out of time, and nobody got a notice: {names}")
   }
 }
