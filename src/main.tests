@@ -1462,6 +1462,20 @@ test "the log names just those who lose a message, whole and once, at once or wh
   )
 }
 
+test "the log names a mailbox whose wait runs out just as the server is stopped" {
+  with_full_mailboxes(brief_config, () => {
+    _ = post_sized("", ["dan"], 500)
+    since = checkpoint()
+    set_disk_fault(:slow(1s), optional: true)
+    wait(4500ms + 250ms * each(0..12))
+    send_sigterm()
+    set_disk_fault(:ok)
+    start([])
+    wait(5s)
+    expect logged_names(since, ran_out_heading) == ["dan"]
+  })
+}
+
 // ## What a notice quotes
 
 // Cat never has room here, and Dan has room for 1,000 bytes.
