@@ -100,8 +100,9 @@ fn expire_overdue(directory: Directory, step_size: Size) {
   claim before delivery.expire(_) { saved_state.Tx.allow_when_full called }
 
   var step = step_size
-  while is_any_overdue(Clock.now()) {
-    database.change(rules.no_caller(), (state, tx) => {
+  while not tasks.is_canceled() and is_any_overdue(Clock.now()) {
+    // A shutdown lets this step finish, or it could be saved and never logged.
+    as_cleanup(() => database.change(rules.no_caller(), (state, tx) => {
       tx.allow_when_full()  // This frees a body, and a deadline holds on a full disk too.
       var rows = 0
       for id in state.overdue(tx.now, step) {
@@ -110,7 +111,7 @@ fn expire_overdue(directory: Directory, step_size: Size) {
         rows += expiry.size / bytes_per_row + expiry.missed.size + expiry.told.size
         if expiry.told.is_empty() { log_untold(edit tx, expiry.missed) }
       }
-    }) catch e {
+    })) catch e {
       step = smaller_step(step, e)
     }
   }
