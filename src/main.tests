@@ -1868,6 +1868,54 @@ test "a message gets ten minutes, even if more of it has always arrived" {
   })
 }
 
+// Begins a message from Ci to Bob on the connection named "job", and sends this much of it.
+fn begin_job(text: Str) {
+  _ = say("job", "HELO tool\r\nMAIL FROM:<{ci}>\r\nRCPT TO:<bob>\r\nDATA")
+  expect write_bytes("job", text, 1s).bytes() == ""
+}
+
+fn lines_about_ci(since: scenarios.Checkpoint) -> List<Text> {
+  since.log_lines().filter(line => line.contains("<{ci}>"))
+}
+
+const timed_out = "421 4.4.2 Timed out\r\n"
+
+test "a job may pause for four minutes in a small message" {
+  with_config(team_config, () => {
+    since = checkpoint()
+    begin_job("Start\r\n")
+    wait(4m)
+    expect send("job", "Done\r\n.\r\n") == accepted
+    expect inbox("bob") == ["Start\r\nDone"] and lines_about_ci(since) == []
+  })
+}
+
+test "a job that pauses for too long is cut off, and the log says why" {
+  (size, pause, why) =
+    each((5, 6m, "silent for five minutes"), (200_000, 70s, "silent for a minute"))
+  with_config(team_config, () => {
+    since = checkpoint()
+    begin_job("{"x".repeat(size)}\r\n")
+    wait(pause)
+    expect send("job", "") == timed_out and inbox("bob") == []
+    expect lines_about_ci(since) is [line] and line.contains(why)
+  })
+}
+
+test "the log says why a job that never gets its turn is cut off" {
+  with_config(team_config, () => {
+    since = checkpoint()
+    stall(["a", "b"], 150_000)
+    begin_job("x".repeat(140_000))
+    for _ in 0..7 {
+      for connection in ["a", "b"] { expect send(connection, "x") == "" }
+    }
+
+    expect send("job", "") == "421 4.3.2 Too busy, try again later\r\n"
+    expect lines_about_ci(since) is [line] and line.contains("two minutes for its turn")
+  })
+}
+
 // ## Faults
 // Each of these runs many times, with a different fault inside `simulate`: a crash, a power loss, a
 // full disk or a failed sync, at each write and sync in turn.
