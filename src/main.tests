@@ -1916,6 +1916,56 @@ test "the log says why a job that never gets its turn is cut off" {
   })
 }
 
+table Piece | size: Size {
+  nothing   | 0
+  byte      | 1
+  half      | 64 << 10
+}
+
+table Pause | time: Duration {
+  brief     | 50s
+  medium    | 70s
+  long      | 290s
+  longest   | 310s
+}
+
+type Bursts = List<(Piece, Pause)> where it.size <= 8
+
+test "however a job pauses, it's cut off just when the limits say, with one line in the log" (
+  bursts: Bursts,
+  has_low_limit: Bool,
+) {
+  with_config(if has_low_limit { config_file.replace("200000", "1") } else { team_config }, () => {
+    since = checkpoint()
+    begin_job("")
+    var size = 0, elapsed = 1s, last_heard = 0s
+    for (piece, pause) in bursts {
+      reply = write_bytes("job", "x".repeat(piece.size), pause.time).bytes()
+      if piece.size > 0 { last_heard = elapsed }
+      size += piece.size
+      elapsed += pause.time
+
+      (allowed, silence) = if size <= 128 << 10 { (5m, "five minutes") } else { (1m, "a minute") }
+      silent_at = last_heard + allowed
+      if elapsed >= min(silent_at, 10m) {
+        why = if silent_at < 10m { "silent for {silence}" } else { "over ten minutes" }
+        expect reply == timed_out and inbox("bob") == []
+        expect lines_about_ci(since) is [line] and line.contains(why)
+        return
+      }
+
+      expect reply == ""
+    }
+
+    expect send("job", "\r\n.\r\n")[..3] == if has_low_limit { "552" } else { "250" }
+
+    // Half of a command still gets one minute, and is no message.
+    expect write_bytes("job", "NO", 50s).bytes() == ""
+    expect write_bytes("job", "", 20s).bytes() == timed_out
+    expect lines_about_ci(since) == []
+  })
+}
+
 // ## Faults
 // Each of these runs many times, with a different fault inside `simulate`: a crash, a power loss, a
 // full disk or a failed sync, at each write and sync in turn.
