@@ -42,7 +42,8 @@ Sending
 - Every DATA that doesn't get 354 closes the connection, once its refusal and all earlier replies are sent. A refused MAIL or RCPT, or a message that's refused after its last dot, leaves it open.
 - After 451 or a lost reply, the message may still have been saved, for all of its recipients or none. Sending it again makes a second message.
 - Messages over 128 KiB take turns, four at a time and two for one client address. Those over 2 MiB then take turns again, two at a time and one for an address, and are saved one at a time. A message that waits two minutes for a turn gets 421. The server's two lines don't count toward these sizes.
-- A client is cut off after five silent minutes between commands, one silent minute within a message, or ten minutes for a whole message.
+- A client is cut off after five silent minutes between commands, or one partway through a command. README.md has the limits for a message, whose size there is counted as for the size limit.
+- The log's line about a message that's cut off has its sender in quotes, with `\x22` for any `"` in it and `\x5c` for any `\`. A client that hangs up, or a shutdown, gets no such line.
 
 Quotas and notices
 - Each copy counts in full toward its mailbox's quota, until its deletion is confirmed. Lowering a quota removes nothing.

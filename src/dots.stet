@@ -22,7 +22,7 @@ type Position =
 pub type Decoder {
   max_size: Size,
   body: List<u8> = [],
-  size: Size = 0,  // of the message so far, with any of it that's over `max_size`
+  pub readonly size: Size = 0,  // of the message so far, with any of it that's over `max_size`
   position: Position = :line_start,
   // The line ending of the DATA command, and then all the bytes that have been used.
   pub readonly wire: ProofOnly<List<u8>> = proof_only(['\r', '\n']),

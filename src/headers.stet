@@ -43,9 +43,11 @@ pub fn is_notice(message: [u8], domain: Str) -> Bool {
   false
 }
 
+pub fn return_path(sender: Address?) -> Text { "<{sender?.text() else ""}>" }
+
 // The lines that go at the top of a message. They name no recipient, so all copies can share them.
 pub fn trace(sender: Address?, client: Str, domain: Str, now: Moment) -> Text {
-  "Return-Path: <{sender?.text() else ""}>\r\nReceived: from {client} by {domain}; {date(now)}\r\n"
+  "Return-Path: {return_path(sender)}\r\nReceived: from {client} by {domain}; {date(now)}\r\n"
 }
 
 expect trace(none, "tool", "corp.test", Moment.epoch())

@@ -1916,6 +1916,16 @@ test "the log says why a job that never gets its turn is cut off" {
   })
 }
 
+test "the log doesn't blame a job's pace for a shutdown" {
+  with_config(team_config, () => {
+    since = checkpoint()
+    stall(["a", "b"], 150_000)
+    begin_job("x".repeat(each(1, 140_000)))
+    send_sigterm()
+    expect since.exit_codes() == [0] and not since.was_logged("was cut off")
+  })
+}
+
 table Piece | size: Size {
   nothing   | 0
   byte      | 1

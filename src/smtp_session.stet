@@ -1,5 +1,6 @@
 // Handles one SMTP connection. A message is confirmed only once it's safely on disk.
 import net
+import tasks
 import server/listener
 import server/rules
 import server/saved_state
@@ -16,6 +17,8 @@ import ./state { database }
 const max_line_size = 1_000
 const large_message_size = 128 << 10
 const very_large_message_size = 2 << 20
+const small_message_silence = 5m
+const large_message_silence = 1m  // It may be holding a turn.
 const message_timeout = 10m
 const turn_timeout = 2m
 
@@ -26,6 +29,15 @@ table Turn   | slots: Int | slots_per_address: Int {
   large      | 4          | 2
   very_large | 2          | 1
   saving     | 1          | 1
+}
+
+// Why the server gave up on a message.
+table Cutoff   | reason: listener.EndReason | why: LogLine {
+  small_silent | :idle                      | "it was silent for five minutes"
+  large_silent | :idle                      | "it was over 128 KiB, and silent for a minute"
+  too_slow     | :idle                      | "it took over ten minutes"
+  crowded_out  | :full                      | "it was slow, and the server was full"
+  no_turn      | :full                      | "it waited two minutes for its turn"
 }
 
 // RFC 5321 asks a server to wait five minutes for a command.
@@ -238,6 +250,17 @@ fn Session.receive_message(
   envelope = @envelope.take() else return "503 5.5.1 Send MAIL first"
 
   connection.send("354 End the message with <CR><LF>.<CR><LF>\r\n")
+  read_and_save(edit connection, directory, envelope) catch Cutoff(cutoff) {
+    Log.line("a message from {headers.return_path(envelope.sender)} was cut off: {cutoff.why}")
+    fail cutoff.reason
+  }
+}
+
+fn read_and_save(
+  edit connection: listener.Connection,
+  directory: Directory,
+  envelope: Envelope,
+) -> Text {
   deadline = Clock.monotonic() + message_timeout
   var decoder = dots.Decoder(directory.max_message_bytes, start: envelope.trace)
   spec before = connection.consumed
@@ -262,14 +285,16 @@ fn Session.receive_message(
   reply
 }
 
-fn in_turn(turn: Turn, work: fn() -> Text fails listener.EndReason) -> Text {
-  slots.run_when_free(
+fn in_turn(turn: Turn, work: fn() -> Text fails listener.EndReason | Cutoff) -> Text {
+  reply = slots.run_when_free(
     "{turn.name} messages",
     () => turn.slots,
     turn_timeout,
     max_per_tenant: turn.slots_per_address,
     work,
-  ) else fail listener.EndReason.full
+  )
+  if reply is none and tasks.is_canceled() { fail listener.EndReason.full }  // It's a shutdown.
+  reply else fail Cutoff.no_turn
 }
 
 // Whether the decoder has had just the bytes that the connection has given after `before`.
@@ -312,9 +337,33 @@ fn read_more(
   }
 
   // The listener's time limit ends only a wait, and a fast sender is never waited for.
-  if Clock.monotonic() >= deadline { fail listener.EndReason.idle }
-  if connection.buffered_size() == 0 { connection.fill_buffer() }
+  now = Clock.monotonic()
+  if now >= deadline { fail Cutoff.too_slow }
+  if connection.buffered_size() == 0 {
+    wait_for_more(edit connection, decoder.size, deadline - now)
+  }
+
   connection.skip(decoder.feed(connection.buffered()))
+}
+
+// Waits for more of a message that has `size` bytes so far.
+fn wait_for_more(edit connection: listener.Connection, size: Size, time_left: Duration) {
+  (silence, cutoff) = if size <= large_message_size {
+    (small_message_silence, Cutoff.small_silent)
+  } else {
+    (large_message_silence, Cutoff.large_silent)
+  }
+
+  command_timeout = replace(edit connection.read_timeout, min(silence, time_left))
+  connection.fill_buffer() catch reason {
+    match reason {
+      :idle => fail if silence < time_left { cutoff } else { Cutoff.too_slow }
+      :full => fail Cutoff.crowded_out
+      else => fail reason
+    }
+  }
+
+  connection.read_timeout = command_timeout
 }
 
 fn save(directory: Directory, envelope: Envelope, edit decoder: dots.Decoder) -> Text {
