@@ -1535,6 +1535,37 @@ test "a notice that a message waits, or that its time has run out, quotes none o
   })
 }
 
+test "a notice quotes the subject first, and the copies keep their order" {
+  with_payroll(() => {
+    to_line = "To: {"x".repeat(1_196)}"
+    text = "From: {ann}\r\n{to_line}\r\nsubject: Nightly\r\n build\r\nX-Job: 7\r\n\r\nDone"
+    expect post(ann, ["pay"], text) == missed_one
+    expect own_quote(only_message("ann"), ann) == ["subject: Nightly", " build", "From: {ann}"]
+    expect inbox("hr") == [text]
+  })
+}
+
+const utf8_headers: List<Text> = [
+  "MIME-Version: 1.0",
+  "Content-Type: text/plain; charset=utf-8",
+  "Content-Transfer-Encoding: 8bit",
+]
+
+test "a notice says that it's UTF-8 if the subject needs that, and not if only the text does" {
+  cases: List<(Text, Text, List<Text>)> = [
+    ("Subject: Café closed", "Done", utf8_headers),
+    ("Subject: Build", "Café", []),
+  ]
+  (subject, text, added) = each(cases)
+  with_payroll(() => {
+    expect post(ann, ["pay"], "{subject}\r\n\r\n{text}") == missed_one
+    notice = only_message("ann")
+    expect notice[6..9 + added.size]
+      == ["Auto-Submitted: auto-replied"] + added + ["", missed_heading]
+    expect own_quote(notice, ann) == [subject]
+  })
+}
+
 // ## Collecting
 
 test "a mailbox opens only with its own password" {
