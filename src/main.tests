@@ -1566,6 +1566,23 @@ test "a notice says that it's UTF-8 if the subject needs that, and not if only t
   })
 }
 
+test "both notices quote the subject, wherever it falls among a stored message's pieces" {
+  waiting = `{ "seconds": 5, "max_bytes": 200000 }`
+  with_payroll(with_waiting(with_quota(payroll_config, "dan", 200_000), waiting), () => {
+    expect post_sized("", ["dan"], 200_000) == "250 2.0.0 Accepted"
+    subject_start = (64 << 10) * each(1, 2) - each(-1, 0, 4, 15, 16, 17, 23, 24, 40)
+    to_line = "To: {"x".repeat(subject_start - trace_size - ann.size - 6)}"
+    text = "{to_line}\r\nSubject: Café\r\n more\r\n{secret_text}"
+    expect post(ann, ["dan"], text) == waits_for(1, full: 1)
+    wait(11s)
+    notices = whole_messages("ann")
+    expect notices.size == 2
+    for notice in notices {
+      expect own_quote(notice, ann) == ["Subject: Café", " more"] and notice[7..10] == utf8_headers
+    }
+  })
+}
+
 // ## Collecting
 
 test "a mailbox opens only with its own password" {
