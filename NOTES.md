@@ -50,7 +50,9 @@ Quotas and notices
 - A full mailbox that's named directly is refused in the SMTP session where that's possible, and is otherwise listed in the notice. It gets 552 at RCPT if it's known to have no room and the message couldn't wait, going by SIZE if the client gave one.
 - Those refusals let any sender work out how much room a mailbox has left, and how much mail is waiting.
 - A message that finds some mailboxes full gets a 250 that says how many, and for how many of those it waits. One that nobody gets or waits for is refused with 552, unless it went to an alias and its sender got a notice.
-- A local sender gets one notice at once, which lists the mailboxes that missed it and then those that it waits for, and quotes up to 1,000 bytes of headers. If none missed it, the subject is `Delayed mail: mailbox full`. A missed message isn't tried again.
+- A local sender gets one notice at once, which lists the mailboxes that missed it and then those that it waits for. If none missed it, the subject is `Delayed mail: mailbox full`. A missed message isn't tried again.
+- Each notice to a sender quotes the server's two lines, the message's first `Subject` header in any case, and then its other headers in order. It stops before the first line that would go over 1,000 bytes.
+- A notice that quotes any byte above 127 has three more headers after `Auto-Submitted`, which say that it's 8-bit UTF-8 text. The bytes are unchanged, even if they aren't UTF-8.
 - A header is a line that begins with a name and a colon, together with the lines right after it that begin with a space or tab. A name is one or more printable ASCII bytes, none a space or colon. A message's headers end at its first line that's no part of one.
 - A sender is local if its `MAIL FROM` address names a mailbox or an alias here. Any other sender may send mail too, but gets no notice, since the server never sends mail out.
 - Mail from `MAILER-DAEMON` here, which is a notice's From address, is taken to be a notice and causes none, even if the config has that name.

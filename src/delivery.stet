@@ -562,7 +562,7 @@ pub fn expire(
   }
 
   sender = message.notice_to else return Expiry { size, missed: state.remove_waits(id), told: [] }
-  start = state.first_waiting_piece(id)
+  start = state.read_waiting(id, headers.has_all_headers)
   missed = state.remove_waits(id)
   text = headers.failure_notice(sender, missed, start, directory.domain, notice_id, now)
   Expiry { size, missed, told: place(edit state, directory, [sender], notice_id, text).delivered }

@@ -8,6 +8,13 @@ pub const notice_author = "mailer-daemon"
 // A notice has to fit in its mailbox too, so it quotes little.
 const max_quoted_size = 1_000
 
+// A mail reader takes a message with none of these to be ASCII.
+const utf8_headers: List<Text> = [
+  "MIME-Version: 1.0",
+  "Content-Type: text/plain; charset=utf-8",
+  "Content-Transfer-Encoding: 8bit",
+]
+
 fn date(now: Moment) -> Text { time.format_http(now).replace("GMT", "+0000") }
 
 // Whether a message begins by saying that no notice may be sent about it.
@@ -117,18 +124,19 @@ fn write_notice(
   claim has_no_return_path(result)
   claim has_notice_header(result, notice_from_line(domain))
 
-  header_lines: List<Text> = [
+  var header_lines: List<Text> = [
     "To: {to}@{domain}",
     "Subject: {status} mail: mailbox full",
     "Date: {date(now)}",
     "Message-ID: <{id}@{domain}>",
     "Auto-Submitted: auto-replied",
-    "",
   ]
+  if not quoted.is_ascii() { header_lines += utf8_headers }
+
   notice = concat([
     "Return-Path: <>\r\n",
     notice_from_line(domain),
-    (header_lines + lines).join("\r\n"),
+    (header_lines + [""] + lines).join("\r\n"),
     "\r\n",
     quoted,
   ])
@@ -203,11 +211,31 @@ fn Headers.of(message: [u8]) -> Headers {
   Headers { server_lines: message[..own], own: leading_headers(message[own..]) }
 }
 
-// Returns as many whole lines as a notice may quote.
+// Whether the start of a message has all of its headers, however it goes on.
+pub fn has_all_headers(start: [u8]) -> Bool {
+  found = Headers.of(start)
+  start[found.server_lines.size + found.own.size..].has('\n')
+}
+
+// Returns as many whole lines as a notice may quote, with the subject ahead of the other headers.
 fn Headers.quote(self) -> List<u8> {
-  lines = concat([@server_lines, @own.first_items(max_quoted_size)])
+  (start, end) = find_subject(@own) else (0, 0)
+  parts = [@server_lines, @own[start..end], @own[..start], @own[end..]]
+  lines = parts.map(bytes => bytes.first_items(max_quoted_size)).join("")
   last_end = lines.first_items(max_quoted_size).find_last('\n') else return []
   lines[..last_end + 1]
+}
+
+// Returns where the first Subject header starts and ends.
+fn find_subject(own: [u8]) -> (Size, Size)? {
+  var start = 0
+  while not own[start..].starts_with_no_case_ascii("Subject:") {
+    start += (try own[start..].find('\n')) + 1
+  }
+
+  var end = start + first_line(own[start..]).size
+  while is_continuation(first_line(own[end..])) { end += first_line(own[end..]).size }
+  (start, end)
 }
 
 // Returns a text's first line with its ending, or nothing if it has no whole line.
@@ -232,16 +260,16 @@ fn leading_headers(text: [u8]) -> [u8] {
     line = first_line(text[size..])
     prove if line.size > 0 { begins_header(line) == begins_header(text[size..]) }
     is_continued = size > 0 and is_continuation(line)
-    if not is_continued and header_name(line) is none { return text[..size] }
+    if not is_continued and not is_named(line) { return text[..size] }
     size += line.size
   }
 }
 
 fn is_continuation(line: [u8]) -> Bool { line.first() is some(' ' | '\t') }
 
-fn header_name(line: [u8]) -> [u8]? {
-  claim (result is not none) == begins_header(line)
+fn is_named(line: [u8]) -> Bool {
+  claim result == begins_header(line)
 
-  end = try line.find_where(byte => byte == ':' or byte is not '!'..='~')
-  if end > 0 and line[end] == ':' { line[..end] } else { none }
+  end = line.find_where(byte => byte == ':' or byte is not '!'..='~') else return false
+  end > 0 and line[end] == ':'
 }

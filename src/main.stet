@@ -46,7 +46,7 @@ claim never uses waiting.try_mailbox except [pop3_session.serve_mailbox, waiting
 
 // Otherwise a wait ends only when its time runs out, and only that notice quotes a stored message.
 claim never uses state.State.remove_waits except [delivery.expire]
-claim never uses state.State.first_waiting_piece except [delivery.expire]
+claim never uses state.State.read_waiting except [delivery.expire]
 claim never uses delivery.expire except [waiting.expire_overdue]
 
 // Those name the methods that State has today. No other code can reach the stored mail by a new

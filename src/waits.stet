@@ -119,9 +119,19 @@ pub fn State.waiting_message(self, id: MessageId) -> WaitingMessage {
   @waiting_messages.get(id) else panic("that message isn't waiting")
 }
 
-// Returns the first piece of a waiting message, which has all that a notice quotes.
-pub fn State.first_waiting_piece(self, id: MessageId) -> List<u8> {
-  @chunks.get((id, 0))?.bytes else panic("a waiting message has a body")
+// Returns just the first piece of a waiting message if that's enough, and otherwise all of it.
+pub fn State.read_waiting(self, id: MessageId, is_enough: fn([u8]) -> Bool) -> List<u8> {
+  var body = @waiting_piece(id, 0)
+  if is_enough(body) { return body }
+
+  size = @waiting_message(id).size
+  body.reserve_exact(size - body.size)
+  for index in 1..chunk_count(size) { body.extend(@waiting_piece(id, index)) }
+  body
+}
+
+fn State.waiting_piece(self, id: MessageId, index: Int) -> List<u8> {
+  @chunks.get((id, index))?.bytes else panic("a waiting message has a body")
 }
 
 // Makes a message wait for these mailboxes. Its body has to be stored by the same change.
