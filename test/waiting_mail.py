@@ -51,11 +51,11 @@ def server(folder, quotas, seconds=3600):
         process.wait()
 
 
-def post(recipient, message):
+def post(recipient, message, sender=""):
     """Returns the text of the reply."""
     with smtplib.SMTP("127.0.0.1", SMTP_PORT, "tool", timeout=120) as client:
         client.helo()
-        client.mail("")
+        client.mail(sender)
         client.rcpt(recipient)
         return client.data(message)[1]
 
@@ -152,7 +152,21 @@ def everyone_who_is_missed_is_logged():
         assert sorted(re.findall(r"user\d+", log.read())) == sorted(STAFF)
 
 
+def the_subject_comes_last_in_the_most_headers():
+    subject = "Subject: Café".encode()
+    message = b"A:\r\n" * (LARGEST // 4 - 4) + subject + b"\r\n"
+    with server("headers", {"ann": 1 << 30, "dan": 40_000_000}, seconds=1):
+        fill("dan", 10_000_000)
+        assert post("dan", message, sender="ann").endswith(b"; waiting for 1")
+        time.sleep(1 + 5)
+        client = sign_in("ann")
+        for number in [1, 2]:
+            notice = client.retr(number)[1]
+            assert notice[notice.index(b"Its headers began:") + 3:][:2] == [subject, b"A:"]
+
+
 many_messages_arrive()
 many_messages_run_out()
 the_largest_waits_for_everyone()
 everyone_who_is_missed_is_logged()
+the_subject_comes_last_in_the_most_headers()
