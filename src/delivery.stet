@@ -74,6 +74,12 @@ pub fn Outcome.is_stored(self) -> Bool {
 // A message that left no trace has to be refused.
 pub fn Outcome.is_accepted(self) -> Bool { @is_stored() or @is_notified() }
 
+// Whether this is the latest notice that was written, with nothing added to it.
+spec fn is_as_written(body: [u8]) -> Bool {
+  (last headers.failure_notice returned text and text == body)
+    or (last headers.operator_notice returned text and text == body)
+}
+
 // Stores a message, and if a mailbox is too full for it, a notice for its sender or the
 // operator.
 pub fn deliver(
@@ -188,6 +194,9 @@ pub fn deliver(
           == (result.message.full.has(mailbox) and not result.waiting.has(mailbox))
       }
   }
+
+  // What's stored as a notice is just what was written for one.
+  claim before place(_, _, _, placed, body) { placed == id or is_as_written(body) }
 
   // It's placed as any message is, so each of those mailboxes gets it if it has room.
   claim if result.notice is some(notice) {
@@ -535,6 +544,7 @@ pub fn expire(
     }
   }
 
+  claim before place(_, _, _, _, body) { is_as_written(body) }
   claim if not result.told.is_empty() {
     state.piece(notice_id, 0) is some(start) and headers.has_no_return_path(start)
   }
