@@ -1,9 +1,8 @@
 # Notes
 
 ## Open questions
-- Should the operator hear of lost mail from `<>`? For now they don't, since that's how a failure notice is sent, and rule 5 outranks telling them. So a tool has to send from an address to be reported.
-- Should the operator's notices count toward their quota? For now they do, by rule 3. So rule 12 covers the delivery that causes a notice, but one that's left in a mailbox takes room from later mail, including mail that waits for that mailbox.
-- Should the operator's notice be saved in the same change as its message? For now it is, so that no crash loses it. The cost to rule 12 is that the message fails too if that notice makes the change fail, as when the operator's mailbox can't be read, or at README.md's limit of some 100,000 listed mailboxes.
+- Should rule 16 hold across a crash? For now a wait's end is logged just after it's saved, so a kill or a power loss between the two loses its lines. Closing that gap means storing what's still to be logged, and then a crash could log a mailbox twice.
+- Should mail stop when the log's reader falls behind? For now it doesn't, so rule 16 fails once more than 1 MB of lines is waiting for a pipe, which is some 15,000 of the longest names. A log that goes to a file has no such limit.
 
 ## Rules that must always hold
 1. Everyone whom my message is addressed to, directly or through any aliases, gets exactly one copy if they have room, or make room while it waits for them. Nobody else gets one.
@@ -17,7 +16,7 @@
 9. No text in a message can end it early or be run as a command. Nor is any text that follows a refused DATA, whenever it arrives.
 10. However much mail I have, I can collect and delete all of it, oldest first, in enough sessions.
 11. Mail that waits for me ends in just one way: I get exactly one copy, unchanged, or its time runs out and I never do. No crash or deletion loses it, or repeats a copy or a notice.
-12. Telling the operator never changes the reply to my message, or who gets it.
+12. Telling the operator never changes the reply to my message, or who gets it, with two limits. The notice counts toward the operator's quota, so it takes room from later mail and from mail that waits for that mailbox, even the message that it's about. And it's saved in the same change as my message, so both fail if it makes that change fail, as when the operator's mailbox can't be read, or at README.md's limit of some 100,000 listed mailboxes.
 13. The operator hears at most once that a mailbox missed a message, even across a crash.
 14. A notice quotes nothing of my message but its headers.
 15. In 512 MB, sending the largest messages at once gets none of them reset for lack of memory.
@@ -31,7 +30,6 @@ Addresses
 - A recipient gets 550 if it's unknown, in another domain, or an alias that leads to no mailbox.
 - If the disk can't be read, RCPT for a mailbox gets 451, and a POP3 sign-in gets `[SYS/TEMP]`.
 - The server won't start if a name is both a mailbox and an alias, an alias has an unknown member, or a password is for no mailbox.
-- Mail for a mailbox that's taken out of the config is kept, and comes back if the name does.
 
 Sending
 - The server puts `Return-Path` and `Received` lines above each message. They count toward quotas, but not toward the size limit.
@@ -74,7 +72,7 @@ Waiting
 The operator
 - When a full mailbox misses an accepted message from an address that isn't local, the operator gets one notice at once for the mailboxes that it can't wait for, and one when time runs out for those that it still waited for.
 - That notice gives the sender as in the Return-Path line, and the mailboxes in the order of their names. It quotes nothing else of the message.
-- The operator isn't told of a refusal, a mailbox that's only being waited for, or mail that counts as a notice. Nor of a local sender's mail, even if that sender has no room for a notice, leads to no mailbox or has since left the config.
+- The operator isn't told of a refusal, a mailbox that's only being waited for, or mail that counts as a notice, as all mail from `<>` does. Nor of a local sender's mail, even if that sender has no room for a notice, leads to no mailbox or has since left the config.
 - A message that was accepted with no operator set is never reported. Any other is reported to whoever is the operator when the notice is sent.
 - The notice goes to each of the operator's mailboxes that has room once the message itself has been delivered, and never waits. If nobody gets it, the mailboxes that missed the message are logged.
 
