@@ -252,13 +252,13 @@ fn leading_headers(text: [u8]) -> [u8] {
 
   var size = 0
   loop {
+    // Each line so far is part of a header, so the headers can't end any sooner.
     invariant size <= text.size and begins_line(text, size)
     invariant every at in 0..size {
       if begins_line(text, at) { is_header_line(text, at) }
     }
 
     line = first_line(text[size..])
-    prove if line.size > 0 { begins_header(line) == begins_header(text[size..]) }
     is_continued = size > 0 and is_continuation(line)
     if not is_continued and not is_named(line) { return text[..size] }
     size += line.size
