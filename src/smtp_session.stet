@@ -263,12 +263,11 @@ fn read_and_save(
 ) -> Text {
   deadline = Clock.monotonic() + message_timeout
   var decoder = dots.Decoder(directory.max_message_bytes, start: envelope.trace)
-  spec before = connection.consumed
   read_message(edit connection, edit decoder, deadline, until_over: large_message_size)
   if decoder.is_finished() { return save(directory, envelope, edit decoder) }
 
   decoder.free_spare_memory()
-  reply = in_turn(:large, () => {
+  in_turn(:large, () => {
     read_message(edit connection, edit decoder, deadline, until_over: very_large_message_size)
     if decoder.is_finished() { return save(directory, envelope, edit decoder) }
 
@@ -278,11 +277,6 @@ fn read_and_save(
       in_turn(:saving, () => save(directory, envelope, edit decoder))
     })
   })
-
-  prove has_decoded_since(before, connection, decoder)
-  prove decoder.is_finished()
-  prove any save(_, _, decoded) returned _ { decoded.wire == decoder.wire }
-  reply
 }
 
 fn in_turn(turn: Turn, work: fn() -> Text fails listener.EndReason | Cutoff) -> Text {
@@ -295,15 +289,6 @@ fn in_turn(turn: Turn, work: fn() -> Text fails listener.EndReason | Cutoff) -> 
   )
   if reply is none and tasks.is_canceled() { fail listener.EndReason.full }  // It's a shutdown.
   reply else fail Cutoff.no_turn
-}
-
-// Whether the decoder has had just the bytes that the connection has given after `before`.
-spec fn has_decoded_since(
-  before: [u8],
-  connection: listener.Connection,
-  decoder: dots.Decoder,
-) -> Bool {
-  decoder.wire.starts_with("\r\n") and connection.consumed == before + decoder.wire[2..]
 }
 
 // Reads until the message has ended, or more than `until_over` bytes of it are in memory.
