@@ -4,63 +4,39 @@ import server/scenarios {
   checkpoint, close, connect_to, kill, power_loss, run_command, send_sigterm, set_disk_fault, start,
   wait, write_bytes,
 }
+import ./scenes/helpers/sites { Site, Waiting }
 
 with scenarios
-
-const config_file = """
-  \{
-    "domain": "corp.test",
-    "max_message_bytes": 200000,
-    "mailboxes": \{
-      "ann": \{ "quota_bytes": 1000000 },
-      "bob": \{ "quota_bytes": 1000000 },
-      "cat": \{ "quota_bytes": 1000 }
-    },
-    "aliases": \{
-      "all": ["dev", "ops"],
-      "dev": ["ann", "bob"],
-      "ops": ["bob", "all"],
-      "pets": ["cat"],
-      "void": ["void"]
-    }
-  }
-  """
-
-// Cat never has room here, and the others always do.
-const team_config = """
-  \{
-    "domain": "corp.test",
-    "mailboxes": \{
-      "ann": \{ "quota_bytes": 1073741824 },
-      "bob": \{ "quota_bytes": 1073741824 },
-      "cat": \{ "quota_bytes": 0 }
-    },
-    "aliases": \{ "team": ["bob", "cat"], "pets": ["cat"] }
-  }
-  """
-
-const passwords = """
-  ann 0 the-password-of-ann
-  bob 0 the-password-of-bob
-  cat 0 the-password-of-cat
-  """
 
 const arguments =
   "--config config.json --passwords passwords --smtp 127.0.0.1:8090 --pop3 127.0.0.1:8110"
 
-fn with_server(scenario: fn()) { with_config(config_file, scenario) }
-
-// A tested claim isn't tried on a store that has files, so each scene ends by checking the indexes.
-fn with_config(config_text: Str, password_text: Str = passwords, scenario: fn()) {
+// Starts the server and runs a scene. A tested claim isn't tried on a store that has files, so each
+// scene ends by checking the indexes.
+fn run_scene(site: Site, scene: fn()) {
   scenarios.run(
     main,
     settings: arguments.words().list(),
-    files: [("config.json", config_text), ("passwords", password_text)],
+    files: [("config.json", site.config()), ("passwords", site.passwords())],
     () => {
-      scenario()
+      if not site.begins_full.is_empty() { fill(site.begins_full) }
+      scene()
       _ = stop_and_check_store()
     },
   )
+}
+
+// Runs a scene that starts the server itself, by `arguments`.
+fn run_stopped_scene(config: Str, passwords: Str, scene: fn()) {
+  files = [("config.json", config.bytes), ("passwords", passwords.bytes)]
+  scenarios.run(main, autostart: false, files: files, scene)
+}
+
+// Starts a server that has stopped, with other settings.
+fn start_with(site: Site) {
+  scenarios.write_file("config.json", site.config())
+  scenarios.write_file("passwords", site.passwords())
+  start([])
 }
 
 fn stop_and_check_store() -> state.Totals {
@@ -119,15 +95,15 @@ fn inbox(mailbox: Str) -> List<Text> {
 // ## Starting
 
 test "a mistake in the config stops the server from starting" {
-  (from, to, complaint) = each(
-    (`"ann"`, `"Ann"`, `"Ann" must be 1 to 64 of`),
-    ("corp.test", "corp test", `"corp test" must be`),
-    ("200000", "0", "max_message_bytes"),
-    (`"cat"`, `"rat"`, `"cat" isn't a mailbox`),
-    (`"void":`, `"cat":`, `"cat" is both a mailbox and an alias`),
-    (`["void"]`, `["zed"]`, `has an unknown member, zed`),
+  (site, complaint) = each(
+    (sites.office.with_mailbox("Ann", 1), `"Ann" must be 1 to 64 of`),
+    (Site { ..sites.office, domain: "corp test" }, `"corp test" must be`),
+    (Site { ..sites.office, max_message_bytes: 0 }, "max_message_bytes"),
+    (sites.office.without_mailbox("cat"), `"cat" isn't a mailbox`),
+    (sites.office.with_alias("cat", ["void"]), `"cat" is both a mailbox and an alias`),
+    (sites.office.with_alias("void", ["zed"]), `has an unknown member, zed`),
   )
-  expect_bad_setting(config_file.replace(from, to), complaint)
+  expect_bad_setting(site.config(), complaint)
 }
 
 test "so does a `waiting` that isn't two whole numbers in their ranges" {
@@ -142,41 +118,32 @@ test "so does a `waiting` that isn't two whole numbers in their ranges" {
     (`{ "max_bytes": 0 }`, "seconds"),
     ("null", "waiting"),
   )
-  expect_bad_setting(with_waiting(config_file, waiting), complaint)
+  expect_bad_setting(sites.office.config(extra: ("waiting", waiting)), complaint)
 }
 
 test "the server starts with `waiting` at either end of its ranges" {
   waiting = each(
-    `{ "seconds": 1, "max_bytes": 0 }`,
-    `{ "seconds": 2592000, "max_bytes": 9223372036854775807 }`,
+    Waiting { seconds: 1, max_bytes: 0 },
+    Waiting { seconds: 2_592_000, max_bytes: Int.max_value() },
   )
-  with_config(with_waiting(config_file, waiting), () => {
+  run_scene(Site { ..sites.office, waiting }, () => {
     expect post("", ["ann"], "Hi") == "250 2.0.0 Accepted"
   })
-}
-
-fn with_waiting(config_text: Str, waiting: Str) -> Text {
-  config_text.replace(`"domain":`, "\"waiting\": {waiting}, \"domain\":")
 }
 
 test "the server won't start with an `operator` that isn't the name of a mailbox or an alias" {
   operator = each(`"nobody"`, `"ops@corp.test"`, `""`, "null", `"Ops"`, `["ops"]`)
-  expect_bad_setting(with_operator(config_file, operator), "operator")
+  expect_bad_setting(sites.office.config(extra: ("operator", operator)), "operator")
 }
 
 test "it starts with any that is" {
-  with_config(with_operator(config_file, each(`"ann"`, `"ops"`, `"void"`)), () => {
+  run_scene(Site { ..sites.office, operator: Text(each("ann", "ops", "void")) }, () => {
     expect post("", ["ann"], "Hi") == "250 2.0.0 Accepted"
   })
 }
 
-fn with_operator(config_text: Str, operator: Str) -> Text {
-  config_text.replace(`"domain":`, "\"operator\": {operator}, \"domain\":")
-}
-
 fn expect_bad_setting(bad_config: Str, complaint: Str) {
-  files = [("config.json", bad_config.bytes), ("passwords", passwords.bytes)]
-  scenarios.run(main, autostart: false, files: files, () => {
+  run_stopped_scene(bad_config, sites.office.passwords(), () => {
     result = run_command(arguments)
     expect result.exit_code == 2
     expect result.stderr.contains(complaint)
@@ -186,7 +153,7 @@ fn expect_bad_setting(bad_config: Str, complaint: Str) {
 // ## Sending
 
 test "an accepted message survives a power failure" {
-  with_server(() => {
+  run_scene(sites.office, () => {
     expect send("tool", "") == "220 corp.test ESMTP ready\r\n"
     expect say("tool", "EHLO tool").starts_with("250-corp.test\r\n250-SIZE 200000\r\n")
     expect say("tool", "MAIL FROM:<>") == "250 2.1.0 OK"
@@ -201,7 +168,7 @@ test "an accepted message survives a power failure" {
 }
 
 test "SMTP commands have to come in order" {
-  with_server(() => {
+  run_scene(sites.office, () => {
     _ = send("tool", "")
     expect say("tool", "MAIL FROM:<>") == "503 5.5.1 Send HELO or EHLO first"
     expect say("tool", "HELO tool") == "250 corp.test"
@@ -219,7 +186,7 @@ test "SMTP commands have to come in order" {
 }
 
 test "a client may greet with a file's name, or with any other bytes" {
-  with_server(() => {
+  run_scene(sites.office, () => {
     names: List<(List<u8>, Text)> = [
       ("my report.txt", "my_report.txt"),
       ("about HTTP/1.1", "about_HTTP/1.1"),
@@ -238,7 +205,7 @@ test "a client may greet with a file's name, or with any other bytes" {
 }
 
 test "a greeting whose name is empty or too long is refused" {
-  with_server(() => {
+  run_scene(sites.office, () => {
     _ = send("tool", "")
     for line in ["EHLO", "HELO  \t", "EHLO {"x".repeat(256)}"] {
       expect say("tool", line) == "501 5.5.4 Bad arguments"
@@ -247,7 +214,7 @@ test "a greeting whose name is empty or too long is refused" {
 }
 
 test "only this domain's mailboxes are accepted" {
-  with_server(() => {
+  run_scene(sites.office, () => {
     _ = say("tool", "HELO tool\r\nMAIL FROM:<cron@elsewhere.test>")
     expect say("tool", "RCPT TO:<ANN@Corp.Test>") == "250 2.1.5 OK"
     expect say("tool", "RCPT TO:<ann@elsewhere.test>") == "550 5.7.1 Only local mail is accepted"
@@ -258,7 +225,7 @@ test "only this domain's mailboxes are accepted" {
 }
 
 test "a person who's reached through several aliases and a loop gets one copy" {
-  with_server(() => {
+  run_scene(sites.office, () => {
     expect post("", ["all", "bob", "Ops@corp.test"], "Hi") == "250 2.0.0 Accepted"
     expect inbox("ann") == ["Hi"] and inbox("bob") == ["Hi"] and inbox("cat") == []
   })
@@ -279,8 +246,8 @@ type Step = begin(Recipient) | recipient(Recipient) | message | large_message | 
 type Steps = List<Step> where it.size <= 16
 
 test "in any session, each message goes to just the recipients that got 250 for it" (steps: Steps) {
-  with_config(config_file.replace("200000", "1000"), () => {
-    fill_cat(free: 0)
+  run_scene(Site { ..sites.office, max_message_bytes: 1_000 }, () => {
+    fill(["cat"])
     var readers: Set<Text>? = none, copies = List<(Text, Text)>()
     for at, step in steps + [:message] {
       if step is :begin(_) {
@@ -326,7 +293,7 @@ test "in any session, each message goes to just the recipients that got 250 for 
 }
 
 test "a message over the size limit is refused, and the session goes on" {
-  with_server(() => {
+  run_scene(sites.office, () => {
     _ = say("tool", "HELO tool")
     expect say("tool", "MAIL FROM:<> SIZE=200001") == "552 5.3.4 Message too large"
     _ = say("tool", "MAIL FROM:<> SIZE=200000\r\nRCPT TO:<ann>\r\nDATA")
@@ -337,7 +304,7 @@ test "a message over the size limit is refused, and the session goes on" {
 }
 
 test "a line that isn't a command closes the connection, and the lines after it aren't run" {
-  with_server(() => {
+  run_scene(sites.office, () => {
     reply = write_bytes("stranger", "{each("HELLO", "POST / HTTP/1.1")}\r\nNOOP\r\n", 1s)
     expect reply.bytes() == "220 corp.test ESMTP ready\r\n500 5.5.2 Unknown command\r\n"
     expect reply.is_closed()
@@ -346,14 +313,14 @@ test "a line that isn't a command closes the connection, and the lines after it 
 
 // ## Quotas
 
-// Leaves this many bytes of Cat's quota free.
-fn fill_cat(free: Int) {
-  expect post("", ["cat"], "x".repeat(1000 - free - trace_size - 2)) == "250 2.0.0 Accepted"
+// Gives these mailboxes a message of this size. The default fills a small mailbox.
+fn fill(mailboxes: [Text], size: Int = 1_000) {
+  expect post_sized("", mailboxes.map(name => name[..]), size) == "250 2.0.0 Accepted"
 }
 
 test "a full mailbox that's named directly is refused as early as possible" {
-  with_server(() => {
-    fill_cat(free: trace_size + 10)
+  run_scene(sites.office, () => {
+    fill(["cat"], 1_000 - (trace_size + 10))
     _ = say("tool", "MAIL FROM:<> SIZE=11")
     expect say("tool", "RCPT TO:<cat>") == "552 5.2.2 Mailbox full"
     expect post("", ["cat"], "123456789") == "552 5.2.2 Mailbox full"
@@ -364,8 +331,8 @@ test "a full mailbox that's named directly is refused as early as possible" {
 }
 
 test "a full mailbox doesn't keep a message from the others" {
-  with_server(() => {
-    fill_cat(free: 0)
+  run_scene(sites.office, () => {
+    fill(["cat"])
     expect post("", ["pets", "ann"], "Hi")
       == "250 2.0.0 Accepted, but 1 of the mailboxes had no room"
     expect inbox("ann") == ["Hi"] and inbox("cat").size == 1
@@ -373,8 +340,8 @@ test "a full mailbox doesn't keep a message from the others" {
 }
 
 test "a marked message takes up room until QUIT, and a restart doesn't forget it" {
-  with_server(() => {
-    fill_cat(free: 0)
+  run_scene(sites.office, () => {
+    fill(["cat"])
     kill()
     start([])
     sign_in("cat")
@@ -386,7 +353,7 @@ test "a marked message takes up room until QUIT, and a restart doesn't forget it
 }
 
 test "of several senders who want the last of a quota at once, only one gets it" {
-  with_server(() => {
+  run_scene(sites.office, () => {
     replies = simulate(only: [], () => tasks.map_index(3, i => {
       post("", ["cat"], "x".repeat(600), connection: "tool-{i}")
     }))
@@ -415,7 +382,7 @@ fn bobs_lines() -> List<Text> {
 const accepted = "250 2.0.0 Accepted\r\n"
 
 test "a listing that curl sends with bare LFs keeps its dots, whole or a byte at a time" {
-  with_server(() => {
+  run_scene(sites.office, () => {
     wire = "Subject: Large files\n\n./build/a.log\n.env\n\r\n.\r\n"
     begin_message("bob")
     var replies = List<u8>()
@@ -429,7 +396,7 @@ test "a listing that curl sends with bare LFs keeps its dots, whole or a byte at
 }
 
 test "after a bare LF, a line that begins with two dots loses one" {
-  with_server(() => {
+  run_scene(sites.office, () => {
     begin_message("bob")
     expect send("tool", "a\n..b\n...c\n..\r\n.\r\n") == accepted
     expect bobs_lines() == ["a", ".b", "..c", "."]
@@ -437,7 +404,7 @@ test "after a bare LF, a line that begins with two dots loses one" {
 }
 
 test "a single dot is dropped at the start and after CR LF, but not after a bare LF" {
-  with_server(() => {
+  run_scene(sites.office, () => {
     begin_message("bob")
     expect send("tool", ".a\r\n.b\n.c\r\n.d\r\n.\r\n") == accepted
     expect bobs_lines() == ["a", "b", ".c", "d"]
@@ -445,7 +412,7 @@ test "a single dot is dropped at the start and after CR LF, but not after a bare
 }
 
 test "the text after a lone dot and a bare LF isn't run as a command" {
-  with_server(() => {
+  run_scene(sites.office, () => {
     begin_message("bob")
     expect send("tool", "a\n.\nQUIT\n.\r\nb\r\n.\r\n") == accepted
     expect say("tool", "NOOP") == "250 2.0.0 OK"
@@ -454,7 +421,7 @@ test "the text after a lone dot and a bare LF isn't run as a command" {
 }
 
 test "no text of a large message is run as a command, even if it's too large, and what follows is" {
-  with_server(() => {
+  run_scene(sites.office, () => {
     line = "QUIT\n.\nRSET\r\n.\n"
     (count, reply) = each((8_000, accepted), (12_000, "552 5.3.4 Message too large\r\n"))
     begin_message("bob")
@@ -466,15 +433,15 @@ test "no text of a large message is run as a command, even if it's too large, an
 }
 
 test "the text of a script that doesn't wait for 354 isn't run when its mailbox is full" {
-  with_server(() => {
-    fill_cat(free: 0)
+  run_scene(sites.office, () => {
+    fill(["cat"])
     _ = say("tool", "MAIL FROM:<ann>\r\nRCPT TO:<cat>\r\nDATA\r\nRCPT TO:<bob>\nDATA\nsecret\r\n.")
     expect inbox("bob") == []
   })
 }
 
 test "the text of a script that ignores a refused DATA isn't run, though it comes later" {
-  with_config(team_config, () => {
+  run_scene(sites.team, () => {
     _ = say("tool", "HELO tool")
     expect say("tool", "MAIL FROM:<ann>") == "250 2.1.0 OK"
     expect say("tool", "RCPT TO:<cat>") == "552 5.2.2 Mailbox full"
@@ -487,7 +454,7 @@ test "the text of a script that ignores a refused DATA isn't run, though it come
 }
 
 test "DATA before MAIL, or with an argument, closes the connection" {
-  with_config(team_config, () => {
+  run_scene(sites.team, () => {
     (line, refusal) =
       each(("DATA", "503 5.5.1 Send MAIL first"), ("DATA x", "501 5.5.4 Bad arguments"))
     _ = say("tool", "HELO tool")
@@ -497,7 +464,7 @@ test "DATA before MAIL, or with an argument, closes the connection" {
 }
 
 test "a client that sends RSET after a refused RCPT can go on to another message" {
-  with_config(team_config, () => {
+  run_scene(sites.team, () => {
     expect say("tool", "HELO tool\r\nMAIL FROM:<ann>\r\nRCPT TO:<cat>").ends_with("Mailbox full")
     expect say("tool", "RSET") == "250 2.0.0 OK"
     _ = say("tool", "MAIL FROM:<ann>\r\nRCPT TO:<bob>\r\nDATA")
@@ -520,7 +487,7 @@ test "after any commands, text that's sent along with DATA gets no replies of it
   commands: Lines,
   text: Lines,
 ) {
-  with_server(() => {
+  run_scene(sites.office, () => {
     _ = say("tool", "HELO tool")
     for command in commands { _ = say("tool", command.text) }
     replies = say("tool", "DATA\r\n{text.map(line => line.text).join("\r\n")}\r\n.")
@@ -533,7 +500,7 @@ test "after any commands, any DATA gets 354 or is the last line that's answered"
   is_lower_case: Bool,
   rest: List<u8>,
 ) {
-  with_server(() => {
+  run_scene(sites.office, () => {
     _ = say("tool", "HELO tool")
     wire = concat([
       commands.map(command => "{command.text}\r\n").join(""),
@@ -555,7 +522,7 @@ test "after any commands, any DATA gets 354 or is the last line that's answered"
 }
 
 test "a message that's cut off before its end isn't saved" {
-  with_server(() => {
+  run_scene(sites.office, () => {
     begin_message("bob")
     expect send("tool", "x".repeat(each(1, 150_000)) + each("\r\n", "\r\n.\r", "\n.\n")) == ""
     close("tool")
@@ -565,7 +532,7 @@ test "a message that's cut off before its end isn't saved" {
 
 test "a dot that's kept counts toward the size limit" {
   limit = each(7, 6)
-  with_config(config_file.replace("200000", "{limit}"), () => {
+  run_scene(Site { ..sites.office, max_message_bytes: limit }, () => {
     begin_message("bob")
     reply = send("tool", "a\n.b\r\n.\r\n")
     if limit == 7 {
@@ -577,8 +544,8 @@ test "a dot that's kept counts toward the size limit" {
 }
 
 test "a dot that's kept counts toward a quota" {
-  with_server(() => {
-    fill_cat(free: trace_size + 7)
+  run_scene(sites.office, () => {
+    fill(["cat"], 1_000 - (trace_size + 7))
     expect post("", ["cat"], "a\n.bc") == "552 5.2.2 Mailbox full"
     expect post("", ["cat"], "a\n.b") == "250 2.0.0 Accepted"
   })
@@ -587,8 +554,8 @@ test "a dot that's kept counts toward a quota" {
 // ## Failure notices
 
 test "when an alias member's mailbox is full, the local sender gets one notice" {
-  with_server(() => {
-    fill_cat(free: 0)
+  run_scene(sites.office, () => {
+    fill(["cat"])
     expect post("Ann@corp.test", ["pets", "bob"], "Subject: Lunch\r\n\r\nsecret")
       .starts_with("250 ")
     expect inbox("bob") == ["Subject: Lunch\r\n\r\nsecret"]
@@ -605,8 +572,8 @@ test "when an alias member's mailbox is full, the local sender gets one notice" 
 }
 
 test "a name in quotes is the same sender or recipient as one without" {
-  with_server(() => {
-    fill_cat(free: 0)
+  run_scene(sites.office, () => {
+    fill(["cat"])
     expect post(`"ann"@corp.test`, ["pets", "bob"], "one").starts_with("250 ")
     expect inbox("ann") is [notice] and notice.contains("  cat@corp.test")
     expect post("", [`"Bob"@corp.test`], "two") == "250 2.0.0 Accepted"
@@ -615,8 +582,8 @@ test "a name in quotes is the same sender or recipient as one without" {
 }
 
 test "a message that reaches nobody is refused unless its sender gets a notice" {
-  with_server(() => {
-    fill_cat(free: 0)
+  run_scene(sites.office, () => {
+    fill(["cat"])
     for sender in ["", "cat", "zed", "void", "ann@elsewhere.test"] {
       expect post(sender, ["pets"], "Hi") == "552 5.2.2 Mailbox full"
     }
@@ -628,8 +595,8 @@ test "a message that reaches nobody is refused unless its sender gets a notice" 
 }
 
 test "a notice that's sent on to a full mailbox, from its own return path, causes no other" {
-  with_server(() => {
-    fill_cat(free: 0)
+  run_scene(sites.office, () => {
+    fill(["cat"])
     expect post("ann", ["pets"], "Hi").starts_with("250 ")
     sign_in("ann")
     notice = say("ann", "RETR 1").trim_prefix("+OK\r\n").trim_suffix("\r\n.")
@@ -643,8 +610,8 @@ test "a notice that's sent on to a full mailbox, from its own return path, cause
 
 // Python's `send_message` takes a message's sender from its From line.
 test "a notice that's sent on from its From address causes no other, though that's an alias" {
-  with_config(config_file.replace(`"pets":`, `"mailer-daemon": ["ann"], "pets":`), () => {
-    fill_cat(free: 0)
+  run_scene(sites.office.with_alias("mailer-daemon", ["ann"]), () => {
+    fill(["cat"])
     expect post("ann", ["pets"], "Hi").starts_with("250 ")
     sign_in("ann")
     notice = read_lines("ann", "RETR 1")
@@ -659,7 +626,7 @@ test "a notice that's sent on from its From address causes no other, though that
 const missed_one = "250 2.0.0 Accepted, but 1 of the mailboxes had no room"
 
 test "a notice that people send on under their own names causes no other" {
-  with_config(team_config, () => {
+  run_scene(sites.team, () => {
     expect post("ann@corp.test", ["team"], "Hi") == missed_one
     sign_in("ann")
     notice = read_lines("ann", "RETR 1").join("\r\n")
@@ -678,7 +645,7 @@ test "a notice that people send on under their own names causes no other" {
 }
 
 test "a notice's From line counts in any case, however far down the headers it is" {
-  with_config(team_config, () => {
+  run_scene(sites.team, () => {
     text = "To: {"x".repeat(1_996)}\r\nfrom: mailer-daemon@CORP.TEST"
     expect post("ann", ["team"], text) == missed_one
     expect inbox("bob") == [text] and inbox("ann") == []
@@ -686,7 +653,7 @@ test "a notice's From line counts in any case, however far down the headers it i
 }
 
 test "a message is new mail if that line is in its body, or has a longer domain" {
-  with_config(team_config, () => {
+  run_scene(sites.team, () => {
     expect post("ann", ["team"], "Subject: Fwd\r\n\r\nFrom: MAILER-DAEMON@corp.test") == missed_one
     expect inbox("ann").size == 1
     expect post("ann", ["team"], "From: MAILER-DAEMON@corp.test.example") == missed_one
@@ -695,8 +662,8 @@ test "a message is new mail if that line is in its body, or has a longer domain"
 }
 
 test "a notice that finds a full mailbox is dropped and logged" {
-  with_server(() => {
-    fill_cat(free: 0)
+  run_scene(sites.office, () => {
+    fill(["cat"])
     since = checkpoint()
     expect post("pets", ["pets", "ann"], "Hi").starts_with("250 ")
     expect inbox("ann") == ["Hi"] and inbox("bob") == [] and inbox("cat").size == 1
@@ -705,36 +672,6 @@ test "a notice that finds a full mailbox is dropped and logged" {
 }
 
 // ## Waiting
-
-// Dan and Eve begin with full mailboxes here, and Cat never has room.
-const waiting_config = """
-  \{
-    "domain": "corp.test",
-    "waiting": \{ "seconds": 3600, "max_bytes": 2000 },
-    "mailboxes": \{
-      "ann": \{ "quota_bytes": 1073741824 },
-      "bob": \{ "quota_bytes": 1073741824 },
-      "dan": \{ "quota_bytes": 1000 },
-      "eve": \{ "quota_bytes": 1000 },
-      "cat": \{ "quota_bytes": 0 }
-    },
-    "aliases": \{ "team": ["bob", "dan", "eve"], "all": ["team", "dan", "cat"] }
-  }
-  """
-
-const waiting_passwords = """
-  ann 0 the-password-of-ann
-  bob 0 the-password-of-bob
-  dan 0 the-password-of-dan
-  eve 0 the-password-of-eve
-  """
-
-fn with_full_mailboxes(config_text: Str = waiting_config, scenario: fn()) {
-  with_config(config_text, waiting_passwords, () => {
-    expect post_sized("", ["dan", "eve"], 1000) == "250 2.0.0 Accepted"
-    scenario()
-  })
-}
 
 // Sends a message that LIST gives this size. It's a header, an empty line and then padding.
 fn post_sized(sender: Str, recipients: [Str], size: Int, header: Str = "Subject: Hi") -> Text {
@@ -779,7 +716,7 @@ const undelivered = "Subject: Undelivered mail: mailbox full"
 const missed_heading = "These mailboxes had no room for your message, and won't get it:"
 
 test "one notice lists the mailboxes that missed a message, and then those that it waits for" {
-  with_full_mailboxes(() => {
+  run_scene(sites.long_wait, () => {
     expect post_sized(ann, ["all"], 500) == waits_for(2, full: 3)
     expect sizes("bob") == [500] and sizes("dan") == [1000]
 
@@ -799,7 +736,7 @@ test "one notice lists the mailboxes that missed a message, and then those that 
 }
 
 test "if no mailbox missed it, the notice says only that it's delayed" {
-  with_full_mailboxes(() => {
+  run_scene(sites.long_wait, () => {
     expect post_sized(ann, ["dan"], 700) == waits_for(1, full: 1)
     [notice] = whole_messages("ann") else panic("Ann should have one notice")
     expect notice[3] == "Subject: Delayed mail: mailbox full"
@@ -809,7 +746,7 @@ test "if no mailbox missed it, the notice says only that it's delayed" {
 }
 
 test "a message waits only if the mailbox's whole quota could hold it" {
-  with_full_mailboxes(() => {
+  run_scene(sites.long_wait, () => {
     expect recipient_code("dan", " SIZE=903") == "250"
       and recipient_code("dan", " SIZE=904") == "552"
     expect recipient_code("cat") == "552"
@@ -819,7 +756,7 @@ test "a message waits only if the mailbox's whole quota could hold it" {
 }
 
 test "of several senders who want the last of `max_bytes` at once, only those that fit wait" {
-  with_full_mailboxes(() => {
+  run_scene(sites.long_wait, () => {
     replies = simulate(only: [], () => tasks.map_index(3, i => {
       post("", ["dan", "eve"], "x".repeat(1000 - trace_size - 2), connection: "tool-{i}")
     }))
@@ -848,18 +785,8 @@ fn first_stat(mailbox: Str) -> Text {
   reply
 }
 
-fn start_with(config_text: Str) {
-  scenarios.write_file("config.json", config_text)
-  start([])
-}
-
-fn with_quota(config_text: Str, mailbox: Str, bytes: Int) -> Text {
-  start_of_line = "\"{mailbox}\": \{ \"quota_bytes\": "
-  config_text.replace("{start_of_line}1000 ", "{start_of_line}{bytes} ")
-}
-
 test "a waiting message arrives once, unchanged, when a QUIT makes room" {
-  with_full_mailboxes(() => {
+  run_scene(sites.long_wait, () => {
     expect post_sized(ann, ["all"], 500) == waits_for(2, full: 3)
     expect first_stat("dan") == "+OK 1 1000"
     mark_all("dan")
@@ -875,7 +802,7 @@ test "a waiting message arrives once, unchanged, when a QUIT makes room" {
 }
 
 test "a message that doesn't fit holds up no other, and is listed by when it was accepted" {
-  with_full_mailboxes(() => {
+  run_scene(sites.long_wait, () => {
     for size in [700, 600, 200] {
       expect recipient_code("dan") == "250"
       expect post_sized(ann, ["dan"], size) == waits_for(1, full: 1)
@@ -893,7 +820,7 @@ test "a message that doesn't fit holds up no other, and is listed by when it was
 }
 
 test "a message counts once toward `max_bytes`, until nobody waits for it" {
-  with_full_mailboxes(() => {
+  run_scene(sites.long_wait, () => {
     for header in ["Subject: 1", "Subject: 2"] {
       expect post_sized(ann, ["team"], 1000, header) == waits_for(2, full: 2)
     }
@@ -920,7 +847,7 @@ test "a message counts once toward `max_bytes`, until nobody waits for it" {
 }
 
 test "the server's own notices never wait" {
-  with_full_mailboxes(() => {
+  run_scene(sites.long_wait, () => {
     expect post_sized("eve@corp.test", ["dan"], 300) == waits_for(1, full: 1)
     for mailbox in ["eve", "dan"] { clear(mailbox) }
     expect sizes("eve") == [] and sizes("dan") == [300]
@@ -928,16 +855,13 @@ test "the server's own notices never wait" {
 }
 
 test "mail goes on waiting for the same mailboxes under any later config, and a start tries it" {
-  with_full_mailboxes(() => {
+  run_scene(sites.long_wait, () => {
     expect post_sized(ann, ["team"], 500) == waits_for(2, full: 2)
     sent = whole_messages("bob")
     clear("bob")
     kill()
-    start_with(
-      with_quota(waiting_config, "dan", 1500)
-        .replace(`"waiting": { "seconds": 3600, "max_bytes": 2000 },`, "")
-        .replace(`["bob", "dan", "eve"]`, `["ann"]`)
-    )
+    later = sites.long_wait.with_mailbox("dan", 1_500).with_alias("team", ["ann"])
+    start_with(Site { ..later, waiting: none })
     expect first_stat("dan") == "+OK 2 1500"
     expect recipient_code("eve") == "552"
     clear("eve")
@@ -946,7 +870,7 @@ test "mail goes on waiting for the same mailboxes under any later config, and a 
 }
 
 test "when two people make room at once, and more mail comes, each gets everything once" {
-  with_full_mailboxes(() => {
+  run_scene(sites.long_wait, () => {
     _ = post_sized("", ["dan", "eve"], 500)
     for mailbox in ["dan", "eve"] { mark_all(mailbox) }
     (dans, eves, tools) = simulate(
@@ -964,7 +888,7 @@ test "when two people make room at once, and more mail comes, each gets everythi
 }
 
 test "on a full disk, a deletion still works, and brings in what waits" {
-  with_full_mailboxes(() => {
+  run_scene(sites.long_wait, () => {
     _ = post_sized(ann, ["dan"], 500)
     scenarios.main_host().edit_disk(disk => { disk.free_bytes = 0 })
     expect post("", ["ann"], "late").starts_with("451 ")
@@ -979,8 +903,6 @@ test "on a full disk, a deletion still works, and brings in what waits" {
 
 // ## Running out of time
 
-const brief_config: Text = waiting_config.replace("3600", "5")
-
 // Expects the notice that time ran out for just these mailboxes, on a message from `post_sized`.
 fn expect_ran_out(notice: [Text], mailboxes: [Str]) {
   expect notice[3] == undelivered and notice[8] == missed_heading
@@ -990,7 +912,7 @@ fn expect_ran_out(notice: [Text], mailboxes: [Str]) {
 }
 
 test "when time runs out on an idle server, the sender is told of just those still waited for" {
-  with_full_mailboxes(brief_config, () => {
+  run_scene(sites.brief_wait, () => {
     expect post_sized(ann, ["team"], 500) == waits_for(2, full: 2)
     clear("dan")
     wait(11s)
@@ -1005,7 +927,7 @@ test "when time runs out on an idle server, the sender is told of just those sti
 }
 
 test "mail that causes no notice may wait, and causes none when its time runs out" {
-  with_full_mailboxes(brief_config, () => {
+  run_scene(sites.brief_wait, () => {
     since = checkpoint()
     expect post_sized("", ["team"], 300) == waits_for(2, full: 2)
     expect post_sized("ci@else.test", ["team"], 300) == waits_for(2, full: 2)
@@ -1021,16 +943,11 @@ test "mail that causes no notice may wait, and causes none when its time runs ou
 }
 
 test "a message whose time ran out while the server was down gets one try first" {
-  with_full_mailboxes(brief_config, () => {
+  run_scene(sites.brief_wait, () => {
     expect post_sized(ann, ["team"], 500) == waits_for(2, full: 2)
     kill()
     wait(11s)
-    scenarios.write_file("passwords", waiting_passwords.replace("\neve 0 the-password-of-eve", ""))
-    start_with(
-      with_quota(brief_config, "dan", 1500)
-        .replace(`"eve": { "quota_bytes": 1000 },`, "")
-        .replace(`, "eve"]`, "]")
-    )
+    start_with(sites.brief_wait.with_mailbox("dan", 1_500).without_mailbox("eve"))
     expect first_stat("dan") == "+OK 2 1500"
     [_, notice] = whole_messages("ann") else panic("Ann should have two notices")
     expect_ran_out(notice, ["eve"])
@@ -1043,10 +960,11 @@ test "a message whose time ran out while the server was down gets one try first"
 }
 
 test "a deadline stays as it was under a later config, and a QUIT just before it is in time" {
-  with_full_mailboxes(() => {
+  run_scene(sites.long_wait, () => {
     expect post_sized(ann, ["team"], 500) == waits_for(2, full: 2)
     kill()
-    start_with(each(brief_config, waiting_config.replace("3600", "2592000")))
+    waiting = Waiting { seconds: each(5, 2_592_000), max_bytes: 2_000 }
+    start_with(Site { ..sites.long_wait, waiting })
     scenarios.move_clock(3590s)
     wait(5s)
     clear("dan")
@@ -1057,7 +975,7 @@ test "a deadline stays as it was under a later config, and a QUIT just before it
 }
 
 test "a QUIT brings in nothing that's past its deadline, even before the wait has been ended" {
-  with_full_mailboxes(() => {
+  run_scene(sites.long_wait, () => {
     _ = post_sized(ann, ["dan"], 500)
     mark_all("dan")
     scenarios.move_clock(1h)
@@ -1069,13 +987,13 @@ test "a QUIT brings in nothing that's past its deadline, even before the wait ha
 }
 
 test "the last notice goes where the sender's name leads by then, if it was local at first" {
-  with_full_mailboxes(brief_config.replace(`"team":`, `"ci": ["ann"], "team":`), () => {
+  run_scene(sites.brief_wait.with_alias("ci", ["ann"]), () => {
     for sender in ["ci", "zed"] {
       expect post_sized(sender, ["dan"], 500) == waits_for(1, full: 1)
     }
 
     kill()
-    start_with(brief_config.replace(`"team":`, `"ci": ["bob"], "zed": ["bob"], "team":`))
+    start_with(sites.brief_wait.with_alias("ci", ["bob"]).with_alias("zed", ["bob"]))
     wait(11s)
     expect sizes("ann").size == 1
     [notice] = whole_messages("bob") else panic("Bob should have one notice")
@@ -1084,7 +1002,7 @@ test "the last notice goes where the sender's name leads by then, if it was loca
 }
 
 test "a last notice that finds a full mailbox doesn't wait, and is logged" {
-  with_full_mailboxes(brief_config, () => {
+  run_scene(sites.brief_wait, () => {
     since = checkpoint()
     _ = post_sized("eve", ["dan"], 300)
     wait(11s)
@@ -1095,7 +1013,7 @@ test "a last notice that finds a full mailbox doesn't wait, and is logged" {
 }
 
 test "neither notice causes another if it's sent on, and waits, and runs out of time" {
-  with_full_mailboxes(brief_config, () => {
+  run_scene(sites.brief_wait, () => {
     _ = post_sized(ann, ["dan"], 300)
     wait(11s)
     notices = whole_messages("ann")
@@ -1110,7 +1028,7 @@ test "neither notice causes another if it's sent on, and waits, and runs out of 
 }
 
 test "time runs out on a full disk too" {
-  with_full_mailboxes(brief_config, () => {
+  run_scene(sites.brief_wait, () => {
     _ = post_sized(ann, ["dan"], 500)
     scenarios.main_host().edit_disk(disk => { disk.free_bytes = 0 })
     expect post("", ["ann"], "late").starts_with("451 ")
@@ -1120,9 +1038,10 @@ test "time runs out on a full disk too" {
 }
 
 test "so many that the store won't take them at once arrive or run out on a full disk too" {
-  config_text = with_quota(waiting_config.replace("2000 ", "20000 "), "dan", 20_000)
-  with_config(config_text, waiting_passwords, () => {
-    _ = post_sized("", ["dan"], 20_000)
+  waiting = Waiting { seconds: 3_600, max_bytes: 20_000 }
+  site = Site { ..sites.long_wait, waiting, begins_full: [] }.with_mailbox("dan", 20_000)
+  run_scene(site, () => {
+    fill(["dan"], 20_000)
     for _ in 0..140 {
       _ = say("tool", "MAIL FROM:<ann>\r\nRCPT TO:<dan>\r\nDATA\r\nHi\r\n.")
     }
@@ -1141,46 +1060,6 @@ test "so many that the store won't take them at once arrive or run out on a full
 }
 
 // ## Telling the operator
-
-// Dan begins with a full mailbox here, and Cat never has room.
-const operator_config = """
-  \{
-    "domain": "corp.test",
-    "operator": "ops",
-    "mailboxes": \{
-      "ann": \{ "quota_bytes": 1073741824 },
-      "bob": \{ "quota_bytes": 1073741824 },
-      "olga": \{ "quota_bytes": 1073741824 },
-      "pat": \{ "quota_bytes": 1073741824 },
-      "dan": \{ "quota_bytes": 1000 },
-      "cat": \{ "quota_bytes": 0 }
-    },
-    "aliases": \{
-      "away": ["bob", "dan"],
-      "full": ["dan", "cat"],
-      "all": ["away", "full"],
-      "ops": ["olga", "pat"],
-      "void": []
-    }
-  }
-  """
-
-fn with_dan_full(config_text: Str = operator_config, scenario: fn()) {
-  with_config(config_text, password_lines(["ann", "bob", "olga", "pat", "dan"]), () => {
-    expect post_sized("", ["dan"], 1000) == "250 2.0.0 Accepted"
-    scenario()
-  })
-}
-
-fn password_lines(mailboxes: [Str]) -> Text {
-  mailboxes.map(name => "{name} 0 the-password-of-{name}").join("\n")
-}
-
-// Puts another operator in the place of `ops`, or none.
-fn change_operator(config_text: Str, operator: Str?) -> Text {
-  setting = if operator is some(name) { "\"operator\": \"{name}\"," } else { "" }
-  config_text.replace(`"operator": "ops",`, setting)
-}
 
 const ci = "ci@corp.test"
 const build_report = "Subject: Build\r\n\r\nDone"
@@ -1205,7 +1084,7 @@ fn only_message(mailbox: Str) -> List<Text> {
 }
 
 test "the operator gets one notice of the mailboxes that missed a tool's message" {
-  with_dan_full(() => {
+  run_scene(sites.staffed, () => {
     since = checkpoint()
     expect post(ci, ["all"], build_report) == missed_two
     expect inbox("bob") == [build_report]
@@ -1223,7 +1102,7 @@ test "the operator gets one notice of the mailboxes that missed a tool's message
 }
 
 test "that notice spells the sender as the Return-Path line does" {
-  with_dan_full(() => {
+  run_scene(sites.staffed, () => {
     senders = ["CI", `"c\i"@Corp.Test`, "@relay:ci@corp.test", "ann@else.test", "x".repeat(254)]
     for sender in senders { expect post(sender, ["away"], build_report) == missed_one }
 
@@ -1237,7 +1116,7 @@ test "that notice spells the sender as the Return-Path line does" {
 }
 
 test "the operator isn't told of a local sender's mail, even if that sender can't be" {
-  with_dan_full(() => {
+  run_scene(sites.staffed, () => {
     for sender in [ann, "dan", "Full@corp.test", "void"] {
       expect post(sender, ["all"], build_report) == missed_two
     }
@@ -1248,7 +1127,7 @@ test "the operator isn't told of a local sender's mail, even if that sender can'
 }
 
 test "the operator isn't told of a refusal" {
-  with_dan_full(() => {
+  run_scene(sites.staffed, () => {
     _ = say("tool", "MAIL FROM:<{ci}>")
     expect say("tool", "RCPT TO:<cat>") == "552 5.2.2 Mailbox full"
     expect say("tool", "RCPT TO:<bob>") == "250 2.1.5 OK"
@@ -1260,7 +1139,7 @@ test "the operator isn't told of a refusal" {
 }
 
 test "a notice causes none for the operator, however it's sent on" {
-  with_dan_full(() => {
+  run_scene(sites.staffed, () => {
     _ = post(ci, ["away"], build_report)
     notice = only_message("olga")
     expect post(ci, ["away"], notice.join("\r\n")) == missed_one
@@ -1273,7 +1152,7 @@ test "a notice causes none for the operator, however it's sent on" {
 }
 
 test "the operator's notice takes no room from the message, and is logged if nobody gets it" {
-  with_dan_full(change_operator(operator_config, each("dan", "full", "void")), () => {
+  run_scene(Site { ..sites.staffed, operator: Text(each("dan", "full", "void")) }, () => {
     clear("dan")
     since = checkpoint()
     expect post_sized(ci, ["full"], 1000) == missed_one
@@ -1283,7 +1162,7 @@ test "the operator's notice takes no room from the message, and is logged if nob
 }
 
 test "an operator who has no room for a message, but has for the notice, is told of that too" {
-  with_dan_full(change_operator(operator_config, "full"), () => {
+  run_scene(Site { ..sites.staffed, operator: "full" }, () => {
     clear("dan")
     expect post_sized(ci, ["away"], 1001) == missed_one
     expect_report(only_message("dan"), ["dan"], to: "full")
@@ -1291,7 +1170,7 @@ test "an operator who has no room for a message, but has for the notice, is told
 }
 
 test "when several tools lose mail at once, the operator is told once of each" {
-  with_dan_full(() => {
+  run_scene(sites.staffed, () => {
     replies = simulate(only: [], () => tasks.map_index(3, i => {
       post("ci{i}", ["all"], build_report, connection: "tool-{i}")
     }))
@@ -1303,11 +1182,8 @@ test "when several tools lose mail at once, the operator is told once of each" {
   })
 }
 
-const brief_operator_config: Text =
-  with_waiting(operator_config, `{ "seconds": 5, "max_bytes": 2000 }`)
-
 test "the operator is told at once of a mailbox that can't be waited for, and later of the rest" {
-  with_dan_full(brief_operator_config, () => {
+  run_scene(sites.staffed_brief_wait, () => {
     since = checkpoint()
     expect post(ci, ["all"], build_report) == waits_for(1, full: 2)
     expect_report(only_message("olga"), ["cat"])
@@ -1319,7 +1195,7 @@ test "the operator is told at once of a mailbox that can't be waited for, and la
 }
 
 test "the operator never hears of a mailbox that makes room in time" {
-  with_dan_full(brief_operator_config, () => {
+  run_scene(sites.staffed_brief_wait, () => {
     expect post(ci, ["all"], build_report) == waits_for(1, full: 2)
     clear("dan")
     expect inbox("dan") == [build_report]
@@ -1329,16 +1205,13 @@ test "the operator never hears of a mailbox that makes room in time" {
 }
 
 test "the last notice goes to whoever is the operator by then, though the sender is local now" {
-  with_dan_full(brief_operator_config, () => {
+  run_scene(sites.staffed_brief_wait, () => {
     expect post(ci, ["away"], build_report) == waits_for(1, full: 1)
     expect inbox("olga") == []
     kill()
     wait(11s)
-    scenarios.write_file("passwords", password_lines(["ann", "olga", "ci"]))
-    start_with(
-      change_operator(brief_operator_config, "ann")
-        .replace(`"cat": {`, `"ci": { "quota_bytes": 1073741824 }, "cat": {`)
-    )
+    later = sites.staffed_brief_wait.with_mailbox("ci", sites.plenty)
+    start_with(Site { ..later, operator: "ann" })
     notice = only_message("ann")
     expect_report(notice, ["dan"], to: "ann")
     expect inbox("olga") == [] and inbox("ci") == []
@@ -1351,11 +1224,11 @@ test "the last notice goes to whoever is the operator by then, though the sender
 }
 
 test "a message that was accepted with no operator is never reported" {
-  with_dan_full(change_operator(brief_operator_config, none), () => {
+  run_scene(Site { ..sites.staffed_brief_wait, operator: none }, () => {
     since = checkpoint()
     expect post(ci, ["all"], build_report) == waits_for(1, full: 2)
     kill()
-    start_with(brief_operator_config)
+    start_with(sites.staffed_brief_wait)
     wait(11s)
     expect inbox("olga") == []
     expect since.was_logged("nobody got a notice: cat")
@@ -1364,7 +1237,7 @@ test "a message that was accepted with no operator is never reported" {
 }
 
 test "nor is a notice that waits, or mail whose local sender has since left the config" {
-  with_dan_full(brief_operator_config.replace(`"void":`, `"ci": ["ann"], "void":`), () => {
+  run_scene(sites.staffed_brief_wait.with_alias("ci", ["ann"]), () => {
     for sender in [ci, "", "MAILER-DAEMON@corp.test"] {
       expect post(sender, ["away"], build_report) == waits_for(1, full: 1)
     }
@@ -1372,7 +1245,7 @@ test "nor is a notice that waits, or mail whose local sender has since left the 
     expect post("cron", ["away"], "From: MAILER-DAEMON@corp.test") == waits_for(1, full: 1)
     kill()
     since = checkpoint()
-    start_with(brief_operator_config)
+    start_with(sites.staffed_brief_wait)
     wait(11s)
     expect inbox("olga") == []
     expect since.log_lines().count(line => line.ends_with("nobody got a notice: dan")) == 4
@@ -1380,11 +1253,11 @@ test "nor is a notice that waits, or mail whose local sender has since left the 
 }
 
 test "if the operator is gone or full when time runs out, the mailboxes are logged" {
-  with_dan_full(brief_operator_config, () => {
+  run_scene(sites.staffed_brief_wait, () => {
     expect post(ci, ["away"], build_report) == waits_for(1, full: 1)
     kill()
     since = checkpoint()
-    start_with(change_operator(brief_operator_config, each(none, some("dan"))))
+    start_with(Site { ..sites.staffed_brief_wait, operator: each(none, some(Text("dan"))) })
     wait(11s)
     expect since.was_logged("ran out of time, and nobody got a notice: dan")
     clear("dan")
@@ -1398,13 +1271,11 @@ const lost_heading = "full mailboxes missed a message, and nobody got a notice: 
 const ran_out_heading = "a message ran out of time, and nobody got a notice: "
 
 // The alias `all` is Bob, these mailboxes that never have room, and these that have 1,000 bytes.
-fn crowd_config(full: [Text], small: [Text] = []) -> Text {
-  quotas = full.map(name => (name, 0)) + small.map(name => (name, 1_000))
-  mailboxes = quotas.map(((name, quota)) => "\"{name}\": \{ \"quota_bytes\": {quota} }, ").join("")
-  members = (full + small).map(name => "\"{name}\", ").join("")
-  team_config
-    .replace(`"cat": {`, "{mailboxes}\"cat\": \{")
-    .replace(`"pets":`, "\"all\": [{members}\"bob\"], \"pets\":")
+fn crowd(full: [Text], small: [Text] = []) -> Site {
+  var site = sites.team.with_alias("all", full + small + ["bob"])
+  for name in full { site.quotas[name] = 0 }
+  for name in small { site.quotas[name] = 1_000 }
+  site
 }
 
 // Returns the names in the log's lines that begin with this heading, in order of name.
@@ -1415,15 +1286,15 @@ fn logged_names(since: scenarios.Checkpoint, heading: Str) -> List<Text> {
 
 test "if nobody gets a notice, the log names each of sixty mailboxes once" {
   names = List.filled_by(60, i => "firstname.lastname{i.zero_pad(2)}")
-  plain = crowd_config(names)
-  cases: List<(Text, Text)> = [
+  plain = crowd(names)
+  cases: List<(Site, Text)> = [
     (plain, ci),
-    (with_operator(plain, `"cat"`), ci),
+    (Site { ..plain, operator: "cat" }, ci),
     (plain, "cat@corp.test"),
     (plain, ""),
   ]
-  (config_text, sender) = cases[each(0..cases.size)]
-  with_config(config_text, () => {
+  (site, sender) = cases[each(0..cases.size)]
+  run_scene(site, () => {
     since = checkpoint()
     expect post(sender, ["all"], "Hi") == "250 2.0.0 Accepted, but 60 of the mailboxes had no room"
     expect logged_names(since, lost_heading) == names
@@ -1432,7 +1303,7 @@ test "if nobody gets a notice, the log names each of sixty mailboxes once" {
 
 test "the log names each of 2,000 mailboxes that have the longest names" {
   names = List.filled_by(2_000, i => i.zero_pad(64))
-  with_config(crowd_config(names), () => {
+  run_scene(crowd(names), () => {
     since = checkpoint()
     expect post(ci, ["all"], "Hi") == "250 2.0.0 Accepted, but 2000 of the mailboxes had no room"
     expect logged_names(since, lost_heading) == names
@@ -1449,21 +1320,19 @@ test "the log names just those who lose a message, whole and once, at once or wh
 ) {
   names = List.filled_by(full_count + small_count, i => i.zero_pad(name_sizes[i % 2]))
   (full, small) = (names[..full_count], names[full_count..])
-  with_config(
-    with_waiting(crowd_config(full, small), `{ "seconds": 1, "max_bytes": 2000 }`),
-    () => {
-      _ = post_sized("", ["all"], 1000)
-      since = checkpoint()
-      expect post(ci, ["all"], "Hi").starts_with("250 ")
-      wait(6s)
-      expect logged_names(since, lost_heading) == full.sorted()
-      expect logged_names(since, ran_out_heading) == small.sorted()
-    },
-  )
+  waiting = Waiting { seconds: 1, max_bytes: 2_000 }
+  run_scene(Site { ..crowd(full, small), waiting }, () => {
+    _ = post_sized("", ["all"], 1000)
+    since = checkpoint()
+    expect post(ci, ["all"], "Hi").starts_with("250 ")
+    wait(6s)
+    expect logged_names(since, lost_heading) == full.sorted()
+    expect logged_names(since, ran_out_heading) == small.sorted()
+  })
 }
 
 test "the log names a mailbox whose wait runs out just as the server is stopped" {
-  with_full_mailboxes(brief_config, () => {
+  run_scene(sites.brief_wait, () => {
     _ = post_sized("", ["dan"], 500)
     since = checkpoint()
     set_disk_fault(:slow(1s), optional: true)
@@ -1479,22 +1348,15 @@ test "the log names a mailbox whose wait runs out just as the server is stopped"
 // ## What a notice quotes
 
 // Cat never has room here, and Dan has room for 1,000 bytes.
-const payroll_config = """
-  \{
-    "domain": "corp.test",
-    "mailboxes": \{
-      "ann": \{ "quota_bytes": 8589934592 },
-      "bob": \{ "quota_bytes": 8589934592 },
-      "hr": \{ "quota_bytes": 8589934592 },
-      "dan": \{ "quota_bytes": 1000 },
-      "cat": \{ "quota_bytes": 0 }
-    },
-    "aliases": \{ "dev": ["ann", "bob"], "pay": ["hr", "cat"] }
-  }
-  """
-
-fn with_payroll(config_text: Str = payroll_config, scenario: fn()) {
-  with_config(config_text, password_lines(["ann", "bob", "hr", "dan"]), scenario)
+const payroll = Site {
+  quotas: Map.of_pairs([
+    ("ann", 8 << 30),
+    ("bob", 8 << 30),
+    ("hr", 8 << 30),
+    ("dan", 1_000),
+    ("cat", 0),
+  ]),
+  aliases: Map.of_pairs([("dev", ["ann", "bob"]), ("pay", ["hr", "cat"])]),
 }
 
 // Returns what a notice quotes after the server's two lines.
@@ -1515,7 +1377,7 @@ test "a notice quotes nothing from the first line that's no part of a header" {
     ("Subject: Pay\r\nThe password is\r\nNote: hunter2", ["Subject: Pay"]),
   ]
   (text, quoted) = each(cases)
-  with_payroll(() => {
+  run_scene(payroll, () => {
     expect post(dev, ["pay"], text) == missed_one
     expect inbox("hr") == [text]
     for mailbox in ["ann", "bob"] {
@@ -1527,8 +1389,8 @@ test "a notice quotes nothing from the first line that's no part of a header" {
 }
 
 test "a notice that a message waits, or that its time has run out, quotes none of its text" {
-  with_payroll(with_waiting(payroll_config, `{ "seconds": 5, "max_bytes": 2000 }`), () => {
-    expect post_sized("", ["dan"], 1000) == "250 2.0.0 Accepted"
+  run_scene(Site { ..payroll, waiting: sites.five_seconds }, () => {
+    fill(["dan"])
     expect post(dev, ["dan"], secret_text) == waits_for(1, full: 1)
     wait(11s)
     expect whole_messages("bob").map(notice => own_quote(notice, dev)) == [[], []]
@@ -1536,7 +1398,7 @@ test "a notice that a message waits, or that its time has run out, quotes none o
 }
 
 test "a notice quotes the subject first, and the copies keep their order" {
-  with_payroll(() => {
+  run_scene(payroll, () => {
     to_line = "To: {"x".repeat(1_196)}"
     text = "From: {ann}\r\n{to_line}\r\nsubject: Nightly\r\n build\r\nX-Job: 7\r\n\r\nDone"
     expect post(ann, ["pay"], text) == missed_one
@@ -1557,7 +1419,7 @@ test "a notice says that it's UTF-8 if the subject needs that, and not if only t
     ("Subject: Build", "Café", []),
   ]
   (subject, text, added) = each(cases)
-  with_payroll(() => {
+  run_scene(payroll, () => {
     expect post(ann, ["pay"], "{subject}\r\n\r\n{text}") == missed_one
     notice = only_message("ann")
     expect notice[6..9 + added.size]
@@ -1567,9 +1429,9 @@ test "a notice says that it's UTF-8 if the subject needs that, and not if only t
 }
 
 test "both notices quote the subject, wherever it falls among a stored message's pieces" {
-  waiting = `{ "seconds": 5, "max_bytes": 200000 }`
-  with_payroll(with_waiting(with_quota(payroll_config, "dan", 200_000), waiting), () => {
-    expect post_sized("", ["dan"], 200_000) == "250 2.0.0 Accepted"
+  waiting = Waiting { seconds: 5, max_bytes: 200_000 }
+  run_scene(Site { ..payroll.with_mailbox("dan", 200_000), waiting }, () => {
+    fill(["dan"], 200_000)
     subject_start = (64 << 10) * each(1, 2) - each(-1, 0, 4, 15, 16, 17, 23, 24, 40)
     to_line = "To: {"x".repeat(subject_start - trace_size - ann.size - 6)}"
     text = "{to_line}\r\nSubject: Café\r\n more\r\n{secret_text}"
@@ -1586,7 +1448,7 @@ test "both notices quote the subject, wherever it falls among a stored message's
 // ## Collecting
 
 test "a mailbox opens only with its own password" {
-  with_server(() => {
+  run_scene(sites.office, () => {
     connect_pop3("client")
     expect say("client", each("STAT", "PASS the-password-of-ann"))
       == "-ERR Send USER and PASS first"
@@ -1598,7 +1460,7 @@ test "a mailbox opens only with its own password" {
 }
 
 test "a session lists its own mailbox as it was at sign-in" {
-  with_server(() => {
+  run_scene(sites.office, () => {
     _ = post("", ["ann", "ANN@corp.test"], "one")
     _ = post("", ["bob"], "for Bob")
     _ = post("", ["bob", "ann"], "three")
@@ -1620,7 +1482,7 @@ test "a session lists its own mailbox as it was at sign-in" {
 // Returns all that Bob and a stranger are told by POP3, less the times and ids of Bob's messages.
 fn told_to_others(has_secret: Bool) -> List<Text> {
   var told = List<Text>()
-  with_server(() => {
+  run_scene(sites.office, () => {
     if has_secret { _ = post("", ["ann"], "secret") }
     _ = post("", if has_secret { ["bob", "ann"] } else { ["bob"] }, "one")
     if has_secret { _ = post("", ["ann"], "another secret") }
@@ -1646,7 +1508,7 @@ test "POP3 tells nobody else what Ann's mailbox holds" {
 }
 
 test "a message comes back as it was sent, below a record of who sent it" {
-  with_server(() => {
+  run_scene(sites.office, () => {
     _ = post("Cron@elsewhere.test", ["ann"], "Subject: Hi\r\n\r\n..\r\ncafé")
     sign_in("ann")
     expect say("ann", "RETR 1").lines() is [
@@ -1664,7 +1526,7 @@ test "a message comes back as it was sent, below a record of who sent it" {
 }
 
 test "a message that's stored in several chunks comes back whole" {
-  with_server(() => {
+  run_scene(sites.office, () => {
     text = List.filled_by(20_000, i => "..{i}").join("\r\n")
     expect post("", ["ann", "bob"], text) == "250 2.0.0 Accepted"
     expect inbox("ann") == [text] and inbox("bob") == [text]
@@ -1681,7 +1543,7 @@ fn read_lines(mailbox: Str, command: Str) -> List<Text> {
 }
 
 test "a lone dot doesn't end RETR or TOP, wherever it falls between two chunks" {
-  with_server(() => {
+  run_scene(sites.office, () => {
     filler = "x".repeat((64 << 10) - trace_size - 2 - each(0..6))
     expect post("", ["ann"], "\r\n{filler}\r\n..\r\n+OK") == "250 2.0.0 Accepted"
     sign_in("ann")
@@ -1702,8 +1564,8 @@ test "whatever is sent, RETR and TOP of it or its notice end once" (
   parts: List<Fragment>,
   top: u8,
 ) {
-  with_server(() => {
-    fill_cat(free: 0)
+  run_scene(sites.office, () => {
+    fill(["cat"])
     text = "\r\n{parts.map(part => part.text).join("")}".replace("\r\n.", "\r\n..")[2..]
     expect post("ann", ["ann", "pets"], text).starts_with("250 ")
     sign_in("ann")
@@ -1717,7 +1579,7 @@ test "whatever is sent, RETR and TOP of it or its notice end once" (
 }
 
 test "a line that isn't a POP3 command closes the connection" {
-  with_server(() => {
+  run_scene(sites.office, () => {
     connect_pop3("stranger")
     expect say("stranger", "AUTH") == "-ERR Command not implemented"
     expect say("stranger", "CAPA").contains("\r\nUIDL\r\n")
@@ -1730,7 +1592,7 @@ test "a line that isn't a POP3 command closes the connection" {
 // ## Deleting
 
 test "QUIT removes the marked messages from that mailbox alone, for good" {
-  with_server(() => {
+  run_scene(sites.office, () => {
     for text in ["one", "two", "six"] { _ = post("", ["ann", "bob"], text) }
     sign_in("ann")
     last_id = say("ann", "UIDL 3").trim_prefix("+OK 3 ")
@@ -1753,7 +1615,7 @@ test "QUIT removes the marked messages from that mailbox alone, for good" {
 }
 
 test "across restarts, a shared body outlasts one person's deletion, and goes with the other's" {
-  with_config(team_config, () => {
+  run_scene(sites.team, () => {
     text = "x".repeat(199_998)
     expect post("", ["ann", "bob"], text) == "250 2.0.0 Accepted"
     send_sigterm()
@@ -1771,8 +1633,7 @@ test "across restarts, a shared body outlasts one person's deletion, and goes wi
 }
 
 test "mail that an earlier build saved is kept, and one person's deletion leaves the other's" {
-  files = [("config.json", team_config.bytes), ("passwords", passwords.bytes)]
-  scenarios.run(main, autostart: false, files: files, () => {
+  run_stopped_scene(sites.team.config(), sites.team.passwords(), () => {
     scenarios.main_host().run_function(() => state.save_old_mail())
     start(arguments.words().map(word => Text(word)))
     sign_in("ann")
@@ -1785,7 +1646,7 @@ test "mail that an earlier build saved is kept, and one person's deletion leaves
 type Ending = dropped | half_a_quit | garbage | long_line | idle | killed | stopped
 
 test "a session that ends without QUIT loses nothing" {
-  with_server(() => {
+  run_scene(sites.office, () => {
     _ = post("", ["ann"], "keep me")
     sign_in("ann")
     expect say("ann", "DELE 1") == "+OK"
@@ -1816,7 +1677,7 @@ test "a session that ends without QUIT loses nothing" {
 }
 
 test "of two sessions that open a mailbox at once, only one gets it" {
-  with_server(() => {
+  run_scene(sites.office, () => {
     replies = simulate(only: [], () => tasks.map(["first", "second"], connection => {
       connect_pop3(connection)
       _ = say(connection, "USER ann")
@@ -1830,7 +1691,7 @@ test "of two sessions that open a mailbox at once, only one gets it" {
 // ## Slow clients
 
 test "senders who stall in large messages hold up no small ones, and are soon cut off" {
-  with_server(() => {
+  run_scene(sites.office, () => {
     large = "x".repeat(150_000)
     for connection in ["a", "b"] {
       _ = say(connection, "HELO tool\r\nMAIL FROM:<>\r\nRCPT TO:<ann>\r\nDATA")
@@ -1855,7 +1716,7 @@ fn stall(connections: [Str], size: Int) {
 }
 
 test "a message of just 128 KiB waits for no turn, and one with a byte more does" {
-  with_server(() => {
+  run_scene(sites.office, () => {
     (size, reply) = each((128 << 10, accepted), ((128 << 10) + 1, ""))
     stall(["a", "b"], 150_000)
     begin_message("bob")
@@ -1865,7 +1726,7 @@ test "a message of just 128 KiB waits for no turn, and one with a byte more does
 }
 
 test "a sender who stalls in a very large message holds up only the very large ones" {
-  with_config(team_config, () => {
+  run_scene(sites.team, () => {
     size = (2 << 20) + 1
     stall(["a"], size)
     expect post("", ["bob"], "x".repeat(150_000)) == "250 2.0.0 Accepted"
@@ -1878,7 +1739,7 @@ test "a sender who stalls in a very large message holds up only the very large o
 }
 
 test "a large message that waits too long for its turn gets 421, and none of it is run" {
-  with_server(() => {
+  run_scene(sites.office, () => {
     large = "NOOP\r\n".repeat(25_000)
     for connection in ["a", "b"] {
       _ = say(connection, "HELO tool\r\nMAIL FROM:<>\r\nRCPT TO:<ann>\r\nDATA")
@@ -1899,7 +1760,7 @@ test "a large message that waits too long for its turn gets 421, and none of it 
 // Work takes no time here, so a wait for a turn stands in for the time that reading takes.
 // slow/endless_message.py has a sender that's really never waited for.
 test "a message gets ten minutes, even if more of it has always arrived" {
-  with_server(() => {
+  run_scene(sites.office, () => {
     large = "x".repeat(150_000)
     (steps, code) = each((16, "250"), (19, "421"))
     begin_message("bob")
@@ -1929,7 +1790,7 @@ fn lines_about_ci(since: scenarios.Checkpoint) -> List<Text> {
 const timed_out = "421 4.4.2 Timed out\r\n"
 
 test "a job may pause for four minutes in a small message" {
-  with_config(team_config, () => {
+  run_scene(sites.team, () => {
     since = checkpoint()
     begin_job("Start\r\n")
     wait(4m)
@@ -1941,7 +1802,7 @@ test "a job may pause for four minutes in a small message" {
 test "a job that pauses for too long is cut off, and the log says why" {
   (size, pause, why) =
     each((5, 6m, "silent for five minutes"), (200_000, 70s, "silent for a minute"))
-  with_config(team_config, () => {
+  run_scene(sites.team, () => {
     since = checkpoint()
     begin_job("{"x".repeat(size)}\r\n")
     wait(pause)
@@ -1951,7 +1812,7 @@ test "a job that pauses for too long is cut off, and the log says why" {
 }
 
 test "the log says why a job that never gets its turn is cut off" {
-  with_config(team_config, () => {
+  run_scene(sites.team, () => {
     since = checkpoint()
     stall(["a", "b"], 150_000)
     begin_job("x".repeat(140_000))
@@ -1965,7 +1826,7 @@ test "the log says why a job that never gets its turn is cut off" {
 }
 
 test "the log doesn't blame a job's pace for a shutdown" {
-  with_config(team_config, () => {
+  run_scene(sites.team, () => {
     since = checkpoint()
     stall(["a", "b"], 150_000)
     begin_job("x".repeat(each(1, 140_000)))
@@ -1993,7 +1854,8 @@ test "however a job pauses, it's cut off just when the limits say, with one line
   bursts: Bursts,
   has_low_limit: Bool,
 ) {
-  with_config(if has_low_limit { config_file.replace("200000", "1") } else { team_config }, () => {
+  site = if has_low_limit { Site { ..sites.office, max_message_bytes: 1 } } else { sites.team }
+  run_scene(site, () => {
     since = checkpoint()
     begin_job("")
     var size = 0, elapsed = 1s, last_heard = 0s
@@ -2029,8 +1891,8 @@ test "however a job pauses, it's cut off just when the limits say, with one line
 // full disk or a failed sync, at each write and sync in turn.
 
 test "whatever fails, all copies and the notice are saved or none is, and a 250 means all" {
-  with_server(() => {
-    fill_cat(free: 0)
+  run_scene(sites.office, () => {
+    fill(["cat"])
     _ = say("tool", "MAIL FROM:<ann>\r\nRCPT TO:<all>\r\nRCPT TO:<pets>\r\nDATA")
     reply = simulate(() => say("tool", "Hi\r\n."))
 
@@ -2043,7 +1905,7 @@ test "whatever fails, all copies and the notice are saved or none is, and a 250 
 }
 
 test "whatever fails, QUIT removes nothing that wasn't marked, and a +OK means that it's gone" {
-  with_server(() => {
+  run_scene(sites.office, () => {
     for text in ["one", "two"] { _ = post("", ["dev"], text) }
     sign_in("ann")
     expect say("ann", "DELE 1") == "+OK"
@@ -2056,7 +1918,7 @@ test "whatever fails, QUIT removes nothing that wasn't marked, and a +OK means t
 }
 
 test "whatever fails, a message waits for all its mailboxes or none, and a 250 means all" {
-  with_full_mailboxes(() => {
+  run_scene(sites.long_wait, () => {
     _ = say("tool", "MAIL FROM:<ann>\r\nRCPT TO:<team>\r\nDATA")
     reply = simulate(() => say("tool", "Hi\r\n."))
     wait(1s)  // After a crash at its very end, `simulate` can return before the server is back.
@@ -2068,7 +1930,7 @@ test "whatever fails, a message waits for all its mailboxes or none, and a 250 m
 }
 
 test "whatever fails in a QUIT, what waits arrives once, and a +OK means that it has" {
-  with_full_mailboxes(() => {
+  run_scene(sites.long_wait, () => {
     _ = post_sized("", ["dan"], 500)
     mark_all("dan")
     reply = simulate(() => say("dan", "QUIT"))
@@ -2083,7 +1945,7 @@ test "whatever fails in a QUIT, what waits arrives once, and a +OK means that it
 }
 
 test "whatever fails as time runs out, the sender is told once, and the message never arrives" {
-  with_full_mailboxes(brief_config, () => {
+  run_scene(sites.brief_wait, () => {
     _ = post_sized(ann, ["dan"], 500)
     wait(3s)
     simulate(() => wait(3s))
@@ -2097,7 +1959,7 @@ test "whatever fails as time runs out, the sender is told once, and the message 
 }
 
 test "whatever fails, the operator is told once if a message is saved, and not if it isn't" {
-  with_dan_full(() => {
+  run_scene(sites.staffed, () => {
     _ = say("tool", "MAIL FROM:<{ci}>\r\nRCPT TO:<all>\r\nDATA")
     reply = simulate(() => say("tool", "{build_report}\r\n."))
     wait(1s)
@@ -2108,7 +1970,7 @@ test "whatever fails, the operator is told once if a message is saved, and not i
 }
 
 test "whatever fails as a tool's mail runs out of time, the operator is told once" {
-  with_dan_full(brief_operator_config, () => {
+  run_scene(sites.staffed_brief_wait, () => {
     _ = post(ci, ["away"], build_report)
     wait(3s)
     simulate(() => wait(3s))
@@ -2118,7 +1980,7 @@ test "whatever fails as a tool's mail runs out of time, the operator is told onc
 }
 
 test "a QUIT whose late copies can't be saved gets -ERR, and the next one brings them in" {
-  with_full_mailboxes(() => {
+  run_scene(sites.long_wait, () => {
     _ = post_sized("", ["dan"], 500)
     mark_all("dan")
     set_disk_fault(:slow(1s))
@@ -2132,12 +1994,12 @@ test "a QUIT whose late copies can't be saved gets -ERR, and the next one brings
 }
 
 test "a start whose tries can't be saved still listens, and makes them before any time runs out" {
-  with_full_mailboxes(brief_config, () => {
+  run_scene(sites.brief_wait, () => {
     _ = post_sized(ann, ["dan", "eve"], 500)
     kill()
     wait(11s)
     set_disk_fault(:full)
-    start_with(with_quota(brief_config, "dan", 1500))
+    start_with(sites.brief_wait.with_mailbox("dan", 1_500))
     expect first_stat("dan") == "+OK 1 1000"
 
     set_disk_fault(:ok)
@@ -2149,7 +2011,7 @@ test "a start whose tries can't be saved still listens, and makes them before an
 
 // pop3_session.tests tries every fault in such a QUIT, with smaller steps.
 test "a crash between the steps of a large QUIT leaves the rest of the messages whole" {
-  with_server(() => {
+  run_scene(sites.office, () => {
     texts = List.filled_by(260, i => "{i}")
     _ = say("tool", "HELO tool")
     for text in texts {
@@ -2169,7 +2031,7 @@ test "a crash between the steps of a large QUIT leaves the rest of the messages 
 }
 
 test "on a full disk, a sender is told to try again" {
-  with_server(() => {
+  run_scene(sites.office, () => {
     set_disk_fault(:full)
     expect post("", ["ann"], "early") == "451 4.3.0 Can't save the message, try again later"
     set_disk_fault(:ok)
@@ -2179,7 +2041,7 @@ test "on a full disk, a sender is told to try again" {
 }
 
 test "on a full disk, a message can still be deleted" {
-  with_config(team_config, () => {
+  run_scene(sites.team, () => {
     for text in ["one", "two"] { expect post("", ["ann"], text) == "250 2.0.0 Accepted" }
 
     // `set_disk_fault(:full)` fails every write, even once the store has given up its reserve.
@@ -2195,7 +2057,7 @@ test "on a full disk, a message can still be deleted" {
 }
 
 test "a shutdown waits for a message that's being saved" {
-  with_server(() => {
+  run_scene(sites.office, () => {
     _ = say("tool", "HELO tool\r\nMAIL FROM:<>\r\nRCPT TO:<ann>\r\nDATA")
     since = checkpoint()
     set_disk_fault(:slow(1s))
@@ -2212,7 +2074,7 @@ test "a shutdown waits for a message that's being saved" {
 }
 
 test "when two people delete a shared message at once, a third can still read it" {
-  with_server(() => {
+  run_scene(sites.office, () => {
     _ = post("", ["all", "cat"], "Hi")
     for mailbox in ["ann", "bob"] { sign_in(mailbox) }
     replies = simulate(only: [], () => tasks.map(["ann", "bob"], mailbox => {
