@@ -56,11 +56,24 @@ fn send(connection: Str, text: Str) -> Text {
 // Sends one line, and returns the reply without its last line ending.
 fn say(connection: Str, line: Str) -> Text { send(connection, "{line}\r\n").trim_suffix("\r\n") }
 
-// Sends a message on a connection of that name, and returns the reply to it.
-fn post(sender: Str, recipients: [Str], text: Str, connection: Str = "tool") -> Text {
+// Opens a connection of that name, and takes it as far as the reply that asks for the message. Then
+// it sends any `first_part`, which has to get no reply in the next second.
+fn begin_message(
+  sender: Str,
+  recipients: [Str],
+  first_part: Str? = none,
+  connection: Str = "tool",
+) {
   connect_to(connection, 8090)
   envelope = recipients.map(recipient => "RCPT TO:<{recipient}>\r\n").join("")
-  _ = say(connection, "HELO tool\r\nMAIL FROM:<{sender}>\r\n{envelope}DATA")
+  reply = say(connection, "HELO tool\r\nMAIL FROM:<{sender}>\r\n{envelope}DATA")
+  expect reply.ends_with("354 End the message with <CR><LF>.<CR><LF>")
+  if first_part is some(text) { expect write_bytes(connection, text, 1s).bytes() == "" }
+}
+
+// Sends a whole message, and returns the reply to it.
+fn post(sender: Str, recipients: [Str], text: Str, connection: Str = "tool") -> Text {
+  begin_message(sender, recipients, connection: connection)
   say(connection, "{text}\r\n.")
 }
 
@@ -78,19 +91,40 @@ fn sign_in(mailbox: Str) {
 // What the server adds to a message from <> that `post` sends.
 const trace_size = 84
 
-// Returns a mailbox's messages as POP3 sends them, less the two lines that the server adds.
-fn inbox(mailbox: Str) -> List<Text> {
-  sign_in(mailbox)
+// Returns how many messages a session shows, which STAT and LIST have to agree on.
+fn count_messages(mailbox: Str) -> Int {
   count = say(mailbox, "STAT").words().get(1)?.to_int() else panic("STAT gave no count")
-  var messages = List<Text>()
-  for number in 1..=count {
-    reply = say(mailbox, "RETR {number}").strip_suffix("\r\n.") else panic("RETR didn't end")
-    messages.push(reply.lines()[3..].join("\r\n"))
-  }
+  expect read_lines(mailbox, "LIST").size == count
+  count
+}
 
+// Expects a command's reply to end at its first lone dot, and returns the lines above that as a
+// client reads them, without their doubled dots.
+fn read_lines(mailbox: Str, command: Str) -> List<Text> {
+  lines = send(mailbox, "{command}\r\nNOOP\r\n").split_text("\r\n").list()
+  end = lines.find(".") else panic("the reply didn't end")
+  expect lines[0] == "+OK" and lines[end + 1..] == ["+OK", ""]
+  expect lines.all(line => not line.contains("\n"))
+  expect lines[..end].all(line => line.starts_with(".") == line.starts_with(".."))
+  lines[1..end].map(line => Text(line.trim_prefix(".")))
+}
+
+// Reads a mailbox in a session of its own, and returns the lines of each message. `only_message`,
+// `inbox` and `sizes` each return a part of this.
+fn read_mailbox(mailbox: Str) -> List<List<Text>> {
+  sign_in(mailbox)
+  messages = List.filled_by(count_messages(mailbox), i => read_lines(mailbox, "RETR {i + 1}"))
   expect say(mailbox, "QUIT") == "+OK Bye"
   messages
 }
+
+fn only_message(mailbox: Str) -> List<Text> {
+  [message] = read_mailbox(mailbox) else panic("{mailbox} should have one message")
+  message
+}
+
+// Returns the text of each message, less the server's two lines and the last line ending.
+fn inbox(mailbox: Str) -> List<Text> { read_mailbox(mailbox).map(lines => lines[2..].join("\r\n")) }
 
 // ## Starting
 
@@ -199,8 +233,7 @@ test "a client may greet with a file's name, or with any other bytes" {
     _ = send("tool", "")
     expect write_bytes("tool", concat(["EHLO ", name, "\r\n"]), 1s).bytes().starts_with("250")
     _ = say("tool", "MAIL FROM:<>\r\nRCPT TO:<ann>\r\nDATA\r\nHi\r\n.")
-    sign_in("ann")
-    expect read_lines("ann", "RETR 1")[1].starts_with("Received: from {shown} by corp.test;")
+    expect only_message("ann")[1].starts_with("Received: from {shown} by corp.test;")
   })
 }
 
@@ -365,58 +398,44 @@ test "of several senders who want the last of a quota at once, only one gets it"
 
 // ## Dots and bare LFs
 
-// Takes the connection named "tool" as far as the reply that asks for the message.
-fn begin_message(recipient: Str) {
-  reply = say("tool", "HELO tool\r\nMAIL FROM:<>\r\nRCPT TO:<{recipient}>\r\nDATA")
-  expect reply.ends_with("354 End the message with <CR><LF>.<CR><LF>")
-}
-
-// Returns the lines of Bob's only message as he reads them, less the two that the server adds.
-fn bobs_lines() -> List<Text> {
-  sign_in("bob")
-  expect say("bob", "STAT").starts_with("+OK 1 ")
-  reply = say("bob", "RETR 1").strip_suffix("\r\n.") else panic("RETR didn't end")
-  reply.split_text("\r\n").list()[3..].map(line => Text(line.trim_prefix(".")))
-}
-
 const accepted = "250 2.0.0 Accepted\r\n"
 
 test "a listing that curl sends with bare LFs keeps its dots, whole or a byte at a time" {
   run_scene(sites.office, () => {
     wire = "Subject: Large files\n\n./build/a.log\n.env\n\r\n.\r\n"
-    begin_message("bob")
+    begin_message("", ["bob"])
     var replies = List<u8>()
     for piece in wire.bytes.chunks(each(wire.size, 1)) {
       replies.extend(write_bytes("tool", piece, 1s).bytes())
     }
 
     expect replies == accepted
-    expect bobs_lines() == ["Subject: Large files", "", "./build/a.log", ".env", ""]
+    expect only_message("bob")[2..] == ["Subject: Large files", "", "./build/a.log", ".env", ""]
   })
 }
 
 test "after a bare LF, a line that begins with two dots loses one" {
   run_scene(sites.office, () => {
-    begin_message("bob")
+    begin_message("", ["bob"])
     expect send("tool", "a\n..b\n...c\n..\r\n.\r\n") == accepted
-    expect bobs_lines() == ["a", ".b", "..c", "."]
+    expect only_message("bob")[2..] == ["a", ".b", "..c", "."]
   })
 }
 
 test "a single dot is dropped at the start and after CR LF, but not after a bare LF" {
   run_scene(sites.office, () => {
-    begin_message("bob")
+    begin_message("", ["bob"])
     expect send("tool", ".a\r\n.b\n.c\r\n.d\r\n.\r\n") == accepted
-    expect bobs_lines() == ["a", "b", ".c", "d"]
+    expect only_message("bob")[2..] == ["a", "b", ".c", "d"]
   })
 }
 
 test "the text after a lone dot and a bare LF isn't run as a command" {
   run_scene(sites.office, () => {
-    begin_message("bob")
+    begin_message("", ["bob"])
     expect send("tool", "a\n.\nQUIT\n.\r\nb\r\n.\r\n") == accepted
     expect say("tool", "NOOP") == "250 2.0.0 OK"
-    expect bobs_lines() == ["a", ".", "QUIT", ".", "b"]
+    expect only_message("bob")[2..] == ["a", ".", "QUIT", ".", "b"]
   })
 }
 
@@ -424,10 +443,10 @@ test "no text of a large message is run as a command, even if it's too large, an
   run_scene(sites.office, () => {
     line = "QUIT\n.\nRSET\r\n.\n"
     (count, reply) = each((8_000, accepted), (12_000, "552 5.3.4 Message too large\r\n"))
-    begin_message("bob")
+    begin_message("", ["bob"])
     expect send("tool", "{line.repeat(count)}\r\n.\r\nNOOP\r\n") == "{reply}250 2.0.0 OK\r\n"
     if reply == accepted {
-      expect bobs_lines().join("\n") == line.repeat(count).replace("\r", "")
+      expect only_message("bob")[2..].join("\n") == line.repeat(count).replace("\r", "")
     }
   })
 }
@@ -523,7 +542,7 @@ test "after any commands, any DATA gets 354 or is the last line that's answered"
 
 test "a message that's cut off before its end isn't saved" {
   run_scene(sites.office, () => {
-    begin_message("bob")
+    begin_message("", ["bob"])
     expect send("tool", "x".repeat(each(1, 150_000)) + each("\r\n", "\r\n.\r", "\n.\n")) == ""
     close("tool")
     expect inbox("bob") == []
@@ -533,10 +552,10 @@ test "a message that's cut off before its end isn't saved" {
 test "a dot that's kept counts toward the size limit" {
   limit = each(7, 6)
   run_scene(Site { ..sites.office, max_message_bytes: limit }, () => {
-    begin_message("bob")
+    begin_message("", ["bob"])
     reply = send("tool", "a\n.b\r\n.\r\n")
     if limit == 7 {
-      expect reply == accepted and bobs_lines() == ["a", ".b"]
+      expect reply == accepted and only_message("bob")[2..] == ["a", ".b"]
     } else {
       expect reply == "552 5.3.4 Message too large\r\n" and inbox("bob") == []
     }
@@ -598,10 +617,7 @@ test "a notice that's sent on to a full mailbox, from its own return path, cause
   run_scene(sites.office, () => {
     fill(["cat"])
     expect post("ann", ["pets"], "Hi").starts_with("250 ")
-    sign_in("ann")
-    notice = say("ann", "RETR 1").trim_prefix("+OK\r\n").trim_suffix("\r\n.")
-    expect say("ann", "QUIT") == "+OK Bye"
-
+    notice = only_message("ann").join("\r\n")
     path = notice.strip_prefix("Return-Path: <")?.cut('>').0 else panic("it has no Return-Path")
     expect post(path, ["pets", "bob"], notice).starts_with("250 ")
     expect inbox("bob") == [notice] and inbox("ann").size == 1
@@ -613,10 +629,7 @@ test "a notice that's sent on from its From address causes no other, though that
   run_scene(sites.office.with_alias("mailer-daemon", ["ann"]), () => {
     fill(["cat"])
     expect post("ann", ["pets"], "Hi").starts_with("250 ")
-    sign_in("ann")
-    notice = read_lines("ann", "RETR 1")
-    expect say("ann", "QUIT") == "+OK Bye"
-
+    notice = only_message("ann")
     author = notice[1].strip_prefix("From: ") else panic("it has no From line")
     expect post(author, ["pets", "bob"], notice.join("\r\n")).starts_with("250 ")
     expect inbox("bob").size == 1 and inbox("ann").size == 1
@@ -628,16 +641,11 @@ const missed_one = "250 2.0.0 Accepted, but 1 of the mailboxes had no room"
 test "a notice that people send on under their own names causes no other" {
   run_scene(sites.team, () => {
     expect post("ann@corp.test", ["team"], "Hi") == missed_one
-    sign_in("ann")
-    notice = read_lines("ann", "RETR 1").join("\r\n")
-    expect say("ann", "QUIT") == "+OK Bye"
-
+    notice = only_message("ann").join("\r\n")
     expect post("ann@corp.test", ["team"], notice) == missed_one
     expect inbox("bob") == ["Hi", notice] and inbox("ann").size == 1
 
-    sign_in("bob")
-    sent_on = read_lines("bob", "RETR 2").join("\r\n")
-    expect say("bob", "QUIT") == "+OK Bye"
+    sent_on = read_mailbox("bob")[1].join("\r\n")
     expect post("bob@corp.test", ["pets"], sent_on) == "552 5.2.2 Mailbox full"
     expect say("tool", "NOOP") == "250 2.0.0 OK"
     expect inbox("bob").size == 2
@@ -686,17 +694,8 @@ fn recipient_code(recipient: Str, parameters: Str = "") -> Text {
   say("tool", "RCPT TO:<{recipient}>")[..3]
 }
 
-// Returns the lines of each of a mailbox's messages, with the two that the server adds.
-fn whole_messages(mailbox: Str) -> List<List<Text>> {
-  sign_in(mailbox)
-  count = say(mailbox, "LIST").lines().size - 2
-  messages = List.filled_by(count, i => read_lines(mailbox, "RETR {i + 1}"))
-  expect say(mailbox, "QUIT") == "+OK Bye"
-  messages
-}
-
 fn sizes(mailbox: Str) -> List<Int> {
-  whole_messages(mailbox).map(lines => lines.sum(line => line.size + 2))
+  read_mailbox(mailbox).map(lines => lines.sum(line => line.size + 2))
 }
 
 fn waits_for(count: Int, full: Int) -> Text {
@@ -720,7 +719,7 @@ test "one notice lists the mailboxes that missed a message, and then those that 
     expect post_sized(ann, ["all"], 500) == waits_for(2, full: 3)
     expect sizes("bob") == [500] and sizes("dan") == [1000]
 
-    [notice] = whole_messages("ann") else panic("Ann should have one notice")
+    notice = only_message("ann")
     expect notice[3] == undelivered
     expect notice[7..14] == [
       "",
@@ -731,14 +730,14 @@ test "one notice lists the mailboxes that missed a message, and then those that 
       "  eve@corp.test",
       "",
     ]
-    expect notice[14..] == ["Its headers began:"] + whole_messages("bob")[0][..3]
+    expect notice[14..] == ["Its headers began:"] + read_mailbox("bob")[0][..3]
   })
 }
 
 test "if no mailbox missed it, the notice says only that it's delayed" {
   run_scene(sites.long_wait, () => {
     expect post_sized(ann, ["dan"], 700) == waits_for(1, full: 1)
-    [notice] = whole_messages("ann") else panic("Ann should have one notice")
+    notice = only_message("ann")
     expect notice[3] == "Subject: Delayed mail: mailbox full"
     expect notice[7..12]
       == ["", waiting_heading(notice), "  dan@corp.test", "", "Its headers began:"]
@@ -773,9 +772,7 @@ fn clear(mailbox: Str) {
 
 fn mark_all(mailbox: Str) {
   sign_in(mailbox)
-  for number in 1..=say(mailbox, "LIST").lines().size - 2 {
-    expect say(mailbox, "DELE {number}") == "+OK"
-  }
+  for number in 1..=count_messages(mailbox) { expect say(mailbox, "DELE {number}") == "+OK" }
 }
 
 fn first_stat(mailbox: Str) -> Text {
@@ -795,7 +792,7 @@ test "a waiting message arrives once, unchanged, when a QUIT makes room" {
 
     clear("dan")
     expect first_stat("dan") == "+OK 1 500"
-    expect whole_messages("dan") == whole_messages("bob")
+    expect read_mailbox("dan") == read_mailbox("bob")
     clear("dan")
     expect inbox("dan") == [] and inbox("ann").size == 1
   })
@@ -808,7 +805,7 @@ test "a message that doesn't fit holds up no other, and is listed by when it was
       expect post_sized(ann, ["dan"], size) == waits_for(1, full: 1)
     }
 
-    subjects = whole_messages("ann").map(notice => notice[3])
+    subjects = read_mailbox("ann").map(notice => notice[3])
     expect subjects == List.filled(3, "Subject: Delayed mail: mailbox full")
     clear("dan")
     expect sizes("dan") == [700, 200]
@@ -826,7 +823,7 @@ test "a message counts once toward `max_bytes`, until nobody waits for it" {
     }
 
     expect post(ann, ["team"], "3") == "250 2.0.0 Accepted, but 2 of the mailboxes had no room"
-    notice = whole_messages("ann")[2]
+    notice = read_mailbox("ann")[2]
     expect notice[3] == undelivered
     expect notice[8..12] == [missed_heading, "  dan@corp.test", "  eve@corp.test", ""]
 
@@ -857,7 +854,7 @@ test "the server's own notices never wait" {
 test "mail goes on waiting for the same mailboxes under any later config, and a start tries it" {
   run_scene(sites.long_wait, () => {
     expect post_sized(ann, ["team"], 500) == waits_for(2, full: 2)
-    sent = whole_messages("bob")
+    sent = read_mailbox("bob")
     clear("bob")
     kill()
     later = sites.long_wait.with_mailbox("dan", 1_500).with_alias("team", ["ann"])
@@ -865,7 +862,7 @@ test "mail goes on waiting for the same mailboxes under any later config, and a 
     expect first_stat("dan") == "+OK 2 1500"
     expect recipient_code("eve") == "552"
     clear("eve")
-    expect whole_messages("eve") == sent and inbox("ann").size == 1
+    expect read_mailbox("eve") == sent and inbox("ann").size == 1
   })
 }
 
@@ -916,7 +913,7 @@ test "when time runs out on an idle server, the sender is told of just those sti
     expect post_sized(ann, ["team"], 500) == waits_for(2, full: 2)
     clear("dan")
     wait(11s)
-    [_, notice] = whole_messages("ann") else panic("Ann should have two notices")
+    [_, notice] = read_mailbox("ann") else panic("Ann should have two notices")
     expect_ran_out(notice, ["eve"])
     clear("eve")
     expect sizes("eve") == [] and sizes("dan") == [500]
@@ -949,7 +946,7 @@ test "a message whose time ran out while the server was down gets one try first"
     wait(11s)
     start_with(sites.brief_wait.with_mailbox("dan", 1_500).without_mailbox("eve"))
     expect first_stat("dan") == "+OK 2 1500"
-    [_, notice] = whole_messages("ann") else panic("Ann should have two notices")
+    [_, notice] = read_mailbox("ann") else panic("Ann should have two notices")
     expect_ran_out(notice, ["eve"])
 
     kill()
@@ -970,7 +967,7 @@ test "a deadline stays as it was under a later config, and a QUIT just before it
     clear("dan")
     expect sizes("dan") == [500] and sizes("ann").size == 1
     wait(10s)
-    expect_ran_out(whole_messages("ann")[1], ["eve"])
+    expect_ran_out(read_mailbox("ann")[1], ["eve"])
   })
 }
 
@@ -982,7 +979,7 @@ test "a QUIT brings in nothing that's past its deadline, even before the wait ha
     expect say("dan", "QUIT") == "+OK Bye"
     wait(5s)
     expect sizes("dan") == []
-    expect_ran_out(whole_messages("ann")[1], ["dan"])
+    expect_ran_out(read_mailbox("ann")[1], ["dan"])
   })
 }
 
@@ -996,7 +993,7 @@ test "the last notice goes where the sender's name leads by then, if it was loca
     start_with(sites.brief_wait.with_alias("ci", ["bob"]).with_alias("zed", ["bob"]))
     wait(11s)
     expect sizes("ann").size == 1
-    [notice] = whole_messages("bob") else panic("Bob should have one notice")
+    notice = only_message("bob")
     expect notice[2] == "To: ci@corp.test"
   })
 }
@@ -1016,14 +1013,14 @@ test "neither notice causes another if it's sent on, and waits, and runs out of 
   run_scene(sites.brief_wait, () => {
     _ = post_sized(ann, ["dan"], 300)
     wait(11s)
-    notices = whole_messages("ann")
+    notices = read_mailbox("ann")
     expect notices.size == 2
     for notice in notices {
       expect post(ann, ["dan"], notice.join("\r\n")) == waits_for(1, full: 1)
     }
 
     wait(11s)
-    expect whole_messages("ann") == notices
+    expect read_mailbox("ann") == notices
   })
 }
 
@@ -1033,7 +1030,7 @@ test "time runs out on a full disk too" {
     scenarios.main_host().edit_disk(disk => { disk.free_bytes = 0 })
     expect post("", ["ann"], "late").starts_with("451 ")
     wait(10s)
-    expect_ran_out(whole_messages("ann")[1], ["dan"])
+    expect_ran_out(read_mailbox("ann")[1], ["dan"])
   })
 }
 
@@ -1078,11 +1075,6 @@ fn expect_report(notice: [Text], mailboxes: [Str], sender: Str = ci, to: Str = "
   expect notice[9..] == mailboxes.map(mailbox => "  {mailbox}@corp.test")
 }
 
-fn only_message(mailbox: Str) -> List<Text> {
-  [message] = whole_messages(mailbox) else panic("{mailbox} should have one message")
-  message
-}
-
 test "the operator gets one notice of the mailboxes that missed a tool's message" {
   run_scene(sites.staffed, () => {
     since = checkpoint()
@@ -1093,7 +1085,7 @@ test "the operator gets one notice of the mailboxes that missed a tool's message
     expect post("Backup@else.test", ["all"], build_report) == missed_two
     expect post(ci, ["bob"], build_report) == "250 2.0.0 Accepted"
     for mailbox in ["olga", "pat"] {
-      [_, notice] = whole_messages(mailbox) else panic("{mailbox} should have two notices")
+      [_, notice] = read_mailbox(mailbox) else panic("{mailbox} should have two notices")
       expect_report(notice, ["cat", "dan"], sender: "Backup@else.test")
     }
 
@@ -1106,7 +1098,7 @@ test "that notice spells the sender as the Return-Path line does" {
     senders = ["CI", `"c\i"@Corp.Test`, "@relay:ci@corp.test", "ann@else.test", "x".repeat(254)]
     for sender in senders { expect post(sender, ["away"], build_report) == missed_one }
 
-    (messages, notices) = (whole_messages("bob"), whole_messages("olga"))
+    (messages, notices) = (read_mailbox("bob"), read_mailbox("olga"))
     expect messages.size == senders.size and notices.size == senders.size
     for at, message in messages {
       path = message[0].trim_prefix("Return-Path: <").trim_suffix(">")
@@ -1147,7 +1139,7 @@ test "a notice causes none for the operator, however it's sent on" {
       expect post(sender, ["away"], build_report) == missed_one
     }
 
-    expect whole_messages("olga") == [notice]
+    expect read_mailbox("olga") == [notice]
   })
 }
 
@@ -1176,7 +1168,7 @@ test "when several tools lose mail at once, the operator is told once of each" {
     }))
 
     expect replies.all(reply => reply == missed_two)
-    notices = whole_messages("olga").sorted_by(notice => notice[8][..])
+    notices = read_mailbox("olga").sorted_by(notice => notice[8][..])
     expect notices.size == 3
     for i, notice in notices { expect_report(notice, ["cat", "dan"], sender: "ci{i}") }
   })
@@ -1188,7 +1180,7 @@ test "the operator is told at once of a mailbox that can't be waited for, and la
     expect post(ci, ["all"], build_report) == waits_for(1, full: 2)
     expect_report(only_message("olga"), ["cat"])
     wait(11s)
-    [_, notice] = whole_messages("olga") else panic("Olga should have two notices")
+    [_, notice] = read_mailbox("olga") else panic("Olga should have two notices")
     expect_report(notice, ["dan"])
     expect not since.was_logged("nobody got a notice")
   })
@@ -1219,7 +1211,7 @@ test "the last notice goes to whoever is the operator by then, though the sender
     kill()
     start([])
     wait(11s)
-    expect whole_messages("ann") == [notice]
+    expect read_mailbox("ann") == [notice]
   })
 }
 
@@ -1393,7 +1385,7 @@ test "a notice that a message waits, or that its time has run out, quotes none o
     fill(["dan"])
     expect post(dev, ["dan"], secret_text) == waits_for(1, full: 1)
     wait(11s)
-    expect whole_messages("bob").map(notice => own_quote(notice, dev)) == [[], []]
+    expect read_mailbox("bob").map(notice => own_quote(notice, dev)) == [[], []]
   })
 }
 
@@ -1437,7 +1429,7 @@ test "both notices quote the subject, wherever it falls among a stored message's
     text = "{to_line}\r\nSubject: Café\r\n more\r\n{secret_text}"
     expect post(ann, ["dan"], text) == waits_for(1, full: 1)
     wait(11s)
-    notices = whole_messages("ann")
+    notices = read_mailbox("ann")
     expect notices.size == 2
     for notice in notices {
       expect own_quote(notice, ann) == ["Subject: Café", " more"] and notice[7..10] == utf8_headers
@@ -1527,19 +1519,12 @@ test "a message comes back as it was sent, below a record of who sent it" {
 
 test "a message that's stored in several chunks comes back whole" {
   run_scene(sites.office, () => {
-    text = List.filled_by(20_000, i => "..{i}").join("\r\n")
-    expect post("", ["ann", "bob"], text) == "250 2.0.0 Accepted"
+    lines = List.filled_by(20_000, i => ".{i}")
+    text = lines.join("\r\n")
+    wire = lines.map(line => ".{line}").join("\r\n")
+    expect post("", ["ann", "bob"], wire) == "250 2.0.0 Accepted"
     expect inbox("ann") == [text] and inbox("bob") == [text]
   })
-}
-
-// Expects a command's reply to end at its first lone dot, and returns the lines above that.
-fn read_lines(mailbox: Str, command: Str) -> List<Text> {
-  lines = send(mailbox, "{command}\r\nNOOP\r\n").split_text("\r\n").list()
-  end = lines.find(".") else panic("the reply didn't end")
-  expect lines[0] == "+OK" and lines[end + 1..] == ["+OK", ""]
-  expect lines.all(line => not line.contains("\n"))
-  lines[1..end].map(line => Text(line.trim_prefix(".")))
 }
 
 test "a lone dot doesn't end RETR or TOP, wherever it falls between two chunks" {
@@ -1690,14 +1675,15 @@ test "of two sessions that open a mailbox at once, only one gets it" {
 
 // ## Slow clients
 
+// The connections "a" and "b" take both of this address's turns for large messages, and stall.
+fn hold_both_turns() {
+  for connection in ["a", "b"] { begin_message("", ["ann"], "x".repeat(150_000), connection) }
+}
+
 test "senders who stall in large messages hold up no small ones, and are soon cut off" {
   run_scene(sites.office, () => {
     large = "x".repeat(150_000)
-    for connection in ["a", "b"] {
-      _ = say(connection, "HELO tool\r\nMAIL FROM:<>\r\nRCPT TO:<ann>\r\nDATA")
-      expect send(connection, large) == ""
-    }
-
+    hold_both_turns()
     expect post("", ["ann"], "small") == "250 2.0.0 Accepted"
     expect post("", ["ann"], large) == ""
     wait(1m)
@@ -1707,19 +1693,11 @@ test "senders who stall in large messages hold up no small ones, and are soon cu
   })
 }
 
-// Begins a message to Ann on each of these connections, and sends this much of it.
-fn stall(connections: [Str], size: Int) {
-  for connection in connections {
-    _ = say(connection, "HELO tool\r\nMAIL FROM:<>\r\nRCPT TO:<ann>\r\nDATA")
-    expect write_bytes(connection, "x".repeat(size), 1s).bytes() == ""
-  }
-}
-
 test "a message of just 128 KiB waits for no turn, and one with a byte more does" {
   run_scene(sites.office, () => {
     (size, reply) = each((128 << 10, accepted), ((128 << 10) + 1, ""))
-    stall(["a", "b"], 150_000)
-    begin_message("bob")
+    hold_both_turns()
+    begin_message("", ["bob"])
     expect send("tool", "{"x".repeat(size - 2)}\r\n") == ""
     expect send("tool", ".\r\n") == reply
   })
@@ -1728,9 +1706,9 @@ test "a message of just 128 KiB waits for no turn, and one with a byte more does
 test "a sender who stalls in a very large message holds up only the very large ones" {
   run_scene(sites.team, () => {
     size = (2 << 20) + 1
-    stall(["a"], size)
+    begin_message("", ["ann"], "x".repeat(size), connection: "a")
     expect post("", ["bob"], "x".repeat(150_000)) == "250 2.0.0 Accepted"
-    stall(["b"], size)
+    begin_message("", ["ann"], "x".repeat(size), connection: "b")
     expect send("b", "\r\n.\r\n") == ""
     close("a")
     expect send("b", "") == accepted
@@ -1741,11 +1719,7 @@ test "a sender who stalls in a very large message holds up only the very large o
 test "a large message that waits too long for its turn gets 421, and none of it is run" {
   run_scene(sites.office, () => {
     large = "NOOP\r\n".repeat(25_000)
-    for connection in ["a", "b"] {
-      _ = say(connection, "HELO tool\r\nMAIL FROM:<>\r\nRCPT TO:<ann>\r\nDATA")
-      expect send(connection, large) == ""
-    }
-
+    hold_both_turns()
     expect post("", ["bob"], large) == ""
     for _ in 0..6 {
       for connection in ["a", "b"] { expect send(connection, "x") == "" }
@@ -1763,24 +1737,14 @@ test "a message gets ten minutes, even if more of it has always arrived" {
   run_scene(sites.office, () => {
     large = "x".repeat(150_000)
     (steps, code) = each((16, "250"), (19, "421"))
-    begin_message("bob")
+    begin_message("", ["bob"])
     for _ in 0..steps { expect write_bytes("tool", "x", 30s).bytes() == "" }
 
-    for connection in ["a", "b"] {
-      _ = say(connection, "HELO tool\r\nMAIL FROM:<>\r\nRCPT TO:<ann>\r\nDATA")
-      expect write_bytes(connection, large, 1s).bytes() == ""
-    }
-
+    hold_both_turns()
     expect write_bytes("tool", large, 1s).bytes() == ""
     expect write_bytes("tool", "\r\n.\r\n", 1m).bytes().starts_with(code)
     expect inbox("bob").size == if code == "250" { 1 } else { 0 }
   })
-}
-
-// Begins a message from Ci to Bob on the connection named "job", and sends this much of it.
-fn begin_job(text: Str) {
-  _ = say("job", "HELO tool\r\nMAIL FROM:<{ci}>\r\nRCPT TO:<bob>\r\nDATA")
-  expect write_bytes("job", text, 1s).bytes() == ""
 }
 
 fn lines_about_ci(since: scenarios.Checkpoint) -> List<Text> {
@@ -1792,9 +1756,9 @@ const timed_out = "421 4.4.2 Timed out\r\n"
 test "a job may pause for four minutes in a small message" {
   run_scene(sites.team, () => {
     since = checkpoint()
-    begin_job("Start\r\n")
+    begin_message(ci, ["bob"], "Start\r\n")
     wait(4m)
-    expect send("job", "Done\r\n.\r\n") == accepted
+    expect send("tool", "Done\r\n.\r\n") == accepted
     expect inbox("bob") == ["Start\r\nDone"] and lines_about_ci(since) == []
   })
 }
@@ -1804,9 +1768,9 @@ test "a job that pauses for too long is cut off, and the log says why" {
     each((5, 6m, "silent for five minutes"), (200_000, 70s, "silent for a minute"))
   run_scene(sites.team, () => {
     since = checkpoint()
-    begin_job("{"x".repeat(size)}\r\n")
+    begin_message(ci, ["bob"], "{"x".repeat(size)}\r\n")
     wait(pause)
-    expect send("job", "") == timed_out and inbox("bob") == []
+    expect send("tool", "") == timed_out and inbox("bob") == []
     expect lines_about_ci(since) is [line] and line.contains(why)
   })
 }
@@ -1814,13 +1778,13 @@ test "a job that pauses for too long is cut off, and the log says why" {
 test "the log says why a job that never gets its turn is cut off" {
   run_scene(sites.team, () => {
     since = checkpoint()
-    stall(["a", "b"], 150_000)
-    begin_job("x".repeat(140_000))
+    hold_both_turns()
+    begin_message(ci, ["bob"], "x".repeat(140_000))
     for _ in 0..7 {
       for connection in ["a", "b"] { expect send(connection, "x") == "" }
     }
 
-    expect send("job", "") == "421 4.3.2 Too busy, try again later\r\n"
+    expect send("tool", "") == "421 4.3.2 Too busy, try again later\r\n"
     expect lines_about_ci(since) is [line] and line.contains("two minutes for its turn")
   })
 }
@@ -1828,8 +1792,8 @@ test "the log says why a job that never gets its turn is cut off" {
 test "the log doesn't blame a job's pace for a shutdown" {
   run_scene(sites.team, () => {
     since = checkpoint()
-    stall(["a", "b"], 150_000)
-    begin_job("x".repeat(each(1, 140_000)))
+    hold_both_turns()
+    begin_message(ci, ["bob"], "x".repeat(each(1, 140_000)))
     send_sigterm()
     expect since.exit_codes() == [0] and not since.was_logged("was cut off")
   })
@@ -1857,10 +1821,10 @@ test "however a job pauses, it's cut off just when the limits say, with one line
   site = if has_low_limit { Site { ..sites.office, max_message_bytes: 1 } } else { sites.team }
   run_scene(site, () => {
     since = checkpoint()
-    begin_job("")
+    begin_message(ci, ["bob"], "")
     var size = 0, elapsed = 1s, last_heard = 0s
     for (piece, pause) in bursts {
-      reply = write_bytes("job", "x".repeat(piece.size), pause.time).bytes()
+      reply = write_bytes("tool", "x".repeat(piece.size), pause.time).bytes()
       if piece.size > 0 { last_heard = elapsed }
       size += piece.size
       elapsed += pause.time
@@ -1877,11 +1841,11 @@ test "however a job pauses, it's cut off just when the limits say, with one line
       expect reply == ""
     }
 
-    expect send("job", "\r\n.\r\n")[..3] == if has_low_limit { "552" } else { "250" }
+    expect send("tool", "\r\n.\r\n")[..3] == if has_low_limit { "552" } else { "250" }
 
     // Half of a command still gets one minute, and is no message.
-    expect write_bytes("job", "NO", 50s).bytes() == ""
-    expect write_bytes("job", "", 20s).bytes() == timed_out
+    expect write_bytes("tool", "NO", 50s).bytes() == ""
+    expect write_bytes("tool", "", 20s).bytes() == timed_out
     expect lines_about_ci(since) == []
   })
 }
@@ -1893,7 +1857,7 @@ test "however a job pauses, it's cut off just when the limits say, with one line
 test "whatever fails, all copies and the notice are saved or none is, and a 250 means all" {
   run_scene(sites.office, () => {
     fill(["cat"])
-    _ = say("tool", "MAIL FROM:<ann>\r\nRCPT TO:<all>\r\nRCPT TO:<pets>\r\nDATA")
+    begin_message("ann", ["all", "pets"])
     reply = simulate(() => say("tool", "Hi\r\n."))
 
     (for_ann, for_bob) = (inbox("ann"), inbox("bob"))
@@ -1919,7 +1883,7 @@ test "whatever fails, QUIT removes nothing that wasn't marked, and a +OK means t
 
 test "whatever fails, a message waits for all its mailboxes or none, and a 250 means all" {
   run_scene(sites.long_wait, () => {
-    _ = say("tool", "MAIL FROM:<ann>\r\nRCPT TO:<team>\r\nDATA")
+    begin_message("ann", ["team"])
     reply = simulate(() => say("tool", "Hi\r\n."))
     wait(1s)  // After a crash at its very end, `simulate` can return before the server is back.
 
@@ -1953,14 +1917,14 @@ test "whatever fails as time runs out, the sender is told once, and the message 
 
     clear("dan")
     expect sizes("dan") == []
-    [_, notice] = whole_messages("ann") else panic("Ann should have two notices")
+    [_, notice] = read_mailbox("ann") else panic("Ann should have two notices")
     expect_ran_out(notice, ["dan"])
   })
 }
 
 test "whatever fails, the operator is told once if a message is saved, and not if it isn't" {
   run_scene(sites.staffed, () => {
-    _ = say("tool", "MAIL FROM:<{ci}>\r\nRCPT TO:<all>\r\nDATA")
+    begin_message(ci, ["all"])
     reply = simulate(() => say("tool", "{build_report}\r\n."))
     wait(1s)
 
@@ -2005,7 +1969,7 @@ test "a start whose tries can't be saved still listens, and makes them before an
     set_disk_fault(:ok)
     wait(5s)
     expect first_stat("dan") == "+OK 2 1500"
-    expect_ran_out(whole_messages("ann")[1], ["eve"])
+    expect_ran_out(read_mailbox("ann")[1], ["eve"])
   })
 }
 
@@ -2058,7 +2022,7 @@ test "on a full disk, a message can still be deleted" {
 
 test "a shutdown waits for a message that's being saved" {
   run_scene(sites.office, () => {
-    _ = say("tool", "HELO tool\r\nMAIL FROM:<>\r\nRCPT TO:<ann>\r\nDATA")
+    begin_message("", ["ann"])
     since = checkpoint()
     set_disk_fault(:slow(1s))
     (reply, _) = tasks.all(
