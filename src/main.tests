@@ -4,16 +4,26 @@ import server/scenarios {
   checkpoint, close, connect_to, kill, power_loss, run_command, send_sigterm, set_disk_fault, start,
   wait, write_bytes,
 }
+import ./scenes/helpers/connections { say, send }
+import ./scenes/helpers/expected { expect_ran_out, expect_report, missed_heading, undelivered }
+import ./scenes/helpers/pop3 {
+  clear, connect_pop3, first_stat, inbox, mark_all, only_message, read_lines, read_mailbox, sign_in,
+  sizes,
+}
 import ./scenes/helpers/sites { Site, Waiting }
+import ./scenes/helpers/smtp {
+  accepted, ann, begin_message, build_report, ci, fill, missed_one, missed_two, post, post_sized,
+  trace_size, waits_for,
+}
 
 with scenarios
 
-const arguments =
+pub const arguments =
   "--config config.json --passwords passwords --smtp 127.0.0.1:8090 --pop3 127.0.0.1:8110"
 
 // Starts the server and runs a scene. A tested claim isn't tried on a store that has files, so each
 // scene ends by checking the indexes.
-fn run_scene(site: Site, scene: fn()) {
+pub fn run_scene(site: Site, scene: fn()) {
   scenarios.run(
     main,
     settings: arguments.words().list(),
@@ -27,19 +37,19 @@ fn run_scene(site: Site, scene: fn()) {
 }
 
 // Runs a scene that starts the server itself, by `arguments`.
-fn run_stopped_scene(config: Str, passwords: Str, scene: fn()) {
+pub fn run_stopped_scene(config: Str, passwords: Str, scene: fn()) {
   files = [("config.json", config.bytes), ("passwords", passwords.bytes)]
   scenarios.run(main, autostart: false, files: files, scene)
 }
 
 // Starts a server that has stopped, with other settings.
-fn start_with(site: Site) {
+pub fn start_with(site: Site) {
   scenarios.write_file("config.json", site.config())
   scenarios.write_file("passwords", site.passwords())
   start([])
 }
 
-fn stop_and_check_store() -> state.Totals {
+pub fn stop_and_check_store() -> state.Totals {
   if scenarios.program_is_running() { kill() }
   scenarios.main_host().run_function(() => {
     with saved_state.Store = saved_state_disk.open_in(database, "data") {
@@ -47,84 +57,6 @@ fn stop_and_check_store() -> state.Totals {
     }
   })
 }
-
-// Sends text on the named connection, which stays open, and returns what arrives.
-fn send(connection: Str, text: Str) -> Text {
-  write_bytes(connection, text, 10s).bytes().utf8_lossy()
-}
-
-// Sends one line, and returns the reply without its last line ending.
-fn say(connection: Str, line: Str) -> Text { send(connection, "{line}\r\n").trim_suffix("\r\n") }
-
-// Opens a connection of that name, and takes it as far as the reply that asks for the message. Then
-// it sends any `first_part`, which has to get no reply in the next second.
-fn begin_message(
-  sender: Str,
-  recipients: [Str],
-  first_part: Str? = none,
-  connection: Str = "tool",
-) {
-  connect_to(connection, 8090)
-  envelope = recipients.map(recipient => "RCPT TO:<{recipient}>\r\n").join("")
-  reply = say(connection, "HELO tool\r\nMAIL FROM:<{sender}>\r\n{envelope}DATA")
-  expect reply.ends_with("354 End the message with <CR><LF>.<CR><LF>")
-  if first_part is some(text) { expect write_bytes(connection, text, 1s).bytes() == "" }
-}
-
-// Sends a whole message, and returns the reply to it.
-fn post(sender: Str, recipients: [Str], text: Str, connection: Str = "tool") -> Text {
-  begin_message(sender, recipients, connection: connection)
-  say(connection, "{text}\r\n.")
-}
-
-fn connect_pop3(connection: Str) {
-  connect_to(connection, 8110)
-  expect send(connection, "") == "+OK POP3 ready\r\n"
-}
-
-// Signs in on a new connection, which is named after the mailbox.
-fn sign_in(mailbox: Str) {
-  connect_pop3(mailbox)
-  expect say(mailbox, "USER {mailbox}\r\nPASS the-password-of-{mailbox}") == "+OK\r\n+OK Signed in"
-}
-
-// What the server adds to a message from <> that `post` sends.
-const trace_size = 84
-
-// Returns how many messages a session shows, which STAT and LIST have to agree on.
-fn count_messages(mailbox: Str) -> Int {
-  count = say(mailbox, "STAT").words().get(1)?.to_int() else panic("STAT gave no count")
-  expect read_lines(mailbox, "LIST").size == count
-  count
-}
-
-// Expects a command's reply to end at its first lone dot, and returns the lines above that as a
-// client reads them, without their doubled dots.
-fn read_lines(mailbox: Str, command: Str) -> List<Text> {
-  lines = send(mailbox, "{command}\r\nNOOP\r\n").split_text("\r\n").list()
-  end = lines.find(".") else panic("the reply didn't end")
-  expect lines[0] == "+OK" and lines[end + 1..] == ["+OK", ""]
-  expect lines.all(line => not line.contains("\n"))
-  expect lines[..end].all(line => line.starts_with(".") == line.starts_with(".."))
-  lines[1..end].map(line => Text(line.trim_prefix(".")))
-}
-
-// Reads a mailbox in a session of its own, and returns the lines of each message. `only_message`,
-// `inbox` and `sizes` each return a part of this.
-fn read_mailbox(mailbox: Str) -> List<List<Text>> {
-  sign_in(mailbox)
-  messages = List.filled_by(count_messages(mailbox), i => read_lines(mailbox, "RETR {i + 1}"))
-  expect say(mailbox, "QUIT") == "+OK Bye"
-  messages
-}
-
-fn only_message(mailbox: Str) -> List<Text> {
-  [message] = read_mailbox(mailbox) else panic("{mailbox} should have one message")
-  message
-}
-
-// Returns the text of each message, less the server's two lines and the last line ending.
-fn inbox(mailbox: Str) -> List<Text> { read_mailbox(mailbox).map(lines => lines[2..].join("\r\n")) }
 
 // ## Starting
 
@@ -346,11 +278,6 @@ test "a line that isn't a command closes the connection, and the lines after it 
 
 // ## Quotas
 
-// Gives these mailboxes a message of this size. The default fills a small mailbox.
-fn fill(mailboxes: [Text], size: Int = 1_000) {
-  expect post_sized("", mailboxes.map(name => name[..]), size) == "250 2.0.0 Accepted"
-}
-
 test "a full mailbox that's named directly is refused as early as possible" {
   run_scene(sites.office, () => {
     fill(["cat"], 1_000 - (trace_size + 10))
@@ -397,8 +324,6 @@ test "of several senders who want the last of a quota at once, only one gets it"
 }
 
 // ## Dots and bare LFs
-
-const accepted = "250 2.0.0 Accepted\r\n"
 
 test "a listing that curl sends with bare LFs keeps its dots, whole or a byte at a time" {
   run_scene(sites.office, () => {
@@ -636,8 +561,6 @@ test "a notice that's sent on from its From address causes no other, though that
   })
 }
 
-const missed_one = "250 2.0.0 Accepted, but 1 of the mailboxes had no room"
-
 test "a notice that people send on under their own names causes no other" {
   run_scene(sites.team, () => {
     expect post("ann@corp.test", ["team"], "Hi") == missed_one
@@ -681,25 +604,11 @@ test "a notice that finds a full mailbox is dropped and logged" {
 
 // ## Waiting
 
-// Sends a message that LIST gives this size. It's a header, an empty line and then padding.
-fn post_sized(sender: Str, recipients: [Str], size: Int, header: Str = "Subject: Hi") -> Text {
-  padding = "x".repeat(size - trace_size - sender.size - header.size - 6)
-  post(sender, recipients, "{header}\r\n\r\n{padding}")
-}
-
 // Returns the code that RCPT gets for a message from Ann.
 fn recipient_code(recipient: Str, parameters: Str = "") -> Text {
   connect_to("tool", 8090)
   _ = say("tool", "HELO tool\r\nMAIL FROM:<{ann}>{parameters}")
   say("tool", "RCPT TO:<{recipient}>")[..3]
-}
-
-fn sizes(mailbox: Str) -> List<Int> {
-  read_mailbox(mailbox).map(lines => lines.sum(line => line.size + 2))
-}
-
-fn waits_for(count: Int, full: Int) -> Text {
-  "250 2.0.0 Accepted, but {full} of the mailboxes had no room; waiting for {count}"
 }
 
 // The heading of the mailboxes that are waited for, in a notice whose message waits for an hour.
@@ -709,10 +618,6 @@ fn waiting_heading(notice: [Text]) -> Text {
   until = time.format_http(sent + 1h).replace("GMT", "+0000")
   "These mailboxes are full, and your message will wait for them until {until}:"
 }
-
-const ann = "ann@corp.test"
-const undelivered = "Subject: Undelivered mail: mailbox full"
-const missed_heading = "These mailboxes had no room for your message, and won't get it:"
 
 test "one notice lists the mailboxes that missed a message, and then those that it waits for" {
   run_scene(sites.long_wait, () => {
@@ -762,24 +667,6 @@ test "of several senders who want the last of `max_bytes` at once, only those th
 
     expect replies.map(reply => reply[..3]).sorted() == ["250", "250", "552"]
   })
-}
-
-// Deletes every message that a session shows, and quits.
-fn clear(mailbox: Str) {
-  mark_all(mailbox)
-  expect say(mailbox, "QUIT") == "+OK Bye"
-}
-
-fn mark_all(mailbox: Str) {
-  sign_in(mailbox)
-  for number in 1..=count_messages(mailbox) { expect say(mailbox, "DELE {number}") == "+OK" }
-}
-
-fn first_stat(mailbox: Str) -> Text {
-  sign_in(mailbox)
-  reply = say(mailbox, "STAT")
-  close(mailbox)
-  reply
 }
 
 test "a waiting message arrives once, unchanged, when a QUIT makes room" {
@@ -899,14 +786,6 @@ test "on a full disk, a deletion still works, and brings in what waits" {
 }
 
 // ## Running out of time
-
-// Expects the notice that time ran out for just these mailboxes, on a message from `post_sized`.
-fn expect_ran_out(notice: [Text], mailboxes: [Str]) {
-  expect notice[3] == undelivered and notice[8] == missed_heading
-  expect notice[9..notice.size - 5] == mailboxes.map(mailbox => "  {mailbox}@corp.test")
-  expect notice.last_items(5) is ["", "Its headers began:", path, _, "Subject: Hi"]
-    and path.starts_with("Return-Path: <")
-}
 
 test "when time runs out on an idle server, the sender is told of just those still waited for" {
   run_scene(sites.brief_wait, () => {
@@ -1057,23 +936,6 @@ test "so many that the store won't take them at once arrive or run out on a full
 }
 
 // ## Telling the operator
-
-const ci = "ci@corp.test"
-const build_report = "Subject: Build\r\n\r\nDone"
-const missed_two = "250 2.0.0 Accepted, but 2 of the mailboxes had no room"
-
-// Expects the whole of an operator's notice that just these mailboxes missed a message.
-fn expect_report(notice: [Text], mailboxes: [Str], sender: Str = ci, to: Str = "ops") {
-  expect notice[..4]
-    == ["Return-Path: <>", "From: MAILER-DAEMON@corp.test", "To: {to}@corp.test", undelivered]
-  expect notice[4].starts_with("Date: ") and notice[5].starts_with("Message-ID: <")
-  expect notice[6..9] == [
-    "Auto-Submitted: auto-replied",
-    "",
-    "These mailboxes had no room for a message from <{sender}>, and won't get it:",
-  ]
-  expect notice[9..] == mailboxes.map(mailbox => "  {mailbox}@corp.test")
-}
 
 test "the operator gets one notice of the mailboxes that missed a tool's message" {
   run_scene(sites.staffed, () => {
