@@ -1,8 +1,9 @@
-// These tests run the real main on a simulated network, disk and clock.
+// Runs the real main on a simulated network, disk and clock. The tests that use this are in
+// scenes/, with a file for each subject.
 import time
 import server/scenarios {
-  checkpoint, close, connect_to, kill, power_loss, run_command, send_sigterm, set_disk_fault, start,
-  wait, write_bytes,
+  checkpoint, close, connect_to, kill, power_loss, send_sigterm, set_disk_fault, start, wait,
+  write_bytes,
 }
 import ./scenes/helpers/connections { say, send }
 import ./scenes/helpers/expected { expect_ran_out, expect_report, missed_heading, undelivered }
@@ -55,443 +56,6 @@ pub fn stop_and_check_store() -> state.Totals {
     with saved_state.Store = saved_state_disk.open_in(database, "data") {
       store.read_state(database.state(), saved => state.check_indexes(saved))
     }
-  })
-}
-
-// ## Starting
-
-test "a mistake in the config stops the server from starting" {
-  (site, complaint) = each(
-    (sites.office.with_mailbox("Ann", 1), `"Ann" must be 1 to 64 of`),
-    (Site { ..sites.office, domain: "corp test" }, `"corp test" must be`),
-    (Site { ..sites.office, max_message_bytes: 0 }, "max_message_bytes"),
-    (sites.office.without_mailbox("cat"), `"cat" isn't a mailbox`),
-    (sites.office.with_alias("cat", ["void"]), `"cat" is both a mailbox and an alias`),
-    (sites.office.with_alias("void", ["zed"]), `has an unknown member, zed`),
-  )
-  expect_bad_setting(site.config(), complaint)
-}
-
-test "so does a `waiting` that isn't two whole numbers in their ranges" {
-  (waiting, complaint) = each(
-    (`{ "seconds": 0, "max_bytes": 0 }`, "seconds must be 1 to 2592000"),
-    (`{ "seconds": 2592001, "max_bytes": 0 }`, "seconds must be 1 to 2592000"),
-    (`{ "seconds": 1.5, "max_bytes": 0 }`, "seconds"),
-    (`{ "seconds": "1", "max_bytes": 0 }`, "seconds"),
-    (`{ "seconds": 1, "max_bytes": -1 }`, "max_bytes"),
-    (`{ "seconds": 1, "max_bytes": 0, "days": 1 }`, "isn't allowed here"),
-    (`{ "seconds": 1 }`, "max_bytes"),
-    (`{ "max_bytes": 0 }`, "seconds"),
-    ("null", "waiting"),
-  )
-  expect_bad_setting(sites.office.config(extra: ("waiting", waiting)), complaint)
-}
-
-test "the server starts with `waiting` at either end of its ranges" {
-  waiting = each(
-    Waiting { seconds: 1, max_bytes: 0 },
-    Waiting { seconds: 2_592_000, max_bytes: Int.max_value() },
-  )
-  run_scene(Site { ..sites.office, waiting }, () => {
-    expect post("", ["ann"], "Hi") == "250 2.0.0 Accepted"
-  })
-}
-
-test "the server won't start with an `operator` that isn't the name of a mailbox or an alias" {
-  operator = each(`"nobody"`, `"ops@corp.test"`, `""`, "null", `"Ops"`, `["ops"]`)
-  expect_bad_setting(sites.office.config(extra: ("operator", operator)), "operator")
-}
-
-test "it starts with any that is" {
-  run_scene(Site { ..sites.office, operator: Text(each("ann", "ops", "void")) }, () => {
-    expect post("", ["ann"], "Hi") == "250 2.0.0 Accepted"
-  })
-}
-
-fn expect_bad_setting(bad_config: Str, complaint: Str) {
-  run_stopped_scene(bad_config, sites.office.passwords(), () => {
-    result = run_command(arguments)
-    expect result.exit_code == 2
-    expect result.stderr.contains(complaint)
-  })
-}
-
-// ## Sending
-
-test "an accepted message survives a power failure" {
-  run_scene(sites.office, () => {
-    expect send("tool", "") == "220 corp.test ESMTP ready\r\n"
-    expect say("tool", "EHLO tool").starts_with("250-corp.test\r\n250-SIZE 200000\r\n")
-    expect say("tool", "MAIL FROM:<>") == "250 2.1.0 OK"
-    expect say("tool", "RCPT TO:<ann>") == "250 2.1.5 OK"
-    expect say("tool", "DATA").starts_with("354 ")
-    expect say("tool", "Hello\r\n.") == "250 2.0.0 Accepted"
-
-    power_loss()
-    start([])
-    expect inbox("ann") == ["Hello"]
-  })
-}
-
-test "SMTP commands have to come in order" {
-  run_scene(sites.office, () => {
-    _ = send("tool", "")
-    expect say("tool", "MAIL FROM:<>") == "503 5.5.1 Send HELO or EHLO first"
-    expect say("tool", "HELO tool") == "250 corp.test"
-    expect say("tool", "RCPT TO:<ann>") == "503 5.5.1 Send MAIL first"
-    expect say("tool", "MAIL FROM:<>") == "250 2.1.0 OK"
-    expect say("tool", "MAIL FROM:<>") == "503 5.5.1 A message has already begun"
-    expect say("tool", "DATA") == "554 5.5.1 No valid recipients"
-
-    _ = say("tool", "HELO tool\r\nMAIL FROM:<>")  // That closed the connection, so this is another.
-    expect say("tool", "RCPT TO:<ann>") == "250 2.1.5 OK"
-    expect say("tool", each("RSET", "HELO again")).starts_with("250 ")
-    expect say("tool", "DATA") == "503 5.5.1 Send MAIL first"
-    expect write_bytes("tool", "QUIT\r\n", 1s).is_closed()
-  })
-}
-
-test "a client may greet with a file's name, or with any other bytes" {
-  run_scene(sites.office, () => {
-    names: List<(List<u8>, Text)> = [
-      ("my report.txt", "my_report.txt"),
-      ("about HTTP/1.1", "about_HTTP/1.1"),
-      ("résumé.txt", "r__sum__.txt"),
-      ("a\rb", "a_b"),
-      (['a', 0xFF, 'b'], "a_b"),
-      (List.filled(255, u8(0xFF)), "_".repeat(255)),
-    ]
-    (name, shown) = each(names)
-    _ = send("tool", "")
-    expect write_bytes("tool", concat(["EHLO ", name, "\r\n"]), 1s).bytes().starts_with("250")
-    _ = say("tool", "MAIL FROM:<>\r\nRCPT TO:<ann>\r\nDATA\r\nHi\r\n.")
-    expect only_message("ann")[1].starts_with("Received: from {shown} by corp.test;")
-  })
-}
-
-test "a greeting whose name is empty or too long is refused" {
-  run_scene(sites.office, () => {
-    _ = send("tool", "")
-    for line in ["EHLO", "HELO  \t", "EHLO {"x".repeat(256)}"] {
-      expect say("tool", line) == "501 5.5.4 Bad arguments"
-    }
-  })
-}
-
-test "only this domain's mailboxes are accepted" {
-  run_scene(sites.office, () => {
-    _ = say("tool", "HELO tool\r\nMAIL FROM:<cron@elsewhere.test>")
-    expect say("tool", "RCPT TO:<ANN@Corp.Test>") == "250 2.1.5 OK"
-    expect say("tool", "RCPT TO:<ann@elsewhere.test>") == "550 5.7.1 Only local mail is accepted"
-    expect say("tool", "RCPT TO:<zed@corp.test>") == "550 5.1.1 No such mailbox"
-    expect say("tool", "RCPT TO:<void>") == "550 5.2.4 That alias leads to no mailbox"
-    expect say("tool", "RCPT ann") == "501 5.5.4 Bad arguments"
-  })
-}
-
-test "a person who's reached through several aliases and a loop gets one copy" {
-  run_scene(sites.office, () => {
-    expect post("", ["all", "bob", "Ops@corp.test"], "Hi") == "250 2.0.0 Accepted"
-    expect inbox("ann") == ["Hi"] and inbox("bob") == ["Hi"] and inbox("cat") == []
-  })
-}
-
-// Cat's mailbox is full in this test.
-table Recipient | address: Str         | code: Str | reaches: List<Text> {
-  ann           | "ann"                | "250"     | ["ann"]
-  bob           | "Bob@corp.test"      | "250"     | ["bob"]
-  alias         | "ops"                | "250"     | ["ann", "bob"]
-  full          | "cat"                | "552"     | []
-  unknown       | "zed"                | "550"     | []
-  foreign       | "ann@elsewhere.test" | "550"     | []
-}
-
-// `begin` is a MAIL and then a RCPT, so that most runs get as far as a message.
-type Step = begin(Recipient) | recipient(Recipient) | message | large_message | reset | hello
-type Steps = List<Step> where it.size <= 16
-
-test "in any session, each message goes to just the recipients that got 250 for it" (steps: Steps) {
-  run_scene(Site { ..sites.office, max_message_bytes: 1_000 }, () => {
-    fill(["cat"])
-    var readers: Set<Text>? = none, copies = List<(Text, Text)>()
-    for at, step in steps + [:message] {
-      if step is :begin(_) {
-        expect say("tool", "MAIL FROM:<>")[..3] == if readers is none { "250" } else { "503" }
-        if readers is none { readers = Set<Text>() }
-      }
-
-      match step {
-        :begin(to) | :recipient(to) => {
-          code = say("tool", "RCPT TO:<{to.address}>")[..3]
-          expect code == if readers is none { "503" } else { to.code }
-          if edit readers is some(names) { names.extend(to.reaches) }
-        }
-        :message | :large_message => {
-          is_ready = readers?.is_empty() == false
-          reply = write_bytes("tool", "DATA\r\n", 10s)
-          expect reply.bytes().starts_with("354") == is_ready and reply.is_closed() != is_ready
-          if not is_ready {
-            _ = say("tool", "HELO tool")
-            readers = none
-            continue
-          }
-
-          names = readers.take() else panic("it's ready")
-          if step is :message {
-            expect say("tool", "{at}\r\n.") == "250 2.0.0 Accepted"
-            for name in names { copies.push((name, "{at}")) }
-          } else {
-            expect say("tool", "x".repeat(1000) + "\r\n.") == "552 5.3.4 Message too large"
-          }
-        }
-        :reset | :hello => {
-          expect say("tool", if step is :reset { "RSET" } else { "HELO tool" }).starts_with("250")
-          readers = none
-        }
-      }
-    }
-
-    for name in ["ann", "bob"] {
-      expect inbox(name) == copies.filter(held => held.0 == name).map(held => held.1)
-    }
-  })
-}
-
-test "a message over the size limit is refused, and the session goes on" {
-  run_scene(sites.office, () => {
-    _ = say("tool", "HELO tool")
-    expect say("tool", "MAIL FROM:<> SIZE=200001") == "552 5.3.4 Message too large"
-    _ = say("tool", "MAIL FROM:<> SIZE=200000\r\nRCPT TO:<ann>\r\nDATA")
-    expect say("tool", "x".repeat(199_999) + "\r\n.") == "552 5.3.4 Message too large"
-    _ = say("tool", "MAIL FROM:<>\r\nRCPT TO:<ann>\r\nDATA")
-    expect say("tool", "x".repeat(199_998) + "\r\n.") == "250 2.0.0 Accepted"
-  })
-}
-
-test "a line that isn't a command closes the connection, and the lines after it aren't run" {
-  run_scene(sites.office, () => {
-    reply = write_bytes("stranger", "{each("HELLO", "POST / HTTP/1.1")}\r\nNOOP\r\n", 1s)
-    expect reply.bytes() == "220 corp.test ESMTP ready\r\n500 5.5.2 Unknown command\r\n"
-    expect reply.is_closed()
-  })
-}
-
-// ## Quotas
-
-test "a full mailbox that's named directly is refused as early as possible" {
-  run_scene(sites.office, () => {
-    fill(["cat"], 1_000 - (trace_size + 10))
-    _ = say("tool", "MAIL FROM:<> SIZE=11")
-    expect say("tool", "RCPT TO:<cat>") == "552 5.2.2 Mailbox full"
-    expect post("", ["cat"], "123456789") == "552 5.2.2 Mailbox full"
-    expect post("", ["cat"], "12345678") == "250 2.0.0 Accepted"
-    _ = say("tool", "MAIL FROM:<>")
-    expect say("tool", "RCPT TO:<cat>") == "552 5.2.2 Mailbox full"
-  })
-}
-
-test "a full mailbox doesn't keep a message from the others" {
-  run_scene(sites.office, () => {
-    fill(["cat"])
-    expect post("", ["pets", "ann"], "Hi")
-      == "250 2.0.0 Accepted, but 1 of the mailboxes had no room"
-    expect inbox("ann") == ["Hi"] and inbox("cat").size == 1
-  })
-}
-
-test "a marked message takes up room until QUIT, and a restart doesn't forget it" {
-  run_scene(sites.office, () => {
-    fill(["cat"])
-    kill()
-    start([])
-    sign_in("cat")
-    expect say("cat", "DELE 1") == "+OK"
-    expect post("", ["pets"], "early") == "552 5.2.2 Mailbox full"
-    expect say("cat", "QUIT") == "+OK Bye"
-    expect post("", ["pets"], "late") == "250 2.0.0 Accepted"
-  })
-}
-
-test "of several senders who want the last of a quota at once, only one gets it" {
-  run_scene(sites.office, () => {
-    replies = simulate(only: [], () => tasks.map_index(3, i => {
-      post("", ["cat"], "x".repeat(600), connection: "tool-{i}")
-    }))
-
-    expect replies.map(reply => reply[..3]).sorted() == ["250", "552", "552"]
-    expect inbox("cat").size == 1
-  })
-}
-
-// ## Dots and bare LFs
-
-test "a listing that curl sends with bare LFs keeps its dots, whole or a byte at a time" {
-  run_scene(sites.office, () => {
-    wire = "Subject: Large files\n\n./build/a.log\n.env\n\r\n.\r\n"
-    begin_message("", ["bob"])
-    var replies = List<u8>()
-    for piece in wire.bytes.chunks(each(wire.size, 1)) {
-      replies.extend(write_bytes("tool", piece, 1s).bytes())
-    }
-
-    expect replies == accepted
-    expect only_message("bob")[2..] == ["Subject: Large files", "", "./build/a.log", ".env", ""]
-  })
-}
-
-test "after a bare LF, a line that begins with two dots loses one" {
-  run_scene(sites.office, () => {
-    begin_message("", ["bob"])
-    expect send("tool", "a\n..b\n...c\n..\r\n.\r\n") == accepted
-    expect only_message("bob")[2..] == ["a", ".b", "..c", "."]
-  })
-}
-
-test "a single dot is dropped at the start and after CR LF, but not after a bare LF" {
-  run_scene(sites.office, () => {
-    begin_message("", ["bob"])
-    expect send("tool", ".a\r\n.b\n.c\r\n.d\r\n.\r\n") == accepted
-    expect only_message("bob")[2..] == ["a", "b", ".c", "d"]
-  })
-}
-
-test "the text after a lone dot and a bare LF isn't run as a command" {
-  run_scene(sites.office, () => {
-    begin_message("", ["bob"])
-    expect send("tool", "a\n.\nQUIT\n.\r\nb\r\n.\r\n") == accepted
-    expect say("tool", "NOOP") == "250 2.0.0 OK"
-    expect only_message("bob")[2..] == ["a", ".", "QUIT", ".", "b"]
-  })
-}
-
-test "no text of a large message is run as a command, even if it's too large, and what follows is" {
-  run_scene(sites.office, () => {
-    line = "QUIT\n.\nRSET\r\n.\n"
-    (count, reply) = each((8_000, accepted), (12_000, "552 5.3.4 Message too large\r\n"))
-    begin_message("", ["bob"])
-    expect send("tool", "{line.repeat(count)}\r\n.\r\nNOOP\r\n") == "{reply}250 2.0.0 OK\r\n"
-    if reply == accepted {
-      expect only_message("bob")[2..].join("\n") == line.repeat(count).replace("\r", "")
-    }
-  })
-}
-
-test "the text of a script that doesn't wait for 354 isn't run when its mailbox is full" {
-  run_scene(sites.office, () => {
-    fill(["cat"])
-    _ = say("tool", "MAIL FROM:<ann>\r\nRCPT TO:<cat>\r\nDATA\r\nRCPT TO:<bob>\nDATA\nsecret\r\n.")
-    expect inbox("bob") == []
-  })
-}
-
-test "the text of a script that ignores a refused DATA isn't run, though it comes later" {
-  run_scene(sites.team, () => {
-    _ = say("tool", "HELO tool")
-    expect say("tool", "MAIL FROM:<ann>") == "250 2.1.0 OK"
-    expect say("tool", "RCPT TO:<cat>") == "552 5.2.2 Mailbox full"
-    _ = write_bytes("tool", "DATA\r\n", 0s)
-    wait(each(10ms, 1s))
-    reply = write_bytes("tool", "RCPT TO:<bob>\r\nDATA\r\nsecret\r\n.\r\n", 1s)
-    expect inbox("bob") == []
-    expect reply.bytes() == "554 5.5.1 No valid recipients\r\n" and reply.is_closed()
-  })
-}
-
-test "DATA before MAIL, or with an argument, closes the connection" {
-  run_scene(sites.team, () => {
-    (line, refusal) =
-      each(("DATA", "503 5.5.1 Send MAIL first"), ("DATA x", "501 5.5.4 Bad arguments"))
-    _ = say("tool", "HELO tool")
-    reply = write_bytes("tool", "NOOP\r\n{line}\r\n", 1s)
-    expect reply.bytes() == "250 2.0.0 OK\r\n{refusal}\r\n" and reply.is_closed()
-  })
-}
-
-test "a client that sends RSET after a refused RCPT can go on to another message" {
-  run_scene(sites.team, () => {
-    expect say("tool", "HELO tool\r\nMAIL FROM:<ann>\r\nRCPT TO:<cat>").ends_with("Mailbox full")
-    expect say("tool", "RSET") == "250 2.0.0 OK"
-    _ = say("tool", "MAIL FROM:<ann>\r\nRCPT TO:<bob>\r\nDATA")
-    expect say("tool", "Hi\r\n.") == "250 2.0.0 Accepted"
-    expect inbox("bob") == ["Hi"]
-  })
-}
-
-table Line | text: Str {
-  hello    | "HELO tool"
-  mail     | "MAIL FROM:<>"
-  for_bob  | "RCPT TO:<bob>"
-  for_zed  | "RCPT TO:<zed>"
-  reset    | "RSET"
-}
-
-type Lines = List<Line> where it.size <= 6
-
-test "after any commands, text that's sent along with DATA gets no replies of its own" (
-  commands: Lines,
-  text: Lines,
-) {
-  run_scene(sites.office, () => {
-    _ = say("tool", "HELO tool")
-    for command in commands { _ = say("tool", command.text) }
-    replies = say("tool", "DATA\r\n{text.map(line => line.text).join("\r\n")}\r\n.")
-    expect replies.lines().map(reply => reply[..3]) is ["354", "250"] | ["503"] | ["554"]
-  })
-}
-
-test "after any commands, any DATA gets 354 or is the last line that's answered" (
-  commands: Lines,
-  is_lower_case: Bool,
-  rest: List<u8>,
-) {
-  run_scene(sites.office, () => {
-    _ = say("tool", "HELO tool")
-    wire = concat([
-      commands.map(command => "{command.text}\r\n").join(""),
-      if is_lower_case { "data" } else { "DATA" },
-      each("", " "),
-      rest.filter(byte => byte != '\n'),
-      "\r\n",
-    ])
-    _ = write_bytes("tool", wire, 0s)
-    wait(1s)
-    reply = write_bytes("tool", "NOOP\r\n.\r\n", 1s)
-    codes = reply.bytes().utf8_lossy().lines().map(line => Text(line[..3]))
-    if reply.is_closed() {
-      expect codes[commands.size..] is ["500" | "501" | "503" | "554"]
-    } else {
-      expect codes[commands.size..] == ["354", "250"]
-    }
-  })
-}
-
-test "a message that's cut off before its end isn't saved" {
-  run_scene(sites.office, () => {
-    begin_message("", ["bob"])
-    expect send("tool", "x".repeat(each(1, 150_000)) + each("\r\n", "\r\n.\r", "\n.\n")) == ""
-    close("tool")
-    expect inbox("bob") == []
-  })
-}
-
-test "a dot that's kept counts toward the size limit" {
-  limit = each(7, 6)
-  run_scene(Site { ..sites.office, max_message_bytes: limit }, () => {
-    begin_message("", ["bob"])
-    reply = send("tool", "a\n.b\r\n.\r\n")
-    if limit == 7 {
-      expect reply == accepted and only_message("bob")[2..] == ["a", ".b"]
-    } else {
-      expect reply == "552 5.3.4 Message too large\r\n" and inbox("bob") == []
-    }
-  })
-}
-
-test "a dot that's kept counts toward a quota" {
-  run_scene(sites.office, () => {
-    fill(["cat"], 1_000 - (trace_size + 7))
-    expect post("", ["cat"], "a\n.bc") == "552 5.2.2 Mailbox full"
-    expect post("", ["cat"], "a\n.b") == "250 2.0.0 Accepted"
   })
 }
 
