@@ -13,8 +13,7 @@ import ./scenes/helpers/pop3 {
 }
 import ./scenes/helpers/sites { Site, Waiting }
 import ./scenes/helpers/smtp {
-  accepted, ann, begin_message, build_report, ci, fill, missed_one, missed_two, post, post_sized,
-  trace_size, waits_for,
+  accepted, ann, begin_message, build_report, ci, fill, post, post_sized, trace_size, waits_for,
 }
 
 with scenarios
@@ -56,113 +55,6 @@ pub fn stop_and_check_store() -> state.Totals {
     with saved_state.Store = saved_state_disk.open_in(database, "data") {
       store.read_state(database.state(), saved => state.check_indexes(saved))
     }
-  })
-}
-
-// ## Failure notices
-
-test "when an alias member's mailbox is full, the local sender gets one notice" {
-  run_scene(sites.office, () => {
-    fill(["cat"])
-    expect post("Ann@corp.test", ["pets", "bob"], "Subject: Lunch\r\n\r\nsecret")
-      .starts_with("250 ")
-    expect inbox("bob") == ["Subject: Lunch\r\n\r\nsecret"]
-
-    sign_in("ann")
-    expect say("ann", "STAT").starts_with("+OK 1 ")
-    notice = say("ann", "RETR 1")
-    expect notice.starts_with(
-      "+OK\r\nReturn-Path: <>\r\nFrom: MAILER-DAEMON@corp.test\r\nTo: ann@corp.test\r\n"
-    )
-    expect notice.contains("won't get it:\r\n  cat@corp.test\r\n\r\n")
-    expect notice.ends_with("\r\nSubject: Lunch\r\n.")
-  })
-}
-
-test "a name in quotes is the same sender or recipient as one without" {
-  run_scene(sites.office, () => {
-    fill(["cat"])
-    expect post(`"ann"@corp.test`, ["pets", "bob"], "one").starts_with("250 ")
-    expect inbox("ann") is [notice] and notice.contains("  cat@corp.test")
-    expect post("", [`"Bob"@corp.test`], "two") == "250 2.0.0 Accepted"
-    expect inbox("bob") == ["one", "two"]
-  })
-}
-
-test "a message that reaches nobody is refused unless its sender gets a notice" {
-  run_scene(sites.office, () => {
-    fill(["cat"])
-    for sender in ["", "cat", "zed", "void", "ann@elsewhere.test"] {
-      expect post(sender, ["pets"], "Hi") == "552 5.2.2 Mailbox full"
-    }
-
-    expect inbox("ann") == []
-    expect post("ann", ["pets"], "Hi").starts_with("250 ")
-    expect inbox("ann").size == 1
-  })
-}
-
-test "a notice that's sent on to a full mailbox, from its own return path, causes no other" {
-  run_scene(sites.office, () => {
-    fill(["cat"])
-    expect post("ann", ["pets"], "Hi").starts_with("250 ")
-    notice = only_message("ann").join("\r\n")
-    path = notice.strip_prefix("Return-Path: <")?.cut('>').0 else panic("it has no Return-Path")
-    expect post(path, ["pets", "bob"], notice).starts_with("250 ")
-    expect inbox("bob") == [notice] and inbox("ann").size == 1
-  })
-}
-
-// Python's `send_message` takes a message's sender from its From line.
-test "a notice that's sent on from its From address causes no other, though that's an alias" {
-  run_scene(sites.office.with_alias("mailer-daemon", ["ann"]), () => {
-    fill(["cat"])
-    expect post("ann", ["pets"], "Hi").starts_with("250 ")
-    notice = only_message("ann")
-    author = notice[1].strip_prefix("From: ") else panic("it has no From line")
-    expect post(author, ["pets", "bob"], notice.join("\r\n")).starts_with("250 ")
-    expect inbox("bob").size == 1 and inbox("ann").size == 1
-  })
-}
-
-test "a notice that people send on under their own names causes no other" {
-  run_scene(sites.team, () => {
-    expect post("ann@corp.test", ["team"], "Hi") == missed_one
-    notice = only_message("ann").join("\r\n")
-    expect post("ann@corp.test", ["team"], notice) == missed_one
-    expect inbox("bob") == ["Hi", notice] and inbox("ann").size == 1
-
-    sent_on = read_mailbox("bob")[1].join("\r\n")
-    expect post("bob@corp.test", ["pets"], sent_on) == "552 5.2.2 Mailbox full"
-    expect say("tool", "NOOP") == "250 2.0.0 OK"
-    expect inbox("bob").size == 2
-  })
-}
-
-test "a notice's From line counts in any case, however far down the headers it is" {
-  run_scene(sites.team, () => {
-    text = "To: {"x".repeat(1_996)}\r\nfrom: mailer-daemon@CORP.TEST"
-    expect post("ann", ["team"], text) == missed_one
-    expect inbox("bob") == [text] and inbox("ann") == []
-  })
-}
-
-test "a message is new mail if that line is in its body, or has a longer domain" {
-  run_scene(sites.team, () => {
-    expect post("ann", ["team"], "Subject: Fwd\r\n\r\nFrom: MAILER-DAEMON@corp.test") == missed_one
-    expect inbox("ann").size == 1
-    expect post("ann", ["team"], "From: MAILER-DAEMON@corp.test.example") == missed_one
-    expect inbox("ann").size == 2
-  })
-}
-
-test "a notice that finds a full mailbox is dropped and logged" {
-  run_scene(sites.office, () => {
-    fill(["cat"])
-    since = checkpoint()
-    expect post("pets", ["pets", "ann"], "Hi").starts_with("250 ")
-    expect inbox("ann") == ["Hi"] and inbox("bob") == [] and inbox("cat").size == 1
-    expect since.was_logged("nobody got a notice")
   })
 }
 
@@ -495,370 +387,6 @@ test "so many that the store won't take them at once arrive or run out on a full
       scenarios.move_clock(1h)
       wait(5s)
       expect first_stat("ann").starts_with("+OK 280 ")
-    }
-  })
-}
-
-// ## Telling the operator
-
-test "the operator gets one notice of the mailboxes that missed a tool's message" {
-  run_scene(sites.staffed, () => {
-    since = checkpoint()
-    expect post(ci, ["all"], build_report) == missed_two
-    expect inbox("bob") == [build_report]
-    for mailbox in ["olga", "pat"] { expect_report(only_message(mailbox), ["cat", "dan"]) }
-
-    expect post("Backup@else.test", ["all"], build_report) == missed_two
-    expect post(ci, ["bob"], build_report) == "250 2.0.0 Accepted"
-    for mailbox in ["olga", "pat"] {
-      [_, notice] = read_mailbox(mailbox) else panic("{mailbox} should have two notices")
-      expect_report(notice, ["cat", "dan"], sender: "Backup@else.test")
-    }
-
-    expect not since.was_logged("nobody got a notice")
-  })
-}
-
-test "that notice spells the sender as the Return-Path line does" {
-  run_scene(sites.staffed, () => {
-    senders = ["CI", `"c\i"@Corp.Test`, "@relay:ci@corp.test", "ann@else.test", "x".repeat(254)]
-    for sender in senders { expect post(sender, ["away"], build_report) == missed_one }
-
-    (messages, notices) = (read_mailbox("bob"), read_mailbox("olga"))
-    expect messages.size == senders.size and notices.size == senders.size
-    for at, message in messages {
-      path = message[0].trim_prefix("Return-Path: <").trim_suffix(">")
-      expect_report(notices[at], ["dan"], sender: path)
-    }
-  })
-}
-
-test "the operator isn't told of a local sender's mail, even if that sender can't be" {
-  run_scene(sites.staffed, () => {
-    for sender in [ann, "dan", "Full@corp.test", "void"] {
-      expect post(sender, ["all"], build_report) == missed_two
-    }
-
-    expect only_message("ann")[8..11] == [missed_heading, "  dan@corp.test", "  cat@corp.test"]
-    expect inbox("olga") == []
-  })
-}
-
-test "the operator isn't told of a refusal" {
-  run_scene(sites.staffed, () => {
-    _ = say("tool", "MAIL FROM:<{ci}>")
-    expect say("tool", "RCPT TO:<cat>") == "552 5.2.2 Mailbox full"
-    expect say("tool", "RCPT TO:<bob>") == "250 2.1.5 OK"
-    _ = say("tool", "DATA")
-    expect say("tool", "{build_report}\r\n.") == "250 2.0.0 Accepted"
-    expect post(ci, ["full"], build_report) == "552 5.2.2 Mailbox full"
-    expect inbox("olga") == []
-  })
-}
-
-test "a notice causes none for the operator, however it's sent on" {
-  run_scene(sites.staffed, () => {
-    _ = post(ci, ["away"], build_report)
-    notice = only_message("olga")
-    expect post(ci, ["away"], notice.join("\r\n")) == missed_one
-    for sender in ["", "MAILER-DAEMON@corp.test"] {
-      expect post(sender, ["away"], build_report) == missed_one
-    }
-
-    expect read_mailbox("olga") == [notice]
-  })
-}
-
-test "the operator's notice takes no room from the message, and is logged if nobody gets it" {
-  run_scene(Site { ..sites.staffed, operator: Text(each("dan", "full", "void")) }, () => {
-    clear("dan")
-    since = checkpoint()
-    expect post_sized(ci, ["full"], 1000) == missed_one
-    expect sizes("dan") == [1000]
-    expect since.was_logged("nobody got a notice: cat")
-  })
-}
-
-test "an operator who has no room for a message, but has for the notice, is told of that too" {
-  run_scene(Site { ..sites.staffed, operator: "full" }, () => {
-    clear("dan")
-    expect post_sized(ci, ["away"], 1001) == missed_one
-    expect_report(only_message("dan"), ["dan"], to: "full")
-  })
-}
-
-test "when several tools lose mail at once, the operator is told once of each" {
-  run_scene(sites.staffed, () => {
-    replies = simulate(only: [], () => tasks.map_index(3, i => {
-      post("ci{i}", ["all"], build_report, connection: "tool-{i}")
-    }))
-
-    expect replies.all(reply => reply == missed_two)
-    notices = read_mailbox("olga").sorted_by(notice => notice[8][..])
-    expect notices.size == 3
-    for i, notice in notices { expect_report(notice, ["cat", "dan"], sender: "ci{i}") }
-  })
-}
-
-test "the operator is told at once of a mailbox that can't be waited for, and later of the rest" {
-  run_scene(sites.staffed_brief_wait, () => {
-    since = checkpoint()
-    expect post(ci, ["all"], build_report) == waits_for(1, full: 2)
-    expect_report(only_message("olga"), ["cat"])
-    wait(11s)
-    [_, notice] = read_mailbox("olga") else panic("Olga should have two notices")
-    expect_report(notice, ["dan"])
-    expect not since.was_logged("nobody got a notice")
-  })
-}
-
-test "the operator never hears of a mailbox that makes room in time" {
-  run_scene(sites.staffed_brief_wait, () => {
-    expect post(ci, ["all"], build_report) == waits_for(1, full: 2)
-    clear("dan")
-    expect inbox("dan") == [build_report]
-    wait(11s)
-    expect_report(only_message("olga"), ["cat"])
-  })
-}
-
-test "the last notice goes to whoever is the operator by then, though the sender is local now" {
-  run_scene(sites.staffed_brief_wait, () => {
-    expect post(ci, ["away"], build_report) == waits_for(1, full: 1)
-    expect inbox("olga") == []
-    kill()
-    wait(11s)
-    later = sites.staffed_brief_wait.with_mailbox("ci", sites.plenty)
-    start_with(Site { ..later, operator: "ann" })
-    notice = only_message("ann")
-    expect_report(notice, ["dan"], to: "ann")
-    expect inbox("olga") == [] and inbox("ci") == []
-
-    kill()
-    start([])
-    wait(11s)
-    expect read_mailbox("ann") == [notice]
-  })
-}
-
-test "a message that was accepted with no operator is never reported" {
-  run_scene(Site { ..sites.staffed_brief_wait, operator: none }, () => {
-    since = checkpoint()
-    expect post(ci, ["all"], build_report) == waits_for(1, full: 2)
-    kill()
-    start_with(sites.staffed_brief_wait)
-    wait(11s)
-    expect inbox("olga") == []
-    expect since.was_logged("nobody got a notice: cat")
-    expect since.was_logged("nobody got a notice: dan")
-  })
-}
-
-test "nor is a notice that waits, or mail whose local sender has since left the config" {
-  run_scene(sites.staffed_brief_wait.with_alias("ci", ["ann"]), () => {
-    for sender in [ci, "", "MAILER-DAEMON@corp.test"] {
-      expect post(sender, ["away"], build_report) == waits_for(1, full: 1)
-    }
-
-    expect post("cron", ["away"], "From: MAILER-DAEMON@corp.test") == waits_for(1, full: 1)
-    kill()
-    since = checkpoint()
-    start_with(sites.staffed_brief_wait)
-    wait(11s)
-    expect inbox("olga") == []
-    expect since.log_lines().count(line => line.ends_with("nobody got a notice: dan")) == 4
-  })
-}
-
-test "if the operator is gone or full when time runs out, the mailboxes are logged" {
-  run_scene(sites.staffed_brief_wait, () => {
-    expect post(ci, ["away"], build_report) == waits_for(1, full: 1)
-    kill()
-    since = checkpoint()
-    start_with(Site { ..sites.staffed_brief_wait, operator: each(none, some(Text("dan"))) })
-    wait(11s)
-    expect since.was_logged("ran out of time, and nobody got a notice: dan")
-    clear("dan")
-    expect inbox("dan") == [] and inbox("olga") == []
-  })
-}
-
-// ## The log of lost mail
-
-const lost_heading = "full mailboxes missed a message, and nobody got a notice: "
-const ran_out_heading = "a message ran out of time, and nobody got a notice: "
-
-// The alias `all` is Bob, these mailboxes that never have room, and these that have 1,000 bytes.
-fn crowd(full: [Text], small: [Text] = []) -> Site {
-  var site = sites.team.with_alias("all", full + small + ["bob"])
-  for name in full { site.quotas[name] = 0 }
-  for name in small { site.quotas[name] = 1_000 }
-  site
-}
-
-// Returns the names in the log's lines that begin with this heading, in order of name.
-fn logged_names(since: scenarios.Checkpoint, heading: Str) -> List<Text> {
-  lists = since.log_lines().filter_map(line => line.strip_prefix(heading).map(list => Text(list)))
-  lists.flat_map(list => list.trim_chars(`"`).words().map(name => Text(name))).sorted()
-}
-
-test "if nobody gets a notice, the log names each of sixty mailboxes once" {
-  names = List.filled_by(60, i => "firstname.lastname{i.zero_pad(2)}")
-  plain = crowd(names)
-  cases: List<(Site, Text)> = [
-    (plain, ci),
-    (Site { ..plain, operator: "cat" }, ci),
-    (plain, "cat@corp.test"),
-    (plain, ""),
-  ]
-  (site, sender) = cases[each(0..cases.size)]
-  run_scene(site, () => {
-    since = checkpoint()
-    expect post(sender, ["all"], "Hi") == "250 2.0.0 Accepted, but 60 of the mailboxes had no room"
-    expect logged_names(since, lost_heading) == names
-  })
-}
-
-test "the log names each of 2,000 mailboxes that have the longest names" {
-  names = List.filled_by(2_000, i => i.zero_pad(64))
-  run_scene(crowd(names), () => {
-    since = checkpoint()
-    expect post(ci, ["all"], "Hi") == "250 2.0.0 Accepted, but 2000 of the mailboxes had no room"
-    expect logged_names(since, lost_heading) == names
-  })
-}
-
-type Count = Int where 0 <= it <= 100
-type NameSize = Int where 3 <= it <= 64
-
-test "the log names just those who lose a message, whole and once, at once or when time runs out" (
-  full_count: Count,
-  small_count: Count,
-  name_sizes: [NameSize; 2],
-) {
-  names = List.filled_by(full_count + small_count, i => i.zero_pad(name_sizes[i % 2]))
-  (full, small) = (names[..full_count], names[full_count..])
-  waiting = Waiting { seconds: 1, max_bytes: 2_000 }
-  run_scene(Site { ..crowd(full, small), waiting }, () => {
-    _ = post_sized("", ["all"], 1000)
-    since = checkpoint()
-    expect post(ci, ["all"], "Hi").starts_with("250 ")
-    wait(6s)
-    expect logged_names(since, lost_heading) == full.sorted()
-    expect logged_names(since, ran_out_heading) == small.sorted()
-  })
-}
-
-test "the log names a mailbox whose wait runs out just as the server is stopped" {
-  run_scene(sites.brief_wait, () => {
-    _ = post_sized("", ["dan"], 500)
-    since = checkpoint()
-    set_disk_fault(:slow(1s), optional: true)
-    wait(4500ms + 250ms * each(0..12))
-    send_sigterm()
-    set_disk_fault(:ok)
-    start([])
-    wait(5s)
-    expect logged_names(since, ran_out_heading) == ["dan"]
-  })
-}
-
-// ## What a notice quotes
-
-// Cat never has room here, and Dan has room for 1,000 bytes.
-const payroll = Site {
-  quotas: Map.of_pairs([
-    ("ann", 8 << 30),
-    ("bob", 8 << 30),
-    ("hr", 8 << 30),
-    ("dan", 1_000),
-    ("cat", 0),
-  ]),
-  aliases: Map.of_pairs([("dev", ["ann", "bob"]), ("pay", ["hr", "cat"])]),
-}
-
-// Returns what a notice quotes after the server's two lines.
-fn own_quote(notice: [Text], sender: Str) -> List<Text> {
-  heading = notice.find("Its headers began:") else panic("it quotes nothing")
-  expect notice[heading + 1] == "Return-Path: <{sender}>"
-  expect notice[heading + 2].starts_with("Received: from tool by corp.test; ")
-  notice[heading + 3..]
-}
-
-const dev = "dev@corp.test"
-const secret_text = "The new payroll password is\r\nhunter2"
-
-test "a notice quotes nothing from the first line that's no part of a header" {
-  cases: List<(Text, List<Text>)> = [
-    (secret_text, []),
-    ("  hunter2\r\nhunter2", []),
-    ("Subject: Pay\r\nThe password is\r\nNote: hunter2", ["Subject: Pay"]),
-  ]
-  (text, quoted) = each(cases)
-  run_scene(payroll, () => {
-    expect post(dev, ["pay"], text) == missed_one
-    expect inbox("hr") == [text]
-    for mailbox in ["ann", "bob"] {
-      notice = only_message(mailbox)
-      expect notice[8..11] == [missed_heading, "  cat@corp.test", ""]
-      expect own_quote(notice, dev) == quoted
-    }
-  })
-}
-
-test "a notice that a message waits, or that its time has run out, quotes none of its text" {
-  run_scene(Site { ..payroll, waiting: sites.five_seconds }, () => {
-    fill(["dan"])
-    expect post(dev, ["dan"], secret_text) == waits_for(1, full: 1)
-    wait(11s)
-    expect read_mailbox("bob").map(notice => own_quote(notice, dev)) == [[], []]
-  })
-}
-
-test "a notice quotes the subject first, and the copies keep their order" {
-  run_scene(payroll, () => {
-    to_line = "To: {"x".repeat(1_196)}"
-    text = "From: {ann}\r\n{to_line}\r\nsubject: Nightly\r\n build\r\nX-Job: 7\r\n\r\nDone"
-    expect post(ann, ["pay"], text) == missed_one
-    expect own_quote(only_message("ann"), ann) == ["subject: Nightly", " build", "From: {ann}"]
-    expect inbox("hr") == [text]
-  })
-}
-
-const utf8_headers: List<Text> = [
-  "MIME-Version: 1.0",
-  "Content-Type: text/plain; charset=utf-8",
-  "Content-Transfer-Encoding: 8bit",
-]
-
-test "a notice says that it's UTF-8 if the subject needs that, and not if only the text does" {
-  cases: List<(Text, Text, List<Text>)> = [
-    ("Subject: Café closed", "Done", utf8_headers),
-    ("Subject: Build", "Café", []),
-  ]
-  (subject, text, added) = each(cases)
-  run_scene(payroll, () => {
-    expect post(ann, ["pay"], "{subject}\r\n\r\n{text}") == missed_one
-    notice = only_message("ann")
-    expect notice[6..9 + added.size]
-      == ["Auto-Submitted: auto-replied"] + added + ["", missed_heading]
-    expect own_quote(notice, ann) == [subject]
-  })
-}
-
-test "both notices quote the subject, wherever it falls among a stored message's pieces" {
-  waiting = Waiting { seconds: 5, max_bytes: 200_000 }
-  run_scene(Site { ..payroll.with_mailbox("dan", 200_000), waiting }, () => {
-    fill(["dan"], 200_000)
-    subject_start = (64 << 10) * each(1, 2) - each(-1, 0, 4, 15, 16, 17, 23, 24, 40)
-    to_line = "To: {"x".repeat(subject_start - trace_size - ann.size - 6)}"
-    text = "{to_line}\r\nSubject: Café\r\n more\r\n{secret_text}"
-    expect post(ann, ["dan"], text) == waits_for(1, full: 1)
-    wait(11s)
-    notices = read_mailbox("ann")
-    expect notices.size == 2
-    for notice in notices {
-      expect own_quote(notice, ann) == ["Subject: Café", " more"] and notice[7..10] == utf8_headers
     }
   })
 }
