@@ -1,19 +1,16 @@
 // Runs the real main on a simulated network, disk and clock. The tests that use this are in
 // scenes/, with a file for each subject.
-import time
 import server/scenarios {
-  checkpoint, close, connect_to, kill, power_loss, send_sigterm, set_disk_fault, start, wait,
-  write_bytes,
+  checkpoint, close, kill, power_loss, send_sigterm, set_disk_fault, start, wait, write_bytes,
 }
 import ./scenes/helpers/connections { say, send }
-import ./scenes/helpers/expected { expect_ran_out, expect_report, missed_heading, undelivered }
+import ./scenes/helpers/expected { expect_ran_out, expect_report }
 import ./scenes/helpers/pop3 {
-  clear, connect_pop3, first_stat, inbox, mark_all, only_message, read_lines, read_mailbox, sign_in,
-  sizes,
+  clear, connect_pop3, first_stat, inbox, mark_all, only_message, read_mailbox, sign_in, sizes,
 }
-import ./scenes/helpers/sites { Site, Waiting }
+import ./scenes/helpers/sites { Site }
 import ./scenes/helpers/smtp {
-  accepted, ann, begin_message, build_report, ci, fill, post, post_sized, trace_size, waits_for,
+  accepted, ann, begin_message, build_report, ci, fill, post, post_sized, trace_size,
 }
 
 with scenarios
@@ -55,476 +52,6 @@ pub fn stop_and_check_store() -> state.Totals {
     with saved_state.Store = saved_state_disk.open_in(database, "data") {
       store.read_state(database.state(), saved => state.check_indexes(saved))
     }
-  })
-}
-
-// ## Waiting
-
-// Returns the code that RCPT gets for a message from Ann.
-fn recipient_code(recipient: Str, parameters: Str = "") -> Text {
-  connect_to("tool", 8090)
-  _ = say("tool", "HELO tool\r\nMAIL FROM:<{ann}>{parameters}")
-  say("tool", "RCPT TO:<{recipient}>")[..3]
-}
-
-// The heading of the mailboxes that are waited for, in a notice whose message waits for an hour.
-fn waiting_heading(notice: [Text]) -> Text {
-  date = notice[4].strip_prefix("Date: ") else panic("it has no Date line")
-  sent = time.parse_http(date.replace("+0000", "GMT"), Clock.now()) else panic("that's no date")
-  until = time.format_http(sent + 1h).replace("GMT", "+0000")
-  "These mailboxes are full, and your message will wait for them until {until}:"
-}
-
-test "one notice lists the mailboxes that missed a message, and then those that it waits for" {
-  run_scene(sites.long_wait, () => {
-    expect post_sized(ann, ["all"], 500) == waits_for(2, full: 3)
-    expect sizes("bob") == [500] and sizes("dan") == [1000]
-
-    notice = only_message("ann")
-    expect notice[3] == undelivered
-    expect notice[7..14] == [
-      "",
-      missed_heading,
-      "  cat@corp.test",
-      waiting_heading(notice),
-      "  dan@corp.test",
-      "  eve@corp.test",
-      "",
-    ]
-    expect notice[14..] == ["Its headers began:"] + read_mailbox("bob")[0][..3]
-  })
-}
-
-test "if no mailbox missed it, the notice says only that it's delayed" {
-  run_scene(sites.long_wait, () => {
-    expect post_sized(ann, ["dan"], 700) == waits_for(1, full: 1)
-    notice = only_message("ann")
-    expect notice[3] == "Subject: Delayed mail: mailbox full"
-    expect notice[7..12]
-      == ["", waiting_heading(notice), "  dan@corp.test", "", "Its headers began:"]
-  })
-}
-
-test "a message waits only if the mailbox's whole quota could hold it" {
-  run_scene(sites.long_wait, () => {
-    expect recipient_code("dan", " SIZE=903") == "250"
-      and recipient_code("dan", " SIZE=904") == "552"
-    expect recipient_code("cat") == "552"
-    expect post_sized(ann, ["dan"], 1001) == "552 5.2.2 Mailbox full"
-    expect inbox("ann") == []
-  })
-}
-
-test "of several senders who want the last of `max_bytes` at once, only those that fit wait" {
-  run_scene(sites.long_wait, () => {
-    replies = simulate(only: [], () => tasks.map_index(3, i => {
-      post("", ["dan", "eve"], "x".repeat(1000 - trace_size - 2), connection: "tool-{i}")
-    }))
-
-    expect replies.map(reply => reply[..3]).sorted() == ["250", "250", "552"]
-  })
-}
-
-test "a waiting message arrives once, unchanged, when a QUIT makes room" {
-  run_scene(sites.long_wait, () => {
-    expect post_sized(ann, ["all"], 500) == waits_for(2, full: 3)
-    expect first_stat("dan") == "+OK 1 1000"
-    mark_all("dan")
-    close("dan")
-    expect first_stat("dan") == "+OK 1 1000"
-
-    clear("dan")
-    expect first_stat("dan") == "+OK 1 500"
-    expect read_mailbox("dan") == read_mailbox("bob")
-    clear("dan")
-    expect inbox("dan") == [] and inbox("ann").size == 1
-  })
-}
-
-test "a message that doesn't fit holds up no other, and is listed by when it was accepted" {
-  run_scene(sites.long_wait, () => {
-    for size in [700, 600, 200] {
-      expect recipient_code("dan") == "250"
-      expect post_sized(ann, ["dan"], size) == waits_for(1, full: 1)
-    }
-
-    subjects = read_mailbox("ann").map(notice => notice[3])
-    expect subjects == List.filled(3, "Subject: Delayed mail: mailbox full")
-    clear("dan")
-    expect sizes("dan") == [700, 200]
-    expect post(ann, ["dan"], "D") == "250 2.0.0 Accepted"
-    sign_in("dan")
-    expect say("dan", "DELE 1\r\nQUIT") == "+OK\r\n+OK Bye"
-    expect sizes("dan") == [600, 200, 100]
-  })
-}
-
-test "a message counts once toward `max_bytes`, until nobody waits for it" {
-  run_scene(sites.long_wait, () => {
-    for header in ["Subject: 1", "Subject: 2"] {
-      expect post_sized(ann, ["team"], 1000, header) == waits_for(2, full: 2)
-    }
-
-    expect post(ann, ["team"], "3") == "250 2.0.0 Accepted, but 2 of the mailboxes had no room"
-    notice = read_mailbox("ann")[2]
-    expect notice[3] == undelivered
-    expect notice[8..12] == [missed_heading, "  dan@corp.test", "  eve@corp.test", ""]
-
-    for mailbox in ["dan", "eve"] {
-      expect recipient_code("dan") == "552"
-      clear(mailbox)
-      expect inbox(mailbox) is [first] and first.starts_with("Subject: 1")
-    }
-
-    expect recipient_code("dan") == "250"
-    for mailbox in ["dan", "eve"] {
-      clear(mailbox)
-      expect inbox(mailbox) is [second] and second.starts_with("Subject: 2")
-      clear(mailbox)
-      expect inbox(mailbox) == []
-    }
-  })
-}
-
-test "the server's own notices never wait" {
-  run_scene(sites.long_wait, () => {
-    expect post_sized("eve@corp.test", ["dan"], 300) == waits_for(1, full: 1)
-    for mailbox in ["eve", "dan"] { clear(mailbox) }
-    expect sizes("eve") == [] and sizes("dan") == [300]
-  })
-}
-
-test "mail goes on waiting for the same mailboxes under any later config, and a start tries it" {
-  run_scene(sites.long_wait, () => {
-    expect post_sized(ann, ["team"], 500) == waits_for(2, full: 2)
-    sent = read_mailbox("bob")
-    clear("bob")
-    kill()
-    later = sites.long_wait.with_mailbox("dan", 1_500).with_alias("team", ["ann"])
-    start_with(Site { ..later, waiting: none })
-    expect first_stat("dan") == "+OK 2 1500"
-    expect recipient_code("eve") == "552"
-    clear("eve")
-    expect read_mailbox("eve") == sent and inbox("ann").size == 1
-  })
-}
-
-test "when two people make room at once, and more mail comes, each gets everything once" {
-  run_scene(sites.long_wait, () => {
-    _ = post_sized("", ["dan", "eve"], 500)
-    for mailbox in ["dan", "eve"] { mark_all(mailbox) }
-    (dans, eves, tools) = simulate(
-      only: [],
-      () => tasks.all(
-        () => say("dan", "QUIT"),
-        () => say("eve", "QUIT"),
-        () => post_sized("", ["dan", "eve"], 400),
-      ),
-    )
-
-    expect dans == "+OK Bye" and eves == "+OK Bye" and tools.starts_with("250")
-    expect sizes("dan") == [500, 400] and sizes("eve") == [500, 400]
-  })
-}
-
-test "on a full disk, a deletion still works, and brings in what waits" {
-  run_scene(sites.long_wait, () => {
-    _ = post_sized(ann, ["dan"], 500)
-    scenarios.main_host().edit_disk(disk => { disk.free_bytes = 0 })
-    expect post("", ["ann"], "late").starts_with("451 ")
-    clear("dan")
-    expect first_stat("dan") == "+OK 1 500"
-
-    power_loss()
-    start([])
-    expect sizes("dan") == [500]
-  })
-}
-
-// ## Running out of time
-
-test "when time runs out on an idle server, the sender is told of just those still waited for" {
-  run_scene(sites.brief_wait, () => {
-    expect post_sized(ann, ["team"], 500) == waits_for(2, full: 2)
-    clear("dan")
-    wait(11s)
-    [_, notice] = read_mailbox("ann") else panic("Ann should have two notices")
-    expect_ran_out(notice, ["eve"])
-    clear("eve")
-    expect sizes("eve") == [] and sizes("dan") == [500]
-
-    for mailbox in ["bob", "dan"] { clear(mailbox) }
-    expect stop_and_check_store().chunks == 2  // Those are Ann's notices.
-  })
-}
-
-test "mail that causes no notice may wait, and causes none when its time runs out" {
-  run_scene(sites.brief_wait, () => {
-    since = checkpoint()
-    expect post_sized("", ["team"], 300) == waits_for(2, full: 2)
-    expect post_sized("ci@else.test", ["team"], 300) == waits_for(2, full: 2)
-    expect post_sized(ann, ["team"], 300, "From: MAILER-DAEMON@corp.test") == waits_for(2, full: 2)
-    clear("dan")
-    expect sizes("dan") == [300, 300, 300] and not since.was_logged("nobody got a notice")
-
-    wait(11s)
-    clear("eve")
-    expect sizes("eve") == [] and sizes("ann") == [] and sizes("bob") == [300, 300, 300]
-    expect since.log_lines().count(line => line.ends_with("nobody got a notice: eve")) == 3
-  })
-}
-
-test "a message whose time ran out while the server was down gets one try first" {
-  run_scene(sites.brief_wait, () => {
-    expect post_sized(ann, ["team"], 500) == waits_for(2, full: 2)
-    kill()
-    wait(11s)
-    start_with(sites.brief_wait.with_mailbox("dan", 1_500).without_mailbox("eve"))
-    expect first_stat("dan") == "+OK 2 1500"
-    [_, notice] = read_mailbox("ann") else panic("Ann should have two notices")
-    expect_ran_out(notice, ["eve"])
-
-    kill()
-    start([])
-    wait(11s)
-    expect sizes("ann").size == 2
-  })
-}
-
-test "a deadline stays as it was under a later config, and a QUIT just before it is in time" {
-  run_scene(sites.long_wait, () => {
-    expect post_sized(ann, ["team"], 500) == waits_for(2, full: 2)
-    kill()
-    waiting = Waiting { seconds: each(5, 2_592_000), max_bytes: 2_000 }
-    start_with(Site { ..sites.long_wait, waiting })
-    scenarios.move_clock(3590s)
-    wait(5s)
-    clear("dan")
-    expect sizes("dan") == [500] and sizes("ann").size == 1
-    wait(10s)
-    expect_ran_out(read_mailbox("ann")[1], ["eve"])
-  })
-}
-
-test "a QUIT brings in nothing that's past its deadline, even before the wait has been ended" {
-  run_scene(sites.long_wait, () => {
-    _ = post_sized(ann, ["dan"], 500)
-    mark_all("dan")
-    scenarios.move_clock(1h)
-    expect say("dan", "QUIT") == "+OK Bye"
-    wait(5s)
-    expect sizes("dan") == []
-    expect_ran_out(read_mailbox("ann")[1], ["dan"])
-  })
-}
-
-test "the last notice goes where the sender's name leads by then, if it was local at first" {
-  run_scene(sites.brief_wait.with_alias("ci", ["ann"]), () => {
-    for sender in ["ci", "zed"] {
-      expect post_sized(sender, ["dan"], 500) == waits_for(1, full: 1)
-    }
-
-    kill()
-    start_with(sites.brief_wait.with_alias("ci", ["bob"]).with_alias("zed", ["bob"]))
-    wait(11s)
-    expect sizes("ann").size == 1
-    notice = only_message("bob")
-    expect notice[2] == "To: ci@corp.test"
-  })
-}
-
-test "a last notice that finds a full mailbox doesn't wait, and is logged" {
-  run_scene(sites.brief_wait, () => {
-    since = checkpoint()
-    _ = post_sized("eve", ["dan"], 300)
-    wait(11s)
-    expect since.was_logged("ran out of time, and nobody got a notice: dan")
-    clear("eve")
-    expect sizes("eve") == []
-  })
-}
-
-test "neither notice causes another if it's sent on, and waits, and runs out of time" {
-  run_scene(sites.brief_wait, () => {
-    _ = post_sized(ann, ["dan"], 300)
-    wait(11s)
-    notices = read_mailbox("ann")
-    expect notices.size == 2
-    for notice in notices {
-      expect post(ann, ["dan"], notice.join("\r\n")) == waits_for(1, full: 1)
-    }
-
-    wait(11s)
-    expect read_mailbox("ann") == notices
-  })
-}
-
-test "time runs out on a full disk too" {
-  run_scene(sites.brief_wait, () => {
-    _ = post_sized(ann, ["dan"], 500)
-    scenarios.main_host().edit_disk(disk => { disk.free_bytes = 0 })
-    expect post("", ["ann"], "late").starts_with("451 ")
-    wait(10s)
-    expect_ran_out(read_mailbox("ann")[1], ["dan"])
-  })
-}
-
-test "so many that the store won't take them at once arrive or run out on a full disk too" {
-  waiting = Waiting { seconds: 3_600, max_bytes: 20_000 }
-  site = Site { ..sites.long_wait, waiting, begins_full: [] }.with_mailbox("dan", 20_000)
-  run_scene(site, () => {
-    fill(["dan"], 20_000)
-    for _ in 0..140 {
-      _ = say("tool", "MAIL FROM:<ann>\r\nRCPT TO:<dan>\r\nDATA\r\nHi\r\n.")
-    }
-
-    scenarios.main_host().edit_disk(disk => { disk.free_bytes = 0 })
-    wait(each(0s, 1m))  // The store may or may not have noticed yet.
-    if each(true, false) {
-      clear("dan")
-      expect first_stat("dan").starts_with("+OK 140 ")
-    } else {
-      scenarios.move_clock(1h)
-      wait(5s)
-      expect first_stat("ann").starts_with("+OK 280 ")
-    }
-  })
-}
-
-// ## Collecting
-
-test "a mailbox opens only with its own password" {
-  run_scene(sites.office, () => {
-    connect_pop3("client")
-    expect say("client", each("STAT", "PASS the-password-of-ann"))
-      == "-ERR Send USER and PASS first"
-    (user, password) = each(("ann", "the-password-of-bob"), ("ann", ""), ("zed", "guess"))
-    reply = write_bytes("client", "USER {user}\r\nPASS {password}\r\nSTAT\r\n", 1s)
-    expect reply.bytes() == "+OK\r\n-ERR [AUTH] Wrong name or password\r\n"
-    expect reply.is_closed()
-  })
-}
-
-test "a session lists its own mailbox as it was at sign-in" {
-  run_scene(sites.office, () => {
-    _ = post("", ["ann", "ANN@corp.test"], "one")
-    _ = post("", ["bob"], "for Bob")
-    _ = post("", ["bob", "ann"], "three")
-    sign_in("ann")
-    _ = post("", ["ann"], "late")
-
-    expect say("ann", "USER bob") == "-ERR Already signed in"
-    expect say("ann", "STAT") == "+OK 2 {2 * trace_size + 12}"
-    expect say("ann", "LIST") == "+OK\r\n1 {trace_size + 5}\r\n2 {trace_size + 7}\r\n."
-    expect say("ann", "LIST 2") == "+OK 2 {trace_size + 7}"
-
-    verb = each("LIST", "UIDL", "RETR", "DELE")
-    for number in ["0", "3", "18446744073709551615"] {
-      expect say("ann", "{verb} {number}") == "-ERR No such message"
-    }
-  })
-}
-
-// Returns all that Bob and a stranger are told by POP3, less the times and ids of Bob's messages.
-fn told_to_others(has_secret: Bool) -> List<Text> {
-  var told = List<Text>()
-  run_scene(sites.office, () => {
-    if has_secret { _ = post("", ["ann"], "secret") }
-    _ = post("", if has_secret { ["bob", "ann"] } else { ["bob"] }, "one")
-    if has_secret { _ = post("", ["ann"], "another secret") }
-    _ = post("", ["bob"], "two")
-
-    connect_pop3("stranger")
-    told.push(say("stranger", "USER ann\r\nSTAT\r\nRETR 1\r\nPASS guess"))
-    sign_in("bob")
-    for number in 0..=4 {
-      for command in ["LIST {number}", "RETR {number}", "TOP {number} 0", "DELE {number}"] {
-        told.push(say("bob", "STAT\r\nLIST\r\n{command}"))
-      }
-    }
-
-    told.push(say("bob", "QUIT"))
-  })
-
-  told.flat_map(reply => reply.lines().map(line => Text(line.cut(';').0)))
-}
-
-test "POP3 tells nobody else what Ann's mailbox holds" {
-  expect told_to_others(has_secret: true) == told_to_others(has_secret: false)
-}
-
-test "a message comes back as it was sent, below a record of who sent it" {
-  run_scene(sites.office, () => {
-    _ = post("Cron@elsewhere.test", ["ann"], "Subject: Hi\r\n\r\n..\r\ncafé")
-    sign_in("ann")
-    expect say("ann", "RETR 1").lines() is [
-      "+OK",
-      "Return-Path: <Cron@elsewhere.test>",
-      received,
-      "Subject: Hi",
-      "",
-      "..",
-      "café",
-      ".",
-    ] and received.starts_with("Received: from tool by corp.test; ")
-    expect say("ann", "TOP 1 1").ends_with("Subject: Hi\r\n\r\n..\r\n.")
-  })
-}
-
-test "a message that's stored in several chunks comes back whole" {
-  run_scene(sites.office, () => {
-    lines = List.filled_by(20_000, i => ".{i}")
-    text = lines.join("\r\n")
-    wire = lines.map(line => ".{line}").join("\r\n")
-    expect post("", ["ann", "bob"], wire) == "250 2.0.0 Accepted"
-    expect inbox("ann") == [text] and inbox("bob") == [text]
-  })
-}
-
-test "a lone dot doesn't end RETR or TOP, wherever it falls between two chunks" {
-  run_scene(sites.office, () => {
-    filler = "x".repeat((64 << 10) - trace_size - 2 - each(0..6))
-    expect post("", ["ann"], "\r\n{filler}\r\n..\r\n+OK") == "250 2.0.0 Accepted"
-    sign_in("ann")
-    expect read_lines("ann", "RETR 1")[2..] == ["", filler, ".", "+OK"]
-    expect read_lines("ann", "TOP 1 2")[2..] == ["", filler, "."]
-  })
-}
-
-table Fragment | text: Str {
-  dot          | "."
-  cr           | "\r"
-  lf           | "\n"
-  crlf         | "\r\n"
-  long_word    | "xxxxxxxxxxxxxxxxxxxxxxxxxxxxxxxxxxxxxxxxxxxxx"
-}
-
-test "whatever is sent, RETR and TOP of it or its notice end once" (
-  parts: List<Fragment>,
-  top: u8,
-) {
-  run_scene(sites.office, () => {
-    fill(["cat"])
-    text = "\r\n{parts.map(part => part.text).join("")}".replace("\r\n.", "\r\n..")[2..]
-    expect post("ann", ["ann", "pets"], text).starts_with("250 ")
-    sign_in("ann")
-    for number in [1, 2] {
-      lines = read_lines("ann", "RETR {number}")
-      expect say("ann", "LIST {number}") == "+OK {number} {lines.sum(line => line.size + 2)}"
-      header_count = (lines.find("") else lines.size) + 1
-      expect read_lines("ann", "TOP {number} {top}") == lines.first_items(header_count + top)
-    }
-  })
-}
-
-test "a line that isn't a POP3 command closes the connection" {
-  run_scene(sites.office, () => {
-    connect_pop3("stranger")
-    expect say("stranger", "AUTH") == "-ERR Command not implemented"
-    expect say("stranger", "CAPA").contains("\r\nUIDL\r\n")
-    reply = write_bytes("stranger", "HELLO\r\nCAPA\r\n", 1s)
-    expect reply.bytes() == "-ERR Unknown command\r\n"
-    expect reply.is_closed()
   })
 }
 
