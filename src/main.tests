@@ -22,11 +22,13 @@ pub fn run_scene(site: Site, scene: fn()) {
   )
 }
 
-// Runs a scene that starts the server itself, by `arguments`.
+// Runs a scene that starts the server itself, by `first_start` or `run_command`.
 pub fn run_stopped_scene(config: Str, passwords: Str, scene: fn()) {
   files = [("config.json", config.bytes), ("passwords", passwords.bytes)]
   scenarios.run(main, autostart: false, files: files, scene)
 }
+
+pub fn first_start() { start(arguments.words().map(word => Text(word))) }
 
 // Starts a server that has stopped, with other settings.
 pub fn start_with(site: Site) {

@@ -1,6 +1,6 @@
 // Signing in by POP3, and listing and reading mail.
 import server/scenarios { write_bytes }
-import /src/main { run_scene }
+import /src/main { first_start, run_scene, run_stopped_scene }
 import ./helpers/connections { say }
 import ./helpers/pop3 { connect_pop3, inbox, read_lines, sign_in }
 import ./helpers/sites
@@ -49,6 +49,20 @@ test "a mailbox opens only with its own password" {
     reply = write_bytes("client", "USER {user}\r\nPASS {password}\r\nSTAT\r\n", 1s)
     expect reply.bytes() == "+OK\r\n-ERR [AUTH] Wrong name or password\r\n"
     expect reply.is_closed()
+  })
+}
+
+test "a password may be given by its hash, which isn't itself a password" {
+  hash = "sha256:f9ea7b12888ee59c62a11aa78dcf740e951ed480cd12e415bec371b01d0cddf5"
+  (user, password, reply) = each(
+    ("ANN", "the-password-of-ann", "+OK Signed in"),
+    ("ann", hash, "-ERR [AUTH] Wrong name or password"),
+    ("bob", "the-password-of-ann", "-ERR [AUTH] Wrong name or password"),
+  )
+  run_stopped_scene(sites.office.config(), "ann 0 {hash}\n", () => {
+    first_start()
+    connect_pop3("client")
+    expect say("client", "USER {user}\r\nPASS {password}") == "+OK\r\n{reply}"
   })
 }
 

@@ -1,10 +1,10 @@
 // When a deletion takes effect, and who may have a mailbox open.
 import tasks
-import server/scenarios { close, kill, power_loss, send_sigterm, start, wait }
-import /src/main { arguments, run_scene, run_stopped_scene, stop_and_check_store }
+import server/scenarios { close, kill, power_loss, send_sigterm, start, wait, write_bytes }
+import /src/main { first_start, run_scene, run_stopped_scene, stop_and_check_store }
 import /src/state
 import ./helpers/connections { say, send }
-import ./helpers/pop3 { connect_pop3, inbox, sign_in }
+import ./helpers/pop3 { connect_pop3, inbox, read_lines, sign_in }
 import ./helpers/sites
 import ./helpers/smtp { post, trace_size }
 
@@ -56,7 +56,7 @@ test "across restarts, a shared body outlasts one person's deletion, and goes wi
 test "mail that an earlier build saved is kept, and one person's deletion leaves the other's" {
   run_stopped_scene(sites.team.config(), sites.team.passwords(), () => {
     scenarios.main_host().run_function(() => state.save_old_mail())
-    start(arguments.words().map(word => Text(word)))
+    first_start()
     sign_in("ann")
     expect say("ann", "DELE 2\r\nQUIT") == "+OK\r\n+OK Bye"
     expect inbox("ann") == ["1", "3"] and inbox("bob") == ["1", "2", "3"]
@@ -104,5 +104,21 @@ test "of two sessions that open a mailbox at once, only one gets it" {
     }))
 
     expect replies.sorted() == ["+OK Signed in", "-ERR [IN-USE] Another session has this mailbox"]
+  })
+}
+
+test "a sign-in that waits for a mailbox gets it as the last session's QUIT left it" {
+  run_scene(sites.office, () => {
+    for text in ["one", "two"] { _ = post("", ["bob"], text) }
+    sign_in("bob")
+    expect say("bob", "DELE 1") == "+OK"
+
+    connect_pop3("other")
+    expect say("other", "USER bob") == "+OK"
+    expect write_bytes("other", "PASS the-password-of-bob\r\n", 1s).bytes() == ""
+    expect say("bob", "QUIT") == "+OK Bye"
+    expect send("other", "") == "+OK Signed in\r\n"
+    expect say("other", "STAT") == "+OK 1 {trace_size + 5}"
+    expect read_lines("other", "RETR 1")[2..] == ["two"]
   })
 }

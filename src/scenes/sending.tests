@@ -4,7 +4,7 @@ import /src/main { run_scene }
 import ./helpers/connections { say, send }
 import ./helpers/pop3 { inbox, only_message }
 import ./helpers/sites { Site }
-import ./helpers/smtp { fill, post }
+import ./helpers/smtp { ci, fill, post }
 
 with scenarios
 
@@ -155,6 +155,30 @@ test "a message over the size limit is refused, and the session goes on" {
     expect say("tool", "x".repeat(199_999) + "\r\n.") == "552 5.3.4 Message too large"
     _ = say("tool", "MAIL FROM:<>\r\nRCPT TO:<ann>\r\nDATA")
     expect say("tool", "x".repeat(199_998) + "\r\n.") == "250 2.0.0 Accepted"
+  })
+}
+
+test "VRFY and EXPN tell nothing of who is here, and leave a message's recipients alone" {
+  run_scene(sites.office, () => {
+    _ = say("tool", "HELO tool\r\nMAIL FROM:<{ci}>\r\nRCPT TO:<bob@corp.test>")
+    for name in ["ann", "nobody"] {
+      expect say("tool", "VRFY {name}") == "252 2.0.0 Try RCPT instead"
+    }
+
+    expect say("tool", "EXPN dev") == "502 5.5.1 Command not implemented"
+    expect say("tool", "DATA").starts_with("354 ")
+    expect say("tool", "Hi\r\n.") == "250 2.0.0 Accepted"
+    expect inbox("bob") == ["Hi"] and inbox("ann") == []
+  })
+}
+
+test "a command may be 1,000 bytes long, and a longer one closes the connection" {
+  run_scene(sites.office, () => {
+    _ = say("tool", "HELO tool")
+    longest = "NOOP {"x".repeat(995)}"
+    expect say("tool", longest) == "250 2.0.0 OK"
+    reply = write_bytes("tool", "{longest}x\r\nNOOP\r\n", 1s)
+    expect reply.bytes() == "500 5.5.2 Line too long\r\n" and reply.is_closed()
   })
 }
 

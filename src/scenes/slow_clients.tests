@@ -1,7 +1,7 @@
 // The turns that large messages take, and the time limits on senders.
 import server/scenarios { checkpoint, close, send_sigterm, wait, write_bytes }
 import /src/main { run_scene }
-import ./helpers/connections { send }
+import ./helpers/connections { say, send }
 import ./helpers/pop3 { first_stat, inbox }
 import ./helpers/sites { Site }
 import ./helpers/smtp { accepted, begin_message, ci, post, trace_size }
@@ -98,6 +98,34 @@ test "a message gets ten minutes, even if more of it has always arrived" {
     expect write_bytes("tool", large, 1s).bytes() == ""
     expect write_bytes("tool", "\r\n.\r\n", 1m).bytes().starts_with(code)
     expect inbox("bob").size == if code == "250" { 1 } else { 0 }
+  })
+}
+
+test "a client may be silent for five minutes before DATA, and the log blames no message" {
+  pause = each(4m, 6m)
+  run_scene(sites.team, () => {
+    since = checkpoint()
+    _ = say("tool", "HELO tool\r\nMAIL FROM:<{ci}>\r\nRCPT TO:<bob@corp.test>")
+    wait(pause)
+    if pause == 4m {
+      expect say("tool", "DATA").starts_with("354 ")
+      expect send("tool", "Hi\r\n.\r\n") == accepted and inbox("bob") == ["Hi"]
+    } else {
+      expect send("tool", "") == timed_out
+    }
+
+    expect not since.was_logged("was cut off")
+  })
+}
+
+test "the log escapes the quotes in the sender of a message that's cut off" {
+  run_scene(sites.team, () => {
+    since = checkpoint()
+    begin_message(`"ci"@corp.test`, ["bob@corp.test"])
+    wait(6m)
+    expect send("tool", "") == timed_out
+    expect since.log_lines()
+      .has(`a message from "<\x22ci\x22@corp.test>" was cut off: it was silent for five minutes`)
   })
 }
 
