@@ -1,61 +1,20 @@
 #!/usr/bin/env python3
 """Sends large messages at the same time, in 512 MB. Each has to get 250, and come back unchanged.
 
-The test runner sets PROGRAM and PORT, and starts this in an empty folder. slow/largest_crowd.sh
-passes `largest`, for a case that takes minutes and 8 GiB of disk.
+slow/largest_crowd.sh passes `largest`, for a case that takes minutes and 8 GiB of disk.
 """
-import contextlib
-import json
-import os
-import poplib
 import random
-import smtplib
-import subprocess
 import sys
-import tempfile
-from concurrent.futures import ThreadPoolExecutor
 
-SMTP_PORT = int(os.environ["PORT"])
-POP3_PORT = SMTP_PORT + 1
-LARGEST = 32 << 20
+from harness import LARGEST, at_once, begin_message, noise, server, sign_in
+
 CROWD = 256  # In 512 MB, the server takes this many SMTP connections.
-
-# The store can't compress these lines. Each takes 1 KiB, and none begins with a dot.
-NOISE = random.Random(1).randbytes(LARGEST).translate(bytes.maketrans(b"\r\n.", b"rnd"))
-LINES = b"".join(NOISE[at:at + 1022] + b"\r\n" for at in range(0, LARGEST, 1024))
+LINES = noise(line_start=b"x")  # With no dots to double, every client can send these same bytes.
 
 
-@contextlib.contextmanager
-def server():
-    with open("config.json", "w") as file:
-        json.dump({"domain": "corp.test", "mailboxes": {"bob": {"quota_bytes": 16 << 30}}}, file)
-    with open("passwords", "w") as file:
-        file.write("bob 0 the-password-of-bob\n")
-    with tempfile.TemporaryDirectory(dir=".") as folder:
-        process = subprocess.Popen(
-            [os.environ["PROGRAM"], "--config", "config.json", "--passwords", "passwords",
-             "--smtp", f"127.0.0.1:{SMTP_PORT}", "--pop3", f"127.0.0.1:{POP3_PORT}",
-             "--data", folder],
-            stdout=subprocess.PIPE,
-            env={**os.environ, "STET_MEMORY": "512M", "BACKUP_SENT": "none"},
-        )
-        try:
-            for _ in ["SMTP", "POP3"]:
-                assert process.stdout.readline(), "the server didn't start"
-            yield
-        finally:
-            process.kill()
-            process.wait()
-
-
-def post(number, size):
+def post_numbered(number, size):
     """Sends a message that begins with its number. Two clients share each address."""
-    address = (f"127.0.0.{1 + number // 2}", 0)
-    with smtplib.SMTP("127.0.0.1", SMTP_PORT, "tool", 300, address) as client:
-        client.helo()
-        client.mail("ci")
-        client.rcpt("bob")
-        assert client.docmd("DATA")[0] == 354
+    with begin_message("ci", "bob", address=f"127.0.0.{1 + number // 2}", timeout=300) as client:
         for part in [b"%08d" % number, memoryview(LINES)[8:size], b".\r\n"]:
             client.send(part)
         return client.getreply()[0]
@@ -63,9 +22,7 @@ def post(number, size):
 
 def bobs_sizes():
     """Checks each of Bob's messages, and returns their sizes in the order of their numbers."""
-    client = poplib.POP3("127.0.0.1", POP3_PORT, timeout=120)
-    client.user("bob")
-    client.pass_("the-password-of-bob")
+    client = sign_in("bob")
     found = []
     for index, size in [map(int, line.split()) for line in client.list()[1]]:
         # `retr` reads a line at a time, which would double this script's time.
@@ -80,9 +37,8 @@ def bobs_sizes():
 
 
 def send_at_once(sizes):
-    with server():
-        with ThreadPoolExecutor(len(sizes)) as pool:
-            codes = list(pool.map(post, range(len(sizes)), sizes))
+    with server({"bob": 16 << 30}):
+        codes = at_once(post_numbered, range(len(sizes)), sizes)
         assert codes == [250] * len(sizes), codes
         assert bobs_sizes() == list(enumerate(sizes))
 
