@@ -3,6 +3,7 @@
 import ./addresses { Address }
 import ./directory { Directory }
 import ./headers
+import ./notices
 import ./state { MessageId, State, WaitingMessage, were_totals_right }
 
 // `recipients` has the local names that the client gave, which may be aliases.
@@ -76,8 +77,8 @@ pub fn Outcome.is_accepted(self) -> Bool { @is_stored() or @is_notified() }
 
 // Whether this is the latest notice that was written, with nothing added to it.
 spec fn is_as_written(body: [u8]) -> Bool {
-  (last headers.failure_notice returned text and text == body)
-    or (last headers.operator_notice returned text and text == body)
+  (last notices.for_sender returned text and text == body)
+    or (last notices.for_operator returned text and text == body)
 }
 
 // Stores a message, and if a mailbox is too full for it, a notice for its sender or the
@@ -158,12 +159,11 @@ pub fn deliver(
     none
   }
 
-  spec has_notice_header =
-    headers.has_notice_header(mail.body, headers.notice_from_line(directory.domain))
+  spec has_notice_header = headers.is_in_head(mail.body, notices.from_line(directory.domain))
   spec has_alias = any name in mail.recipients { directory.aliases.has(name) }
   spec is_local = local_sender is some(known) and directory.has_name(known)
   spec may_cause_notice =
-    mail.sender is not none and local_sender != headers.notice_author and not has_notice_header
+    mail.sender is not none and local_sender != notices.author and not has_notice_header
   spec is_stored = result.message.delivered.size > 0 or result.waiting.size > 0
   spec was_missed = any mailbox in result.message.full { not result.waiting.has(mailbox) }
   claim (result.notice is not none)
@@ -187,7 +187,7 @@ pub fn deliver(
   // The operator is told of just the full mailboxes that it doesn't wait for, so of none that
   // `expire` could tell of again.
   claim if not is_local and result.notice is not none {
-    last headers.operator_notice(_, address, listed, _, _, _) returned _
+    last notices.for_operator(_, address, listed, _, _, _) returned _
       and mail.sender?.text() == address
       and every mailbox: Text {
         listed.has(mailbox)
@@ -219,9 +219,9 @@ pub fn deliver(
 
   // A notice says where it's from twice, by an empty return path and by its author. Sending it on
   // from either can't cause another, whatever the config holds.
-  claim if mail.sender is none or local_sender == headers.notice_author { result.notice is none }
+  claim if mail.sender is none or local_sender == notices.author { result.notice is none }
   claim if result.is_notified() {
-    state.piece(notice_id, 0) is some(start) and headers.has_no_return_path(start)
+    state.piece(notice_id, 0) is some(start) and notices.has_no_return_path(start)
   }
 
   // Nor can sending it on from anyone else, so long as it still has its From line.
@@ -271,15 +271,8 @@ pub fn deliver(
   if not outcome.is_stored() and not names_alias { return outcome }
 
   sender = sender_to_notify(directory, mail) else return outcome
-  text = headers.failure_notice(
-    sender,
-    outcome.missed(),
-    mail.body,
-    directory.domain,
-    notice_id,
-    now,
-    delay,
-  )
+  text =
+    notices.for_sender(sender, outcome.missed(), mail.body, directory.domain, notice_id, now, delay)
 
   // `place` makes nothing wait and sends no notice, so a full mailbox here is the end of the
   // matter.
@@ -295,7 +288,7 @@ fn start_waiting(
   id: MessageId,
   message: Placement,
   now: Moment,
-) -> headers.Delay? {
+) -> notices.Delay? {
   limits = try directory.waiting
   size = mail.body.size
   mailboxes = message.full.filter(mailbox => can_wait(state, directory, mailbox, size))
@@ -307,7 +300,7 @@ fn start_waiting(
   deadline = now + Duration.from_seconds(limits.seconds)
   if message.delivered.is_empty() { state.add_message(id, mail.body, []) }
   state.add_waits(id, WaitingMessage { size, deadline, notice_to, report_from }, mailboxes)
-  headers.Delay { mailboxes, deadline }
+  notices.Delay { mailboxes, deadline }
 }
 
 // Whether a new message may wait for this mailbox, if it's full.
@@ -321,10 +314,10 @@ pub fn can_wait(state: State, directory: Directory, mailbox: Str, size: Size) ->
 }
 
 // Whether a message counts as a failure notice, and so causes none.
-fn is_notice(directory: Directory, mail: Mail) -> Bool {
+fn counts_as_notice(directory: Directory, mail: Mail) -> Bool {
   sender = mail.sender else return true
-  directory.local_name(sender) == headers.notice_author
-    or headers.is_notice(mail.body, directory.domain)
+  directory.local_name(sender) == notices.author
+    or notices.has_from_line(mail.body, directory.domain)
 }
 
 // Returns the mailbox or alias that sent a message, or none if its sender isn't local.
@@ -336,13 +329,13 @@ fn known_sender(directory: Directory, mail: Mail) -> Text? {
 // Returns the local name that a message's notices go to, or none if its sender gets none.
 fn sender_to_notify(directory: Directory, mail: Mail) -> Text? {
   name = try known_sender(directory, mail)
-  if is_notice(directory, mail) { none } else { name }
+  if counts_as_notice(directory, mail) { none } else { name }
 }
 
 // Returns the address that the operator's notices about a message name, or none if they get none.
 fn sender_to_report(directory: Directory, mail: Mail) -> Text? {
   if directory.operator is none or known_sender(directory, mail) is not none { return none }
-  if is_notice(directory, mail) { none } else { mail.sender?.text() }
+  if counts_as_notice(directory, mail) { none } else { mail.sender?.text() }
 }
 
 // Sends a notice that these mailboxes missed a message, or returns none if there's no operator.
@@ -355,7 +348,7 @@ fn tell_operator(
   now: Moment,
 ) -> Placement? {
   operator = try directory.operator
-  text = headers.operator_notice(operator, sender, missed, directory.domain, notice_id, now)
+  text = notices.for_operator(operator, sender, missed, directory.domain, notice_id, now)
   place(edit state, directory, [operator], notice_id, text)
 }
 
@@ -538,7 +531,7 @@ pub fn expire(
   claim every mailbox: Text {
     if (old state).wait(mailbox, id)?.report_from is some(sender)
         and directory.operator is not none {
-      last headers.operator_notice(_, address, listed, _, _, _) returned _
+      last notices.for_operator(_, address, listed, _, _, _) returned _
         and address == sender
         and listed == result.missed
     }
@@ -546,7 +539,7 @@ pub fn expire(
 
   claim before place(_, _, _, _, body) { is_as_written(body) }
   claim if not result.told.is_empty() {
-    state.piece(notice_id, 0) is some(start) and headers.has_no_return_path(start)
+    state.piece(notice_id, 0) is some(start) and notices.has_no_return_path(start)
   }
 
   // Nobody who has a copy or waits for one loses any of its body.
@@ -574,6 +567,6 @@ pub fn expire(
   sender = message.notice_to else return Expiry { size, missed: state.remove_waits(id), told: [] }
   start = state.read_waiting(id, headers.has_all_headers)
   missed = state.remove_waits(id)
-  text = headers.failure_notice(sender, missed, start, directory.domain, notice_id, now)
+  text = notices.for_sender(sender, missed, start, directory.domain, notice_id, now)
   Expiry { size, missed, told: place(edit state, directory, [sender], notice_id, text).delivered }
 }

@@ -33,7 +33,7 @@ test "a mailbox whose quota was lowered keeps its mail, and gets no more" {
 
 test "a notice needs room beside the sender's own copy of the message" {
   mail = Mail { sender: addresses.parse("ann"), recipients: ["team"], body: "Hi\r\n" }
-  notice = headers.failure_notice("ann", ["bob"], mail.body, "corp.test", "2", Moment.epoch())
+  notice = notices.for_sender("ann", ["bob"], mail.body, "corp.test", "2", Moment.epoch())
   both = mail.body.size + notice.size
   quota = each(both, both - 1)
   var state = State.new()
@@ -190,7 +190,7 @@ fn Model.run_out(edit self, step: Int, now: Moment) {
     id = last_notice_id(step, at)
     if held.sender is :stranger(stranger) { @report(stranger, held.names, id, now) }
     :local(name) = held.sender else continue
-    body = headers.failure_notice(name.name, held.names, held.letter.body, "corp.test", id, now)
+    body = notices.for_sender(name.name, held.names, held.letter.body, "corp.test", id, now)
     _ = @hand_out([name], Letter { id, body })
   }
 }
@@ -198,7 +198,7 @@ fn Model.run_out(edit self, step: Int, now: Moment) {
 fn Model.report(edit self, stranger: Stranger, missed: [Text], id: Str, now: Moment) {
   operator = @operator else return
   if missed.is_empty() { return }
-  body = headers.operator_notice(operator.name, stranger.address, missed, "corp.test", id, now)
+  body = notices.for_operator(operator.name, stranger.address, missed, "corp.test", id, now)
   _ = @hand_out([operator], Letter { id, body })
 }
 
@@ -301,7 +301,7 @@ fn compare_with_model(take model: Model, steps: [Step]) {
         waiting = model.hold(full, Letter { id, body }, cause, now)
         expect outcome.message.full.sorted() == full and outcome.waiting.sorted() == waiting
         is_plain_refusal = copies + waiting.size == 0 and people.has(first) and people.has(second)
-        var notices = 0
+        var told = 0
         missed = outcome.message.full.filter(mailbox => not waiting.has(mailbox))
         if cause is :stranger(stranger) and copies + waiting.size > 0 {
           model.report(stranger, missed, notice_id, now)
@@ -309,16 +309,16 @@ fn compare_with_model(take model: Model, steps: [Step]) {
 
         if cause is :local(name) and not (full.is_empty() or is_plain_refusal) {
           delay = if model.held.last() is some(held) and held.letter.id == id {
-            some(headers.Delay { mailboxes: outcome.waiting, deadline: held.deadline })
+            some(notices.Delay { mailboxes: outcome.waiting, deadline: held.deadline })
           } else {
             none
           }
 
-          text = headers.failure_notice(name.name, missed, body, "corp.test", notice_id, now, delay)
-          notices = model.hand_out([name], Letter { id: notice_id, body: text }).0
+          text = notices.for_sender(name.name, missed, body, "corp.test", notice_id, now, delay)
+          told = model.hand_out([name], Letter { id: notice_id, body: text }).0
         }
 
-        expect outcome.is_accepted() == (copies + waiting.size + notices > 0)
+        expect outcome.is_accepted() == (copies + waiting.size + told > 0)
       }
       :delete(name, index) => if people.find(name) is some(i) and not model.letters[i].is_empty() {
         letter = model.letters[i].remove(Int(index) % model.letters[i].size)

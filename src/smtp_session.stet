@@ -10,7 +10,7 @@ import ./addresses { Address }
 import ./delivery { Mail }
 import ./directory { Directory, lists_for_log }
 import ./dots
-import ./headers
+import ./server_lines
 import ./smtp_commands { is_data }
 import ./state { database }
 
@@ -198,7 +198,7 @@ fn Session.begin_message(
   client = @client else return "503 5.5.1 Send HELO or EHLO first"
   if @envelope is not none { return "503 5.5.1 A message has already begun" }
   if declared_size > directory.max_message_bytes { return too_large }
-  trace = headers.trace(sender, client, directory.domain, Clock.now())
+  trace = server_lines.write(sender, client, directory.domain, Clock.now())
   @envelope = Envelope { sender, trace, declared_size: Int(declared_size) }
   "250 2.1.0 OK"
 }
@@ -251,7 +251,7 @@ fn Session.receive_message(
 
   connection.send("354 End the message with <CR><LF>.<CR><LF>\r\n")
   read_and_save(edit connection, directory, envelope) catch Cutoff(cutoff) {
-    Log.line("a message from {headers.return_path(envelope.sender)} was cut off: {cutoff.why}")
+    Log.line("a message from {server_lines.return_path(envelope.sender)} was cut off: {cutoff.why}")
     fail cutoff.reason
   }
 }

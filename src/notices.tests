@@ -31,7 +31,7 @@ table Line       | text: Str            | kind: Kind {
 // A header or a continuation gets this many more bytes.
 type Padding = Int where 0 <= it <= 500
 
-const server_lines = trace(none, "tool", "corp.test", Moment.epoch())
+const two_lines = server_lines.write(none, "tool", "corp.test", Moment.epoch())
 
 fn written(line: Line, padding: Padding) -> Text {
   "{line.text}{"x".repeat(if line.kind is :text { 0 } else { padding })}\r\n"
@@ -52,7 +52,7 @@ fn expected_quote(lines: [(Line, Padding)]) -> Text {
     own.insert(0, subject)
   }
 
-  var quoted: Text = server_lines
+  var quoted: Text = two_lines
   for line in own.flat_map(header => header.lines) {
     if quoted.size + line.size > 1_000 { break }
     quoted.add(line)
@@ -62,7 +62,7 @@ fn expected_quote(lines: [(Line, Padding)]) -> Text {
 }
 
 fn notice_for(text: [u8]) -> List<u8> {
-  failure_notice("ann", ["cat"], concat([server_lines, text]), "corp.test", "1", Moment.epoch())
+  for_sender("ann", ["cat"], concat([two_lines, text]), "corp.test", "1", Moment.epoch())
 }
 
 // Returns the quote in the notice about a message that was sent as this text.
@@ -97,16 +97,16 @@ test "a notice quotes what that model does of many headers" (lines: List<(Line, 
 
 test "a notice quotes a high byte unchanged, even if it isn't UTF-8" {
   header = concat(["X: ", [u8(each(128, 0xE9, 255))], "\r\n"])
-  expect quote_for(header) == concat([server_lines, header])
+  expect quote_for(header) == concat([two_lines, header])
   expect last_headers_for(header) == utf8_lines
 }
 
 test "a notice quotes the headers, whether or not a body follows" {
-  expect quote_for("A: 1\r\nB: 2\r\n{each("\r\nbody\r\n", "")}") == "{server_lines}A: 1\r\nB: 2\r\n"
+  expect quote_for("A: 1\r\nB: 2\r\n{each("\r\nbody\r\n", "")}") == "{two_lines}A: 1\r\nB: 2\r\n"
 }
 
 test "a notice quotes 1,000 bytes at most, in whole lines" {
-  header = "A: {"x".repeat(1_000 - server_lines.size - 5)}"
-  expect quote_for("{header}\r\nB:\r\n") == "{server_lines}{header}\r\n"
-  expect quote_for("{header}x\r\nB:\r\n") == server_lines
+  header = "A: {"x".repeat(1_000 - two_lines.size - 5)}"
+  expect quote_for("{header}\r\nB:\r\n") == "{two_lines}{header}\r\n"
+  expect quote_for("{header}x\r\nB:\r\n") == two_lines
 }
