@@ -1,6 +1,7 @@
 // Decides who gets a message, and stores it. Nothing here waits, so a whole delivery is one change
 // to the store.
 import ./addresses { Address }
+import ./audience { Audience }
 import ./directory { Directory }
 import ./headers
 import ./notices
@@ -75,10 +76,14 @@ pub fn Outcome.is_stored(self) -> Bool {
 // A message that left no trace has to be refused.
 pub fn Outcome.is_accepted(self) -> Bool { @is_stored() or @is_notified() }
 
-// Whether this is the latest notice that was written, with nothing added to it.
-spec fn is_as_written(body: [u8]) -> Bool {
-  (last notices.for_sender returned text and text == body)
-    or (last notices.for_operator returned text and text == body)
+// Whether a mailbox has just gained its first copy of a message.
+spec fn has_new_copy(before: State, after: State, mailbox: Text, id: MessageId) -> Bool {
+  before.copy_size(mailbox, id) is none and after.copy_size(mailbox, id) is not none
+}
+
+// Whether what's stored under this id begins as a notice does.
+spec fn is_stored_as_notice(state: State, id: MessageId) -> Bool {
+  state.piece(id, 0) is some(start) and notices.has_no_return_path(start)
 }
 
 // Stores a message, and if a mailbox is too full for it, a notice for its sender or the
@@ -93,22 +98,31 @@ pub fn deliver(
 ) -> Outcome {
   require id != notice_id
 
+  spec audience_due = Audience.of(directory, mail.sender, mail.body)
+  spec is_stored = result.message.delivered.size > 0 or result.waiting.size > 0
+
   // **One copy each.** It goes to just the mailboxes that are reached and have room.
   claim is_offered_to(result.message, directory, mail.recipients)
   claim if were_totals_right() {
     is_fair(result.message, old state, directory, mail.recipients, mail.body.size)
   }
 
-  claim every mailbox: Text {
-    state.copy_size(mailbox, id)
-      == if result.message.delivered.has(mailbox) {
-        some(mail.body.size)
-      } else {
-        (old state).copy_size(mailbox, id)
-      }
+  claim if result.is_stored() { state.has_body(id, mail.body) }
+
+  // **Nothing else changes.** The only new copies are those of the message and of one notice, and
+  // no copy or body that was there is removed or replaced.
+  claim every mailbox: Text, other: MessageId {
+    if other == id and result.message.delivered.has(mailbox) {
+      has_new_copy(old state, state, mailbox, id) and state.copy_size(mailbox, id) == mail.body.size
+    } else if other == notice_id and result.notice is some(sent) and sent.delivered.has(mailbox) {
+      has_new_copy(old state, state, mailbox, notice_id)
+    } else {
+      state.copy_size(mailbox, other) == (old state).copy_size(mailbox, other)
+    }
   }
 
-  claim if result.is_stored() { state.has_body(id, mail.body) }
+  claim state.keeps_pieces_of(old state)
+  claim if (old state).is_valid() { state.is_valid() }
 
   // **Waiting.** It waits for just the full mailboxes that it may, until `seconds` from now. No
   // other wait begins or ends, so its notice never waits.
@@ -125,6 +139,7 @@ pub fn deliver(
       and waiting.size == mail.body.size
       and directory.waiting is some(limits)
       and waiting.deadline == now + Duration.from_seconds(limits.seconds)
+      and waiting.audience() == audience_due
   }
 
   claim if (old state).is_valid() {
@@ -141,108 +156,43 @@ pub fn deliver(
       or (directory.waiting is some(limits) and state.bytes_waiting() <= limits.max_bytes)
   }
 
-  // **Nothing is lost.** No copy or body that was there is removed or replaced.
-  claim state.keeps_pieces_of(old state)
-  claim if (old state).is_valid() { state.is_valid() }
-  claim every mailbox: Text, other: MessageId {
-    if (old state).copy_size(mailbox, other) is some(size) {
-      state.copy_size(mailbox, other) == size
-    }
+  // **When there's a notice.** `Audience.of` says who's told, and `send_notice` says how. A sender
+  // is told if a mailbox was full, unless the message is refused and went to no alias. The operator
+  // is told if a mailbox missed a message that's stored.
+  claim (result.notice is not none) == match audience_due {
+    :nobody => false
+    :sender(_) => result.message.full.size > 0
+      and (is_stored or any name in mail.recipients { directory.aliases.has(name) })
+    :operator(_) => is_stored
+      and any mailbox in result.message.full { not result.waiting.has(mailbox) }
   }
 
-  // **Notices.** A local sender is sent one if a mailbox was full, unless the message is refused
-  // and went to no alias, or is itself a notice. For any other address the operator is sent one,
-  // if a mailbox missed a message that's stored and isn't a notice. Nobody else is ever sent one.
-  spec local_sender = if mail.sender is some(address) {
-    directory.local_name(address)
-  } else {
-    none
-  }
-
-  spec has_notice_header = headers.is_in_head(mail.body, notices.from_line(directory.domain))
-  spec has_alias = any name in mail.recipients { directory.aliases.has(name) }
-  spec is_local = local_sender is some(known) and directory.has_name(known)
-  spec may_cause_notice =
-    mail.sender is not none and local_sender != notices.author and not has_notice_header
-  spec is_stored = result.message.delivered.size > 0 or result.waiting.size > 0
-  spec was_missed = any mailbox in result.message.full { not result.waiting.has(mailbox) }
-  claim (result.notice is not none)
-    == (may_cause_notice
-      and if is_local {
-        result.message.full.size > 0 and (has_alias or is_stored)
-      } else {
-        directory.operator is not none and was_missed and is_stored
-      })
-
-  spec reader = if is_local { local_sender } else { directory.operator }
-  claim if result.notice is some(notice) {
-    reader is some(name)
-      and is_offered_to(notice, directory, [name])
-      and every mailbox in notice.delivered { state.copy_size(mailbox, notice_id) is not none }
-  }
-
-  // Telling the operator never turns a refusal into a 250.
-  claim if not is_local { result.is_accepted() == is_stored }
-
-  // The operator is told of just the full mailboxes that it doesn't wait for, so of none that
+  // It lists as missed just the full mailboxes that the message doesn't wait for, so none that
   // `expire` could tell of again.
-  claim if not is_local and result.notice is not none {
-    last notices.for_operator(_, address, listed, _, _, _) returned _
-      and mail.sender?.text() == address
+  claim if result.notice is not none {
+    last send_notice(_, site, told, listed, _, _, sent_id, _) returned notice
+      and identical(site, directory)
+      and told == audience_due
+      and sent_id == notice_id
+      and notice == result.notice
       and every mailbox: Text {
         listed.has(mailbox)
           == (result.message.full.has(mailbox) and not result.waiting.has(mailbox))
       }
   }
 
-  // What's stored as a notice is just what was written for one.
-  claim before place(_, _, _, placed, body) { placed == id or is_as_written(body) }
-
-  // It's placed as any message is, so each of those mailboxes gets it if it has room.
-  claim if result.notice is some(notice) {
-    last place(_, site, _, placed, _) returned placement
-      and identical(site, directory)
-      and placed == notice_id
-      and placement == notice
-  }
-
-  // **No notice about a notice.** Besides the message, at most that one notice is stored, and
-  // nothing at all for mail with no sender.
-  claim every mailbox: Text, other: MessageId {
-    if other != id and state.copy_size(mailbox, other) != (old state).copy_size(mailbox, other) {
-      other == notice_id
-        and mail.sender is not none
-        and result.notice is some(notice)
-        and notice.delivered.has(mailbox)
-    }
-  }
-
-  // A notice says where it's from twice, by an empty return path and by its author. Sending it on
-  // from either can't cause another, whatever the config holds.
-  claim if mail.sender is none or local_sender == notices.author { result.notice is none }
-  claim if result.is_notified() {
-    state.piece(notice_id, 0) is some(start) and notices.has_no_return_path(start)
-  }
-
-  // Nor can sending it on from anyone else, so long as it still has its From line.
-  claim if has_notice_header { result.notice is none }
-
-  // The same goes for the notice that time has run out. Any other local sender is owed that, and
-  // for any other address the operator is, if there's one now.
-  spec is_reported = may_cause_notice and not is_local and directory.operator is not none
-  claim every mailbox in result.waiting {
-    state.wait(mailbox, id) is some(waiting)
-      and waiting.notice_to == (if may_cause_notice and is_local { local_sender } else { none })
-      and waiting.report_from == (if is_reported { mail.sender?.text() } else { none })
-  }
+  claim if result.is_notified() { is_stored_as_notice(state, notice_id) }
 
   // **Nothing vanishes.** A message that's accepted has left a copy, a wait or a notice somewhere.
+  // Only a notice to its sender can turn a refusal into a 250.
   claim if result.is_accepted() {
     (result.message.delivered.first() is some(owner) and state.copy_size(owner, id) is not none)
       or (result.waiting.first() is some(waiter) and state.wait(waiter, id) is not none)
       or (result.notice?.delivered.first() is some(told)
         and state.copy_size(told, notice_id) is not none)
   }
+
+  claim if audience_due is not :sender(_) { result.is_accepted() == is_stored }
 
   // **Quotas.** The message and its notice together take no mailbox over its quota.
   claim if were_totals_right() { keeps_quotas(old state, state, directory) }
@@ -255,52 +205,107 @@ pub fn deliver(
   message = place(edit state, directory, mail.recipients, id, mail.body)
   if message.full.is_empty() { return Outcome { message, waiting: [], notice: none } }
 
-  delay = start_waiting(edit state, directory, mail, id, message, now)
-  outcome = Outcome { message, waiting: delay?.mailboxes else [], notice: none }
-
-  // The message has been placed first, so this notice can't take its room.
-  if sender_to_report(directory, mail) is some(address) {
-    missed = outcome.missed()
-    if missed.is_empty() or not outcome.is_stored() { return outcome }
-    notice = tell_operator(edit state, directory, address, missed, notice_id, now)
-    return Outcome { ..outcome, notice }
-  }
+  waiting = message.full.filter(mailbox => can_wait(state, directory, mailbox, mail.body.size))
+  outcome = Outcome { message, waiting, notice: none }
 
   // Here a refusal says it all, since the sender named each mailbox and none will get the message.
   names_alias = mail.recipients.any(name => directory.aliases.has(name))
   if not outcome.is_stored() and not names_alias { return outcome }
 
-  sender = sender_to_notify(directory, mail) else return outcome
-  text =
-    notices.for_sender(sender, outcome.missed(), mail.body, directory.domain, notice_id, now, delay)
+  audience = Audience.of(directory, mail.sender, mail.body)
+  delay = start_waiting(edit state, directory, outcome, id, mail.body, audience, now)
+  if not outcome.is_news_to(audience) { return outcome }
 
-  // `place` makes nothing wait and sends no notice, so a full mailbox here is the end of the
-  // matter.
-  Outcome { ..outcome, notice: place(edit state, directory, [sender], notice_id, text) }
+  // The message has been placed first, so this notice can't take its room.
+  missed = outcome.missed()
+  notice = send_notice(edit state, directory, audience, missed, delay, mail.body, notice_id, now)
+  Outcome { ..outcome, notice }
 }
 
-// Makes a message wait for each full mailbox that it can wait for, and returns none if there's
-// none.
+// Whether a message that found full mailboxes is one that its audience hears about at once.
+fn Outcome.is_news_to(self, audience: Audience) -> Bool {
+  match audience {
+    :nobody => false
+    :sender(_) => true
+    :operator(_) => @is_stored() and not @missed().is_empty()
+  }
+}
+
+// Makes a message wait for the mailboxes in `outcome.waiting`, and returns none if there's none.
 fn start_waiting(
   edit state: State,
   directory: Directory,
-  mail: Mail,
+  outcome: Outcome,
   id: MessageId,
-  message: Placement,
+  body: [u8],
+  audience: Audience,
   now: Moment,
 ) -> notices.Delay? {
   limits = try directory.waiting
-  size = mail.body.size
-  mailboxes = message.full.filter(mailbox => can_wait(state, directory, mailbox, size))
-  if mailboxes.is_empty() { return none }
+  if outcome.waiting.is_empty() { return none }
 
-  // This is settled now, since a name that the config only gains later didn't send this message.
-  notice_to = sender_to_notify(directory, mail)
-  report_from = sender_to_report(directory, mail)
   deadline = now + Duration.from_seconds(limits.seconds)
-  if message.delivered.is_empty() { state.add_message(id, mail.body, []) }
-  state.add_waits(id, WaitingMessage { size, deadline, notice_to, report_from }, mailboxes)
-  notices.Delay { mailboxes, deadline }
+  if outcome.message.delivered.is_empty() { state.add_message(id, body, []) }
+  state.add_waits(id, WaitingMessage(body.size, deadline, audience), outcome.waiting)
+  notices.Delay { mailboxes: outcome.waiting, deadline }
+}
+
+// Sends a notice that these mailboxes missed a message, or returns none if there's nobody to tell.
+// Only a sender's notice tells of `delay` and quotes `original`.
+fn send_notice(
+  edit state: State,
+  directory: Directory,
+  audience: Audience,
+  missed: [Text],
+  delay: notices.Delay?,
+  original: [u8],
+  id: MessageId,
+  now: Moment,
+) -> Placement? {
+  // It's for the sender's name, or for whoever is the operator now. It's placed as any message is,
+  // so each mailbox that the name leads to gets it if it has room.
+  spec reader = match audience {
+    :nobody => none
+    :sender(name) => some(name)
+    :operator(_) => directory.operator
+  }
+
+  claim (result is none) == (reader is none)
+  claim if result is some(notice) {
+    reader is some(name)
+      and is_offered_to(notice, directory, [name])
+      and last place(_, site, _, placed, _) returned placement
+      and identical(site, directory)
+      and placed == id
+      and placement == notice
+  }
+
+  // The operator's is written from just the sender's address and those mailboxes.
+  claim if audience is :operator(about) and result is not none {
+    last notices.for_operator(_, address, listed, _, _, _) returned _
+      and address == about
+      and listed == missed
+  }
+
+  // What's stored is the notice that was written, with nothing added to it.
+  claim before place(_, _, _, _, body) {
+    (last notices.for_sender returned written and written == body)
+      or (last notices.for_operator returned written and written == body)
+  }
+
+  (to, text): (Text, List<u8>) = match audience {
+    :nobody => return none
+    :sender(name) =>
+      (name, notices.for_sender(name, missed, original, directory.domain, id, now, delay))
+    :operator(about) => {
+      name = try directory.operator
+      (name, notices.for_operator(name, about, missed, directory.domain, id, now))
+    }
+  }
+
+  // `place` makes nothing wait and sends no notice, so a full mailbox here is the end of the
+  // matter.
+  place(edit state, directory, [to], id, text)
 }
 
 // Whether a new message may wait for this mailbox, if it's full.
@@ -311,45 +316,6 @@ pub fn can_wait(state: State, directory: Directory, mailbox: Str, size: Size) ->
     and state.waiting_total + size <= waiting.max_bytes
     and directory.mailboxes.get(mailbox) is some(limits)
     and size <= limits.quota_bytes
-}
-
-// Whether a message counts as a failure notice, and so causes none.
-fn counts_as_notice(directory: Directory, mail: Mail) -> Bool {
-  sender = mail.sender else return true
-  directory.local_name(sender) == notices.author
-    or notices.has_from_line(mail.body, directory.domain)
-}
-
-// Returns the mailbox or alias that sent a message, or none if its sender isn't local.
-fn known_sender(directory: Directory, mail: Mail) -> Text? {
-  name = try directory.local_name(try mail.sender)
-  if directory.has_name(name) { name } else { none }
-}
-
-// Returns the local name that a message's notices go to, or none if its sender gets none.
-fn sender_to_notify(directory: Directory, mail: Mail) -> Text? {
-  name = try known_sender(directory, mail)
-  if counts_as_notice(directory, mail) { none } else { name }
-}
-
-// Returns the address that the operator's notices about a message name, or none if they get none.
-fn sender_to_report(directory: Directory, mail: Mail) -> Text? {
-  if directory.operator is none or known_sender(directory, mail) is not none { return none }
-  if counts_as_notice(directory, mail) { none } else { mail.sender?.text() }
-}
-
-// Sends a notice that these mailboxes missed a message, or returns none if there's no operator.
-fn tell_operator(
-  edit state: State,
-  directory: Directory,
-  sender: Str,
-  missed: [Text],
-  notice_id: MessageId,
-  now: Moment,
-) -> Placement? {
-  operator = try directory.operator
-  text = notices.for_operator(operator, sender, missed, directory.domain, notice_id, now)
-  place(edit state, directory, [operator], notice_id, text)
 }
 
 pub spec fn fits(state: State, directory: Directory, mailbox: Text, size: Int) -> Bool {
@@ -502,45 +468,31 @@ pub fn expire(
     state.wait(mailbox, other) == if other == id { none } else { (old state).wait(mailbox, other) }
   }
 
-  // It gives nobody the message. At most it stores one notice, and only for a sender or an
-  // operator that's owed one.
+  claim every mailbox: Text {
+    if (old state).wait(mailbox, id) is some(waited) { waited.deadline <= now }
+  }
+
+  // It gives nobody the message, and at most it stores one notice.
   claim every mailbox: Text, other: MessageId {
     if other == notice_id and result.told.has(mailbox) {
-      state.copy_size(mailbox, other) is not none and (old state).copy_size(mailbox, other) is none
+      has_new_copy(old state, state, mailbox, notice_id)
     } else {
       state.copy_size(mailbox, other) == (old state).copy_size(mailbox, other)
     }
   }
 
-  claim every mailbox: Text {
-    if (old state).wait(mailbox, id) is some(waited) {
-      reader = if waited.report_from is none { waited.notice_to } else { directory.operator }
-      waited.deadline <= now
-        and if reader is some(name) {
-          last place(_, _, _, placed, _) returned notice
-            and placed == notice_id
-            and is_offered_to(notice, directory, [name])
-            and notice.delivered == result.told
-        } else {
-          result.told.is_empty()
-        }
+  // That's for the audience that the message was accepted with, and lists just the waits that end
+  // here.
+  claim last send_notice(_, site, told, listed, _, _, sent_id, _) returned notice
+    and identical(site, directory)
+    and sent_id == notice_id
+    and listed == result.missed
+    and (if notice is some(sent) { sent.delivered == result.told } else { result.told.is_empty() })
+    and every mailbox: Text {
+      if (old state).wait(mailbox, id) is some(waited) { told == waited.audience() }
     }
-  }
 
-  // The operator is told of just the waits that end here.
-  claim every mailbox: Text {
-    if (old state).wait(mailbox, id)?.report_from is some(sender)
-        and directory.operator is not none {
-      last notices.for_operator(_, address, listed, _, _, _) returned _
-        and address == sender
-        and listed == result.missed
-    }
-  }
-
-  claim before place(_, _, _, _, body) { is_as_written(body) }
-  claim if not result.told.is_empty() {
-    state.piece(notice_id, 0) is some(start) and notices.has_no_return_path(start)
-  }
+  claim if not result.told.is_empty() { is_stored_as_notice(state, notice_id) }
 
   // Nobody who has a copy or waits for one loses any of its body.
   claim if (old state).is_valid() {
@@ -557,16 +509,11 @@ pub fn expire(
 
   message = state.waiting_message(id)
   if now < message.deadline { panic("its time hasn't run out") }
-  size = message.size
-  if message.report_from is some(address) {
-    missed = state.remove_waits(id)
-    notice = tell_operator(edit state, directory, address, missed, notice_id, now)
-    return Expiry { size, missed, told: notice?.delivered else [] }
-  }
+  audience = message.audience()
 
-  sender = message.notice_to else return Expiry { size, missed: state.remove_waits(id), told: [] }
-  start = state.read_waiting(id, headers.has_all_headers)
+  // Ending the waits may remove the body, so a sender's quote is read first.
+  start = if audience is :sender(_) { state.read_waiting(id, headers.has_all_headers) } else { [] }
   missed = state.remove_waits(id)
-  text = notices.for_sender(sender, missed, start, directory.domain, notice_id, now)
-  Expiry { size, missed, told: place(edit state, directory, [sender], notice_id, text).delivered }
+  notice = send_notice(edit state, directory, audience, missed, none, start, notice_id, now)
+  Expiry { size: message.size, missed, told: notice?.delivered else [] }
 }

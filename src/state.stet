@@ -3,6 +3,7 @@
 import server/rules
 import server/saved_state
 import server/store
+import ./audience { Audience }
 
 part waits
 

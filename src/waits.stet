@@ -2,12 +2,35 @@
 // mailbox that it waits for has a wait in place of a copy.
 part of state
 
-// The last two fields say who's told if time runs out. With neither, the message causes no notice.
+// The last two fields are how its `Audience` is saved, which is who's told if time runs out.
 pub data WaitingMessage {
   size: Size,
   deadline: Moment,
   notice_to: Text?,           // its sender's local name
   report_from: Text? = none,  // the address to name to the operator, if its sender isn't local
+}
+
+pub fn WaitingMessage.new(size: Size, deadline: Moment, audience: Audience) -> WaitingMessage {
+  claim result.audience() == audience and (result.notice_to is none or result.report_from is none)
+
+  message = WaitingMessage { size, deadline, notice_to: none }
+  match audience {
+    :nobody => message
+    :sender(name) => WaitingMessage { ..message, notice_to: name }
+    :operator(about) => WaitingMessage { ..message, report_from: about }
+  }
+}
+
+pub fn WaitingMessage.audience(self) -> Audience {
+  // Earlier builds saved these fields too, so their meaning can't change.
+  claim match result {
+    :nobody => @notice_to is none and @report_from is none
+    :sender(name) => @notice_to == name and @report_from is none
+    :operator(about) => @report_from == about
+  }
+
+  if @report_from is some(about) { return :operator(about) }
+  if @notice_to is some(name) { :sender(name) } else { :nobody }
 }
 
 data WaitingIndexes { deadline: store.Index<Moment> }
