@@ -3,7 +3,7 @@ import json { Json }
 import settings
 import ./addresses { Address }
 
-const max_name_size = 64
+pub const max_name_size = 64
 const max_domain_size = 189  // With a name and an @, this is the longest address.
 
 // The store saves a message in one change, which may write 64 MiB.
@@ -76,11 +76,6 @@ pub fn Directory.has_name(self, name: Str) -> Bool { @mailboxes.has(name) or @al
 pub fn Directory.local_name(self, address: Address) -> Text? {
   if address.domain is some(domain) and domain.lower_ascii() != @domain { return none }
   address.unquoted_name().lower_ascii()
-}
-
-// Joins names into lists that each fit in a line of the log, which cuts a text off at 1,000 bytes.
-pub fn lists_for_log(names: [Text]) -> List<Text> {
-  names.chunks(1_000 / (max_name_size + 1)).map(few => few.join(" "))
 }
 
 // ## Aliases

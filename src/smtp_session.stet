@@ -8,8 +8,9 @@ import server/slots
 import server/store
 import ./addresses { Address }
 import ./delivery { Mail }
-import ./directory { Directory, lists_for_log }
+import ./directory { Directory }
 import ./dots
+import ./lost_mail
 import ./server_lines
 import ./smtp_commands { is_data }
 import ./state { database }
@@ -386,12 +387,7 @@ fn save(directory: Directory, envelope: Envelope, edit decoder: dots.Decoder) ->
 
   if not outcome.is_accepted() { return mailbox_full }
   if outcome.message.full.is_empty() { return "250 2.0.0 Accepted" }
-  if not outcome.is_notified() {
-    for names in lists_for_log(outcome.missed()) {
-      Log.line("full mailboxes missed a message, and nobody got a notice: {names}")
-    }
-  }
-
+  lost_mail.log_delivery(outcome)
   reply = "250 2.0.0 Accepted, but {outcome.message.full.size} of the mailboxes had no room"
   if outcome.waiting.is_empty() { reply } else { "{reply}; waiting for {outcome.waiting.size}" }
 }

@@ -7,7 +7,8 @@ import server/rules
 import server/saved_state
 import server/store
 import ./delivery
-import ./directory { Directory, lists_for_log }
+import ./directory { Directory }
+import ./lost_mail
 import ./state { database, MessageId }
 
 // Other writers wait for a change, but a much smaller one would fall behind a flood of new mail.
@@ -109,7 +110,7 @@ fn expire_overdue(directory: Directory, step_size: Size) {
         if rows >= step { break }
         expiry = delivery.expire(edit state, directory, id, tx.new_id(), tx.now)
         rows += expiry.size / bytes_per_row + expiry.missed.size + expiry.told.size
-        if expiry.told.is_empty() { log_untold(edit tx, expiry.missed) }
+        lost_mail.log_expiry(edit tx, expiry)
       }
     })) catch e {
       step = smaller_step(step, e)
@@ -119,10 +120,4 @@ fn expire_overdue(directory: Directory, step_size: Size) {
 
 fn is_any_overdue(now: Moment) -> Bool {
   store.read_state(database.state(), state => not state.overdue(now, 1).is_empty())
-}
-
-fn log_untold(edit tx: saved_state.Tx, missed: [Text]) {
-  for names in lists_for_log(missed) {
-    tx.log_after_commit("a message ran out of time, and nobody got a notice: {names}")
-  }
 }
