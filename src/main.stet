@@ -13,6 +13,8 @@ import ./delivery
 import ./directory { Directory }
 import ./dots
 import ./pop3_session
+import ./smtp_reading
+import ./smtp_saving
 import ./smtp_session
 import ./state { database }
 import ./waiting
@@ -35,8 +37,8 @@ claim never uses state.State.bytes_used except [
 // Mail is added only by a delivery or as a notice that time has run out, and delivered only as an
 // SMTP session saves a message.
 claim never uses state.State.add_message except [delivery.deliver, delivery.expire]
-claim never uses delivery.deliver except [smtp_session.save]
-claim never uses smtp_session.save except [smtp_session.run]
+claim never uses delivery.deliver except [smtp_saving.save]
+claim never uses smtp_saving.save except [smtp_session.run]
 
 // Mail starts to wait only in a delivery, and is brought in only by a QUIT or a start.
 claim never uses state.State.add_waits except [delivery.deliver]
@@ -52,7 +54,7 @@ claim never uses delivery.expire except [waiting.expire_overdue]
 // Those name the methods that State has today. No other code can reach the stored mail by a new
 // one.
 claim never uses saved_state.Database.change except [
-  smtp_session.save,
+  smtp_saving.save,
   pop3_session.remove_batch,
   waiting.try_mailbox,
   waiting.expire_overdue,
@@ -69,7 +71,7 @@ claim never uses store.read_state except [
 ]
 
 // A message is read only by the function that holds it to its deadline.
-claim never uses dots.Decoder.feed except [smtp_session.read_more]
+claim never uses dots.Decoder.feed except [smtp_reading.decode_next_bytes]
 
 // Accepts local mail by SMTP, and serves it by POP3.
 data Options is cli.Cli {

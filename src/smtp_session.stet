@@ -1,26 +1,21 @@
-// Handles one SMTP connection. A message is confirmed only once it's safely on disk.
+// Handles one SMTP connection.
 import net
 import tasks
 import server/listener
-import server/rules
-import server/saved_state
 import server/slots
 import server/store
 import ./addresses { Address }
-import ./delivery { Mail }
+import ./delivery
 import ./directory { Directory }
 import ./dots
-import ./lost_mail
 import ./server_lines
 import ./smtp_commands { is_data }
+import ./smtp_reading { Cutoff, large_message_size, message_timeout, read_to_end }
+import ./smtp_saving { Envelope, mailbox_full, save, too_large }
 import ./state { database }
 
 const max_line_size = 1_000
-const large_message_size = 128 << 10
 const very_large_message_size = 2 << 20
-const small_message_silence = 5m
-const large_message_silence = 1m  // It may be holding a turn.
-const message_timeout = 10m
 const turn_timeout = 2m
 
 // A message is held in memory until it's saved, and saving it takes several times its size. So a
@@ -30,15 +25,6 @@ table Turn   | slots: Int | slots_per_address: Int {
   large      | 4          | 2
   very_large | 2          | 1
   saving     | 1          | 1
-}
-
-// Why the server gave up on a message.
-table Cutoff   | reason: listener.EndReason | why: LogLine {
-  small_silent | :idle                      | "it was silent for five minutes"
-  large_silent | :idle                      | "it was over 128 KiB, and silent for a minute"
-  too_slow     | :idle                      | "it took over ten minutes"
-  crowded_out  | :full                      | "it was slow, and the server was full"
-  no_turn      | :full                      | "it waited two minutes for its turn"
 }
 
 // RFC 5321 asks a server to wait five minutes for a command.
@@ -54,14 +40,9 @@ pub const options: listener.Options = listener.Options {
   http: true,
 }
 
-// A message that the client has begun. `recipients` has the local names that were accepted.
-type Envelope { sender: Address?, trace: Text, declared_size: Size, recipients: Set<Text> = Set() }
-
 type Session { client: Text? = none, envelope: Envelope? = none }
 
 const ok = "250 2.0.0 OK"
-const mailbox_full = "552 5.2.2 Mailbox full"
-const too_large = "552 5.3.4 Message too large"
 
 spec fn is_success(reply: Str) -> Bool { reply.starts_with("2") }
 
@@ -264,17 +245,17 @@ fn read_and_save(
 ) -> Text {
   deadline = Clock.monotonic() + message_timeout
   var decoder = dots.Decoder(directory.max_message_bytes, start: envelope.trace)
-  read_message(edit connection, edit decoder, deadline, until_over: large_message_size)
+  read_to_end(edit connection, edit decoder, deadline, or_size: large_message_size)
   if decoder.is_finished() { return save(directory, envelope, edit decoder) }
 
   decoder.free_spare_memory()
   in_turn(:large, () => {
-    read_message(edit connection, edit decoder, deadline, until_over: very_large_message_size)
+    read_to_end(edit connection, edit decoder, deadline, or_size: very_large_message_size)
     if decoder.is_finished() { return save(directory, envelope, edit decoder) }
 
     in_turn(:very_large, () => {
       decoder.reserve_max_size()
-      read_message(edit connection, edit decoder, deadline)
+      read_to_end(edit connection, edit decoder, deadline)
       in_turn(:saving, () => save(directory, envelope, edit decoder))
     })
   })
@@ -290,106 +271,6 @@ fn in_turn(turn: Turn, work: fn() -> Text fails listener.EndReason | Cutoff) -> 
   )
   if reply is none and tasks.is_canceled() { fail listener.EndReason.full }  // It's a shutdown.
   reply else fail Cutoff.no_turn
-}
-
-// Reads until the message has ended, or more than `until_over` bytes of it are in memory.
-fn read_message(
-  edit connection: listener.Connection,
-  edit decoder: dots.Decoder,
-  deadline: MonotonicTime,
-  until_over: Size? = none,
-) {
-  claim (old decoder.wire).is_prefix_of(decoder.wire)
-  claim connection.consumed == old connection.consumed + decoder.wire[(old decoder.wire).size..]
-  claim if succeeds and until_over is none { decoder.is_finished() }
-
-  while not decoder.is_finished() {
-    if until_over is some(size) and decoder.kept_size() > size { return }
-    read_more(edit connection, edit decoder, deadline)
-  }
-}
-
-fn read_more(
-  edit connection: listener.Connection,
-  edit decoder: dots.Decoder,
-  deadline: MonotonicTime,
-) {
-  claim (old decoder.wire).is_prefix_of(decoder.wire)
-  claim connection.consumed == old connection.consumed + decoder.wire[(old decoder.wire).size..]
-
-  // No more of a message is taken once its time is up.
-  claim if succeeds {
-    any Clock.monotonic returned now { now < deadline }
-  }
-
-  // The listener's time limit ends only a wait, and a fast sender is never waited for.
-  now = Clock.monotonic()
-  if now >= deadline { fail Cutoff.too_slow }
-  if connection.buffered_size() == 0 {
-    wait_for_more(edit connection, decoder.size, deadline - now)
-  }
-
-  connection.skip(decoder.feed(connection.buffered()))
-}
-
-// Waits for more of a message that has `size` bytes so far.
-fn wait_for_more(edit connection: listener.Connection, size: Size, time_left: Duration) {
-  (silence, cutoff) = if size <= large_message_size {
-    (small_message_silence, Cutoff.small_silent)
-  } else {
-    (large_message_silence, Cutoff.large_silent)
-  }
-
-  command_timeout = replace(edit connection.read_timeout, min(silence, time_left))
-  connection.fill_buffer() catch reason {
-    match reason {
-      :idle => fail if silence < time_left { cutoff } else { Cutoff.too_slow }
-      :full => fail Cutoff.crowded_out
-      else => fail reason
-    }
-  }
-
-  connection.read_timeout = command_timeout
-}
-
-fn save(directory: Directory, envelope: Envelope, edit decoder: dots.Decoder) -> Text {
-  claim decoder.wire == old decoder.wire
-  claim before delivery.deliver(_, site, mail, _, _, _) {
-    identical(site, directory)
-      and mail.sender == envelope.sender
-      and mail.recipients == envelope.recipients.keys()
-  }
-
-  claim saved_state.Database.change.calls.size <= 1
-
-  // A message is confirmed only after the store has saved it, or a notice about it, for somebody.
-  claim if result.starts_with("2") {
-    any saved_state.Database<state.State>.change<delivery.Outcome>(_, _) returned saved {
-      saved.is_accepted()
-    }
-  }
-
-  body = decoder.take_body() else return too_large
-  mail = Mail { sender: envelope.sender, recipients: envelope.recipients.keys(), body }
-  outcome = database.change(rules.no_caller(), (state, tx) => {
-    claim delivery.deliver.calls.size <= 1
-    claim if succeeds {
-      last delivery.deliver returned delivered and delivered == result
-    }
-
-    id = tx.new_id()
-    notice_id = tx.new_id()
-    delivery.deliver(edit state, directory, mail, id, notice_id, tx.now)
-  }) catch e {
-    Log.line("can't save a message: {e}")
-    return "451 4.3.0 Can't save the message, try again later"
-  }
-
-  if not outcome.is_accepted() { return mailbox_full }
-  if outcome.message.full.is_empty() { return "250 2.0.0 Accepted" }
-  lost_mail.log_delivery(outcome)
-  reply = "250 2.0.0 Accepted, but {outcome.message.full.size} of the mailboxes had no room"
-  if outcome.waiting.is_empty() { reply } else { "{reply}; waiting for {outcome.waiting.size}" }
 }
 
 pub fn send_goodbye(socket: net.Conn, reason: listener.EndReason) {

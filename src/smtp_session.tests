@@ -1,4 +1,5 @@
 import system { FakeDisk }
+import server/saved_state
 import server/saved_state_disk
 import ./directory { Mailbox }
 
