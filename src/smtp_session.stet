@@ -1,8 +1,7 @@
-// Handles one SMTP connection.
+// Answers the commands of one SMTP connection. After DATA, smtp_turns decides when a message is
+// read and saved, which smtp_reading and smtp_saving do.
 import net
-import tasks
 import server/listener
-import server/slots
 import server/store
 import ./addresses { Address }
 import ./delivery
@@ -10,22 +9,12 @@ import ./directory { Directory }
 import ./dots
 import ./server_lines
 import ./smtp_commands { is_data }
-import ./smtp_reading { Cutoff, large_message_size, message_timeout, read_to_end }
+import ./smtp_reading { Cutoff, large_message_size, message_timeout }
 import ./smtp_saving { Envelope, mailbox_full, save, too_large }
+import ./smtp_turns
 import ./state { database }
 
 const max_line_size = 1_000
-const very_large_message_size = 2 << 20
-const turn_timeout = 2m
-
-// A message is held in memory until it's saved, and saving it takes several times its size. So a
-// large one needs the first of these turns, and a very large one needs all three. That leaves room
-// in 512 MB for every other connection to wait for a turn.
-table Turn   | slots: Int | slots_per_address: Int {
-  large      | 4          | 2
-  very_large | 2          | 1
-  saving     | 1          | 1
-}
 
 // RFC 5321 asks a server to wait five minutes for a command.
 pub const options: listener.Options = listener.Options {
@@ -232,45 +221,10 @@ fn Session.receive_message(
   envelope = @envelope.take() else return "503 5.5.1 Send MAIL first"
 
   connection.send("354 End the message with <CR><LF>.<CR><LF>\r\n")
-  read_and_save(edit connection, directory, envelope) catch Cutoff(cutoff) {
+  smtp_turns.receive_in_turns(edit connection, directory, envelope) catch Cutoff(cutoff) {
     Log.line("a message from {server_lines.return_path(envelope.sender)} was cut off: {cutoff.why}")
     fail cutoff.reason
   }
-}
-
-fn read_and_save(
-  edit connection: listener.Connection,
-  directory: Directory,
-  envelope: Envelope,
-) -> Text {
-  deadline = Clock.monotonic() + message_timeout
-  var decoder = dots.Decoder(directory.max_message_bytes, start: envelope.trace)
-  read_to_end(edit connection, edit decoder, deadline, or_size: large_message_size)
-  if decoder.is_finished() { return save(directory, envelope, edit decoder) }
-
-  decoder.free_spare_memory()
-  in_turn(:large, () => {
-    read_to_end(edit connection, edit decoder, deadline, or_size: very_large_message_size)
-    if decoder.is_finished() { return save(directory, envelope, edit decoder) }
-
-    in_turn(:very_large, () => {
-      decoder.reserve_max_size()
-      read_to_end(edit connection, edit decoder, deadline)
-      in_turn(:saving, () => save(directory, envelope, edit decoder))
-    })
-  })
-}
-
-fn in_turn(turn: Turn, work: fn() -> Text fails listener.EndReason | Cutoff) -> Text {
-  reply = slots.run_when_free(
-    "{turn.name} messages",
-    () => turn.slots,
-    turn_timeout,
-    max_per_tenant: turn.slots_per_address,
-    work,
-  )
-  if reply is none and tasks.is_canceled() { fail listener.EndReason.full }  // It's a shutdown.
-  reply else fail Cutoff.no_turn
 }
 
 pub fn send_goodbye(socket: net.Conn, reason: listener.EndReason) {
