@@ -31,6 +31,11 @@ pub const options: listener.Options = listener.Options {
 
 type Session { client: Text? = none, envelope: Envelope? = none }
 
+table DataRefusal | reply: Str {
+  no_sender       | "503 5.5.1 Send MAIL first"
+  no_recipients   | "554 5.5.1 No valid recipients"
+}
+
 const ok = "250 2.0.0 OK"
 
 spec fn is_success(reply: Str) -> Bool { reply.starts_with("2") }
@@ -85,7 +90,7 @@ pub fn run(edit connection: listener.Connection, directory: Directory) {
 
   // No command is read after a message that was cut short.
   claim before smtp_commands.parse(line) {
-    Session.receive_message never failed
+    answer_data never failed
       and last listener.Connection.read_line returned latest
       and line == latest
   }
@@ -104,7 +109,7 @@ pub fn run(edit connection: listener.Connection, directory: Directory) {
         and address == asked
         and bytes == reply.bytes + "\r\n"
     } else if last smtp_commands.parse returned :data and bytes.starts_with("2") {
-      last Session.receive_message returned reply and bytes == reply.bytes + "\r\n"
+      last answer_data returned reply and bytes == reply.bytes + "\r\n"
     }
   }
 
@@ -124,9 +129,6 @@ pub fn run(edit connection: listener.Connection, directory: Directory) {
       continue
     }
 
-    // A client may send its message even if DATA is refused, and that mustn't run as commands.
-    is_refused_data = command is :data and not session.has_recipients()
-
     reply: Text = match command {
       :hello(client, is_extended) => {
         session = Session { client }
@@ -134,7 +136,15 @@ pub fn run(edit connection: listener.Connection, directory: Directory) {
       }
       :mail(sender, declared_size) => session.begin_message(directory, sender, declared_size)
       :recipient(address) => session.add_recipient(directory, address)
-      :data => session.receive_message(edit connection, directory)
+      :data => {
+        // A client may send its message even if DATA is refused, and that mustn't run as commands.
+        envelope = session.take_envelope() catch refusal {
+          connection.send("{refusal.reply}\r\n")
+          return connection.flush()
+        }
+
+        answer_data(edit connection, directory, envelope)
+      }
       :reset => {
         session.envelope = none
         ok
@@ -148,11 +158,8 @@ pub fn run(edit connection: listener.Connection, directory: Directory) {
 
     // A confirmation that was held back could be lost, and the client would send the message again.
     if command is :data { connection.flush() }
-    if is_refused_data { return }
   }
 }
-
-fn Session.has_recipients(self) -> Bool { @envelope?.recipients.is_empty() == false }
 
 fn hello_reply(directory: Directory, is_extended: Bool) -> Text {
   if not is_extended { return "250 {directory.domain}" }
@@ -199,11 +206,21 @@ fn Session.add_recipient(edit self, directory: Directory, address: Address) -> T
   "250 2.1.5 OK"
 }
 
-// Reads a message and saves it, and returns the reply.
-fn Session.receive_message(
-  edit self,
+// Returns the envelope that DATA's message is for, or fails with why DATA is refused.
+fn Session.take_envelope(edit self) -> Envelope {
+  claim @envelope is none
+  claim if succeeds { old @envelope is some(begun) and identical(result, begun) }
+
+  envelope = @envelope.take() else fail DataRefusal.no_sender
+  if envelope.recipients.is_empty() { fail DataRefusal.no_recipients }
+  envelope
+}
+
+// Asks for the message, and returns the reply to it. If it's cut off, this logs why and fails.
+fn answer_data(
   edit connection: listener.Connection,
   directory: Directory,
+  envelope: Envelope,
 ) -> Text {
   claim if succeeds and is_success(result) { last save returned saved and result == saved }
 
@@ -216,9 +233,6 @@ fn Session.receive_message(
         and any save(_, _, decoded) returned _ { decoded.wire == ['\r', '\n'] + taken }
     }
   }
-
-  if @envelope?.recipients.is_empty() == true { return "554 5.5.1 No valid recipients" }
-  envelope = @envelope.take() else return "503 5.5.1 Send MAIL first"
 
   connection.send("354 End the message with <CR><LF>.<CR><LF>\r\n")
   smtp_turns.receive_in_turns(edit connection, directory, envelope) catch Cutoff(cutoff) {
