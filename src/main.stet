@@ -12,12 +12,12 @@ import server/store
 import ./delivery
 import ./directory { Directory }
 import ./dots
+import ./ending_waits
 import ./pop3_session
 import ./smtp_reading
 import ./smtp_saving
 import ./smtp_session
 import ./state { database }
-import ./waiting
 
 // Mail is read or removed only by a POP3 session, and removed only as that session quits.
 claim never uses state.State.entries except [pop3_session.serve_mailbox]
@@ -30,7 +30,7 @@ claim never uses pop3_session.Session.remove_marked except [pop3_session.serve_m
 // is.
 claim never uses state.State.bytes_used except [
   smtp_session.run,
-  waiting.try_mailbox,
+  ending_waits.try_mailbox,
   delivery.expire,
 ]
 
@@ -43,21 +43,21 @@ claim never uses smtp_saving.save except [smtp_session.run]
 // Mail starts to wait only in a delivery, and is brought in only by a QUIT or a start.
 claim never uses state.State.add_waits except [delivery.deliver]
 claim never uses state.State.add_late_copy except [delivery.deliver_late]
-claim never uses delivery.deliver_late except [waiting.try_mailbox]
-claim never uses waiting.try_mailbox except [pop3_session.serve_mailbox, waiting.try_all]
+claim never uses delivery.deliver_late except [ending_waits.try_mailbox]
+claim never uses ending_waits.try_mailbox except [pop3_session.serve_mailbox, ending_waits.try_all]
 
 // Otherwise a wait ends only when its time runs out, and only that notice quotes a stored message.
 claim never uses state.State.remove_waits except [delivery.expire]
 claim never uses state.State.read_waiting except [delivery.expire]
-claim never uses delivery.expire except [waiting.expire_overdue]
+claim never uses delivery.expire except [ending_waits.expire_overdue]
 
 // Those name the methods that State has today. No other code can reach the stored mail by a new
 // one.
 claim never uses saved_state.Database.change except [
   smtp_saving.save,
   pop3_session.remove_batch,
-  waiting.try_mailbox,
-  waiting.expire_overdue,
+  ending_waits.try_mailbox,
+  ending_waits.expire_overdue,
   state.add_missing_holders,
 ]
 
@@ -65,8 +65,8 @@ claim never uses store.read_state except [
   smtp_session.Session.add_recipient,
   pop3_session.read_entries,
   pop3_session.read_chunk,
-  waiting.has_room_for_any,
-  waiting.is_any_overdue,
+  ending_waits.has_room_for_any,
+  ending_waits.is_any_overdue,
   state.add_missing_holders,
 ]
 
@@ -101,7 +101,7 @@ fn serve_smtp(address: net.Address, site: Directory, has_tried: Bool) {
     port => Console.line("SMTP on {address.line_with_port(port)}"),
     connection => smtp_session.run(edit connection, site),
     smtp_session.send_goodbye,
-    background: () => waiting.watch_deadlines(site, has_tried),
+    background: () => ending_waits.watch_deadlines(site, has_tried),
   )
   if not has_listened { tasks.quit(1) }
 }
@@ -129,7 +129,7 @@ fn main() {
   with saved_state.Store = saved_state_disk.open_in(database, folder) {
     database.upkeep().run(() => {
       state.add_missing_holders()
-      has_tried = waiting.catch_up(site, has_tried: false)
+      has_tried = ending_waits.catch_up(site, has_tried: false)
       _ = tasks.all(
         () => serve_smtp(options.smtp, site, has_tried),
         () => serve_pop3(options.pop3, site, passwords),

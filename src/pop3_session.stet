@@ -9,9 +9,9 @@ import server/slots
 import server/store
 import ./directory { Directory }
 import ./dots
+import ./ending_waits
 import ./pop3_commands { Action, Command, Number }
 import ./state { database, Entry, MessageId, State }
-import ./waiting
 
 const max_line_size = 1_000
 
@@ -149,10 +149,10 @@ fn serve_mailbox(
 
   // Waiting mail is tried once the removals are over, and before the +OK.
   claim if succeeds and result == goodbye {
-    after Session.remove_marked returned _ { waiting.try_mailbox(mailbox: mailbox) returned _ }
+    after Session.remove_marked returned _ { ending_waits.try_mailbox(mailbox: mailbox) returned _ }
   }
 
-  claim before waiting.try_mailbox(_, _, occasion, _) { occasion is :quit }
+  claim before ending_waits.try_mailbox(_, _, occasion, _) { occasion is :quit }
 
   // It lists, reads and removes mail in its own mailbox alone.
   claim before State.entries(_, owner, _) { owner == mailbox }
@@ -197,7 +197,7 @@ fn serve_mailbox(
         }
 
         // Even a QUIT that failed may have made room, and so may an earlier one whose tries failed.
-        waiting.try_mailbox(directory, mailbox, :quit, step_size) catch e {
+        ending_waits.try_mailbox(directory, mailbox, :quit, step_size) catch e {
           Log.line("can't deliver the mail that waits for {mailbox}: {e}")
           if reply == goodbye {
             reply = "-ERR [SYS/TEMP] Some waiting mail may not have arrived\r\n"

@@ -5,7 +5,7 @@ import server/saved_state
 import server/store
 import ./audience { Audience }
 
-part waits
+part state_waits
 
 // A body is stored in pieces of this size, so that it can be sent without being read whole.
 const chunk_size = 64 << 10

@@ -1,5 +1,5 @@
 // The stored mail that waits for room. A waiting message's body is stored as any other is, and each
-// mailbox that it waits for has a wait in place of a copy.
+// mailbox that it waits for has a wait in place of a copy. ending_waits.stet decides when one ends.
 part of state
 
 // The last two fields are how its `Audience` is saved, which is who's told if time runs out.
