@@ -63,38 +63,49 @@ fn has_room_for_any(directory: Directory, mailbox: Str) -> Bool {
   })
 }
 
-// Does what's due: first the tries of a start, unless they've been made, and then the end of each
-// wait whose time has run out. Returns whether those tries have been made. A failure is only
-// logged, since people need the server in order to free the disk.
-pub fn catch_up(directory: Directory, has_tried: Bool, step_size: Size = rows_per_step) -> Bool {
-  if database.state().waiting_total == 0 { return true }
-  if not has_tried and not try_all(directory, step_size) { return false }
+// Watches for waits whose time has run out. A start first tries each mailbox, since its quota may
+// have grown, and no wait runs out until those tries have been saved.
+pub type Watch { step_size: Size, owes_tries: Bool = true }
 
-  // A read that fails in a change stops its task.
-  tasks.isolated(() => expire_overdue(directory, step_size)) catch e {
-    Log.line("can't end the waits whose time has run out: {e}")
-  }
-
-  true
+// Does all that's due as the server starts, before it listens.
+pub fn Watch.start(directory: Directory, step_size: Size = rows_per_step) -> Watch {
+  var watch = Watch { step_size }
+  watch.catch_up(directory)
+  watch
 }
 
-// Runs until it's canceled. `has_tried` is what `catch_up` returned at the start.
-pub fn watch_deadlines(directory: Directory, has_tried: Bool) {
-  var is_tried = has_tried
-  while tasks.sleep(check_interval) is :woke { is_tried = catch_up(directory, is_tried) }
+// Goes on doing what's due, until it's canceled.
+pub fn Watch.run(take self, directory: Directory) {
+  while tasks.sleep(check_interval) is :woke { @catch_up(directory) }
+}
+
+// A failure is only logged, since people need the server in order to free the disk.
+fn Watch.catch_up(edit self, directory: Directory) {
+  if database.state().waiting_total == 0 {
+    @owes_tries = false
+    return
+  }
+
+  if @owes_tries and not try_all(directory, @step_size) { return }
+  @owes_tries = false
+
+  // A read that fails in a change stops its task.
+  tasks.isolated(() => expire_overdue(directory, @step_size)) catch e {
+    Log.line("can't end the waits whose time has run out: {e}")
+  }
 }
 
 // Returns false if any mailbox couldn't be tried.
 fn try_all(directory: Directory, step_size: Size) -> Bool {
-  var has_tried = true
+  var were_all_tried = true
   for mailbox, _ in directory.mailboxes {
     tasks.isolated(() => try_mailbox(directory, mailbox, :start, step_size)) catch e {
       Log.line("can't deliver the mail that waits for {mailbox}: {e}")
-      has_tried = false
+      were_all_tried = false
     }
   }
 
-  has_tried
+  were_all_tried
 }
 
 fn expire_overdue(directory: Directory, step_size: Size) {

@@ -48,7 +48,7 @@ fn show() {
 fn main() {
   with saved_state.Store = saved_state_disk.open_in(database, "data") {
     if Env.args() == ["send"] { return send_all() }
-    _ = catch_up(office(200), has_tried: false, step_size: 2)
+    _ = Watch.start(office(200), step_size: 2)
     show()
   }
 }

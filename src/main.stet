@@ -19,7 +19,8 @@ import ./smtp_saving
 import ./smtp_session
 import ./state { database }
 
-// Mail is read or removed only by a POP3 session, and removed only as that session quits.
+// A mailbox's copies are listed or read only by a POP3 session, and removed only as it quits. The
+// one other reader of stored mail is the notice that time has run out, below.
 claim never uses state.State.entries except [pop3_session.serve_mailbox]
 claim never uses state.State.chunk except [pop3_session.serve_mailbox]
 claim never uses pop3_session.serve_mailbox except [pop3_session.run]
@@ -93,7 +94,8 @@ fn load_passwords(file: Path, site: Directory) -> Tokens {
   passwords
 }
 
-fn serve_smtp(address: net.Address, site: Directory, has_tried: Bool) {
+// `background` runs until the last SMTP session has ended.
+fn serve_smtp(address: net.Address, site: Directory, background: concurrent fn()) {
   has_listened = listener.serve(
     address.host,
     address.port,
@@ -101,7 +103,7 @@ fn serve_smtp(address: net.Address, site: Directory, has_tried: Bool) {
     port => Console.line("SMTP on {address.line_with_port(port)}"),
     connection => smtp_session.run(edit connection, site),
     smtp_session.send_goodbye,
-    background: () => ending_waits.watch_deadlines(site, has_tried),
+    background,
   )
   if not has_listened { tasks.quit(1) }
 }
@@ -129,9 +131,12 @@ fn main() {
   with saved_state.Store = saved_state_disk.open_in(database, folder) {
     database.upkeep().run(() => {
       state.add_missing_holders()
-      has_tried = ending_waits.catch_up(site, has_tried: false)
+      watch = ending_waits.Watch.start(site)
+
+      // The watch has nothing to do with SMTP, and either listener could run it. But a listener
+      // cancels its background work at a shutdown, and a third task here would never end.
       _ = tasks.all(
-        () => serve_smtp(options.smtp, site, has_tried),
+        () => serve_smtp(options.smtp, site, background: () => watch.run(site)),
         () => serve_pop3(options.pop3, site, passwords),
       )
     })
