@@ -22,17 +22,12 @@ const check_interval = 500ms
 // A start gives one more try to a message whose deadline has passed, and a QUIT doesn't.
 pub type Occasion = start | quit
 
-// Gives a mailbox each waiting message that fits, oldest first. It's safe to run it again after a
-// crash or a failure.
-pub fn try_mailbox(
-  directory: Directory,
-  mailbox: Str,
-  occasion: Occasion,
-  step_size: Size = rows_per_step,
-) {
+// Gives a mailbox each waiting message that fits, oldest first, trying up to `max_tries` in a step.
+// It's safe to run it again after a crash or a failure.
+pub fn try_mailbox(directory: Directory, mailbox: Str, occasion: Occasion, max_tries: Size) {
   claim before delivery.deliver_late(_) { saved_state.Tx.allow_when_full called }
 
-  var done: MessageId? = none, step = step_size
+  var done: MessageId? = none, step = max_tries
   while has_room_for_any(directory, mailbox) {
     tried = database.change(rules.no_caller(), (state, tx) => {
       tx.allow_when_full()  // A copy takes about as much of the disk as the wait that it ends.

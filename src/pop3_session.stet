@@ -19,6 +19,9 @@ const max_line_size = 1_000
 // are saved in several.
 const chunks_per_removal = 256
 
+// After that, a QUIT tries this many waiting messages in each change.
+const tries_per_change = 256
+
 // A session holds its listing in memory, and a quota lets in more messages than would fit.
 const max_listed = 250_000
 
@@ -47,12 +50,12 @@ type Session { mailbox: Text, entries: List<Entry>, marked: Set<MessageId> = Set
 
 data NoSuchMessage {}
 
-// `step_size` is how many chunks one change may remove, or how many waiting messages it may try.
+// `max_chunks` is how many chunks one change may remove.
 pub fn run(
   edit connection: listener.Connection,
   directory: Directory,
   passwords: Tokens,
-  step_size: Size = chunks_per_removal,
+  max_chunks: Size = chunks_per_removal,
 ) {
   // A session opens only the mailbox whose password it gave.
   claim before serve_mailbox(_, _, opened) {
@@ -65,7 +68,7 @@ pub fn run(
     "mailbox {mailbox}",
     () => 1,
     lock_wait,
-    () => serve_mailbox(edit connection, directory, mailbox, step_size),
+    () => serve_mailbox(edit connection, directory, mailbox, max_chunks),
   )
   connection.send(last_reply else "-ERR [IN-USE] Another session has this mailbox\r\n")
 }
@@ -142,7 +145,7 @@ fn serve_mailbox(
   edit connection: listener.Connection,
   directory: Directory,
   mailbox: Str,
-  step_size: Size,
+  max_chunks: Size,
 ) -> Text {
   claim before Session.remove_marked(_) { last next_command returned :quit }
   claim if succeeds and result == goodbye { Session.remove_marked returned _ }
@@ -191,13 +194,13 @@ fn serve_mailbox(
         // A client may send QUIT before it has read a message. If that can't be sent, it's kept.
         connection.flush()
         var reply: Text = goodbye
-        session.remove_marked(step_size) catch e {
+        session.remove_marked(max_chunks) catch e {
           Log.line("can't remove messages from {mailbox}: {e}")
           reply = "-ERR [SYS/TEMP] Some deleted messages may not have been removed\r\n"
         }
 
         // Even a QUIT that failed may have made room, and so may an earlier one whose tries failed.
-        ending_waits.try_mailbox(directory, mailbox, :quit, step_size) catch e {
+        ending_waits.try_mailbox(directory, mailbox, :quit, tries_per_change) catch e {
           Log.line("can't deliver the mail that waits for {mailbox}: {e}")
           if reply == goodbye {
             reply = "-ERR [SYS/TEMP] Some waiting mail may not have arrived\r\n"
@@ -272,7 +275,7 @@ fn Session.listing(self, only: Number?, describe: fn(Entry) -> Text) -> Text {
   reply + last_line
 }
 
-fn Session.remove_marked(self, step_size: Size) {
+fn Session.remove_marked(self, max_chunks: Size) {
   claim before State.remove_copies(_, owner, ids) {
     owner == @mailbox and every id in ids { @marked.has(id) }
   }
@@ -283,7 +286,7 @@ fn Session.remove_marked(self, step_size: Size) {
     }
   }
 
-  all = batches(@entries.filter(entry => @marked.has(entry.id)), step_size)
+  all = batches(@entries.filter(entry => @marked.has(entry.id)), max_chunks)
   for done, batch in all {
     invariant every earlier in all[..done] {
       every id in earlier { was_removed(id) }
@@ -312,7 +315,7 @@ fn remove_batch(mailbox: Str, batch: [MessageId]) {
   })
 }
 
-fn batches(entries: [Entry], step_size: Size) -> List<List<MessageId>> {
+fn batches(entries: [Entry], max_chunks: Size) -> List<List<MessageId>> {
   claim every batch in result {
     every id in batch {
       any entry in entries { entry.id == id }
@@ -325,7 +328,7 @@ fn batches(entries: [Entry], step_size: Size) -> List<List<MessageId>> {
 
   var all = List<List<MessageId>>(), chunks = 0
   for entry in entries {
-    if all.is_empty() or chunks + entry.chunk_count() > step_size {
+    if all.is_empty() or chunks + entry.chunk_count() > max_chunks {
       all.push([])
       chunks = 0
     }

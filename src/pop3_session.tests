@@ -36,7 +36,7 @@ fn main() {
         8090,
         options,
         _ => {},
-        connection => run(edit connection, site, passwords, step_size: 2),
+        connection => run(edit connection, site, passwords, max_chunks: 2),
         send_goodbye,
       )
     )
