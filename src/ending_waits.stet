@@ -70,8 +70,9 @@ pub fn Watch.start(directory: Directory, step_size: Size = rows_per_step) -> Wat
 }
 
 // Goes on doing what's due, until it's canceled.
-pub fn Watch.run(take self, directory: Directory) {
-  while tasks.sleep(check_interval) is :woke { @catch_up(directory) }
+pub fn Watch.run(self, directory: Directory) {
+  var watch = copy self
+  while tasks.sleep(check_interval) is :woke { watch.catch_up(directory) }
 }
 
 // A failure is only logged, since people need the server in order to free the disk.
