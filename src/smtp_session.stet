@@ -154,6 +154,8 @@ pub fn run(edit connection: listener.Connection, directory: Directory) {
       :quit => return connection.send("221 2.0.0 Bye\r\n")
     }
 
+    // Saying this before the reply is sent makes the invariant's proof much quicker.
+    prove if session.envelope is some(envelope) { is_as_accepted(envelope, directory) }
     connection.send("{reply}\r\n")
 
     // A confirmation that was held back could be lost, and the client would send the message again.
